@@ -1,0 +1,27 @@
+import time
+import ./names { Department, Purpose, Supplier }
+
+// Money is exact to the cent. No rule turns it into a float.
+pub type Euros = Decimal(2)
+pub type Price = Euros where it > 0
+
+// The rules count whole days, so that no time of day or time zone can move an order past a limit.
+pub type Day = time.DayNumber
+
+pub data Order {
+  key id: Int,
+  day: Day,
+  supplier: Supplier,
+  purpose: Purpose,
+  department: Department,
+  buyer: Text,
+  site: Text,
+  net: Price,
+  vat_percent: u8,
+  is_urgent: Bool,
+}
+
+// The amount with tax is only ever shown. Orders are judged by `net`.
+pub fn Order.gross(self) -> Euros {
+  Euros.units((@net.units * (100 + Int(@vat_percent)) + 50) / 100)
+}

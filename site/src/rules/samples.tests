@@ -1,0 +1,27 @@
+// Small, round data for the rules' tests.
+import ./limits { Change, Ladder, Limits }
+import ./order { Day, Order, Price }
+
+// The limits rise on day 100, and the lower two fall again on day 200.
+pub const sample_limits = Limits {
+  first: Ladder { head: 1000, treasurer: 5000, council: 15_000 },
+  changes: [
+    Change { from: 100, ladder: Ladder { head: 3000, treasurer: 10_000, council: 25_000 } },
+    Change { from: 200, ladder: Ladder { head: 2000, treasurer: 7500, council: 25_000 } },
+  ],
+}
+
+pub fn sample(id: Int, day: Day, net: Price) -> Order {
+  Order {
+    id,
+    day,
+    supplier: :brandt,
+    purpose: :roofing,
+    department: :buildings,
+    buyer: "A. Lang",
+    site: "Rathaus",
+    net,
+    vat_percent: 19,
+    is_urgent: false,
+  }
+}

@@ -1,4 +1,5 @@
 // Small, round data for the rules' tests.
+import ./contracts { Contract }
 import ./limits { Change, Ladder, Limits }
 import ./order { Day, Order, Price }
 
@@ -24,4 +25,8 @@ pub fn sample(id: Int, day: Day, net: Price) -> Order {
     vat_percent: 19,
     is_urgent: false,
   }
+}
+
+pub fn sample_contract(first_day: Day, last_day: Day) -> Contract {
+  Contract { number: "RV-1", supplier: :brandt, purpose: :roofing, first_day, last_day }
 }

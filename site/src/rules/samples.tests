@@ -1,5 +1,6 @@
 // Small, round data for the rules' tests.
 import ./contracts { Contract }
+import ./groups { Group }
 import ./limits { Change, Ladder, Limits }
 import ./order { Day, Order, Price }
 
@@ -29,4 +30,9 @@ pub fn sample(id: Int, day: Day, net: Price) -> Order {
 
 pub fn sample_contract(first_day: Day, last_day: Day) -> Contract {
   Contract { number: "RV-1", supplier: :brandt, purpose: :roofing, first_day, last_day }
+}
+
+// The orders are numbered from 1.
+pub fn sample_group(orders: [(Day, Price)]) -> Group {
+  Group { orders: List.filled_by(orders.size, at => sample(at + 1, orders[at].0, orders[at].1)) }
 }

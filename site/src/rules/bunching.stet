@@ -1,0 +1,57 @@
+// If a limit didn't affect what people order, about as many orders would fall just over it as just
+// under it. Amounts are measured as shares of the limit on their own date, so that years with
+// different limits can be counted together.
+import ./limits { Level, Limits }
+import ./order { Order }
+
+pub const band_percent = 5
+
+// This band has the orders that are over 95% of the limit, up to and including the limit itself.
+pub const limit_band = 20
+
+// The bands that are counted reach from just over half of the limit to one and a half times it.
+pub const first_band = 11
+pub const last_band = 30
+pub const band_count = last_band - first_band + 1
+
+pub fn band_of(order: Order, level: Level, limits: Limits) -> Int {
+  spec limit = limits.on(order.day, level).units
+  claim (result - 1) * 5 * limit < order.net.units * 100 <= result * 5 * limit
+
+  // Rounding never puts an order on the wrong side of its limit.
+  claim (result <= limit_band) == limits.allows(order, level)
+
+  (order.net.units * limit_band).ceil_div(limits.on(order.day, level).units)
+}
+
+// "Just" means within a tenth of the limit.
+pub fn is_just_under(band: Int) -> Bool { limit_band - 2 < band <= limit_band }
+
+pub fn is_just_over(band: Int) -> Bool { limit_band < band <= limit_band + 2 }
+
+// `counts` has the number of orders in each band, from `first_band` on.
+pub data Bunching { counts: List<Size>, just_under: Size, just_over: Size }
+
+pub fn measure(orders: [Order], level: Level, limits: Limits) -> Bunching {
+  bands = orders.map(order => band_of(order, level, limits))
+  Bunching {
+    counts: List.filled_by(band_count, at => bands.count(band => band == first_band + at)),
+    just_under: bands.count(is_just_under),
+    just_over: bands.count(is_just_over),
+  }
+}
+
+pub table Strength | label: Str {
+  unclear          | "No clear bunching"
+  possible         | "Possible bunching"
+  strong           | "Strong bunching"
+}
+
+// This is a sign test. If each order were as likely to fall on either side, the surplus would have
+// a standard deviation of the square root of their number. We ask for two of those, or three.
+pub fn Bunching.strength(self) -> Strength {
+  surplus = Int(@just_under) - @just_over
+  near = Int(@just_under) + @just_over
+  if surplus <= 0 or surplus * surplus < 4 * near { return :unclear }
+  if surplus * surplus < 9 * near { :possible } else { :strong }
+}

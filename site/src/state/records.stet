@@ -1,0 +1,14 @@
+// The town that's being looked at, and what the rules find in its orders.
+import ../invent/invent { invent_town }
+import ../rules/contracts { is_under_contract }
+import ../rules/groups { Gap, group_orders }
+import ../rules/runs { find_runs }
+import ../rules/standing { find_standings }
+
+pub var gap: Gap = 7
+
+pub live town = invent_town(0)
+pub live contracted = @town.orders.filter(order => is_under_contract(order, @town.contracts))
+pub live all_groups = group_orders(@town.orders, @town.contracts, @gap)
+pub live all_runs = find_runs(@all_groups, @town.limits)
+pub live standings = find_standings(@contracted, @all_runs)

@@ -1,0 +1,44 @@
+// The pieces that the charts share.
+import time
+import ../rules/limits { Level }
+import ../rules/standing { Standing }
+import ../rules/town { first_day }
+import ./scales { day_edge }
+import ./words
+
+const quarters: List<time.Date> = List.filled_by(8, quarter => {
+  time.Date.from_day_number(first_day).plus_months(3 * quarter) else panic("it's in the records")
+})
+
+// The class that colors an order.
+pub fn tone(standing: Standing) -> Literal {
+  match standing {
+    :ordinary => "ordinary"
+    :contracted => "contracted"
+    :in_run(:head) => "in-run head"
+    :in_run(:treasurer) => "in-run treasurer"
+    :in_run(:council) => "in-run council"
+  }
+}
+
+pub view TimeAxis() {
+  <div class="time-axis" aria-hidden="true">
+    for at, date in quarters key at {
+      day = date.day_number()
+      <span class.year={date.month == 1} style.left="{day_edge(day)}%">
+        if date.month == 1 { "{date.year}" } else { {words.month(day)} }
+      </span>
+    }
+  </div>
+}
+
+pub view Legend() {
+  <ul class="legend" aria-label="Key">
+    <li><i class="swatch ordinary"></i>"Order"</li>
+    <li><i class="swatch contracted"></i>"Under contract"</li>
+    <li>"In a run past the limit of:"</li>
+    for level in Level.all {
+      <li><i class="swatch {level.name}"></i>{level.approver}</li>
+    }
+  </ul>
+}

@@ -1,0 +1,29 @@
+.frame { display: grid; grid-template-columns: 3.6rem minmax(0, 1fr) }
+.under { grid-column: 2 }
+
+.amount-axis {
+  position: relative;
+  color: var(--muted-foreground);
+  font-size: 0.7rem;
+
+  span { position: absolute; right: 0.5rem; translate: 0 -50% }
+}
+
+#scatter { width: 100%; height: 16rem; overflow: visible; box-shadow: -1px 1px 0 var(--border) }
+
+.dot { fill: var(--tone); opacity: 0.55 }
+.dot.in-run { opacity: 0.9 }
+.dot.contracted { fill: transparent; stroke: var(--tone) }
+
+.limit { stroke: var(--tone); stroke-width: 1.25 }
+
+.limit-label {
+  fill: var(--tone-text);
+  stroke: var(--card);
+  stroke-width: 4;
+  stroke-linejoin: round;
+  paint-order: stroke;
+  font-size: 0.7rem;
+  font-weight: 700;
+  pointer-events: none;
+}

@@ -1,0 +1,80 @@
+// Every order by its date and amount, with the limits stepping across them.
+import ../rules/limits { Level }
+import ../rules/order { Euros }
+import ../state/records
+import ./marks { Legend, TimeAxis, tone }
+import ./scales { amount_depth, day_edge, day_middle }
+import ./words
+
+const ticks: List<Euros> = [100, 1000, 10_000, 100_000]
+
+pub view Scatter() {
+  <section class="panel" aria-labelledby="scatter-title">
+    <header>
+      <h2 id="scatter-title">"Every order, and the limits of its day"</h2>
+    </header>
+    <div class="frame">
+      <div class="amount-axis" aria-hidden="true">
+        for at, tick in ticks key at {
+          <span style.top="{amount_depth(tick)}%">{words.short(tick)}</span>
+        }
+      </div>
+      <svg id="scatter" role="img" aria-label="Orders by date and net amount">
+        <LimitLines/>
+        <Dots/>
+        <LimitLabels/>
+      </svg>
+      <div class="under"><TimeAxis/></div>
+    </div>
+    <Legend/>
+  </section>
+}
+
+view Dots() {
+  for order in records.town.orders {
+    <circle
+      class="dot {tone(records.standings.of(order))}"
+      cx="{day_middle(order.day)}%"
+      cy="{amount_depth(order.net)}%"
+      r="2.5"
+      data-order={order.id}
+      data-tip={words.describe(order)}
+    />
+  }
+}
+
+view LimitLines() {
+  for change in records.town.limits.changes key change.from {
+    <line class="change" x1="{day_edge(change.from)}%" x2="{day_edge(change.from)}%" y2="100%"/>
+  }
+
+  for period in records.town.periods() {
+    for level in Level.all {
+      depth = amount_depth(period.ladder.at(level))
+      <line
+        class="limit {level.name}"
+        x1="{day_edge(period.from)}%"
+        x2="{day_edge(period.to + 1)}%"
+        y1="{depth}%"
+        y2="{depth}%"
+      />
+    }
+  }
+}
+
+view LimitLabels() {
+  for period in records.town.periods() {
+    for level in Level.all {
+      limit = period.ladder.at(level)
+      <text
+        class="limit-label {level.name}"
+        x="{day_edge(period.from)}%"
+        y="{amount_depth(limit)}%"
+        dx="4"
+        dy="-5"
+      >
+        {words.short(limit)}
+      </text>
+    }
+  }
+}

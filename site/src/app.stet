@@ -1,5 +1,7 @@
 import widgets/tooltips
 import ./state/records
+import ./views/filter_bar { FilterBar }
+import ./views/histograms { Histograms }
 import ./views/scatter { Scatter }
 
 view Page() {
@@ -13,6 +15,8 @@ view Page() {
           " went past an approval limit that none of them passed alone. The town and its orders are invented."
         </p>
       </header>
+      <FilterBar/>
+      <Histograms/>
       <Scatter/>
     </main>
     <tooltips.Tooltips delay={100ms}/>

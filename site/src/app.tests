@@ -1,9 +1,42 @@
+// The figures in the page tests were worked out apart from this program, from the first town's
+// orders.
 import test_tabs { css, open_tab }
 
 with test_tabs
 
 test "the page opens on an invented town, with a dot for each of its orders" {
   tab = open_tab("/")
-  expect tab.has_text(css("#summary"), "Lindenbrück placed 1,108 orders in 2025 and 2026.")
+  expect tab.has_text(css("#summary"), "Lindenbrück placed 1,108 orders in 2025 and 2026. 82 runs")
   expect tab.count(css("#scatter .dot")) == 1108
+  expect ["contracted", "head", "treasurer", "council"].map(
+    kind => tab.count(css("#scatter .dot.{kind}"))
+  ) == [391, 36, 147, 117]
+  expect tab.texts(css("#scatter .limit-label.treasurer")) == ["€4,000", "€10,000", "€7,500"]
+}
+
+test "the histograms count the orders on each side of each limit, apart from those under contract" {
+  tab = open_tab("/")
+  expect tab.texts(css(".sides > *")) == [
+    "40 just under", "14 just over", "56 just under", "13 just over", "12 just under",
+    "4 just over",
+  ]
+  expect tab.texts(css(".strength")) == ["Strong bunching", "Strong bunching", "Possible bunching"]
+
+  bars = tab.bounding_boxes(css(".histogram.treasurer .bar"))
+  expect bars.map(bar => (bar.height / bars[9].height * 38.0).to_fixed(0)).join(" ")
+    == "30 23 10 16 12 15 14 15 18 38 8 5 2 9 3 4 4 5 2 4"
+}
+
+test "a click on a department narrows the charts, and a second click undoes that" {
+  tab = open_tab("/")
+  expect tab.texts(css(".departments small")).join(", ")
+    == "82 runs, 14 runs, 20 runs, 45 runs, 10 runs, 23 runs, 6 runs, 20 runs"
+
+  tab.click(css(".departments .name", text: "Parks"))
+  expect tab.count(css("#scatter .dot:not(.faded)")) == 129
+  expect tab.texts(css(".histogram.treasurer .sides > *")) == ["0 just under", "3 just over"]
+  expect tab.count(css(".strength", text: "No clear bunching")) == 3
+
+  tab.click(css(".departments .name", text: "Parks"))
+  expect tab.count(css("#scatter .dot:not(.faded)")) == 1108
 }

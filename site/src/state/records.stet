@@ -12,3 +12,4 @@ pub live contracted = @town.orders.filter(order => is_under_contract(order, @tow
 pub live all_groups = group_orders(@town.orders, @town.contracts, @gap)
 pub live all_runs = find_runs(@all_groups, @town.limits)
 pub live standings = find_standings(@contracted, @all_runs)
+pub live uncontracted = @all_groups.flat_map(group => group.orders)

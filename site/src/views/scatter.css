@@ -13,6 +13,7 @@
 
 .dot { fill: var(--tone); opacity: 0.55 }
 .dot.in-run { opacity: 0.9 }
+.dot.faded { opacity: 0.12 }
 .dot.contracted { fill: transparent; stroke: var(--tone) }
 
 .limit { stroke: var(--tone); stroke-width: 1.25 }

@@ -1,6 +1,7 @@
 // Every order by its date and amount, with the limits stepping across them.
 import ../rules/limits { Level }
 import ../rules/order { Euros }
+import ../state/focus
 import ../state/records
 import ./marks { Legend, TimeAxis, tone }
 import ./scales { amount_depth, day_edge, day_middle }
@@ -34,6 +35,7 @@ view Dots() {
   for order in records.town.orders {
     <circle
       class="dot {tone(records.standings.of(order))}"
+      class.faded={not focus.matching_ids.has(order.id)}
       cx="{day_middle(order.day)}%"
       cy="{amount_depth(order.net)}%"
       r="2.5"

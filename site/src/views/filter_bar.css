@@ -1,0 +1,32 @@
+.filter-bar { display: grid; grid-template-columns: minmax(0, 1fr); gap: 0.4rem; margin-block: -0.4rem; padding-block: 0.4rem; background: var(--paper) }
+
+@media (width >= 40rem) and (height >= 40rem) {
+  .filter-bar { position: sticky; top: 0; z-index: 5 }
+}
+
+.departments {
+  display: flex;
+  gap: 0.35rem;
+  overflow-x: auto;
+
+  button {
+    position: relative;
+    display: grid;
+    flex: 1 0 auto;
+    justify-content: start;
+    justify-items: start;
+    gap: 0;
+    height: auto;
+    padding: 0.3rem 0.6rem 0.45rem;
+    overflow: hidden;
+    border: 1px solid var(--border);
+    outline-offset: -2px;
+    background: var(--card);
+    line-height: 1.25;
+  }
+
+  button:hover { border-color: var(--input) }
+  button[aria-pressed="true"] { background: var(--foreground); color: var(--card) }
+  small { color: inherit; font-weight: 400; opacity: 0.75 }
+  i { position: absolute; bottom: 0; left: 0; height: 3px; background: currentColor; opacity: 0.4 }
+}

@@ -1,0 +1,30 @@
+import ../rules/filter { Filter }
+import ../rules/names { Department }
+import ../state/focus
+import ../state/records
+
+pub view FilterBar() {
+  <div class="filter-bar">
+    <div class="departments" role="group" aria-label="Departments">
+      <DepartmentButton department={none}/>
+      for department in Department.all { <DepartmentButton department={department}/> }
+    </div>
+  </div>
+}
+
+// Each button says how many runs a click on it would leave.
+view DepartmentButton(department: Department?) {
+  live its_filter = Filter { ..focus.filter, department }
+  live run_count =
+    records.all_runs.count(run => @its_filter.touches(run.group, records.town.limits))
+
+  <button
+    aria-pressed={focus.department == department}
+    data-tip={department?.german}
+    on.click={focus.toggle_department(department)}
+  >
+    <span class="name">{department?.label else "Whole town"}</span>
+    <small>{@run_count.with_noun("run", "runs")}</small>
+    <i style.width="{@run_count * 100 / max(records.all_runs.size, 1)}%"></i>
+  </button>
+}

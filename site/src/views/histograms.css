@@ -1,0 +1,44 @@
+.three { display: grid; grid-template-columns: repeat(auto-fit, minmax(12rem, 1fr)); gap: 1rem 1.75rem }
+
+.histogram { display: grid; grid-template-rows: 1fr; margin: 0 }
+
+figcaption {
+  display: flex;
+  flex-wrap: wrap;
+  align-items: baseline;
+  justify-content: space-between;
+  gap: 0 0.5rem;
+  margin: 0 0 0.3rem;
+  font-size: 0.8rem;
+
+  strong { color: var(--tone-text) }
+}
+
+.strength { color: var(--muted-foreground); font-size: 0.75rem }
+.strength.strong { color: var(--foreground); font-weight: 600 }
+
+svg { width: 100%; height: 4.75rem; box-shadow: 0 1px 0 var(--border) }
+
+.bar { fill: var(--input); opacity: 0.4; transition: y 0.25s, height 0.25s }
+.bar.under { fill: var(--tone); opacity: 1 }
+.bar.over { fill: var(--tone) }
+.limit { stroke: var(--foreground); stroke-width: 1.5 }
+
+.axis {
+  display: grid;
+  grid-template-columns: 1fr auto 1fr;
+  color: var(--muted-foreground);
+  font-size: 0.7rem;
+
+  :last-child { text-align: right }
+}
+
+.sides {
+  display: grid;
+  grid-template-columns: 1fr 1fr;
+  justify-items: start;
+  gap: 0.3rem;
+  margin: 0.15rem 0 0;
+
+  > :first-child { justify-self: end }
+}

@@ -1,0 +1,67 @@
+// One histogram for each limit, of the orders that come near it.
+import ../rules/bunching {
+  Bunching, band_count, band_percent, first_band, is_just_over, is_just_under, measure,
+}
+import ../rules/filter { Filter }
+import ../rules/limits { Level }
+import ../rules/order { Order }
+import ../state/focus
+import ../state/records
+
+const band_width = 100.0 / F64(band_count)
+
+pub view Histograms() {
+  // These follow the department but not the amounts, which are brushed on them.
+  live by_department = Filter { department: focus.department }
+  live orders =
+    records.uncontracted.filter(order => @by_department.matches(order, records.town.limits))
+
+  <section class="panel" aria-labelledby="bunching-title">
+    <header>
+      <h2 id="bunching-title">"Where amounts bunch"</h2>
+    </header>
+    <div class="three">
+      for level in Level.all { <Histogram level={level} orders={@orders}/> }
+    </div>
+  </section>
+}
+
+view Histogram(level: Level, orders: List<Order>) {
+  live found = measure(orders, level, records.town.limits)
+
+  <figure class="histogram {level.name}">
+    <figcaption>
+      <strong>"{level.approver}’s limit"</strong>
+      <span class="strength {@found.strength().name}">{@found.strength().label}</span>
+    </figcaption>
+    <svg role="img" aria-label="Orders by their share of the {level.approver}’s limit">
+      <Bars found={@found}/>
+      <line class="limit" x1="50%" x2="50%" y2="100%"/>
+    </svg>
+    <div class="axis" aria-hidden="true"><span>"50%"</span><b>"limit"</b><span>"150%"</span></div>
+    <p class="sides">
+      <span>"{@found.just_under} just under"</span>
+      <span>"{@found.just_over} just over"</span>
+    </p>
+  </figure>
+}
+
+view Bars(found: Bunching) {
+  // The scale has a floor, so that one or two orders don't look like a peak.
+  live tallest = max(found.counts.max() else 0, 8)
+
+  for at, count in found.counts key at {
+    band = first_band + at
+    height = F64(count) / F64(@tallest) * 95.0
+    <rect
+      class="bar"
+      class.under={is_just_under(band)}
+      class.over={is_just_over(band)}
+      x="{F64(at) * band_width + 0.4}%"
+      y="{100.0 - height}%"
+      width="{band_width - 0.8}%"
+      height="{height}%"
+      data-tip="{count.with_noun("order", "orders")} over {(band - 1) * band_percent}% and up to {band * band_percent}%"
+    />
+  }
+}

@@ -38,3 +38,6 @@ line.change { stroke: var(--input); stroke-dasharray: 2 3 }
 }
 
 .hint { margin: 0; color: var(--muted-foreground); font-size: 0.78rem }
+
+.brushable { cursor: crosshair; touch-action: pan-y; user-select: none }
+rect.brushed { fill: color-mix(in srgb, var(--ring) 14%, transparent); stroke: var(--ring); stroke-width: 0.75; pointer-events: none }

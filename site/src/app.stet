@@ -1,11 +1,12 @@
 import widgets/tooltips
+import ./state/brush
 import ./state/records
 import ./views/filter_bar { FilterBar }
 import ./views/histograms { Histograms }
 import ./views/scatter { Scatter }
 
 view Page() {
-  <div class="desk">
+  <div class="desk" on.keydown.escape={brush.cancel()}>
     <main>
       <header class="masthead">
         <h1>"Orders " <span>"Under the Limit"</span></h1>

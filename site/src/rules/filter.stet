@@ -1,29 +1,35 @@
 // A filter chooses what's shown. It's applied after grouping, so it can't make, cut or break a run.
 import ./bunching { band_of }
+import ./contracts { is_under_contract }
 import ./groups { Group }
-import ./limits { Level, Limits }
+import ./limits { Level }
 import ./names { Department }
 import ./order { Euros, Order }
+import ./town { Town }
 
-// Both ends of a range are included. Bands are shares of the limit on each order's own date.
+pub type Bound = Euros where it >= 0, "An amount can't be negative."
+
+// Both ends of a range are included. Bands are shares of the limit on each order's own date. Like
+// the histograms that they're brushed on, they leave out the orders under a contract.
 pub type Amounts =
   | everything
-  | euros(low: Euros?, high: Euros?)
+  | euros(low: Bound?, high: Bound?)
   | bands(level: Level, low: Int, high: Int)
 
 pub data Filter { department: Department? = none, amounts: Amounts = :everything }
 
-pub fn Filter.matches(self, order: Order, limits: Limits) -> Bool {
+pub fn Filter.matches(self, order: Order, town: Town) -> Bool {
   if @department is some(department) and order.department != department { return false }
 
   match @amounts {
     :everything => true
     :euros(low, high) => (low else order.net) <= order.net <= (high else order.net)
-    :bands(level, low, high) => low <= band_of(order, level, limits) <= high
+    :bands(level, low, high) => low <= band_of(order, level, town.limits) <= high
+      and not is_under_contract(order, town.contracts)
   }
 }
 
 // One matching order is enough to show its whole group.
-pub fn Filter.touches(self, group: Group, limits: Limits) -> Bool {
-  group.orders.any(order => @matches(order, limits))
+pub fn Filter.touches(self, group: Group, town: Town) -> Bool {
+  group.orders.any(order => @matches(order, town))
 }

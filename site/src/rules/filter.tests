@@ -1,7 +1,7 @@
-import ./samples { sample, sample_group, sample_limits }
+import ./samples { sample, sample_group, sample_town }
 
 fn matching_ids(filter: Filter, orders: [Order]) -> List<Int> {
-  orders.filter(order => filter.matches(order, sample_limits)).map(order => order.id)
+  orders.filter(order => filter.matches(order, sample_town)).map(order => order.id)
 }
 
 test "a range of euros includes both ends, and either may be left open" {
@@ -18,7 +18,13 @@ test "a range of bands follows the limit as it changes" {
 
 test "the department and the amount have to match in the same order" {
   group = Group { orders: [sample(1, 0, 150), Order { ..sample(2, 0, 900), department: :parks }] }
-  expect Filter { department: :parks }.touches(group, sample_limits)
-  expect Filter { amounts: :euros(100, 200) }.touches(group, sample_limits)
-  expect not Filter { department: :parks, amounts: :euros(100, 200) }.touches(group, sample_limits)
+  expect Filter { department: :parks }.touches(group, sample_town)
+  expect Filter { amounts: :euros(100, 200) }.touches(group, sample_town)
+  expect not Filter { department: :parks, amounts: :euros(100, 200) }.touches(group, sample_town)
+}
+
+test "an order under a contract is in a range of euros, but in no band" {
+  orders = [sample(1, 500, 2000)]
+  expect matching_ids(Filter { amounts: :euros(2000, 2000) }, orders) == [1]
+  expect matching_ids(Filter { amounts: :bands(:head, 19, 20) }, orders).is_empty()
 }

@@ -3,6 +3,7 @@ import ./contracts { Contract }
 import ./groups { Group }
 import ./limits { Change, Ladder, Limits }
 import ./order { Day, Order, Price }
+import ./town { Town }
 
 // The limits rise on day 100, and the lower two fall again on day 200.
 pub const sample_limits = Limits {
@@ -35,4 +36,11 @@ pub fn sample_contract(first_day: Day, last_day: Day) -> Contract {
 // The orders are numbered from 1.
 pub fn sample_group(orders: [(Day, Price)]) -> Group {
   Group { orders: List.filled_by(orders.size, at => sample(at + 1, orders[at].0, orders[at].1)) }
+}
+
+pub const sample_town = Town {
+  name: "Musterstadt",
+  limits: sample_limits,
+  contracts: [sample_contract(500, 600)],
+  orders: [],
 }

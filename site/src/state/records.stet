@@ -13,3 +13,5 @@ pub live all_groups = group_orders(@town.orders, @town.contracts, @gap)
 pub live all_runs = find_runs(@all_groups, @town.limits)
 pub live standings = find_standings(@contracted, @all_runs)
 pub live uncontracted = @all_groups.flat_map(group => group.orders)
+
+pub fn set_gap(days: Gap) { @gap = days }

@@ -30,3 +30,17 @@
   small { color: inherit; font-weight: 400; opacity: 0.75 }
   i { position: absolute; bottom: 0; left: 0; height: 3px; background: currentColor; opacity: 0.4 }
 }
+
+.settings { display: flex; flex-wrap: wrap; align-items: center; gap: 0.2rem 0.8rem; font-size: 0.8rem }
+.settings .link:disabled { visibility: hidden }
+
+.gap {
+  display: flex;
+  align-items: center;
+  gap: 0.4rem;
+  margin-left: auto;
+  font: inherit;
+
+  input { width: 6.5rem }
+  span { min-width: 5.5rem; font-weight: 600 }
+}

@@ -40,5 +40,6 @@ svg { width: 100%; height: 4.75rem; box-shadow: 0 1px 0 var(--border) }
   gap: 0.3rem;
   margin: 0.15rem 0 0;
 
+  [aria-pressed="true"] { border-color: var(--tone-text); background: var(--tone-text); color: var(--card) }
   > :first-child { justify-self: end }
 }

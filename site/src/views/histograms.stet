@@ -1,10 +1,11 @@
 // One histogram for each limit, of the orders that come near it.
 import ../rules/bunching {
-  Bunching, band_count, band_percent, first_band, is_just_over, is_just_under, measure,
+  Bunching, band_count, band_percent, first_band, is_just_over, is_just_under, limit_band, measure,
 }
-import ../rules/filter { Filter }
+import ../rules/filter { Amounts, Filter }
 import ../rules/limits { Level }
 import ../rules/order { Order }
+import ../state/brush
 import ../state/focus
 import ../state/records
 
@@ -13,12 +14,14 @@ const band_width = 100.0 / F64(band_count)
 pub view Histograms() {
   // These follow the department but not the amounts, which are brushed on them.
   live by_department = Filter { department: focus.department }
-  live orders =
-    records.uncontracted.filter(order => @by_department.matches(order, records.town.limits))
+  live orders = records.uncontracted.filter(order => @by_department.matches(order, records.town))
 
   <section class="panel" aria-labelledby="bunching-title">
     <header>
       <h2 id="bunching-title">"Where amounts bunch"</h2>
+      <p class="hint">
+        "Orders without a contract, as a share of the limit on their date. Drag across the bars to brush."
+      </p>
     </header>
     <div class="three">
       for level in Level.all { <Histogram level={level} orders={@orders}/> }
@@ -34,16 +37,58 @@ view Histogram(level: Level, orders: List<Order>) {
       <strong>"{level.approver}’s limit"</strong>
       <span class="strength {@found.strength().name}">{@found.strength().label}</span>
     </figcaption>
-    <svg role="img" aria-label="Orders by their share of the {level.approver}’s limit">
+    <svg
+      class="brushable"
+      role="img"
+      aria-label="Orders by their share of the {level.approver}’s limit"
+      on.pointerdown={brush.begin(event)}
+      on.pointermove={brush.drag(event, (start_x, _) => bands_between(level, start_x, event))}
+      on.pointerup={if brush.finish(event) { brush.toggle(bands_between(level, event.x, event)) }}
+      on.pointercancel={brush.cancel()}
+    >
+      if brush.amounts is :bands(brushed, low, high) and brushed == level {
+        <rect
+          class="brushed"
+          x="{F64(low - first_band) * band_width}%"
+          width="{F64(high - low + 1) * band_width}%"
+          height="100%"
+        />
+      }
       <Bars found={@found}/>
       <line class="limit" x1="50%" x2="50%" y2="100%"/>
     </svg>
     <div class="axis" aria-hidden="true"><span>"50%"</span><b>"limit"</b><span>"150%"</span></div>
     <p class="sides">
-      <span>"{@found.just_under} just under"</span>
-      <span>"{@found.just_over} just over"</span>
+      <Side
+        bands={:bands(level, limit_band - 1, limit_band)}
+        label="{@found.just_under} just under"
+      />
+      <Side
+        bands={:bands(level, limit_band + 1, limit_band + 2)}
+        label="{@found.just_over} just over"
+      />
     </p>
   </figure>
+}
+
+fn bands_between(level: Level, start_x: F64, event: PointerEvent) -> Amounts {
+  (start, end) = (band_at(start_x / event.width), band_at(event.x / event.width))
+  :bands(level, min(start, end), max(start, end))
+}
+
+fn band_at(across: F64) -> Int {
+  first_band + (across * F64(band_count)).floor().to_int_clamped(0, band_count - 1)
+}
+
+view Side(bands: Amounts, label: Str) {
+  <button
+    class="small"
+    aria-pressed={brush.amounts == bands}
+    data-tip="Within 10% of the limit"
+    on.click={brush.toggle(bands)}
+  >
+    {label}
+  </button>
 }
 
 view Bars(found: Bunching) {

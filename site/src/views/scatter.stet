@@ -1,10 +1,13 @@
 // Every order by its date and amount, with the limits stepping across them.
+import ../rules/bunching { limit_band }
 import ../rules/limits { Level }
-import ../rules/order { Euros }
+import ../rules/order { Day, Euros }
+import ../rules/town { first_day, last_day }
+import ../state/brush
 import ../state/focus
 import ../state/records
 import ./marks { Legend, TimeAxis, tone }
-import ./scales { amount_depth, day_edge, day_middle }
+import ./scales { amount_at, amount_depth, day_edge, day_middle }
 import ./words
 
 const ticks: List<Euros> = [100, 1000, 10_000, 100_000]
@@ -13,6 +16,7 @@ pub view Scatter() {
   <section class="panel" aria-labelledby="scatter-title">
     <header>
       <h2 id="scatter-title">"Every order, and the limits of its day"</h2>
+      <p class="hint">"Drag up or down to brush amounts."</p>
     </header>
     <div class="frame">
       <div class="amount-axis" aria-hidden="true">
@@ -20,7 +24,17 @@ pub view Scatter() {
           <span style.top="{amount_depth(tick)}%">{words.short(tick)}</span>
         }
       </div>
-      <svg id="scatter" role="img" aria-label="Orders by date and net amount">
+      <svg
+        id="scatter"
+        class="brushable"
+        role="img"
+        aria-label="Orders by date and net amount"
+        on.pointerdown={brush.begin(event)}
+        on.pointermove={sweep(event)}
+        on.pointerup={_ = brush.finish(event)}
+        on.pointercancel={brush.cancel()}
+      >
+        <Brushed/>
         <LimitLines/>
         <Dots/>
         <LimitLabels/>
@@ -29,6 +43,41 @@ pub view Scatter() {
     </div>
     <Legend/>
   </section>
+}
+
+fn sweep(event: PointerEvent) {
+  brush.drag(event, (_, start_y) => {
+    start = amount_at(start_y / event.height * 100.0)
+    end = amount_at(event.y / event.height * 100.0)
+    :euros(min(start, end), max(start, end))
+  })
+}
+
+// A range of bands steps up and down with its limit.
+view Brushed() {
+  match brush.amounts {
+    :everything => {}
+    :euros(low, high) => <Stripe
+      from={first_day}
+      to={last_day}
+      low={low else 0}
+      high={high else 100_000}
+    />
+    :bands(level, low, high) => for period in records.town.periods() {
+      band = period.ladder.at(level).div(limit_band, :half_up)
+      <Stripe from={period.from} to={period.to} low={band * (low - 1)} high={band * high}/>
+    }
+  }
+}
+
+view Stripe(from: Day, to: Day, low: Euros, high: Euros) {
+  <rect
+    class="brushed"
+    x="{day_edge(from)}%"
+    y="{amount_depth(high)}%"
+    width="{day_edge(to + 1) - day_edge(from)}%"
+    height="{max(amount_depth(low) - amount_depth(high), 0.0)}%"
+  />
 }
 
 view Dots() {

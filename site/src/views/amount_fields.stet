@@ -1,0 +1,45 @@
+// The brushed amounts in words, with fields to set them exactly or without a pointer.
+import ../rules/bunching { band_percent }
+import ../rules/filter { Bound }
+import ../state/brush
+
+live bounds: (Bound?, Bound?) = if brush.amounts is :euros(low, high) {
+  (low, high)
+} else {
+  (none, none)
+}
+
+fn set_bounds(low: Bound?, high: Bound?) {
+  brush.choose(if low is none and high is none { :everything } else { :euros(low, high) })
+}
+
+pub view AmountFields() {
+  <div class="amounts">
+    if brush.amounts is :bands(level, first, last) {
+      <span id="bands" class="{level.name}">
+        "Over {(first - 1) * band_percent}% and up to {last * band_percent}% of the {level.approver}’s limit"
+      </span>
+    } else {
+      (low, high) = @bounds
+      "Net €"
+      <input
+        aria-label="Lowest net amount"
+        inputmode="decimal"
+        placeholder="any"
+        value={low}
+        on.change={set_bounds(value, @bounds.1)}
+      />
+      "to €"
+      <input
+        aria-label="Highest net amount"
+        inputmode="decimal"
+        placeholder="any"
+        value={high}
+        on.change={set_bounds(@bounds.0, value)}
+      />
+      if low is some(least) and high is some(most) and least > most {
+        <span class="danger" role="alert">"Put the lower amount first."</span>
+      }
+    }
+  </div>
+}

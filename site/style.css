@@ -7,6 +7,7 @@
   --font-size: 0.875rem;
   --radius: 6px;
   --paper: light-dark(#f5f2eb, #121110);
+  --highlight: light-dark(#ffe97a, #5e5318);
   --council: light-dark(#b4234a, #ff7d9b);
 }
 

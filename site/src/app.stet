@@ -4,6 +4,7 @@ import ./state/records
 import ./views/filter_bar { FilterBar }
 import ./views/histograms { Histograms }
 import ./views/scatter { Scatter }
+import ./views/timelines { Timelines }
 
 view Page() {
   <div class="desk" on.keydown.escape={brush.cancel()}>
@@ -19,6 +20,10 @@ view Page() {
       <FilterBar/>
       <Histograms/>
       <Scatter/>
+      <section class="panel">
+        <h2>"Supplier timelines"</h2>
+        <div><Timelines/></div>
+      </section>
     </main>
     <tooltips.Tooltips delay={100ms}/>
   </div>

@@ -1,6 +1,7 @@
 // The figures in the page tests were worked out apart from this program, from the first town's
 // orders.
 import test_tabs { css, open_tab }
+import ./steps { click_department }
 
 with test_tabs
 
@@ -32,11 +33,11 @@ test "a click on a department narrows the charts, and a second click undoes that
   expect tab.texts(css(".departments small")).join(", ")
     == "82 runs, 14 runs, 20 runs, 45 runs, 10 runs, 23 runs, 6 runs, 20 runs"
 
-  tab.click(css(".departments .name", text: "Parks"))
+  click_department(tab, "Parks")
   expect tab.count(css("#scatter .dot:not(.faded)")) == 129
   expect tab.texts(css(".histogram.treasurer .sides > *")) == ["0 just under", "3 just over"]
   expect tab.count(css(".strength", text: "No clear bunching")) == 3
 
-  tab.click(css(".departments .name", text: "Parks"))
+  click_department(tab, "Parks")
   expect tab.count(css("#scatter .dot:not(.faded)")) == 1108
 }

@@ -1,4 +1,5 @@
 import test_tabs { BrowserTab, css, open_tab }
+import ./steps { set_gap }
 
 with test_tabs
 
@@ -90,8 +91,8 @@ test "amounts can be typed, and a range that's backward says so" {
 
 test "the days between related orders decide how many runs there are" {
   tab = open_tab("/")
-  tab.type("Most days between related orders", "0")
+  set_gap(tab, 0)
   expect tab.texts(css("#summary strong")) == ["12 runs of small orders"]
-  tab.type("Most days between related orders", "14")
+  set_gap(tab, 14)
   expect tab.texts(css("#summary strong")) == ["95 runs of small orders"]
 }

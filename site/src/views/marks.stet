@@ -1,14 +1,36 @@
 // The pieces that the charts share.
 import time
 import ../rules/limits { Level }
+import ../rules/order { Order }
 import ../rules/standing { Standing }
 import ../rules/town { first_day }
-import ./scales { day_edge }
+import ../state/selection
+import ./scales { day_edge, day_middle }
 import ./words
 
 const quarters: List<time.Date> = List.filled_by(8, quarter => {
   time.Date.from_day_number(first_day).plus_months(3 * quarter) else panic("it's in the records")
 })
+
+// A click this many pixels from a dot still selects it, since the dots are small.
+const reach = 18.0
+
+// An order in a chart. `depth` is how far down it's drawn, as a percentage.
+pub data Spot { order: Order, depth: F64 }
+
+fn Spot.distance_to(self, event: PointerEvent) -> F64 {
+  across = day_middle(@order.day) / 100.0 * event.width - event.x
+  across.hypot(@depth / 100.0 * event.height - event.y)
+}
+
+pub fn select_nearest(spots: [Spot], event: PointerEvent) {
+  nearest = spots.min_by(spot => spot.distance_to(event)) else return
+  if nearest.distance_to(event) <= reach {
+    selection.select(nearest.order)
+  } else {
+    selection.clear()
+  }
+}
 
 // The class that colors an order.
 pub fn tone(standing: Standing) -> Literal {

@@ -16,6 +16,9 @@
 .dot.faded { opacity: 0.12 }
 .dot.contracted { fill: transparent; stroke: var(--tone) }
 
+.halo { fill: var(--highlight) }
+.revealed { fill: var(--tone); stroke: var(--foreground); stroke-width: 1.5 }
+
 .limit { stroke: var(--tone); stroke-width: 1.25 }
 
 .limit-label {

@@ -6,11 +6,14 @@ import ../rules/town { first_day, last_day }
 import ../state/brush
 import ../state/focus
 import ../state/records
-import ./marks { Legend, TimeAxis, tone }
+import ../state/selection
+import ./marks { Legend, Spot, TimeAxis, select_nearest, tone }
 import ./scales { amount_at, amount_depth, day_edge, day_middle }
 import ./words
 
 const ticks: List<Euros> = [100, 1000, 10_000, 100_000]
+
+live spots = records.town.orders.map(order => Spot { order, depth: amount_depth(order.net) })
 
 pub view Scatter() {
   <section class="panel" aria-labelledby="scatter-title">
@@ -31,13 +34,14 @@ pub view Scatter() {
         aria-label="Orders by date and net amount"
         on.pointerdown={brush.begin(event)}
         on.pointermove={sweep(event)}
-        on.pointerup={_ = brush.finish(event)}
+        on.pointerup={if brush.finish(event) { select_nearest(@spots, event) }}
         on.pointercancel={brush.cancel()}
       >
         <Brushed/>
         <LimitLines/>
         <Dots/>
         <LimitLabels/>
+        <Revealed/>
       </svg>
       <div class="under"><TimeAxis/></div>
     </div>
@@ -89,6 +93,23 @@ view Dots() {
       cy="{amount_depth(order.net)}%"
       r="2.5"
       data-order={order.id}
+      data-tip={words.describe(order)}
+    />
+  }
+}
+
+// The selected group is drawn again on top, so that no other dot covers it.
+view Revealed() {
+  for order in selection.orders {
+    <circle class="halo" cx="{day_middle(order.day)}%" cy="{amount_depth(order.net)}%" r="11"/>
+  }
+
+  for order in selection.orders {
+    <circle
+      class="revealed {tone(records.standings.of(order))}"
+      cx="{day_middle(order.day)}%"
+      cy="{amount_depth(order.net)}%"
+      r="4"
       data-tip={words.describe(order)}
     />
   }

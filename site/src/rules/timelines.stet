@@ -1,0 +1,98 @@
+// What the supplier timelines show, and what a selected order reveals.
+import ./contracts { is_under_contract }
+import ./filter { Filter }
+import ./groups { Gap, Group, are_related, are_whole, group_orders }
+import ./names { Supplier }
+import ./order { Euros, Order }
+import ./runs { Run, find_runs }
+import ./town { Town }
+
+// An order under a contract is in no group, so it's revealed by itself.
+pub fn revealed_by(selected: Order, groups: [Group]) -> Group {
+  claim result.orders.has(selected)
+  claim every gap: Gap {
+    every group in groups {
+      if are_whole(groups, gap) and group.orders.has(selected) { result == group }
+    }
+  }
+
+  groups.first_where(group => group.orders.has(selected)) else Group { orders: [selected] }
+}
+
+// No order that's related to a revealed one is left hidden.
+pub proof fn nothing_related_stays_hidden(
+  town: Town,
+  gap: Gap,
+  selected: Order,
+  seen: Order,
+  other: Order,
+) {
+  require town.orders.has(selected) and not is_under_contract(selected, town.contracts)
+  require town.orders.has(other) and not is_under_contract(other, town.contracts)
+  require are_related(seen, other, gap)
+  claim if revealed_by(selected, group_orders(town.orders, town.contracts, gap)) returns shown {
+    if shown.orders.has(seen) { shown.orders.has(other) }
+  }
+}
+
+// One supplier's timeline.
+pub data Lane {
+  key supplier: Supplier,
+  groups: List<Group>,
+  runs: List<Run>,
+  contracted: List<Order>,
+}
+
+pub fn Lane.total_in_runs(self) -> Euros { @runs.sum(run => run.total()) }
+
+spec fn is_drawn(group: Group, lanes: [Lane]) -> Bool {
+  any lane in lanes {
+    lane.supplier == group.first().supplier and lane.groups.has(group)
+  }
+}
+
+// The suppliers with the most money in runs come first, and those with nothing to show are left
+// out.
+pub fn find_lanes(town: Town, groups: [Group], filter: Filter, selected: Order?) -> List<Lane> {
+  // A group is drawn whole or not at all, and the selected one is drawn whatever the filter says.
+  claim every lane in result {
+    every group in lane.groups { groups.has(group) }
+  }
+
+  claim every group in groups {
+    if filter.touches(group, town) or (selected is some(order) and group.orders.has(order)) {
+      is_drawn(group, result)
+    }
+  }
+
+  shown = groups.filter(
+    group => group.orders.any(order => filter.matches(order, town) or selected == order)
+  )
+  contracted = town.orders.filter(
+    order => is_under_contract(order, town.contracts)
+      and (filter.matches(order, town) or selected == order)
+  )
+
+  var lanes = List<Lane>()
+  for at, supplier in Supplier.all {
+    invariant every group in shown {
+      if Int(group.first().supplier) < at { is_drawn(group, lanes) }
+    }
+
+    lane = lane_of(supplier, shown, contracted, town)
+    if not (lane.groups.is_empty() and lane.contracted.is_empty()) { lanes.push(lane) }
+  }
+
+  lanes.sort_by(lane => -lane.total_in_runs().units)
+  lanes
+}
+
+fn lane_of(supplier: Supplier, groups: [Group], contracted: [Order], town: Town) -> Lane {
+  own_groups = groups.filter(group => group.first().supplier == supplier)
+  Lane {
+    supplier,
+    runs: find_runs(own_groups, town.limits),
+    groups: own_groups,
+    contracted: contracted.filter(order => order.supplier == supplier),
+  }
+}

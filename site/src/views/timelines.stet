@@ -1,0 +1,121 @@
+// A lane for each supplier. Each order of a group is drawn a step above the one before, so that
+// orders a day apart don't cover each other, and a run stands up from the line.
+import ../rules/groups { Group }
+import ../rules/order { Order }
+import ../rules/timelines { Lane, find_lanes }
+import ../state/focus
+import ../state/records
+import ../state/selection
+import ./marks { Spot, TimeAxis, select_nearest, tone }
+import ./scales { day_edge, day_middle }
+import ./words
+
+// These are percentages of a lane's height.
+const baseline = 80.0
+const tallest_climb = 62.0
+const tallest_step = 18.0
+
+pub view Timelines() {
+  live lanes = find_lanes(records.town, records.all_groups, focus.filter, selection.order)
+
+  if @lanes.is_empty() {
+    <p class="empty">"No orders match these filters."</p>
+  } else {
+    <div class="lane axis">
+      <p class="hint">"Related orders stack up."</p>
+      <TimeAxis/>
+    </div>
+    for lane in @lanes { <LaneRow lane={lane}/> }
+  }
+}
+
+fn climb(group: Group) -> List<Spot> {
+  step = min(tallest_step, tallest_climb / F64(max(group.orders.size - 1, 1)))
+  List.filled_by(group.orders.size, at => Spot {
+    order: group.orders[at],
+    depth: baseline - F64(at) * step,
+  })
+}
+
+fn spots_in(lane: Lane) -> List<Spot> {
+  on_the_line = lane.contracted.map(order => Spot { order, depth: baseline })
+  (on_the_line + lane.groups.flat_map(climb)).sorted_by(spot => spot.order.day)
+}
+
+// A dot grows with its amount.
+fn radius(order: Order) -> F64 { (1.8 + F64(order.net.units).sqrt() / 330.0).clamp(2.0, 8.0) }
+
+view LaneRow(lane: Lane) {
+  live spots = spots_in(lane)
+  live selected_at = @spots.find_where(spot => selection.order == spot.order)
+
+  fn step(direction: Int) {
+    next = @selected_at.map(at => Int(at) + direction) else 0
+    if @spots.get(next) is some(spot) { selection.select(spot.order) }
+  }
+
+  <div class="lane supplier">
+    <div class="label">
+      <strong>{lane.supplier.label}</strong>
+      <small>
+        if lane.runs.is_empty() {
+          "No runs"
+        } else {
+          "{lane.runs.size.with_noun("run", "runs")} · {words.exact(lane.total_in_runs())}"
+        }
+      </small>
+    </div>
+    <svg
+      role="slider"
+      tabindex="0"
+      aria-valuemin="0"
+      aria-valuemax={@spots.size - 1}
+      aria-valuenow={@selected_at else 0}
+      aria-valuetext={
+        @selected_at.map(at => words.describe(@spots[at].order)) else "No order selected"
+      }
+      on.keydown.left.prevent={step(-1)}
+      on.keydown.right.prevent={step(1)}
+      aria-label="Orders to {lane.supplier.label} over time"
+      on.click={select_nearest(@spots, event)}
+    >
+      <line class="base" x2="100%" y1="{baseline}%" y2="{baseline}%"/>
+      for change in records.town.limits.changes key change.from {
+        <line class="change" x1="{day_edge(change.from)}%" x2="{day_edge(change.from)}%" y2="100%"/>
+      }
+      for group in lane.groups if group.orders.size > 1 key group.first().id {
+        <Thread group={group}/>
+      }
+      for spot in @spots key spot.order.id { <Bead spot={spot}/> }
+    </svg>
+  </div>
+}
+
+view Thread(group: Group) {
+  live spots = climb(group)
+
+  for at in 1..@spots.size {
+    (from, to) = (@spots[at - 1], @spots[at])
+    <line
+      class="thread"
+      class.revealed={selection.group == group}
+      x1="{day_middle(from.order.day)}%"
+      y1="{from.depth}%"
+      x2="{day_middle(to.order.day)}%"
+      y2="{to.depth}%"
+    />
+  }
+}
+
+view Bead(spot: Spot) {
+  <circle
+    class="bead {tone(records.standings.of(spot.order))}"
+    class.faded={not focus.matching_ids.has(spot.order.id)}
+    class.revealed={selection.orders.has(spot.order)}
+    cx="{day_middle(spot.order.day)}%"
+    cy="{spot.depth}%"
+    r={radius(spot.order)}
+    data-order={spot.order.id}
+    data-tip={words.describe(spot.order)}
+  />
+}

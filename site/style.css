@@ -34,8 +34,8 @@ line.change { stroke: var(--input); stroke-dasharray: 2 3 }
   border-radius: 10px;
   background: var(--card);
 
-  > header { display: flex; flex-wrap: wrap; align-items: center; justify-content: space-between; gap: 0.2rem 1rem }
-  h2 { font-family: var(--font-heading); font-size: 1.2rem }
+  > header { display: flex; flex-wrap: wrap; align-items: center; justify-content: space-between; gap: 0.2rem 1rem; margin: 0 }
+  h2 { margin: 0; font-family: var(--font-heading); font-size: 1.2rem }
 }
 
 .hint { margin: 0; color: var(--muted-foreground); font-size: 0.78rem }

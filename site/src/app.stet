@@ -3,6 +3,7 @@ import ./state/brush
 import ./state/records
 import ./views/filter_bar { FilterBar }
 import ./views/histograms { Histograms }
+import ./views/review_list { ReviewList }
 import ./views/scatter { Scatter }
 import ./views/timelines { Timelines }
 
@@ -25,6 +26,7 @@ view Page() {
         <div><Timelines/></div>
       </section>
     </main>
+    <aside aria-label="Review list"><ReviewList/></aside>
     <tooltips.Tooltips delay={100ms}/>
   </div>
 }

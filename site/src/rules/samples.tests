@@ -3,6 +3,7 @@ import ./contracts { Contract }
 import ./groups { Group }
 import ./limits { Change, Ladder, Limits }
 import ./order { Day, Order, Price }
+import ./runs { Run, find_run }
 import ./town { Town }
 
 // The limits rise on day 100, and the lower two fall again on day 200.
@@ -43,4 +44,8 @@ pub const sample_town = Town {
   limits: sample_limits,
   contracts: [sample_contract(500, 600)],
   orders: [],
+}
+
+pub fn sample_run(orders: [(Day, Price)]) -> Run {
+  find_run(sample_group(orders), sample_limits) else panic("these orders aren't a run")
 }

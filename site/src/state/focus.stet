@@ -10,6 +10,7 @@ pub live filter = Filter { department: @department, amounts: brush.amounts }
 pub live is_narrowed = @filter != Filter {}
 pub live matching = records.town.orders.filter(order => @filter.matches(order, records.town))
 pub live matching_ids = Set.of(@matching.map(order => order.id))
+pub live shown_runs = records.all_runs.filter(run => @filter.touches(run.group, records.town))
 
 pub fn toggle_department(clicked: Department?) {
   @department = if @department == clicked { none } else { clicked }

@@ -2,6 +2,7 @@
 import ../invent/invent { invent_town }
 import ../rules/contracts { is_under_contract }
 import ../rules/groups { Gap, group_orders }
+import ../rules/priority { rank }
 import ../rules/runs { find_runs }
 import ../rules/standing { find_standings }
 
@@ -10,7 +11,7 @@ pub var gap: Gap = 7
 pub live town = invent_town(0)
 pub live contracted = @town.orders.filter(order => is_under_contract(order, @town.contracts))
 pub live all_groups = group_orders(@town.orders, @town.contracts, @gap)
-pub live all_runs = find_runs(@all_groups, @town.limits)
+pub live all_runs = rank(find_runs(@all_groups, @town.limits), @town.limits)
 pub live standings = find_standings(@contracted, @all_runs)
 pub live uncontracted = @all_groups.flat_map(group => group.orders)
 

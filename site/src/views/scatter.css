@@ -9,7 +9,7 @@
   span { position: absolute; right: 0.5rem; translate: 0 -50% }
 }
 
-#scatter { width: 100%; height: 16rem; overflow: visible; box-shadow: -1px 1px 0 var(--border) }
+#scatter { width: 100%; height: 13.5rem; overflow: visible; box-shadow: -1px 1px 0 var(--border) }
 
 .dot { fill: var(--tone); opacity: 0.55 }
 .dot.in-run { opacity: 0.9 }

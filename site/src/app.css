@@ -1,17 +1,5 @@
-.desk { --side-width: clamp(22rem, 31vw, 34rem) }
-
-aside { background: var(--card) }
-
 @media (width >= 64rem) {
-  .desk { padding-right: var(--side-width) }
-
-  aside {
-    position: fixed;
-    inset: 0 0 0 auto;
-    width: var(--side-width);
-    overflow-y: auto;
-    border-left: 1px solid var(--border);
-  }
+  .desk { --side-width: clamp(26rem, 32vw, 34rem); padding-right: var(--side-width) }
 }
 
 main { display: grid; grid-template-columns: minmax(0, 1fr); align-content: start; gap: 0.75rem; padding: 1rem 1.25rem 2rem }

@@ -3,8 +3,8 @@ import ./state/brush
 import ./state/records
 import ./views/filter_bar { FilterBar }
 import ./views/histograms { Histograms }
-import ./views/review_list { ReviewList }
 import ./views/scatter { Scatter }
+import ./views/side { Side }
 import ./views/timelines { Timelines }
 
 view Page() {
@@ -26,7 +26,7 @@ view Page() {
         <div><Timelines/></div>
       </section>
     </main>
-    <aside aria-label="Review list"><ReviewList/></aside>
+    <Side/>
     <tooltips.Tooltips delay={100ms}/>
   </div>
 }

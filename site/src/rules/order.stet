@@ -1,3 +1,4 @@
+import fields
 import time
 import ./names { Department, Purpose, Supplier }
 
@@ -20,6 +21,8 @@ pub data Order {
   vat_percent: u8,
   is_urgent: Bool,
 }
+
+pub Order is fields.Fields
 
 // The amount with tax is only ever shown. Orders are judged by `net`.
 pub fn Order.gross(self) -> Euros {

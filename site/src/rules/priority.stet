@@ -3,11 +3,11 @@ import ./bunching { band_of, is_just_under }
 import ./limits { Level, Limits }
 import ./runs { Run }
 
-pub table Signal | label: Str            | most_points: Int {
-  near_limit     | "Close to a limit"    | 40
-  high_limit     | "Height of the limit" | 30
-  quick          | "Close in time"       | 15
-  one_buyer      | "One buyer"           | 15
+pub table Signal | most_points: Int {
+  near_limit     | 40
+  high_limit     | 30
+  quick          | 15
+  one_buyer      | 15
 }
 
 pub fn count_just_under(run: Run, limits: Limits) -> Size {

@@ -51,7 +51,7 @@ fn tipping_point(parts: [Order], level: Level, limits: Limits) -> Size? {
   none
 }
 
-fn run_at(group: Group, level: Level, limits: Limits) -> Run? {
+pub fn run_at(group: Group, level: Level, limits: Limits) -> Run? {
   claim (result is not none) == passes(group, level, limits)
 
   parts = group.orders.filter(order => limits.allows(order, level))

@@ -19,9 +19,14 @@ pub view ReviewList() {
   </div>
 }
 
+fn open_case(run: Run) {
+  selection.select(run.tipping_order())
+  Window.focus("close-case")
+}
+
 view Entry(run: Run) {
   <li>
-    <button class="entry plain {run.level.name}" on.click={selection.select(run.tipping_order())}>
+    <button id="run-{run.id()}" class="entry plain {run.level.name}" on.click={open_case(run)}>
       <span class="line">
         <strong>{run.group.first().supplier.label}</strong>
         <strong class="total">{words.exact(run.total())}</strong>

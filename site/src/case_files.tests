@@ -1,0 +1,96 @@
+import test_tabs { BrowserTab, css, open_tab }
+import ./steps { click_bead, click_department, set_gap }
+
+with test_tabs
+
+fn listed(tab: BrowserTab) -> Text {
+  tab.texts(css(".case-file .when small")).join(" ").replace("No. ", "")
+}
+
+test "an entry opens the orders behind it, and Back returns to that entry" {
+  tab = open_tab("/")
+  tab.click(css("#run-1283"))
+  expect tab.texts(css(".verdict")) == [
+    "2 orders each stayed within the Council’s limit, but add up to €22,972.02 before tax. They passed the limit of €12,500 on 24 Jul 2025.",
+  ]
+  expect listed(tab) == "1283 1291"
+  expect tab.texts(css(".net b")) == ["€11,320.00", "€11,652.02"]
+  expect tab.texts(css(".net small")) == ["€13,470.80 gross", "€13,865.90 gross"]
+  expect tab.texts(css(".judgment small")) == ["€1,180.00 under", "€847.98 under"]
+
+  tab.click("Back")
+  expect listed(tab) == "" and tab.is_focused(css("#run-1283"))
+}
+
+test "a case file says where its priority comes from" {
+  tab = open_tab("/")
+  tab.click(css("#run-1969"))
+  expect tab.texts(css(".evidence")) == [
+    "5 of 6 just under a limit",
+    "Passes the Council’s limit",
+    "6 orders in 21 days",
+    "5 of 6 from one buyer",
+  ]
+  expect tab.texts(css(".points")) == ["33 / 40", "30 / 30", "11 / 15", "12 / 15"]
+}
+
+test "a case file also shows a lower limit that the orders stay just under" {
+  tab = open_tab("/")
+  tab.click(css("#run-1969"))
+  expect tab.has_text(css(".verdict"), "6 of the orders get past the Treasurer’s €7,500")
+  expect tab.texts(css(".judgment span"))[1] == "€7,500"
+  expect tab.texts(css(".judgment small"))[1] == "€87.89 under"
+}
+
+test "the staircase steps with a limit that changes during the run" {
+  tab = open_tab("/")
+  tab.click(css("#run-1766"))
+  expect tab.texts(css(".staircase .limit")) == ["Limit €10,000", "Limit €7,500"]
+
+  chart = tab.bounding_box(css(".staircase svg"))
+  heights = tab.bounding_boxes(css(".staircase rect")).map(step => chart.y + chart.height - step.y)
+  expect heights.map(height => (height / heights[3] * 128.29).to_fixed(0))
+    == ["25", "50", "74", "128"]
+  expect tab.count(css(".staircase .past")) == 1
+}
+
+test "a case file lists the orders that don't match the filter, and those too large to count" {
+  tab = open_tab("/")
+  click_department(tab, "Parks")
+  tab.click(css("#run-1930"))
+  expect listed(tab) == "1930 1937 1938 1946"
+  expect tab.has_text(css(".verdict"), "add up to €46,505.10 before tax")
+  expect tab.has_text(css(".verdict"), "That leaves out 1 larger order")
+  expect tab.texts(css(".judgment small"))[1] == "€28,168.86 over"
+
+  set_gap(tab, 0)
+  expect listed(tab) == "1937 1938" and tab.has_text(css(".verdict"), "related, but aren’t a run")
+}
+
+test "a group that's longer than a table's usual page is listed whole" {
+  tab = open_tab("/")
+  set_gap(tab, 60)
+  tab.click(css("#run-1041"))
+  expect tab.count(css(".case-file .when")) == 58
+}
+
+test "an order under a contract is shown alone, with its contract" {
+  tab = open_tab("/")
+  click_bead(tab, 1003)
+  expect listed(tab) == "1003" and tab.texts(css(".judgment")) == ["Under contract"]
+  expect tab.has_text(
+    css(".verdict"),
+    "under contract RV-02, which runs from 1 Jan 2024 to 31 Dec 2027",
+  )
+}
+
+test "on a phone the page fits, and a case file opens as a sheet" {
+  tab = open_tab("/")
+  tab.resize(390, 800)
+  expect not tab.overflows_horizontally(css("html"))
+  tab.click(css("#run-1283"))
+  expect tab.is_visible(css("dialog .case-file")) and listed(tab) == "1283 1291"
+  expect not tab.overflows_horizontally(css("dialog .group-table"))
+  tab.press("escape")
+  expect listed(tab) == ""
+}

@@ -94,3 +94,13 @@ test "on a phone the page fits, and a case file opens as a sheet" {
   tab.press("escape")
   expect listed(tab) == ""
 }
+
+test "an entry and its case file give the innocent explanations that fit" {
+  tab = open_tab("/")
+  expect tab.texts(css("#run-1400 .perhaps"))[0].starts_with("Perhaps: an emergency")
+  tab.click(css("#run-1882"))
+  expect tab.texts(css(".explanations dt"))
+    == ["A contract had just ended", "Separate departments", "Separate sites"]
+  expect tab.has_text(css(".explanations"), "RV-03 ran out on 31 Jul 2026.")
+  expect tab.has_text(css(".explanations"), "3 departments placed these orders.")
+}

@@ -6,6 +6,17 @@ h2 { margin: 0; font-family: var(--font-heading); font-size: 1.4rem }
 
 .verdict { margin: 0; padding: 0.6rem 0.75rem; border-radius: 6px; background: color-mix(in srgb, var(--tone) 11%, transparent) }
 
+.explanations {
+  display: grid;
+  grid-template-columns: 1fr;
+  gap: 0.5rem;
+  margin: 0;
+
+  div { display: block; padding-left: 0.7rem; border-left: 2px solid var(--success-mark) }
+  dt { color: var(--foreground); font-weight: 600 }
+  dd { margin: 0; color: var(--muted-foreground) }
+}
+
 .signals {
   margin: 0;
   padding: 0;

@@ -1,10 +1,12 @@
 // Everything about the selected order's group.
+import ../rules/explanations { explain }
 import ../rules/groups { Group }
 import ../rules/limits { Level }
 import ../rules/priority { Signal, count_just_under, most_by_one_buyer, score }
 import ../rules/runs { Run, run_at }
 import ../state/records
 import ../state/selection
+import ./advice { advise }
 import ./group_table { GroupTable }
 import ./staircase { Staircase }
 import ./words
@@ -19,6 +21,7 @@ pub view CaseFile(group: Group) {
       <Finding run={run}/>
       <Staircase run={run}/>
       <GroupTable group={group} level={run.level}/>
+      <Explanations run={run}/>
       <Priority run={run}/>
     } else {
       <NoFinding group={group}/>
@@ -54,6 +57,15 @@ view NoFinding(group: Group) {
       "These {group.orders.size} orders are related, but aren’t a run. At each limit, those that stay within it alone also stay within it together."
     }
   </p>
+}
+
+view Explanations(run: Run) {
+  <h3>"Possible innocent explanations"</h3>
+  <dl class="explanations">
+    for at, found in explain(run, records.town).map(advise) key at {
+      <div><dt>{found.title}</dt><dd>{found.detail}</dd></div>
+    }
+  </dl>
 }
 
 view Priority(run: Run) {

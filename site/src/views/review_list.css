@@ -20,6 +20,7 @@ li { margin: 0 }
 }
 
 .line { display: flex; justify-content: space-between; gap: 0.5rem }
+.perhaps { color: var(--success) }
 
 .slices {
   position: relative;

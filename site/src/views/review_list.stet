@@ -1,8 +1,10 @@
+import ../rules/explanations { explain }
 import ../rules/priority { score }
 import ../rules/runs { Run }
 import ../state/focus
 import ../state/records
 import ../state/selection
+import ./advice { advise }
 import ./words
 
 pub view ReviewList() {
@@ -40,6 +42,9 @@ view Entry(run: Run) {
       <Slices run={run}/>
       <span class="hint finding">
         "{run.parts.size} orders in {run.days().with_noun("day", "days")} pass the {run.level.approver}’s {words.short(run.limit(records.town.limits))}"
+      </span>
+      <span class="hint perhaps">
+        "Perhaps: {explain(run, records.town).map(it => advise(it).title.lower_ascii()).join(", ")}"
       </span>
     </button>
   </li>

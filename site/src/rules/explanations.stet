@@ -1,0 +1,85 @@
+// The innocent explanations that a run's own orders suggest. None of them clears a run, or changes
+// its priority. That's for the officer to decide.
+import time
+import ./contracts { Contract }
+import ./order { Day, Euros, Order }
+import ./runs { Run }
+import ./town { Town }
+
+// A contract that ended or began this many days from a run may have something to do with it.
+const days_near_contract = 90
+
+pub type Explanation =
+  | emergency(urgent: Size)
+  | contract_ended(Contract)
+  | contract_coming(Contract)
+  | limit_changed(on: Day)
+  | follow_up(larger: Order)
+  | fixed_price(price: Euros, times: Size)
+  | separate_departments(Size)
+  | separate_sites(Size)
+  | two_budget_years
+  | barely_over(by: Euros)
+  | unforeseen
+
+// The most specific come first.
+pub fn explain(run: Run, town: Town) -> List<Explanation> {
+  // Nobody goes on the review list without something that could speak for them.
+  claim not result.is_empty()
+
+  var found = from_circumstances(run, town) + from_orders(run)
+  limit = run.limit(town.limits)
+  if run.total() * 10 <= limit * 11 { found.push(:barely_over(run.total() - limit)) }
+  if found.size < 2 { found.push(:unforeseen) }
+  found
+}
+
+fn from_circumstances(run: Run, town: Town) -> List<Explanation> {
+  (first, last) = (run.parts[0], run.parts[run.parts.size - 1])
+  var found = List<Explanation>()
+
+  urgent = run.parts.count(order => order.is_urgent)
+  if urgent > 0 { found.push(:emergency(urgent)) }
+
+  for contract in town.contracts.filter(it => it.is_for(first)) {
+    if 0 < first.day - contract.last_day <= days_near_contract {
+      found.push(:contract_ended(contract))
+    }
+
+    if 0 < contract.first_day - last.day <= days_near_contract {
+      found.push(:contract_coming(contract))
+    }
+  }
+
+  for change in town.limits.changes {
+    if first.day < change.from <= last.day
+        and change.ladder.at(run.level) != town.limits.on(change.from - 1, run.level) {
+      found.push(:limit_changed(change.from))
+    }
+  }
+
+  if year(first.day) != year(last.day) { found.push(:two_budget_years) }
+  found
+}
+
+fn from_orders(run: Run) -> List<Explanation> {
+  var found = List<Explanation>()
+  if run.group.orders.first_where(order => not run.parts.has(order)) is some(larger) {
+    found.push(:follow_up(larger))
+  }
+
+  if run.parts.first_where(order => times_priced(run, order.net) >= 3) is some(repeated) {
+    found.push(:fixed_price(repeated.net, times_priced(run, repeated.net)))
+  }
+
+  departments = Set.of(run.parts.map(order => order.department)).size
+  if departments > 1 { found.push(:separate_departments(departments)) }
+
+  sites = Set.of(run.parts.map(order => order.site)).size
+  if sites > 1 { found.push(:separate_sites(sites)) }
+  found
+}
+
+fn times_priced(run: Run, price: Euros) -> Size { run.parts.count(order => order.net == price) }
+
+fn year(day: Day) -> Int { time.Date.from_day_number(day).year }

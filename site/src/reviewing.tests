@@ -1,7 +1,15 @@
-import test_tabs { css, open_tab }
-import ./steps { click_department }
+import test_tabs { BrowserTab, css, open_tab, wait }
+import ./steps { click_department, set_gap }
 
 with test_tabs
+
+fn totals(tab: BrowserTab, list: Str) -> List<Text> { tab.texts(css("#{list} .total")) }
+
+fn decide(tab: BrowserTab, run_id: Int, verdict: Str) {
+  tab.click(css("#run-{run_id}"))
+  tab.click(verdict)
+  tab.click("Back")
+}
 
 test "the review list has every run, with the most pressing first" {
   tab = open_tab("/")
@@ -20,4 +28,76 @@ test "a filter shortens the list, and leaves each run its whole total" {
     == ["€12,539.90", "€4,503.03", "€9,506.54", "€8,592.69", "€2,047.54", "€2,770.43"]
   tab.click("0 just under")
   expect tab.is_visible("No run has an order that matches these filters.")
+}
+
+test "a decision uses up one of the month's reviews, however often it's clicked" {
+  tab = open_tab("/")
+  tab.type("Reviews a month", "2")
+  expect totals(tab, "this-month") == ["€22,972.02", "€7,718.89"]
+
+  tab.click(css("#run-1969"))
+  tab.double_click("Explained")
+  tab.click("Referred to audit")
+  tab.click("Back")
+  expect totals(tab, "this-month") == ["€22,972.02"] and totals(tab, "reviewed") == ["€40,825.69"]
+  expect tab.has_text(css("#reviewed .badge"), "Referred to audit on")
+  expect totals(tab, "waiting").size == 80
+
+  // A filter that hides the reviewed run doesn't give its place back.
+  click_department(tab, "Fire brigade")
+  expect totals(tab, "this-month") == ["€12,539.90"]
+
+  tab.click("Clear filters")
+  decide(tab, 1969, "Reopen")
+  expect totals(tab, "this-month").size == 2 and totals(tab, "reviewed").is_empty()
+}
+
+test "decisions are kept, and a new month has room again" {
+  tab = open_tab("/")
+  tab.type("Reviews a month", "1")
+  decide(tab, 1283, "Explained")
+  expect totals(tab, "this-month").is_empty()
+  expect tab.texts(css("#progress")) == ["1 done this month. The rest can wait for the next."]
+
+  tab.close()
+  wait(24h * 31)
+  later = open_tab("/")
+  expect totals(later, "this-month") == ["€7,718.89"]
+    and totals(later, "reviewed") == ["€22,972.02"]
+}
+
+test "a half-written note stays with its own run, through a reload" {
+  tab = open_tab("/")
+  tab.click(css("#run-1283"))
+  tab.type("Note", "Asked Dietrich for the")
+  tab.reload()
+  tab.click(css("#run-1111"))
+  expect tab.value("Note") == ""
+  tab.click("Back")
+  tab.click(css("#run-1283"))
+  tab.click("Explained")
+  expect tab.value("Note") == "Asked Dietrich for the"
+}
+
+test "a decision doesn't clear orders that join the group later" {
+  tab = open_tab("/")
+  set_gap(tab, 5)
+  decide(tab, 1979, "Explained")
+  set_gap(tab, 7)
+  expect totals(tab, "reviewed").is_empty()
+  tab.click(css("#run-1969"))
+  expect tab.has_text(css(".earlier"), "in a group of 5.")
+  tab.click("Back")
+  set_gap(tab, 5)
+  expect totals(tab, "reviewed") == ["€36,951.03"]
+}
+
+test "two tabs keep each other's decisions" {
+  (one, other) = (open_tab("/"), open_tab("/"))
+  one.click(css("#run-1283"))
+  other.click(css("#run-1111"))
+  one.click("Explained")
+  other.click("Referred to audit")
+  one.click("Back")
+  expect totals(one, "reviewed") == ["€22,972.02", "€7,718.89"]
 }

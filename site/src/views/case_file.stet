@@ -7,6 +7,7 @@ import ../rules/runs { Run, run_at }
 import ../state/records
 import ../state/selection
 import ./advice { advise }
+import ./decision_form { DecisionForm, EarlierReviews }
 import ./group_table { GroupTable }
 import ./staircase { Staircase }
 import ./words
@@ -17,6 +18,7 @@ pub view CaseFile(group: Group) {
       <h2>{group.first().supplier.label}</h2>
       <p>"{group.first().purpose.label} · {words.dates(group.first().day, group.last().day)}"</p>
     </hgroup>
+    <EarlierReviews group={group}/>
     if selection.run is some(run) {
       <Finding run={run}/>
       <Staircase run={run}/>
@@ -28,6 +30,7 @@ pub view CaseFile(group: Group) {
       <GroupTable group={group} level={none}/>
     }
   </article>
+  if selection.run is not none { <DecisionForm group={group}/> }
 }
 
 view Finding(run: Run) {

@@ -5,6 +5,17 @@ h2 { margin: 0; font-family: var(--font-heading); font-size: 1.4rem }
 ol { display: grid; gap: 0.4rem; margin: 0; padding: 0; list-style: none }
 li { margin: 0 }
 
+h3 { margin: 0.5rem 0 -0.1rem; color: var(--muted-foreground); font-size: 0.72rem; letter-spacing: 0.06em; text-transform: uppercase }
+
+.capacity {
+  label { display: flex; align-items: center; gap: 0.6rem; font: inherit; white-space: nowrap }
+  input { flex: 1; min-width: 0 }
+  strong { min-width: 5rem; text-align: end }
+}
+
+#this-month .entry { border-color: color-mix(in srgb, var(--tone) 45%, transparent); box-shadow: 0 1px 4px #0001 }
+:is(#waiting, #reviewed) .slices i { opacity: 0.45 }
+
 .entry {
   display: grid;
   justify-content: stretch;

@@ -3,8 +3,10 @@ import ../rules/priority { score }
 import ../rules/runs { Run }
 import ../state/focus
 import ../state/records
+import ../state/reviews
 import ../state/selection
 import ./advice { advise }
+import ./decision_form { Stamp }
 import ./words
 
 pub view ReviewList() {
@@ -12,13 +14,49 @@ pub view ReviewList() {
     <header>
       <h2>"Review list"</h2>
     </header>
+    <Capacity/>
     if focus.shown_runs.is_empty() {
       <p class="empty">"No run has an order that matches these filters."</p>
     }
-    <ol>
-      for run in focus.shown_runs key run.id() { <Entry run={run}/> }
-    </ol>
+    <Entries id="this-month" title="To review this month" runs={reviews.plan.this_month}/>
+    <Entries id="reviewed" title="Reviewed" runs={reviews.plan.reviewed}/>
+    <Entries id="waiting" title="Waiting" runs={reviews.plan.waiting}/>
   </div>
+}
+
+view Capacity() {
+  live done = reviews.book.done_in_month(reviews.today)
+
+  <div class="capacity">
+    <label>
+      "I can review"
+      <input
+        type="range"
+        aria-label="Reviews a month"
+        min="1"
+        max="12"
+        value={reviews.book.reviews_a_month}
+        on.input={reviews.set_capacity(value)}
+      />
+      <strong>"{reviews.book.reviews_a_month} a month"</strong>
+    </label>
+    <p id="progress" class="hint" role="status">
+      "{@done} done this month. "
+      if @done >= reviews.book.reviews_a_month {
+        "The rest can wait for the next."
+      } else {
+        "A run is a reason to ask, and not proof of anything."
+      }
+    </p>
+  </div>
+}
+
+view Entries(id: HtmlName, title: Str, runs: List<Run>) {
+  if runs.is_empty() { return }
+  <h3>"{title} · {runs.size}"</h3>
+  <ol id={id}>
+    for run in runs key run.id() { <Entry run={run}/> }
+  </ol>
 }
 
 fn open_case(run: Run) {
@@ -46,6 +84,9 @@ view Entry(run: Run) {
       <span class="hint perhaps">
         "Perhaps: {explain(run, records.town).map(it => advise(it).title.lower_ascii()).join(", ")}"
       </span>
+      if reviews.book.review_of(run.group).decision is some(made) {
+        <span><Stamp decision={made}/></span>
+      }
     </button>
   </li>
 }

@@ -1,0 +1,54 @@
+import ../rules/groups { Group }
+import ../rules/logbook { Decision, Verdict }
+import ../state/reviews
+import ./words
+
+// The note is saved as it's typed, so that leaving the case never loses it.
+pub view DecisionForm(group: Group) {
+  live review = reviews.book.review_of(group)
+
+  <div class="decision" tabindex="-1">
+    <textarea
+      aria-label="Note"
+      rows="1"
+      placeholder="Note what you asked, and what you heard"
+      value={@review.note}
+      on.input={reviews.write_note(group, value)}
+    ></textarea>
+    <div class="row">
+      for verdict in Verdict.all {
+        is_chosen = @review.decision?.verdict == verdict
+        <button
+          class="{verdict.name}"
+          aria-pressed={is_chosen}
+          on.click={if not is_chosen { reviews.decide(group, verdict) }}
+        >
+          {verdict.label}
+        </button>
+      }
+      if @review.decision is not none {
+        <button class="link end" on.click={reviews.decide(group, none)}>"Reopen"</button>
+      }
+    </div>
+  </div>
+}
+
+pub view EarlierReviews(group: Group) {
+  for at, review in reviews.book.overlapping(group) key at {
+    <p class="earlier hint">
+      "You looked at some of these orders in a group of {review.order_ids.size}. "
+      if review.decision is some(made) { <Stamp decision={made}/> }
+      " {review.note}"
+    </p>
+  }
+}
+
+pub view Stamp(decision: Decision) {
+  <span
+    class="badge"
+    class.success={decision.verdict == :explained}
+    class.danger={decision.verdict == :referred}
+  >
+    "{decision.verdict.label} on {words.date(decision.on.day_number())}"
+  </span>
+}

@@ -26,6 +26,7 @@ html, body { background: var(--paper); font-variant-numeric: tabular-nums lining
 line.change { stroke: var(--input); stroke-dasharray: 2 3 }
 
 .panel {
+  --background: var(--card);
   display: grid;
   grid-template-columns: minmax(0, 1fr);
   gap: 0.6rem;

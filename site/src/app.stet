@@ -1,8 +1,11 @@
+import widgets/tabs
 import widgets/tooltips
 import ./state/brush
 import ./state/records
 import ./views/filter_bar { FilterBar }
 import ./views/histograms { Histograms }
+import ./views/order_book { OrderBook }
+import ./views/rule_book { RuleBook }
 import ./views/scatter { Scatter }
 import ./views/side { Side }
 import ./views/timelines { Timelines }
@@ -21,12 +24,38 @@ view Page() {
       <FilterBar/>
       <Histograms/>
       <Scatter/>
-      <section class="panel">
-        <h2>"Supplier timelines"</h2>
-        <div><Timelines/></div>
-      </section>
+      <Details/>
     </main>
     <Side/>
     <tooltips.Tooltips delay={100ms}/>
   </div>
+}
+
+table Detail | label: Str {
+  timelines  | "Supplier timelines"
+  orders     | "Orders"
+  rules      | "Limits and contracts"
+}
+
+view Details() {
+  var shown = Detail.timelines
+
+  <section class="panel" aria-label="Details">
+    <tabs.Tabs
+      id="details"
+      aria-label="Details"
+      items={Detail.all}
+      selected={@shown}
+      on.select={@shown = value}
+    >
+      view label(detail) { {detail.label} }
+    </tabs.Tabs>
+    <tabs.Panel id="details">
+      match @shown {
+        :timelines => <Timelines/>
+        :orders => <OrderBook/>
+        :rules => <RuleBook/>
+      }
+    </tabs.Panel>
+  </section>
 }

@@ -1,6 +1,6 @@
 // The figures in the page tests were worked out apart from this program, from the first town's
 // orders.
-import test_tabs { css, open_tab }
+import test_tabs { css, open_tab, wait }
 import ./steps { click_department }
 
 with test_tabs
@@ -40,4 +40,29 @@ test "a click on a department narrows the charts, and a second click undoes that
 
   click_department(tab, "Parks")
   expect tab.count(css("#scatter .dot:not(.faded)")) == 1108
+}
+
+test "an order that's found in the table reveals its whole group" {
+  tab = open_tab("/")
+  tab.click("Orders")
+  tab.type(css("input[type=search]"), "kessler 1733")
+  wait(1s)
+  expect tab.texts(css("#order-book td")) == [
+    "1733", "4 May 2026", "Kessler Tiefbau", "Road repairs", "Public works", "€17,797.35",
+    "Treasurer",
+  ]
+  tab.click("Show order 1733")
+  expect tab.texts(css(".case-file .when small"))
+    == ["No. 1718", "No. 1728", "No. 1733", "No. 1738"]
+}
+
+test "the town's limits and contracts are listed" {
+  tab = open_tab("/")
+  tab.click("Limits and contracts")
+  expect tab.texts(css("#limits td")).chunks(4).map(row => row.join(" ")) == [
+    "1 Jan 2025 to 31 Aug 2025 €1,000.00 €4,000.00 €12,500.00",
+    "1 Sep 2025 to 31 May 2026 €2,500.00 €10,000.00 €35,000.00",
+    "1 Jun 2026 to 31 Dec 2026 €2,000.00 €7,500.00 €25,000.00",
+  ]
+  expect tab.texts(css("#contracts td:last-child")) == ["116", "115", "90", "70"]
 }

@@ -1,0 +1,68 @@
+// The orders that match the filters, to search and sort.
+import fields
+import time
+import extra/data_table { DataTable, column }
+import ../rules/order { Order }
+import ../state/focus
+import ../state/records
+import ../state/selection
+import ./marks { tone }
+import ./words
+
+data OrderRow {
+  order: Order,
+  date: time.Date,
+  supplier: Text,
+  purpose: Text,
+  department: Text,
+  approval: Text,
+}
+
+OrderRow is fields.Fields
+
+fn row_for(order: Order) -> OrderRow {
+  OrderRow {
+    order,
+    date: time.Date.from_day_number(order.day),
+    supplier: order.supplier.label,
+    purpose: order.purpose.label,
+    department: order.department.label,
+    approval: words.approval(order, records.town),
+  }
+}
+
+pub view OrderBook() {
+  live columns = [
+    column("order.id", "No."),
+    column("date", "Date", searchable: false),
+    column("supplier", "Supplier"),
+    column("purpose", "Purpose"),
+    column("department", "Department"),
+    column("order.net", "Net"),
+    column("approval", "Approval", filter: true),
+  ]
+  live rows = focus.matching.map(order => row_for(order))
+  live table = data_table.table(@rows, row => "{row.order.id}", @columns, default_sort: "order.id")
+
+  <DataTable table={@table} label="Orders" id="order-book">
+    view cell(row, field) {
+      match field {
+        "order.id" => <OrderButton order={row.order}/>
+        "date" => "{words.date(row.order.day)}"
+        "order.net" => "{words.exact(row.order.net)}"
+        else => "{@table.cell_text(row, field)}"
+      }
+    }
+  </DataTable>
+}
+
+view OrderButton(order: Order) {
+  <button
+    class="link"
+    class.revealed={selection.orders.has(order)}
+    aria-label="Show order {order.id}"
+    on.click={selection.select(order)}
+  >
+    <i class="swatch {tone(records.standings.of(order))}"></i>"{order.id}"
+  </button>
+}

@@ -1,0 +1,61 @@
+// The town's limits and contracts.
+import fields
+import extra/data_table { Column, column }
+import ../rules/limits { Level }
+import ../state/records
+import ./words
+
+data LimitRow { in_force: Text, head: Text, treasurer: Text, council: Text }
+data ContractRow { number: Text, supplier: Text, purpose: Text, in_force: Text, orders: Int }
+
+LimitRow is fields.Fields
+ContractRow is fields.Fields
+
+pub view RuleBook() {
+  <div class="stack">
+    <p class="hint">
+      "An order needs a signature if its amount before tax is over the limit on its date. One that’s exactly at the limit doesn’t."
+    </p>
+    <LimitTable/>
+    <p class="hint">
+      "While a framework contract is in force, its supplier’s orders for its purpose never count as split purchases."
+    </p>
+    <ContractTable/>
+  </div>
+}
+
+view LimitTable() {
+  live columns: List<Column> = [column("in_force", "In force", sortable: false)]
+    + Level.all.map(level => column(level.name, level.approver, sortable: false, numeric: true))
+  live rows = records.town.periods().map(period => LimitRow {
+    in_force: words.dates(period.from, period.to),
+    head: words.exact(period.ladder.head),
+    treasurer: words.exact(period.ladder.treasurer),
+    council: words.exact(period.ladder.council),
+  })
+
+  live table = data_table.table(@rows, row => row.in_force, @columns)
+
+  <data_table.Table table={@table} label="Approval limits" id="limits"/>
+}
+
+view ContractTable() {
+  live columns = [
+    column("number", "Contract"),
+    column("supplier", "Supplier"),
+    column("purpose", "Purpose"),
+    column("in_force", "In force", sortable: false),
+    column("orders", "Orders"),
+  ]
+  live rows = records.town.contracts.map(contract => ContractRow {
+    number: contract.number,
+    supplier: contract.supplier.label,
+    purpose: contract.purpose.label,
+    in_force: words.dates(contract.first_day, contract.last_day),
+    orders: records.town.orders.count(order => contract.covers(order)),
+  })
+
+  live table = data_table.table(@rows, row => row.number, @columns)
+
+  <data_table.Table table={@table} label="Contracts" id="contracts"/>
+}

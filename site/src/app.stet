@@ -1,9 +1,9 @@
 import widgets/tabs
 import widgets/tooltips
 import ./state/brush
-import ./state/records
 import ./views/filter_bar { FilterBar }
 import ./views/histograms { Histograms }
+import ./views/masthead { Masthead }
 import ./views/order_book { OrderBook }
 import ./views/rule_book { RuleBook }
 import ./views/scatter { Scatter }
@@ -13,14 +13,7 @@ import ./views/timelines { Timelines }
 view Page() {
   <div class="desk" on.keydown.escape={brush.cancel()}>
     <main>
-      <header class="masthead">
-        <h1>"Orders " <span>"Under the Limit"</span></h1>
-        <p id="summary">
-          "{records.town.name} placed {records.town.orders.size.with_commas()} orders in 2025 and 2026. "
-          <strong>"{records.all_runs.size.with_noun("run", "runs")} of small orders"</strong>
-          " went past an approval limit that none of them passed alone. The town and its orders are invented."
-        </p>
-      </header>
+      <Masthead/>
       <FilterBar/>
       <Histograms/>
       <Scatter/>

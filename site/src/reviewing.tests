@@ -101,3 +101,27 @@ test "two tabs keep each other's decisions" {
   one.click("Back")
   expect totals(one, "reviewed") == ["€22,972.02", "€7,718.89"]
 }
+
+test "each town has its own orders and decisions, and the choice is kept" {
+  tab = open_tab("/")
+  decide(tab, 1283, "Explained")
+  tab.click(css("#run-1111"))
+  expect tab.count(css(".case-file")) == 1
+  tab.type("Invented town", "Falkenrode")
+  expect tab.count(css(".case-file")) == 0
+
+  tab.reload()
+  expect tab.has_text(css("#summary"), "Falkenrode placed 1,074 orders")
+  expect totals(tab, "this-month").size == 4 and totals(tab, "reviewed").is_empty()
+
+  tab.type("Invented town", "Lindenbrück")
+  expect totals(tab, "reviewed") == ["€22,972.02"]
+}
+
+test "saved settings that make no sense are ignored" {
+  tab = open_tab("/")
+  tab.store(:local, "settings", `{"town_number":99,"gap":-1}`)
+  tab.store(:local, "logbooks", "not a logbook")
+  tab.reload()
+  expect tab.count(css(".entry")) == 82
+}

@@ -5,12 +5,19 @@ import ../rules/runs { find_run }
 import ../rules/timelines { revealed_by }
 import ./records
 
-pub var order: Order? = none
+var clicked: Order? = none
+
+// The town may have been changed since the click, even in another tab.
+pub live order: Order? = if @clicked is some(it) and records.town.orders.has(it) {
+  it
+} else {
+  none
+}
 
 pub live group = @order.map(selected => revealed_by(selected, records.all_groups))
 pub live orders: List<Order> = @group?.orders else []
 pub live run = if @group is some(revealed) { find_run(revealed, records.town.limits) } else { none }
 
-pub fn select(clicked: Order) { @order = clicked }
+pub fn select(chosen: Order) { @clicked = chosen }
 
-pub fn clear() { @order = none }
+pub fn clear() { @clicked = none }

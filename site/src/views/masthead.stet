@@ -1,0 +1,21 @@
+import ../invent/invent { town_names }
+import ../state/records
+
+pub view Masthead() {
+  <header class="masthead">
+    <h1>"Orders " <span>"Under the Limit"</span></h1>
+    <div class="row">
+      <label>
+        "Invented town"
+        <select value={records.town_number} on.change={records.visit(value)}>
+          for number, name in town_names key number { <option value={number}>{name}</option> }
+        </select>
+      </label>
+    </div>
+    <p id="summary">
+      "{records.town.name} placed {records.town.orders.size.with_commas()} orders in 2025 and 2026. "
+      <strong>"{records.all_runs.size.with_noun("run", "runs")} of small orders"</strong>
+      " add up to more than an approval limit."
+    </p>
+  </header>
+}

@@ -1,3 +1,4 @@
+import csv
 import test_tabs { BrowserTab, css, open_tab, wait }
 import ./steps { click_department, set_gap }
 
@@ -124,4 +125,24 @@ test "saved settings that make no sense are ignored" {
   tab.store(:local, "logbooks", "not a logbook")
   tab.reload()
   expect tab.count(css(".entry")) == 82
+}
+
+test "the download has the list as it's shown, with every order behind it" {
+  tab = open_tab("/")
+  click_department(tab, "Public works")
+  tab.click(css("#run-1930"))
+  tab.type("Note", "Two streets, one quote")
+  tab.click("Referred to audit")
+  tab.click("Back")
+  tab.click("Download CSV")
+
+  rows = csv.rows(tab.downloads()[0].text(), ',').map(row => row.join("|"))
+  expect rows.size == 1 + 49
+  expect rows[1]
+    == "This month|1283|97|Kessler Tiefbau|Road repairs|Council|22972.02|A need that grew||1283|2025-07-21|Public works|U. Dietrich|11320.00|12500.00|yes"
+  expect rows.count(
+    row => row.starts_with("Referred to audit|1930|") and row.contains("|Two streets, one quote|")
+  ) == 4
+  expect rows.any(row => row.ends_with("|53168.86|25000.00|no"))
+  expect rows[rows.size - 1].starts_with("Waiting|")
 }

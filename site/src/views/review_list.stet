@@ -1,3 +1,5 @@
+import browser
+import icons { Icon }
 import ../rules/explanations { explain }
 import ../rules/priority { score }
 import ../rules/runs { Run }
@@ -7,12 +9,16 @@ import ../state/reviews
 import ../state/selection
 import ./advice { advise }
 import ./decision_form { Stamp }
+import ./spreadsheet
 import ./words
 
 pub view ReviewList() {
   <div class="review-list">
     <header>
       <h2>"Review list"</h2>
+      <button class="ghost small" disabled={focus.shown_runs.is_empty()} on.click={download()}>
+        <Icon name={icons.download}/>"Download CSV"
+      </button>
     </header>
     <Capacity/>
     if focus.shown_runs.is_empty() {
@@ -22,6 +28,11 @@ pub view ReviewList() {
     <Entries id="reviewed" title="Reviewed" runs={reviews.plan.reviewed}/>
     <Entries id="waiting" title="Waiting" runs={reviews.plan.waiting}/>
   </div>
+}
+
+fn download() {
+  text = spreadsheet.write(reviews.plan, reviews.book, records.town)
+  Files.download(File([text], "review-list.csv"))
 }
 
 view Capacity() {

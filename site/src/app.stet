@@ -1,25 +1,45 @@
+import widgets/shortcuts
 import widgets/tabs
 import widgets/tooltips
 import ./state/brush
+import ./state/selection
 import ./views/filter_bar { FilterBar }
+import ./views/help { Help, Shortcut, commands }
 import ./views/histograms { Histograms }
 import ./views/masthead { Masthead }
 import ./views/order_book { OrderBook }
 import ./views/rule_book { RuleBook }
 import ./views/scatter { Scatter }
-import ./views/side { Side }
+import ./views/side { Side, close_case }
 import ./views/timelines { Timelines }
 
+var shows_help = false
+
+fn run_shortcut(shortcut: Shortcut) {
+  match shortcut {
+    :next_run => selection.step(1)
+    :previous_run => selection.step(-1)
+    :back => if brush.is_pressed { brush.cancel() } else { close_case() }
+    :help => @shows_help = true
+  }
+}
+
 view Page() {
-  <div class="desk" on.keydown.escape={brush.cancel()}>
+  var keys = shortcuts.Listener()
+
+  <div
+    class="desk"
+    on.keydown={if @keys.press(event, commands) is some(shortcut) { run_shortcut(shortcut) }}
+  >
     <main>
-      <Masthead/>
+      <Masthead on.help={@shows_help = true}/>
       <FilterBar/>
       <Histograms/>
       <Scatter/>
       <Details/>
     </main>
     <Side/>
+    if @shows_help { <Help on.close={@shows_help = false}/> }
     <tooltips.Tooltips delay={100ms}/>
   </div>
 }

@@ -66,3 +66,16 @@ test "the town's limits and contracts are listed" {
   ]
   expect tab.texts(css("#contracts td:last-child")) == ["116", "115", "90", "70"]
 }
+
+test "the help opens and closes" {
+  tab = open_tab("/")
+  tab.click("How it works")
+  expect tab.is_visible(css("dialog.help"))
+  tab.click("Close")
+  expect not tab.is_visible(css("dialog.help"))
+}
+
+test "clicking and typing at random breaks nothing" {
+  set_time_limit(120s)
+  open_tab("/").run_random_steps(80)
+}

@@ -96,3 +96,10 @@ test "the days between related orders decide how many runs there are" {
   set_gap(tab, 14)
   expect tab.texts(css("#summary strong")) == ["95 runs of small orders"]
 }
+
+test "an amount takes effect key by key, without disturbing what's being typed" {
+  tab = open_tab("/")
+  tab.focus("Lowest net amount")
+  for character in "20000.5".chars { tab.press("{character}") }
+  expect tab.value("Lowest net amount") == "20000.5" and matching(tab) == "37"
+}

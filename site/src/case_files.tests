@@ -104,3 +104,16 @@ test "an entry and its case file give the innocent explanations that fit" {
   expect tab.has_text(css(".explanations"), "RV-03 ran out on 31 Jul 2026.")
   expect tab.has_text(css(".explanations"), "3 departments placed these orders.")
 }
+
+test "keys and buttons step through the runs, but not while a note is being typed" {
+  tab = open_tab("/")
+  tab.press("j")
+  tab.press("k")
+  expect listed(tab) == "1283 1291" and tab.is_disabled("Previous run")
+  tab.click("Next run")
+  expect listed(tab) == "1111 1113" and tab.is_visible("Run 2 of 82")
+  tab.press_in("Note", "j")
+  expect listed(tab) == "1111 1113"
+  tab.press("escape")
+  expect listed(tab) == "" and tab.is_focused(css("#run-1111"))
+}

@@ -12,6 +12,7 @@ var preview: Amounts? = none
 var chosen = Amounts.everything
 
 pub live amounts = @preview else @chosen
+pub live is_pressed = @press is not none
 
 pub fn choose(range: Amounts) {
   cancel()

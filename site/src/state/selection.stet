@@ -3,6 +3,7 @@
 import ../rules/order { Order }
 import ../rules/runs { find_run }
 import ../rules/timelines { revealed_by }
+import ./focus
 import ./records
 
 var clicked: Order? = none
@@ -17,6 +18,14 @@ pub live order: Order? = if @clicked is some(it) and records.town.orders.has(it)
 pub live group = @order.map(selected => revealed_by(selected, records.all_groups))
 pub live orders: List<Order> = @group?.orders else []
 pub live run = if @group is some(revealed) { find_run(revealed, records.town.limits) } else { none }
+
+// Where the selected run comes among those that match the filters, by priority.
+pub live place = focus.shown_runs.find_where(shown => @group == shown.group)
+
+pub fn step(direction: Int) {
+  next = @place.map(at => Int(at) + direction) else 0
+  if focus.shown_runs.get(next) is some(shown) { select(shown.tipping_order()) }
+}
 
 pub fn select(chosen: Order) { @clicked = chosen }
 

@@ -13,6 +13,8 @@ fn set_bounds(low: Bound?, high: Bound?) {
   brush.choose(if low is none and high is none { :everything } else { :euros(low, high) })
 }
 
+// The fields act at each key. If they waited to lose the focus, the page would be reshaped in the
+// middle of the click that took it.
 pub view AmountFields() {
   <div class="amounts">
     if brush.amounts is :bands(level, first, last) {
@@ -27,7 +29,7 @@ pub view AmountFields() {
         inputmode="decimal"
         placeholder="any"
         value={low}
-        on.change={set_bounds(value, @bounds.1)}
+        on.input={set_bounds(value, @bounds.1)}
       />
       "to €"
       <input
@@ -35,7 +37,7 @@ pub view AmountFields() {
         inputmode="decimal"
         placeholder="any"
         value={high}
-        on.change={set_bounds(@bounds.0, value)}
+        on.input={set_bounds(@bounds.0, value)}
       />
       if low is some(least) and high is some(most) and least > most {
         <span class="danger" role="alert">"Put the lower amount first."</span>

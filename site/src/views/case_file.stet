@@ -30,7 +30,7 @@ pub view CaseFile(group: Group) {
       <GroupTable group={group} level={none}/>
     }
   </article>
-  if selection.run is not none { <DecisionForm group={group}/> }
+  if selection.run is not none { <DecisionForm key={group.first().id} group={group}/> }
 }
 
 view Finding(run: Run) {

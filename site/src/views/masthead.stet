@@ -1,7 +1,8 @@
+import icons { Icon }
 import ../invent/invent { town_names }
 import ../state/records
 
-pub view Masthead() {
+pub view Masthead(on.help) {
   <header class="masthead">
     <h1>"Orders " <span>"Under the Limit"</span></h1>
     <div class="row">
@@ -11,6 +12,7 @@ pub view Masthead() {
           for number, name in town_names key number { <option value={number}>{name}</option> }
         </select>
       </label>
+      <button class="ghost" on.click={on.help()}><Icon name={icons.info}/>"How it works"</button>
     </div>
     <p id="summary">
       "{records.town.name} placed {records.town.orders.size.with_commas()} orders in 2025 and 2026. "

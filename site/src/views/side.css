@@ -23,3 +23,5 @@
   border-bottom: 1px solid var(--border);
   background: var(--card);
 }
+
+#place { margin-left: auto }

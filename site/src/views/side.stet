@@ -3,6 +3,7 @@
 import icons { Icon }
 import widgets/dialog
 import ../rules/groups { Group }
+import ../state/focus
 import ../state/selection
 import ./case_file { CaseFile }
 import ./review_list { ReviewList }
@@ -29,12 +30,13 @@ pub view Side() {
   </aside>
   if selection.group is some(group) {
     if @is_wide {
-      <aside class="side-pane" aria-label="Selected orders" key={group.first().id}>
+      <aside class="side-pane" aria-label="Selected orders" id="case">
         <OpenCase group={group}/>
       </aside>
     } else {
       <dialog.Sheet
         side={:bottom}
+        id="case"
         class="case-sheet"
         aria-label="Selected orders"
         on.close={selection.clear()}
@@ -46,10 +48,35 @@ pub view Side() {
 }
 
 view OpenCase(group: Group) {
+  task start_at_top {
+    restart on group.first().id
+
+    Window.scroll("case", 0, 0)
+  }
+
   <div class="case-bar">
     <button id="close-case" class="ghost small" on.click={close_case()}>
       <Icon name={icons.arrow_left}/>"Back"
     </button>
+    if selection.place is some(at) {
+      <span id="place" class="hint">"Run {at + 1} of {focus.shown_runs.size}"</span>
+      <button
+        class="ghost small icon"
+        aria-label="Previous run"
+        disabled={at == 0}
+        on.click={selection.step(-1)}
+      >
+        <Icon name={icons.chevron_up}/>
+      </button>
+      <button
+        class="ghost small icon"
+        aria-label="Next run"
+        disabled={at + 1 == focus.shown_runs.size}
+        on.click={selection.step(1)}
+      >
+        <Icon name={icons.chevron_down}/>
+      </button>
+    }
   </div>
   <CaseFile group={group}/>
 }

@@ -26,7 +26,6 @@ html, body { background: var(--paper); font-variant-numeric: tabular-nums lining
 line.change { stroke: var(--input); stroke-dasharray: 2 3 }
 
 .panel {
-  --background: var(--card);
   display: grid;
   grid-template-columns: minmax(0, 1fr);
   gap: 0.6rem;
@@ -43,3 +42,7 @@ line.change { stroke: var(--input); stroke-dasharray: 2 3 }
 
 .brushable { cursor: crosshair; touch-action: pan-y; user-select: none }
 rect.brushed { fill: color-mix(in srgb, var(--ring) 14%, transparent); stroke: var(--ring); stroke-width: 0.75; pointer-events: none }
+
+/* Every table here lies on a card. */
+tr { --row-background: var(--card) }
+thead th { background: var(--card) }

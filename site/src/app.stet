@@ -53,7 +53,7 @@ table Detail | label: Str {
 view Details() {
   var shown = Detail.timelines
 
-  <section class="panel" aria-label="Details">
+  <section class="panel details" aria-label="Details">
     <tabs.Tabs
       id="details"
       aria-label="Details"

@@ -1,27 +1,36 @@
-.filter-bar { display: grid; grid-template-columns: minmax(0, 1fr); gap: 0.4rem; margin-block: -0.4rem; padding-block: 0.4rem; background: var(--paper) }
+.filter-bar {
+  display: grid;
+  container-type: inline-size;
+  gap: 0.4rem;
+  margin-block: -0.4rem;
+  padding-block: 0.4rem;
+  background: var(--paper);
+}
 
 @media (width >= 40rem) and (height >= 40rem) {
   .filter-bar { position: sticky; top: 0; z-index: 5 }
 }
 
 .departments {
-  display: flex;
-  gap: 0.35rem;
-  overflow-x: auto;
+  display: grid;
+  grid-template-columns: repeat(4, minmax(0, 1fr));
+  gap: 0.3rem;
+
+  @container (width >= 46rem) { grid-template-columns: repeat(8, minmax(0, 1fr)) }
 
   button {
     position: relative;
     display: grid;
-    flex: 1 0 auto;
     justify-content: start;
     justify-items: start;
     gap: 0;
     height: auto;
-    padding: 0.3rem 0.6rem 0.45rem;
+    padding: 0.3rem 0.45rem 0.45rem;
     overflow: hidden;
     border: 1px solid var(--border);
     outline-offset: -2px;
     background: var(--card);
+    font-size: 0.8rem;
     line-height: 1.25;
   }
 
@@ -41,6 +50,6 @@
   margin-left: auto;
   font: inherit;
 
-  input { width: 6.5rem }
+  input { width: 5rem }
   span { min-width: 5.5rem; font-weight: 600 }
 }

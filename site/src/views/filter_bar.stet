@@ -19,7 +19,7 @@ pub view FilterBar() {
         "Clear filters"
       </button>
       <label class="gap">
-        "Group orders up to"
+        "Group up to"
         <input
           type="range"
           aria-label="Most days between related orders"

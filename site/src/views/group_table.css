@@ -1,4 +1,3 @@
-.group-table { --background: var(--card) }
 .group-table :global(:is(th, td)) { min-width: 0; padding: 0.3rem; font-size: 0.78rem; line-height: 1.3 }
 
 small { display: block; color: var(--muted-foreground); font-size: 0.68rem }

@@ -1,4 +1,8 @@
-.three { display: grid; grid-template-columns: repeat(auto-fit, minmax(12rem, 1fr)); gap: 1rem 1.75rem }
+.three { display: grid; gap: 1rem 3% }
+
+@media (width >= 40rem) {
+  .three { grid-template-columns: repeat(3, minmax(0, 1fr)) }
+}
 
 .histogram { display: grid; grid-template-rows: 1fr; margin: 0 }
 
@@ -40,6 +44,7 @@ svg { width: 100%; height: 4.75rem; box-shadow: 0 1px 0 var(--border) }
   gap: 0.3rem;
   margin: 0.15rem 0 0;
 
+  button { padding-inline: 0.4rem; font-size: 0.75rem; white-space: nowrap }
   [aria-pressed="true"] { border-color: var(--tone-text); background: var(--tone-text); color: var(--card) }
   > :first-child { justify-self: end }
 }

@@ -13,3 +13,7 @@
 
 label { display: flex; align-items: center; gap: 0.5rem; color: var(--muted-foreground); font-weight: 400; white-space: nowrap }
 select { width: auto; background-color: var(--card) }
+
+@media (width >= 64rem) {
+  .jump { display: none }
+}

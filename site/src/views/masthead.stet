@@ -17,7 +17,8 @@ pub view Masthead(on.help) {
     <p id="summary">
       "{records.town.name} placed {records.town.orders.size.with_commas()} orders in 2025 and 2026. "
       <strong>"{records.all_runs.size.with_noun("run", "runs")} of small orders"</strong>
-      " add up to more than an approval limit."
+      " add up to more than an approval limit. "
+      <a class="jump" href="#review">"Go to the review list"</a>
     </p>
   </header>
 }

@@ -44,7 +44,7 @@ pub view OrderBook() {
   live rows = focus.matching.map(order => row_for(order))
   live table = data_table.table(@rows, row => "{row.order.id}", @columns, default_sort: "order.id")
 
-  <DataTable table={@table} label="Orders" id="order-book">
+  <DataTable table={@table} label="Orders" id="order-book" class="order-book in-pane">
     view cell(row, field) {
       match field {
         "order.id" => <OrderButton order={row.order}/>

@@ -31,3 +31,12 @@
   font-weight: 700;
   pointer-events: none;
 }
+
+/* A finger that drags up or down scrolls the page. */
+@media (pointer: coarse) {
+  .hint { display: none }
+}
+
+@media (width < 40rem) {
+  .dot { r: 1.7px }
+}

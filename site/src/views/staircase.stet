@@ -29,8 +29,10 @@ pub view Staircase(run: Run) {
           data-tip="{words.exact(order.net)} makes {words.exact(so_far)}"
         />
         <line x1="{left}%" x2="{left + @column}%" y1="{limit_depth}%" y2="{limit_depth}%"/>
-        if at == 0 or @limits[at] != @limits[at - 1] {
-          <text class="limit" x="{min(left, 78.0)}%" y="{limit_depth}%" dy="-5">
+        if at == 0 {
+          <text class="limit" y="{limit_depth}%" dy="-5">"Limit {words.short(@limits[at])}"</text>
+        } else if @limits[at] != @limits[at - 1] {
+          <text class="limit later" x="100%" y="{limit_depth}%" dx="4" dy="4">
             "Limit {words.short(@limits[at])}"
           </text>
         }

@@ -1,4 +1,5 @@
 .lane { display: grid; grid-template-columns: 10.5rem minmax(0, 1fr); align-items: end }
+.axis { position: sticky; bottom: 0; background: var(--card) }
 .supplier:hover { background: var(--muted) }
 
 .label {

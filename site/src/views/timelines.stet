@@ -21,11 +21,11 @@ pub view Timelines() {
   if @lanes.is_empty() {
     <p class="empty">"No orders match these filters."</p>
   } else {
-    <div class="lane axis">
-      <p class="hint">"Related orders stack up."</p>
-      <TimeAxis/>
-    </div>
+    <p class="hint">
+      "Related orders stack up, and a larger dot is a larger amount. Click any order to see its whole group."
+    </p>
     for lane in @lanes { <LaneRow lane={lane}/> }
+    <div class="lane axis"><div></div><TimeAxis/></div>
   }
 }
 

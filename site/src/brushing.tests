@@ -103,3 +103,18 @@ test "an amount takes effect key by key, without disturbing what's being typed" 
   for character in "20000.5".chars { tab.press("{character}") }
   expect tab.value("Lowest net amount") == "20000.5" and matching(tab) == "37"
 }
+
+test "an amount that can't be one filters nothing" {
+  tab = open_tab("/")
+  for mistake in ["abc", "-5", "1.234,5,6"] {
+    tab.type("Highest net amount", mistake)
+    expect matching(tab) == "1,108"
+  }
+}
+
+test "an amount may be typed with a comma, as the page writes it" {
+  tab = open_tab("/")
+  tab.focus("Lowest net amount")
+  for character in "20,000".chars { tab.press("{character}") }
+  expect matching(tab) == "37"
+}

@@ -24,24 +24,32 @@ pub view AmountFields() {
     } else {
       (low, high) = @bounds
       "Net €"
-      <input
-        aria-label="Lowest net amount"
-        inputmode="decimal"
-        placeholder="any"
-        value={low}
-        on.input={set_bounds(value, @bounds.1)}
-      />
+      <BoundField label="Lowest net amount" bound={low} on.enter={set_bounds(value, @bounds.1)}/>
       "to €"
-      <input
-        aria-label="Highest net amount"
-        inputmode="decimal"
-        placeholder="any"
-        value={high}
-        on.input={set_bounds(@bounds.0, value)}
-      />
+      <BoundField label="Highest net amount" bound={high} on.enter={set_bounds(@bounds.0, value)}/>
       if low is some(least) and high is some(most) and least > most {
         <span class="danger" role="alert">"Put the lower amount first."</span>
       }
     }
   </div>
+}
+
+// The field is tied to a var of its own, so that text which isn't an amount sets no bound.
+// Otherwise its first few digits would stay in force.
+view BoundField(label: Str, bound: Bound?, on.enter: Bound?) {
+  var typed: Bound? = bound
+
+  task follow_brush {
+    restart on bound
+
+    @typed = bound
+  }
+
+  <input
+    aria-label={label}
+    inputmode="decimal"
+    placeholder="any"
+    value={edit @typed}
+    on.input={on.enter(@typed)}
+  />
 }

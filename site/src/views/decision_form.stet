@@ -21,7 +21,7 @@ pub view DecisionForm(group: Group) {
         <button
           class="{verdict.name}"
           aria-pressed={is_chosen}
-          on.click={if not is_chosen { reviews.decide(group, verdict) }}
+          on.click={if not is_chosen and is_deliberate(event) { reviews.decide(group, verdict) }}
         >
           {verdict.label}
         </button>
@@ -32,6 +32,9 @@ pub view DecisionForm(group: Group) {
     </div>
   </div>
 }
+
+// The second half of a double click on an entry lands on whatever the case file has put there.
+fn is_deliberate(click: PointerEvent) -> Bool { click.click_count < 2 }
 
 pub view EarlierReviews(group: Group) {
   for at, review in reviews.book.overlapping(group) key at {

@@ -4,7 +4,7 @@
   .three { grid-template-columns: repeat(3, minmax(0, 1fr)) }
 }
 
-.histogram { display: grid; grid-template-rows: 1fr; margin: 0 }
+.histogram { display: grid; container-type: inline-size; grid-template-rows: 1fr; margin: 0 }
 
 figcaption {
   display: flex;
@@ -16,6 +16,8 @@ figcaption {
   font-size: 0.8rem;
 
   strong { color: var(--tone-text) }
+
+  @container (width < 17rem) { flex-direction: column }
 }
 
 .strength { color: var(--muted-foreground); font-size: 0.75rem }

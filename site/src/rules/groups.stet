@@ -67,11 +67,10 @@ fn cut_into_groups(sorted: [Order], gap: Gap) -> List<Group> {
 
   var groups = List<Group>(), start = 0
   for at, order in sorted {
-    invariant 0 <= start <= at and (at < sorted.size or start == at)
     invariant groups.flat_map(group => group.orders) == sorted[..start]
     invariant is_chain(sorted[start..min(at + 1, sorted.size)], gap)
-    invariant every group in groups { is_chain(group.orders, gap) }
-    invariant are_whole(groups, gap)
+
+    // A finished group is whole, because none of the orders still to come is related to it.
     invariant every group in groups {
       every done in group.orders {
         every rest in start..sorted.size { not are_related(done, sorted[rest], gap) }

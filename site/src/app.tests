@@ -79,3 +79,14 @@ test "clicking and typing at random breaks nothing" {
   set_time_limit(120s)
   open_tab("/").run_random_steps(80)
 }
+
+test "a limit's line is drawn at its amount, over the days that it was in force" {
+  tab = open_tab("/")
+  chart = tab.bounding_box(css("#scatter"))
+
+  // The treasurer's limit was €10,000 for 273 days, after the first 243.
+  line = tab.bounding_boxes(css("#scatter line.treasurer"))[1]
+  expect (line.y + line.height / 2.0 - chart.y - chart.height / 3.0).abs() < 0.5
+  expect (line.x - chart.x - chart.width * 243.0 / 730.0).abs() < 1.0
+  expect (line.x + line.width - chart.x - chart.width * 516.0 / 730.0).abs() < 1.0
+}

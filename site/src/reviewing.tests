@@ -146,3 +146,13 @@ test "the download has the list as it's shown, with every order behind it" {
   expect rows.any(row => row.ends_with("|53168.86|25000.00|no"))
   expect rows[rows.size - 1].starts_with("Waiting|")
 }
+
+test "an entry's bar has its orders end to end, and a mark at the limit" {
+  tab = open_tab("/")
+  bar = tab.bounding_box(css("#run-1283 .slices"))
+  euros_a_pixel = 22_972.02 / bar.width
+  first = tab.bounding_boxes(css("#run-1283 .slices i"))[0]
+  mark = tab.bounding_box(css("#run-1283 .slices b"))
+  expect (first.width - 11_320.0 / euros_a_pixel).abs() < 0.5
+  expect (mark.x - bar.x - 12_500.0 / euros_a_pixel).abs() < 0.5
+}

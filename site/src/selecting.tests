@@ -62,3 +62,10 @@ test "the arrow keys step through a supplier's orders" {
   tab.press("right")
   expect tab.count(css(".bead.revealed[data-order='1007']")) == 1 and revealed(tab) == (4, 4)
 }
+
+test "an order that's only there for its group is drawn paler" {
+  tab = open_tab("/")
+  click_department(tab, "Parks")
+  expect tab.count(css(".bead[data-order='1930']:not(.faded)")) == 1
+  expect tab.count(css(".bead[data-order='1938'].faded")) == 1
+}

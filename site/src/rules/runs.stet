@@ -38,6 +38,15 @@ spec fn passes(group: Group, level: Level, limits: Limits) -> Bool {
   any at in 0..parts.size { tips(parts, at, level, limits) }
 }
 
+// The run is made of this group's small orders, and it tips at the first one that takes their total
+// past the limit.
+spec fn is_run_of(run: Run, group: Group, limits: Limits) -> Bool {
+  run.group == group
+    and run.parts == small_orders(group, run.level, limits)
+    and tips(run.parts, run.tipping_at, run.level, limits)
+    and every at in 0..run.tipping_at { not tips(run.parts, at, run.level, limits) }
+}
+
 fn tipping_point(parts: [Order], level: Level, limits: Limits) -> Size? {
   claim if result is some(at) { tips(parts, at, level, limits) }
   claim every at in 0..(result else parts.size) { not tips(parts, at, level, limits) }
@@ -53,6 +62,7 @@ fn tipping_point(parts: [Order], level: Level, limits: Limits) -> Size? {
 
 pub fn run_at(group: Group, level: Level, limits: Limits) -> Run? {
   claim (result is not none) == passes(group, level, limits)
+  claim if result is some(run) { run.level == level and is_run_of(run, group, limits) }
 
   parts = group.orders.filter(order => limits.allows(order, level))
   tipping_at = try tipping_point(parts, level, limits)
@@ -65,11 +75,7 @@ pub fn find_run(group: Group, limits: Limits) -> Run? {
     if passes(group, level, limits) { result is some(run) and Int(run.level) >= Int(level) }
   }
 
-  claim if result is some(run) {
-    run.group == group
-      and run.parts == small_orders(group, run.level, limits)
-      and tips(run.parts, run.tipping_at, run.level, limits)
-  }
+  claim if result is some(run) { is_run_of(run, group, limits) }
 
   // Nobody is suspected for a single order, or for one that was large enough to need the approval.
   claim if result is some(run) {
@@ -88,7 +94,27 @@ pub fn find_runs(groups: [Group], limits: Limits) -> List<Run> {
     if find_run(group, limits) is some(run) { result.has(run) }
   }
 
+  // No run is listed twice.
+  claim result.size == groups.count(group => find_run(group, limits) is not none)
+
   groups.filter_map(group => find_run(group, limits))
+}
+
+// The page reports a run by its total, and by the date and the limit of its tipping order.
+pub proof fn reported_figures_are_true(run: Run, group: Group, limits: Limits) {
+  require is_run_of(run, group, limits)
+
+  spec small = small_orders(group, run.level, limits)
+  claim run.total().units == small.sum(order => order.net.units)
+  claim every at, order in small {
+    if tips(small, at, run.level, limits)
+        and every earlier in 0..at { not tips(small, earlier, run.level, limits) } {
+      run.tipping_order() == order and run.limit(limits) == limits.on(order.day, run.level)
+    }
+  }
+
+  // Nobody is told that they passed a limit which their orders don't add up to.
+  claim run.total() > run.limit(limits)
 }
 
 pub proof fn contracted_orders_never_count(

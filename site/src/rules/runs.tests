@@ -38,3 +38,9 @@ test "when a limit changes during a group, each order meets the one of its own d
   expect verdict([(198, 2500), (199, 400)]) == "no run"
   expect verdict([(199, 2500), (200, 400)]) == "2900.00 passes 2000.00 at order 2"
 }
+
+test "a run tips at the first order that's past the limit, whatever the limit does afterward" {
+  expect verdict([(198, 1900), (199, 1900), (200, 1900)]) == "5700.00 passes 3000.00 at order 2"
+  expect verdict([(98, 990), (99, 990), (100, 990), (101, 990)])
+    == "3960.00 passes 1000.00 at order 2"
+}

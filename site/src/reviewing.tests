@@ -119,6 +119,20 @@ test "each town has its own orders and decisions, and the choice is kept" {
   expect totals(tab, "reviewed") == ["€22,972.02"]
 }
 
+test "a logbook that the first release saved is still read" {
+  tab = open_tab("/")
+  tab.store(
+    :local,
+    "logbooks",
+    `{"Lindenbrück":{"reviews_a_month":2,"reviews":[{"order_ids":[1283,1291],"note":"","decision":{"verdict":"referred","on":"2027-03-01"}},{"order_ids":[1111,1113],"note":"Asked"}]}}`,
+  )
+  tab.reload()
+  expect totals(tab, "this-month") == ["€7,718.89"] and totals(tab, "reviewed") == ["€22,972.02"]
+  expect tab.texts(css("#reviewed .badge")) == ["Referred to audit on 1 Mar 2027"]
+  tab.click(css("#run-1111"))
+  expect tab.value("Note") == "Asked"
+}
+
 test "saved settings that make no sense are ignored" {
   tab = open_tab("/")
   tab.store(:local, "settings", `{"town_number":99,"gap":-1}`)

@@ -17,12 +17,44 @@ pub data Review { order_ids: List<Int>, note: Text = "", decision: Decision? = n
 
 pub type Capacity = Int where 1 <= it <= 12
 
-pub data Logbook { reviews_a_month: Capacity = 4, reviews: List<Review> = [] }
+// Only this file can write `reviews`, so its claims cover every change to them.
+pub type Logbook { pub reviews_a_month: Capacity = 4, pub readonly reviews: List<Review> = [] }
+  // A group has one review at most, so it can't have two verdicts, or use up two of a month's.
+  // allow(slow-guard): one officer writes a logbook by hand, so it has a few hundred reviews.
+  claim every later in 0..@reviews.size {
+    every earlier in 0..later { @reviews[earlier].order_ids != @reviews[later].order_ids }
+  }
 
 pub Logbook is Json
 
+pub fn Logbook.new() -> Logbook { Logbook {} }
+
+spec fn is_about(review: Review, group: Group) -> Bool {
+  review.order_ids == group.orders.map(order => order.id)
+}
+
+spec fn is_decided(group: Group, book: Logbook) -> Bool {
+  any review in book.reviews { is_about(review, group) and review.decision is not none }
+}
+
+spec fn is_of_month(review: Review, today: time.Date) -> Bool {
+  review.decision is some(made) and made.on.year == today.year and made.on.month == today.month
+}
+
+// No other group's review has been added, changed or lost, and the capacity is as it was.
+spec fn differ_only_in(group: Group, was: Logbook, now: Logbook) -> Bool {
+  now.reviews_a_month == was.reviews_a_month
+    and now.reviews.filter(review => not is_about(review, group))
+      == was.reviews.filter(review => not is_about(review, group))
+}
+
 pub fn Logbook.review_of(self, group: Group) -> Review {
-  claim result.order_ids == group.orders.map(order => order.id)
+  claim is_about(result, group)
+  claim every review in @reviews {
+    if is_about(review, group) { result == review }
+  }
+
+  claim @reviews.has(result) or (result.note.is_empty() and result.decision is none)
 
   order_ids = group.orders.map(order => order.id)
   @reviews.first_where(review => review.order_ids == order_ids) else Review { order_ids }
@@ -30,6 +62,13 @@ pub fn Logbook.review_of(self, group: Group) -> Review {
 
 // The reviews that some of these orders had while they were grouped differently.
 pub fn Logbook.overlapping(self, group: Group) -> List<Review> {
+  claim every review in result { @reviews.has(review) }
+  claim every review in @reviews {
+    result.has(review)
+      == (not is_about(review, group)
+        and any order in group.orders { review.order_ids.has(order.id) })
+  }
+
   order_ids = group.orders.map(order => order.id)
   @reviews.filter(
     review => review.order_ids != order_ids and review.order_ids.any(id => order_ids.has(id))
@@ -37,10 +76,18 @@ pub fn Logbook.overlapping(self, group: Group) -> List<Review> {
 }
 
 pub fn Logbook.write_note(edit self, group: Group, note: Str) {
+  claim @review_of(group).note == note
+  claim @review_of(group).decision == (old self).review_of(group).decision
+  claim differ_only_in(group, old self, self)
+
   @file(Review { ..@review_of(group), note })
 }
 
 pub fn Logbook.decide(edit self, group: Group, decision: Decision?) {
+  claim @review_of(group).decision == decision
+  claim @review_of(group).note == (old self).review_of(group).note
+  claim differ_only_in(group, old self, self)
+
   @file(Review { ..@review_of(group), decision })
 }
 
@@ -50,6 +97,8 @@ fn Logbook.file(edit self, take review: Review) {
 }
 
 pub fn Logbook.done_in_month(self, today: time.Date) -> Size {
+  claim result == @reviews.count(review => is_of_month(review, today))
+
   @reviews.count(
     review => review.decision is some(made) and made.on.year_month() == today.year_month()
   )
@@ -61,10 +110,13 @@ pub data Plan { this_month: List<Run>, waiting: List<Run>, reviewed: List<Run> }
 
 pub fn Logbook.plan(self, ranked: [Run], today: time.Date) -> Plan {
   // The month is never overbooked, and no run waits while there's room in it.
-  spec booked = result.this_month.size + @done_in_month(today)
+  spec booked = result.this_month.size + @reviews.count(review => is_of_month(review, today))
   claim result.this_month.is_empty() or booked <= @reviews_a_month
   claim result.waiting.is_empty() or booked >= @reviews_a_month
-  claim result.this_month + result.waiting == ranked.filter(run => @is_open(run))
+
+  // A run leaves the queue exactly when there's a decision about its very orders.
+  claim result.this_month + result.waiting == ranked.filter(run => not is_decided(run.group, self))
+  claim result.reviewed == ranked.filter(run => is_decided(run.group, self))
 
   open = ranked.filter(run => @is_open(run))
   room = (@reviews_a_month - Int(@done_in_month(today))).clamp(0, open.size)
@@ -73,4 +125,11 @@ pub fn Logbook.plan(self, ranked: [Run], today: time.Date) -> Plan {
     waiting: open[room..],
     reviewed: ranked.filter(run => not @is_open(run)),
   }
+}
+
+// Nothing that's done about one group clears, reopens or annotates an order of another.
+pub proof fn other_groups_are_untouched(was: Logbook, now: Logbook, edited: Group, other: Group) {
+  require differ_only_in(edited, was, now)
+  require any order in other.orders { edited.orders.all(it => it.id != order.id) }
+  claim now.review_of(other) == was.review_of(other)
 }

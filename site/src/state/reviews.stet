@@ -11,7 +11,7 @@ live by_town = storage.slot("logbooks", Map<Text, Logbook>())
 
 pub var today = read_date()
 
-pub live book = @by_town.value.get(records.town.name) else Logbook {}
+pub live book = @by_town.value.get(records.town.name) else Logbook()
 pub live plan = @book.plan(focus.shown_runs, @today)
 
 fn read_date() -> time.Date { locale.local_date(Clock.now()) else time.date(Clock.now()) }
@@ -26,12 +26,12 @@ task follow_date {
 
 pub fn set_capacity(reviews_a_month: Capacity) {
   town = records.town.name
-  @by_town.change(it => it.get_or_insert(town, Logbook {}).reviews_a_month = reviews_a_month)
+  @by_town.change(it => it.get_or_insert(town, Logbook()).reviews_a_month = reviews_a_month)
 }
 
 pub fn write_note(group: Group, note: Str) {
   town = records.town.name
-  @by_town.change(it => it.get_or_insert(town, Logbook {}).write_note(group, note))
+  @by_town.change(it => it.get_or_insert(town, Logbook()).write_note(group, note))
 }
 
 // With no verdict, the group is open again.
@@ -39,5 +39,5 @@ pub fn decide(group: Group, verdict: Verdict?) {
   @today = read_date()
   town = records.town.name
   decision = verdict.map(chosen => Decision { verdict: chosen, on: @today })
-  @by_town.change(it => it.get_or_insert(town, Logbook {}).decide(group, decision))
+  @by_town.change(it => it.get_or_insert(town, Logbook()).decide(group, decision))
 }

@@ -1,5 +1,5 @@
 import ./contracts { Contract }
-import ./limits { Ladder, Limits }
+import ./limits { Ladder, Level, Limits }
 import ./order { Day, Order }
 
 // The records cover 1 January 2025 to 31 December 2026.
@@ -11,12 +11,38 @@ pub data Town { name: Text, limits: Limits, contracts: List<Contract>, orders: L
 // A stretch of the records during which the limits stayed the same.
 pub data Period { key from: Day, to: Day, ladder: Ladder }
 
+spec fn is_in_force(period: Period, limits: Limits) -> Bool {
+  every day: Day {
+    every level: Level {
+      if period.from <= day <= period.to { period.ladder.at(level) == limits.on(day, level) }
+    }
+  }
+}
+
 pub fn Town.periods(self) -> List<Period> {
-  var periods: List<Period> = [Period { from: first_day, to: last_day, ladder: @limits.first }]
-  for change in @limits.changes {
-    periods[periods.size - 1].to = change.from - 1
-    periods.push(Period { from: change.from, to: last_day, ladder: change.ladder })
+  // The periods cover the records from end to end, with no day left out or given twice.
+  claim result.first()?.from == first_day and result.last()?.to == last_day
+  claim every period in result { period.from <= period.to }
+  claim every at in 1..result.size { result[at].from == result[at - 1].to + 1 }
+
+  // The limit that's drawn and listed for a day is the one that judges that day's orders.
+  claim every period in result { is_in_force(period, @limits) }
+
+  var periods = List<Period>(), from = first_day, ladder = @limits.first
+  for at, change in @limits.changes {
+    invariant every period in periods { is_in_force(period, @limits) }
+    invariant ladder == if at == 0 { @limits.first } else { @limits.changes[at - 1].ladder }
+    invariant at == 0 or @limits.changes[at - 1].from <= from
+
+    if change.from > last_day { break }
+    if change.from > from {
+      periods.push(Period { from, to: change.from - 1, ladder })
+      from = change.from
+    }
+
+    ladder = change.ladder
   }
 
+  periods.push(Period { from, to: last_day, ladder })
   periods
 }

@@ -42,6 +42,28 @@ test "a case file also shows a lower limit that the orders stay just under" {
   expect tab.texts(css(".judgment small"))[1] == "€87.89 under"
 }
 
+test "a case file gives the day that the limit was passed, though the run went on" {
+  tab = open_tab("/")
+  tab.click(css("#run-1969"))
+  expect tab.texts(css(".case-file hgroup p")) == ["Play equipment · 25 Sep 2026 to 15 Oct 2026"]
+  expect tab.has_text(css(".verdict"), "They passed the limit of €25,000 on 7 Oct 2026.")
+}
+
+// Its orders were placed on 25, 26 and 27 May and on 2 June, and the limits fell on 1 June.
+test "a run that crosses a change of limits is shown with the limit of each day" {
+  tab = open_tab("/")
+  expect tab.texts(css("#run-1766 .finding")) == ["4 orders in 9 days pass the Treasurer’s €7,500"]
+
+  tab.click(css("#run-1766"))
+  expect tab.texts(css(".verdict")) == [
+    "4 orders each stayed within the Treasurer’s limit, but add up to €12,828.77 before tax. They passed the limit of €7,500 on 2 Jun 2026. 3 of the orders get past the Department head’s €2,500 in the same way.",
+  ]
+  expect tab.texts(css(".judgment span")) == ["€2,500", "€2,500", "€2,500", "€7,500"]
+  expect tab.texts(css(".judgment small"))
+    == ["€30.13 under", "€4.77 under", "€24.26 under", "€2,112.07 under"]
+  expect tab.texts(css(".explanations dt")).has("The limit moved")
+}
+
 test "the staircase steps with a limit that changes during the run" {
   tab = open_tab("/")
   tab.click(css("#run-1766"))

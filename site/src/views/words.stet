@@ -47,3 +47,6 @@ expect short(5000) == "€5,000" and short(5000.01) == "€5,000.01"
 expect date(20_089) == "1 Jan 2025" and date(20_818) == "31 Dec 2026"
 expect margin(9.99, 10) == "€0.01 under" and margin(10.01, 10) == "€0.01 over"
 expect margin(10, 10) == "exactly at it"
+
+expect List.filled_by(12, at => month(20_089 + 31 * at)).join(" ")
+  == "Jan Feb Mar Apr May Jun Jul Aug Sep Oct Nov Dec"

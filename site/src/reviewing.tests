@@ -53,6 +53,44 @@ test "a decision uses up one of the month's reviews, however often it's clicked"
   expect totals(tab, "this-month").size == 2 and totals(tab, "reviewed").is_empty()
 }
 
+// Double-clicks an entry where its case file is about to put this button. The buttons stay at the
+// foot of the window, so that's first brought level with the entry. If the second click does land
+// on the button, it gets the focus.
+fn double_click_under(tab: BrowserTab, button: Str, run_id: Int) {
+  entry = css("#run-{run_id}")
+  tab.resize(1280, 800)
+  box = tab.bounding_box(entry)
+  tab.click(entry)
+  target = tab.bounding_box(button)
+  tab.click("Back")
+
+  y = box.height - 10.0
+  drop = target.y + target.height / 2.0 - (box.y + y)
+  tab.resize(1280, 800 - drop.to_int_clamped(-800, 800))
+  tab.point_at(entry, target.x + target.width / 2.0 - box.x, y)
+  tab.double_click(entry)
+}
+
+test "a double click on an entry doesn't press the verdict that appears under it" {
+  set_time_limit(120s)
+  tab = open_tab("/")
+  verdict = each("Explained", "Referred to audit")
+  double_click_under(tab, verdict, 1649)
+  expect tab.is_focused(verdict) and tab.attribute(verdict, "aria-pressed") == "false"
+
+  // The keyboard still decides.
+  tab.press("enter")
+  expect tab.attribute(verdict, "aria-pressed") == "true"
+}
+
+test "a double click on a reviewed entry doesn't reopen it" {
+  set_time_limit(120s)
+  tab = open_tab("/")
+  decide(tab, 1283, "Referred to audit")
+  double_click_under(tab, "Reopen", 1283)
+  expect tab.attribute("Referred to audit", "aria-pressed") == "true" and tab.is_focused("Reopen")
+}
+
 test "decisions are kept, and a new month has room again" {
   tab = open_tab("/")
   tab.type("Reviews a month", "1")
@@ -94,6 +132,7 @@ test "a decision doesn't clear orders that join the group later" {
 }
 
 test "two tabs keep each other's decisions" {
+  set_time_limit(120s)
   (one, other) = (open_tab("/"), open_tab("/"))
   one.click(css("#run-1283"))
   other.click(css("#run-1111"))

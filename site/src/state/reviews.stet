@@ -35,7 +35,10 @@ pub fn write_note(group: Group, note: Str) {
 }
 
 // With no verdict, the group is open again.
-pub fn decide(group: Group, verdict: Verdict?) {
+pub fn decide(group: Group, verdict: Verdict?, click: PointerEvent) {
+  // No decision is made, changed or erased by the second half of a double click.
+  proved require click.click_count < 2
+
   @today = read_date()
   town = records.town.name
   decision = verdict.map(chosen => Decision { verdict: chosen, on: @today })

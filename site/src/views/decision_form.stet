@@ -21,19 +21,27 @@ pub view DecisionForm(group: Group) {
         <button
           class="{verdict.name}"
           aria-pressed={is_chosen}
-          on.click={if not is_chosen and is_deliberate(event) { reviews.decide(group, verdict) }}
+          on.click={
+            if not is_chosen and is_deliberate(event) { reviews.decide(group, verdict, event) }
+          }
         >
           {verdict.label}
         </button>
       }
       if @review.decision is not none {
-        <button class="link end" on.click={reviews.decide(group, none)}>"Reopen"</button>
+        <button
+          class="link end"
+          on.click={if is_deliberate(event) { reviews.decide(group, none, event) }}
+        >
+          "Reopen"
+        </button>
       }
     </div>
   </div>
 }
 
-// The second half of a double click on an entry lands on whatever the case file has put there.
+// The second half of a double click on an entry lands on whatever the case file has put there. Stet
+// drops it if it comes within half a second, but a double click can be set to be slower than that.
 fn is_deliberate(click: PointerEvent) -> Bool { click.click_count < 2 }
 
 pub view EarlierReviews(group: Group) {

@@ -32,7 +32,20 @@ pub fn is_just_over(band: Int) -> Bool { limit_band < band <= limit_band + 2 }
 // `counts` has the number of orders in each band, from `first_band` on.
 pub data Bunching { counts: List<Size>, just_under: Size, just_over: Size }
 
+// The order is over `low` percent of the limit on its date, and at most `high` percent.
+pub spec fn lies_between(order: Order, low: Int, high: Int, level: Level, limits: Limits) -> Bool {
+  limit = limits.on(order.day, level).units
+  low * limit < order.net.units * 100 <= high * limit
+}
+
 pub fn measure(orders: [Order], level: Level, limits: Limits) -> Bunching {
+  claim result.just_under == orders.count(order => lies_between(order, 90, 100, level, limits))
+  claim result.just_over == orders.count(order => lies_between(order, 100, 110, level, limits))
+  claim result.counts.size == 20
+  claim every at, count in result.counts {
+    count == orders.count(order => lies_between(order, 50 + 5 * at, 55 + 5 * at, level, limits))
+  }
+
   bands = orders.map(order => band_of(order, level, limits))
   Bunching {
     counts: List.filled_by(band_count, at => bands.count(band => band == first_band + at)),
@@ -50,6 +63,9 @@ pub table Strength | label: Str {
 // This is a sign test. If each order were as likely to fall on either side, the surplus would have
 // a standard deviation of the square root of their number. We ask for two of those, or three.
 pub fn Bunching.strength(self) -> Strength {
+  // Bunching is never reported unless there are more orders under the limit than over it.
+  claim result == :unclear or @just_under >= @just_over + 4
+
   surplus = Int(@just_under) - @just_over
   near = Int(@just_under) + @just_over
   if surplus <= 0 or surplus * surplus < 4 * near { return :unclear }

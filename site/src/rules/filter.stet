@@ -1,5 +1,5 @@
 // A filter chooses what's shown. It's applied after grouping, so it can't make, cut or break a run.
-import ./bunching { band_of }
+import ./bunching { band_of, lies_between }
 import ./contracts { is_under_contract }
 import ./groups { Group }
 import ./limits { Level }
@@ -18,7 +18,21 @@ pub type Amounts =
 
 pub data Filter { department: Department? = none, amounts: Amounts = :everything }
 
+spec fn is_brushed(order: Order, amounts: Amounts, town: Town) -> Bool {
+  match amounts {
+    :everything => true
+    :euros(low, high) => not (low is some(least) and order.net < least)
+      and not (high is some(most) and order.net > most)
+    :bands(level, low, high) => not is_under_contract(order, town.contracts)
+      and lies_between(order, 5 * (low - 1), 5 * high, level, town.limits)
+  }
+}
+
 pub fn Filter.matches(self, order: Order, town: Town) -> Bool {
+  claim result
+    == ((@department is none or @department == order.department)
+      and is_brushed(order, @amounts, town))
+
   if @department is some(department) and order.department != department { return false }
 
   match @amounts {
@@ -31,5 +45,7 @@ pub fn Filter.matches(self, order: Order, town: Town) -> Bool {
 
 // One matching order is enough to show its whole group.
 pub fn Filter.touches(self, group: Group, town: Town) -> Bool {
+  claim result == any order in group.orders { @matches(order, town) }
+
   group.orders.any(order => @matches(order, town))
 }

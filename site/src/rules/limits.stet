@@ -11,6 +11,8 @@ pub table Level | approver: Str {
 pub data Ladder { head: Price, treasurer: Price, council: Price } where head < treasurer < council
 
 pub fn Ladder.at(self, level: Level) -> Price {
+  claim result == [@head, @treasurer, @council][Int(level)]
+
   match level {
     :head => @head
     :treasurer => @treasurer

@@ -36,6 +36,7 @@ pub fn score(run: Run, limits: Limits) -> Int {
 // Of two runs with the same score, the larger comes first.
 pub fn rank(runs: [Run], limits: Limits) -> List<Run> {
   claim is_permutation(result, runs)
+  claim every at in 1..result.size { score(result[at - 1], limits) >= score(result[at], limits) }
 
   runs.sorted_by(run => (-score(run, limits), -run.total().units))
 }

@@ -2,6 +2,7 @@
 // its priority. That's for the officer to decide.
 import time
 import ./contracts { Contract }
+import ./limits { Limits }
 import ./order { Day, Euros, Order }
 import ./runs { Run }
 import ./town { Town }
@@ -22,10 +23,24 @@ pub type Explanation =
   | barely_over(by: Euros)
   | unforeseen
 
+spec fn limit_moves_during(run: Run, limits: Limits) -> Bool {
+  any day: Day {
+    run.parts[0].day <= day <= run.parts[run.parts.size - 1].day
+      and limits.on(day, run.level) != limits.on(run.parts[0].day, run.level)
+  }
+}
+
+spec fn mentions_the_limit(explanations: [Explanation]) -> Bool {
+  any explanation in explanations { explanation is :limit_changed(_) }
+}
+
 // The most specific come first.
 pub fn explain(run: Run, town: Town) -> List<Explanation> {
   // Nobody goes on the review list without something that could speak for them.
   claim not result.is_empty()
+
+  // If the run's limit moved between its first order and its last, the officer is always told.
+  claim if limit_moves_during(run, town.limits) { mentions_the_limit(result) }
 
   var found = from_circumstances(run, town) + from_orders(run)
   limit = run.limit(town.limits)
@@ -35,6 +50,8 @@ pub fn explain(run: Run, town: Town) -> List<Explanation> {
 }
 
 fn from_circumstances(run: Run, town: Town) -> List<Explanation> {
+  claim if limit_moves_during(run, town.limits) { mentions_the_limit(result) }
+
   (first, last) = (run.parts[0], run.parts[run.parts.size - 1])
   var found = List<Explanation>()
 
@@ -51,12 +68,7 @@ fn from_circumstances(run: Run, town: Town) -> List<Explanation> {
     }
   }
 
-  for change in town.limits.changes {
-    if first.day < change.from <= last.day
-        and change.ladder.at(run.level) != town.limits.on(change.from - 1, run.level) {
-      found.push(:limit_changed(change.from))
-    }
-  }
+  for day in town.limits.moves(run.level, first.day, last.day) { found.push(:limit_changed(day)) }
 
   if year(first.day) != year(last.day) { found.push(:two_budget_years) }
   found

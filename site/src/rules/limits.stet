@@ -41,6 +41,31 @@ pub fn Limits.on(self, day: Day, level: Level) -> Price {
   latest.ladder.at(level)
 }
 
+// The days after `from`, up to and including `to`, on which this level's limit moved.
+pub fn Limits.moves(self, level: Level, from: Day, to: Day) -> List<Day> {
+  claim every day in result { from < day <= to and @on(day, level) != @on(day - 1, level) }
+  claim every day: Day {
+    if result.is_empty() and from <= day <= to { @on(day, level) == @on(from, level) }
+  }
+
+  var days = List<Day>()
+  for at, change in @changes {
+    invariant every day: Day {
+      if days.is_empty()
+          and from <= day <= to
+          and (at == @changes.size or day < @changes[at].from) {
+        @on(day, level) == @on(from, level)
+      }
+    }
+
+    if from < change.from <= to and change.ladder.at(level) != @on(change.from - 1, level) {
+      days.push(change.from)
+    }
+  }
+
+  days
+}
+
 // Whether an order can be placed without this level's approval. One that's exactly at the limit
 // can.
 pub fn Limits.allows(self, order: Order, level: Level) -> Bool {

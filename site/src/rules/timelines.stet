@@ -51,6 +51,12 @@ spec fn is_drawn(group: Group, lanes: [Lane]) -> Bool {
   }
 }
 
+spec fn is_drawn_alone(order: Order, lanes: [Lane]) -> Bool {
+  any lane in lanes {
+    lane.supplier == order.supplier and lane.contracted.has(order)
+  }
+}
+
 // The suppliers with the most money in runs come first, and those with nothing to show are left
 // out.
 pub fn find_lanes(town: Town, groups: [Group], filter: Filter, selected: Order?) -> List<Lane> {
@@ -62,6 +68,22 @@ pub fn find_lanes(town: Town, groups: [Group], filter: Filter, selected: Order?)
   claim every group in groups {
     if filter.touches(group, town) or (selected is some(order) and group.orders.has(order)) {
       is_drawn(group, result)
+    }
+  }
+
+  // No other group is drawn, and none in another supplier's lane.
+  claim every lane in result {
+    every group in lane.groups {
+      group.orders[0].supplier == lane.supplier
+        and (filter.touches(group, town) or (selected is some(order) and group.orders.has(order)))
+    }
+  }
+
+  // An order under a contract is drawn too, if it matches or is selected.
+  claim every order in town.orders {
+    if is_under_contract(order, town.contracts)
+        and (filter.matches(order, town) or selected == order) {
+      is_drawn_alone(order, result)
     }
   }
 
@@ -77,6 +99,16 @@ pub fn find_lanes(town: Town, groups: [Group], filter: Filter, selected: Order?)
   for at, supplier in Supplier.all {
     invariant every group in shown {
       if Int(group.first().supplier) < at { is_drawn(group, lanes) }
+    }
+
+    invariant every lane in lanes {
+      every group in lane.groups {
+        shown.has(group) and group.orders[0].supplier == lane.supplier
+      }
+    }
+
+    invariant every order in contracted {
+      if Int(order.supplier) < at { is_drawn_alone(order, lanes) }
     }
 
     lane = lane_of(supplier, shown, contracted, town)

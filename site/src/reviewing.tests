@@ -1,5 +1,5 @@
 import csv
-import test_tabs { BrowserTab, css, open_tab, wait }
+import test_tabs { BrowserTab, css, open_blank_tab, open_tab, wait }
 import ./steps { click_department, set_gap }
 
 with test_tabs
@@ -105,6 +105,19 @@ test "decisions are kept, and a new month has room again" {
     and totals(later, "reviewed") == ["€22,972.02"]
 }
 
+test "the month is the reader's own, and turns while the page is open" {
+  // The tests begin at 09:00 UTC on 1 March, when Hawaii has an hour of February left.
+  tab = open_blank_tab()
+  tab.set_time_zone("Pacific/Honolulu")
+  tab.visit("/")
+  decide(tab, 1283, "Explained")
+  expect tab.texts(css("#reviewed .badge")) == ["Explained on 28 Feb 2027"]
+  expect totals(tab, "this-month").size == 3
+
+  wait(62m)
+  expect totals(tab, "this-month").size == 4 and totals(tab, "reviewed") == ["€22,972.02"]
+}
+
 test "a half-written note stays with its own run, through a reload" {
   tab = open_tab("/")
   tab.click(css("#run-1283"))
@@ -156,6 +169,25 @@ test "each town has its own orders and decisions, and the choice is kept" {
 
   tab.type("Invented town", "Lindenbrück")
   expect totals(tab, "reviewed") == ["€22,972.02"]
+}
+
+test "the grouping is kept, and each town has its own notes and number of reviews" {
+  set_time_limit(120s)
+  tab = open_tab("/")
+  set_gap(tab, 0)
+  tab.type("Invented town", "Falkenrode")
+  tab.type("Reviews a month", "2")
+  tab.click(css("#this-month li:first-child .entry"))
+  tab.type("Note", "Asked in Falkenrode")
+
+  tab.reload()
+  expect tab.value("Most days between related orders") == "0"
+  expect totals(tab, "this-month").size == 2
+  tab.click(css("#this-month li:first-child .entry"))
+  expect tab.value("Note") == "Asked in Falkenrode"
+
+  tab.type("Invented town", "Lindenbrück")
+  expect totals(tab, "this-month").size == 4
 }
 
 test "a logbook that the first release saved is still read" {

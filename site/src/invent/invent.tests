@@ -1,3 +1,5 @@
+import codec
+import sha256
 import ../rules/bunching { measure }
 import ../rules/groups { group_orders }
 import ../rules/limits { Level }
@@ -16,4 +18,24 @@ test "every town's orders fit the charts, and have something to find" {
   expect Set.of(town.orders.map(order => order.id)).size == town.orders.size
   expect find_runs(group_orders(town.orders, town.contracts, 10), town.limits).size >= 20
   expect Level.all.any(level => measure(town.orders, level, town.limits).strength() == :strong)
+}
+
+// A saved review names its orders by number. If a town were invented differently, old decisions
+// would be attached to orders that nobody has looked at. So if this test has to change, save the
+// logbooks under a new key too.
+test "every town's order numbers still mean the same orders" {
+  checksums = List.filled_by(town_names.size, number => {
+    town = invent_town(number)
+    lines = town.orders.map(it => "{it.id} {it.day} {it.supplier.name} {it.purpose.name} {it.net}")
+    "{town.name} {codec.hex(sha256.sha256(lines.join("\n")))[..8]}"
+  })
+
+  expect checksums == [
+    "Lindenbrück d3569ca8",
+    "Bad Erlenau 9602acff",
+    "Falkenrode 0294fc81",
+    "Obermühlfurt 3a8f8b23",
+    "Tannwedel 6b2e3e9f",
+    "Weidenhaven de12e30f",
+  ]
 }

@@ -39,6 +39,18 @@ test "a click on a bar brushes it, and another lets it go" {
   expect matching(tab) == "1,108"
 }
 
+test "the buttons under a histogram brush the orders that they count, and the counts stay" {
+  tab = open_tab("/")
+  counts = tab.texts(css(".sides > *"))
+  for count in ["14 just over", "56 just under", "4 just over"] {
+    tab.click(count)
+    expect matching(tab) == count.cut(' ').0 and tab.texts(css(".sides > *")) == counts
+  }
+
+  expect tab.texts(css(".departments small"))[0]
+    == tab.count(css(".entry")).with_noun("run", "runs")
+}
+
 test "Escape during a drag brings back the earlier brush" {
   tab = open_tab("/")
   tab.click("12 just under")

@@ -74,6 +74,11 @@ test "the staircase steps with a limit that changes during the run" {
   expect heights.map(height => (height / heights[3] * 128.29).to_fixed(0))
     == ["25", "50", "74", "128"]
   expect tab.count(css(".staircase .past")) == 1
+
+  lines = tab.bounding_boxes(css(".staircase line"))
+    .map(line => chart.y + chart.height - line.y - line.height / 2.0)
+  expect lines.map(height => (height / heights[3] * 128.29).to_fixed(0))
+    == ["100", "100", "100", "75"]
 }
 
 test "a case file lists the orders that don't match the filter, and those too large to count" {

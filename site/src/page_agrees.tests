@@ -3,8 +3,8 @@
 import csv
 import test_tabs { BrowserTab, css, open_blank_tab }
 import time
-import ./invent/invent { TownNumber, invent_town }
-import ./model { ModelRun, model_limit, model_run_at, model_runs }
+import ./invent/invent { TownNumber, invent_town, town_names }
+import ./model { ModelRun, model_is_contracted, model_limit, model_run_at, model_runs }
 import ./rules/order { Euros, Order }
 import ./rules/town { Town }
 import ./views/words
@@ -137,7 +137,26 @@ test "the case file of each run that crosses a change of limits is as the model 
       ".when small", ".net b", ".judgment span", ".judgment small",
     ]) == run.group.map(order => expected_order(order, run, town))
     expect tab.count(css(".staircase .past")) == run.counted.count(it => it.id >= run.tipping.id)
+
+    // The charts mark every order of the group, counted or not, and no other.
+    its_beads = run.group.map(order => ".bead.revealed[data-order='{order.id}']").join(",")
+    expect [its_beads, ".bead.revealed", "#scatter .revealed"].all(
+      marks => tab.count(css(marks)) == run.group.size
+    )
     tab.click("Back")
+  }
+}
+
+fn expected_approval(order: Order, town: Town) -> Text {
+  if model_is_contracted(town, order) { return "Under contract" }
+  level = [2, 1, 0].first_where(it => order.net.units > model_limit(town, order.day, it))
+  if level is some(needed) { approvers[needed] } else { "None needed" }
+}
+
+test "every order's approval is named as the model has it" {
+  town = invent_town(each(0..town_names.size))
+  for order in town.orders {
+    expect words.approval(order, town) == expected_approval(order, town)
   }
 }
 

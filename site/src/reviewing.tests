@@ -232,6 +232,19 @@ test "the download has the list as it's shown, with every order behind it" {
   expect rows[rows.size - 1].starts_with("Waiting|")
 }
 
+test "the download has the month's runs, and a note can't run as a formula in it" {
+  tab = open_tab("/")
+  tab.type("Reviews a month", "1")
+  tab.click(css("#run-1283"))
+  tab.type("Note", "=1+1")
+  tab.click("Back")
+  tab.click("Download CSV")
+
+  rows = csv.rows(tab.downloads()[0].text(), ',')
+  expect rows[1..4].map(row => "{row[0]}|{row[1]}|{row[8]}")
+    == ["This month|1283|'=1+1", "This month|1283|'=1+1", "Waiting|1111|"]
+}
+
 test "an entry's bar has its orders end to end, and a mark at the limit" {
   tab = open_tab("/")
   bar = tab.bounding_box(css("#run-1283 .slices"))
@@ -240,4 +253,8 @@ test "an entry's bar has its orders end to end, and a mark at the limit" {
   mark = tab.bounding_box(css("#run-1283 .slices b"))
   expect (first.width - 11_320.0 / euros_a_pixel).abs() < 0.5
   expect (mark.x - bar.x - 12_500.0 / euros_a_pixel).abs() < 0.5
+
+  // This run began under a limit of €10,000, and passed one of €7,500.
+  later_mark = tab.bounding_box(css("#run-1766 .slices b"))
+  expect (later_mark.x - bar.x - bar.width * 7500.0 / 12_828.77).abs() < 0.5
 }

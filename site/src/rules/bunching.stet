@@ -66,6 +66,9 @@ pub fn Bunching.strength(self) -> Strength {
   // Bunching is never reported unless there are more orders under the limit than over it.
   claim result == :unclear or @just_under >= @just_over + 4
 
+  // Nor is a plain heap under the limit ever missed.
+  claim if @just_under >= 20 and @just_under >= 4 * @just_over { result == :strong }
+
   surplus = Int(@just_under) - @just_over
   near = Int(@just_under) + @just_over
   if surplus <= 0 or surplus * surplus < 4 * near { return :unclear }

@@ -30,6 +30,7 @@ pub fn Town.periods(self) -> List<Period> {
 
   var periods = List<Period>(), from = first_day, ladder = @limits.first
   for at, change in @limits.changes {
+    // The finished periods are right, and the open one has the latest change's limits.
     invariant every period in periods { is_in_force(period, @limits) }
     invariant ladder == if at == 0 { @limits.first } else { @limits.changes[at - 1].ladder }
     invariant at == 0 or @limits.changes[at - 1].from <= from

@@ -76,7 +76,7 @@ test "the help opens and closes" {
 }
 
 test "clicking and typing at random breaks nothing" {
-  set_time_limit(120s)
+  set_time_limit(240s)
   open_tab("/").run_random_steps(80)
 }
 

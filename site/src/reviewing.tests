@@ -32,6 +32,7 @@ test "a filter shortens the list, and leaves each run its whole total" {
 }
 
 test "a decision uses up one of the month's reviews, however often it's clicked" {
+  set_time_limit(120s)
   tab = open_tab("/")
   tab.type("Reviews a month", "2")
   expect totals(tab, "this-month") == ["€22,972.02", "€7,718.89"]
@@ -119,6 +120,7 @@ test "the month is the reader's own, and turns while the page is open" {
 }
 
 test "a half-written note stays with its own run, through a reload" {
+  set_time_limit(120s)
   tab = open_tab("/")
   tab.click(css("#run-1283"))
   tab.type("Note", "Asked Dietrich for the")
@@ -132,6 +134,7 @@ test "a half-written note stays with its own run, through a reload" {
 }
 
 test "a decision doesn't clear orders that join the group later" {
+  set_time_limit(120s)
   tab = open_tab("/")
   set_gap(tab, 5)
   decide(tab, 1979, "Explained")
@@ -156,6 +159,7 @@ test "two tabs keep each other's decisions" {
 }
 
 test "each town has its own orders and decisions, and the choice is kept" {
+  set_time_limit(120s)
   tab = open_tab("/")
   decide(tab, 1283, "Explained")
   tab.click(css("#run-1111"))

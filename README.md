@@ -16,17 +16,23 @@ It's written in Stet and has no server. Stet's pages are experimental, and this 
 
 ## Its rules
 
-The proofs are about the functions in site/src/rules, for calls that return.
+The proofs are about the functions in site/src/rules, for calls that return, and about one in site/src/state/reviews.stet. They stop at the data that the page is given. That the page passes these functions the right town, gap and logbook, and draws or downloads what they return, is only tested.
 
 | Rule | Proved | Only tested |
 |-|-|-|
-| Each order is judged against the limit on its date, to the cent, before tax. | The limit used is the one in force that day, and it's compared with the net amount in cents. Neither the tax rate nor a later change of limits alters that. Rounding to a histogram's band never puts an order on the wrong side. | The histograms' counts, and the strength of the bunching. |
+| Each order is judged against the limit on its date, to the cent, before tax. | The limit used is the one in force that day, and it's compared with the net amount in cents. Neither the tax rate nor a later change of limits alters that. The periods that are drawn and listed cover each day of the records once, with the limits that judge that day's orders. | The limit that's shown or downloaded beside each order. |
+| Bunching is measured just below each limit. | Each bar, "just under" and "just over" count exactly the orders in their share of that day's limit. Bunching is never reported without a surplus of 4 orders under the limit, and 20 or more that outnumber those over it four to one are always strong. | The strength between those two cases. |
 | Orders under a contract never count as split purchases. | Such an order is in no group and no run. | That they're left out of the histograms too. |
-| Selecting one order reveals its whole group. | Each order without a contract is in exactly one group. The group found for it has every order that's related to any of its members. The timelines' data has that whole group under any filter. | That the charts and the case file draw it all. |
-| A run is small orders that together pass a limit. | A group is a run exactly when its small orders pass a limit, and it's reported at the highest such limit. One order alone never is. | The total and the dates that are shown for it. |
-| Only a few reviews fit in a month. | The plan proposes no more than there's room for, leaves no room while a run waits, and keeps every open run, in order. Every run has at least one possible explanation. | Counting the reviews already done, telling which runs are open, the priority, which explanations fit, saving and the download. |
+| Selecting one order reveals its whole group. | Each order without a contract is in exactly one group. The group found for it has every order that's related to any of its members. The timelines' data has that whole group under any filter. Its other groups are exactly those with a matching order. | That the charts and the case file draw it all. Each supplier's total, and the order of the lanes. |
+| A run is small orders that together pass a limit. | A group is a run exactly when its small orders pass a limit, and it's reported at the highest such limit. One order alone never is. Its total is the sum of those orders. Its date and limit are those of the first order that takes the total past the limit, and the total is over that limit. The same holds for the lower limits in a case file. | How many days it lasts. |
+| Only a few reviews fit in a month. | The plan proposes no more than there's room for after this month's decisions, and leaves no room while a run waits. A run is reviewed exactly when there's a decision about its very orders, and all the others stay queued, in order. Runs are ranked by their priority. | The priority's points, which runs a filter leaves on the list, and the reader's date. |
+| A note or a decision belongs to one group. | It changes that group's review and no other. A note leaves the decision as it was, and a decision the note. A group has one review at most. | Saving, and keeping the towns apart. That each town's order numbers go on meaning the same orders. |
+| A stray click decides nothing. | No button gives or erases a decision with a click that the browser counts as a second or later one. This rests on Stet's experimental model of a page. | That a single click or a key does decide, and that a quick double click on an entry presses nothing. |
+| Each run comes with innocent explanations. | It has at least one. If its limit moved between its first counted order and its last, that's among them. | Which others fit, and their words. |
 
-The runs in all six towns are also compared with a slow, separate model. Page tests read back the figures, lists and drawings for the first town.
+Some rules are checked as the page runs: that a town's limits rise from level to level and change in date order, that amounts don't overflow, and that what's read from the browser's storage is valid. Saved settings or logbooks that aren't valid are ignored.
+
+site/src/model.tests is a slow, separate model of the rules. The groups and runs are compared with it in all six towns at every gap from 0 to 60, and in small generated towns with ties, unsorted orders and changing limits. So is the page itself, in all six towns at 7 days and in the first at 21: every entry in the list, every row of the download, and the case file of each run that crosses a change of limits. The model has no priorities or explanations. The other page tests read back figures and drawings, mostly the first town's.
 
 ## What the brief left open
 

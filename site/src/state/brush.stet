@@ -11,6 +11,10 @@ var press: Press? = none
 var preview: Amounts? = none
 var chosen = Amounts.everything
 
+// The browser sends a click after a drag too, so a chart's `on.click` asks this first. It mustn't
+// act as the pointer lifts, since a finger's click would then land on whatever that had brought up.
+pub var was_click = false
+
 pub live amounts = @preview else @chosen
 pub live is_pressed = @press is not none
 
@@ -37,16 +41,16 @@ pub fn drag(event: PointerEvent, range_from: fn(F64, F64) -> Amounts) {
   if has_moved or @preview is not none { @preview = range_from(start.x, start.y) }
 }
 
-// Returns true if the press was a click, and not a drag.
-pub fn finish(event: PointerEvent) -> Bool {
-  if @press?.pointer != event.id { return false }
+pub fn finish(event: PointerEvent) {
+  if @press?.pointer != event.id { return }
 
-  was_click = @preview is none
+  has_moved = @preview is not none
   choose(@amounts)
-  was_click
+  @was_click = not has_moved
 }
 
 pub fn cancel() {
   @press = none
   @preview = none
+  @was_click = false
 }

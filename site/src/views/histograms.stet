@@ -37,13 +37,15 @@ view Histogram(level: Level, orders: List<Order>) {
       <strong>"{level.approver}’s limit"</strong>
       <span class="strength {@found.strength().name}">{@found.strength().label}</span>
     </figcaption>
+    // allow(a11y): the buttons under the chart brush by keyboard.
     <svg
       class="brushable"
       role="img"
       aria-label="Orders by their share of the {level.approver}’s limit"
       on.pointerdown={brush.begin(event)}
       on.pointermove={brush.drag(event, (start_x, _) => bands_between(level, start_x, event))}
-      on.pointerup={if brush.finish(event) { brush.toggle(bands_between(level, event.x, event)) }}
+      on.pointerup={brush.finish(event)}
+      on.click={if brush.was_click { brush.toggle(bands_between(level, event.x, event)) }}
       on.pointercancel={brush.cancel()}
     >
       if brush.amounts is :bands(brushed, low, high) and brushed == level {

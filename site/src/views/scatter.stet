@@ -27,6 +27,7 @@ pub view Scatter() {
           <span style.top="{amount_depth(tick)}%">{words.short(tick)}</span>
         }
       </div>
+      // allow(a11y): the timelines and the table of orders select any order by keyboard.
       <svg
         id="scatter"
         class="brushable"
@@ -34,7 +35,8 @@ pub view Scatter() {
         aria-label="Orders by date and net amount"
         on.pointerdown={brush.begin(event)}
         on.pointermove={sweep(event)}
-        on.pointerup={if brush.finish(event) { select_nearest(@spots, event) }}
+        on.pointerup={brush.finish(event)}
+        on.click={if brush.was_click { select_nearest(@spots, event) }}
         on.pointercancel={brush.cancel()}
       >
         <Brushed/>

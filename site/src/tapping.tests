@@ -1,5 +1,6 @@
 // On a phone the case file opens over the charts, so its controls appear under the finger.
 import test_tabs { BoundingBox, BrowserTab, css, open_blank_tab, wait }
+import ./steps { middle }
 
 with test_tabs
 
@@ -10,8 +11,6 @@ fn open_phone() -> BrowserTab {
   tab.visit("/")
   tab
 }
-
-fn middle(box: BoundingBox) -> (F64, F64) { (box.x + box.width / 2.0, box.y + box.height / 2.0) }
 
 // Scrolls the page until the target's top is this far down the window.
 fn scroll_to_height(tab: BrowserTab, target: Str, y: F64) {

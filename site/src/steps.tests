@@ -13,4 +13,6 @@ pub fn set_gap(tab: BrowserTab, days: Int) {
   tab.type("Most days between related orders", "{days}")
 }
 
-pub fn middle(box: BoundingBox) -> (F64, F64) { (box.x + box.width / 2.0, box.y + box.height / 2.0) }
+pub fn middle(box: BoundingBox) -> (F64, F64) {
+  (box.x + box.width / 2.0, box.y + box.height / 2.0)
+}

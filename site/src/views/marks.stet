@@ -15,21 +15,22 @@ const quarters: List<time.Date> = List.filled_by(8, quarter => {
 // A click this many pixels from a dot still selects it, since the dots are small.
 const reach = 18.0
 
-// An order in a chart. `depth` is how far down it's drawn, as a percentage.
-pub data Spot { order: Order, depth: F64 }
+// An order in a chart. `depth` is how far down it's drawn, as a percentage, and `radius` is in
+// pixels.
+pub data Spot { order: Order, depth: F64, radius: F64 }
 
 fn Spot.distance_to(self, event: PointerEvent) -> F64 {
   across = day_middle(@order.day) / 100.0 * event.width - event.x
   across.hypot(@depth / 100.0 * event.height - event.y)
 }
 
-pub fn select_nearest(spots: [Spot], event: PointerEvent) {
-  nearest = spots.min_by(spot => spot.distance_to(event)) else return
-  if nearest.distance_to(event) <= reach {
-    selection.select(nearest.order)
-  } else {
-    selection.clear()
-  }
+// The spots are in the order that they're drawn. A click takes the one that's seen at that point,
+// and only looks for the nearest if it has missed them all.
+pub fn select_clicked(spots: [Spot], event: PointerEvent) {
+  near = spots.filter(spot => spot.distance_to(event) <= reach)
+  clicked = near.last_where(spot => spot.distance_to(event) <= spot.radius)
+    else near.min_by(spot => spot.distance_to(event))
+  if clicked is some(spot) { selection.select(spot.order) } else { selection.clear() }
 }
 
 // The class that colors an order.
@@ -41,6 +42,16 @@ pub fn tone(standing: Standing) -> Literal {
     :in_run(:treasurer) => "in-run treasurer"
     :in_run(:council) => "in-run council"
   }
+}
+
+pub view Mark(spot: Spot, ...circle) {
+  <circle
+    cx="{day_middle(spot.order.day)}%"
+    cy="{spot.depth}%"
+    r={spot.radius}
+    data-tip={words.describe(spot.order)}
+    ...
+  />
 }
 
 pub view TimeAxis() {

@@ -1,19 +1,28 @@
 // Every order by its date and amount, with the limits stepping across them.
 import ../rules/bunching { limit_band }
 import ../rules/limits { Level }
-import ../rules/order { Day, Euros }
+import ../rules/order { Day, Euros, Order }
 import ../rules/town { first_day, last_day }
 import ../state/brush
 import ../state/focus
 import ../state/records
 import ../state/selection
-import ./marks { Legend, Spot, TimeAxis, select_nearest, tone }
-import ./scales { amount_at, amount_depth, day_edge, day_middle }
+import ./marks { Legend, Mark, Spot, TimeAxis, select_clicked, tone }
+import ./scales { amount_at, amount_depth, day_edge }
 import ./words
 
 const ticks: List<Euros> = [100, 1000, 10_000, 100_000]
 
-live spots = records.town.orders.map(order => Spot { order, depth: amount_depth(order.net) })
+// Faded dots can hardly be seen, so they go underneath, where they take no click from the others.
+live dots =
+  spots_of(records.town.orders, 2.5).sorted_by(spot => focus.matching_ids.has(spot.order.id))
+
+live halos = spots_of(selection.orders, 11.0)
+live revealed = spots_of(selection.orders, 4.0)
+
+fn spots_of(orders: [Order], radius: F64) -> List<Spot> {
+  orders.map(order => Spot { order, depth: amount_depth(order.net), radius })
+}
 
 pub view Scatter() {
   <section class="panel" aria-labelledby="scatter-title">
@@ -36,7 +45,7 @@ pub view Scatter() {
         on.pointerdown={brush.begin(event)}
         on.pointermove={sweep(event)}
         on.pointerup={brush.finish(event)}
-        on.click={if brush.was_click { select_nearest(@spots, event) }}
+        on.click={if brush.was_click { select_clicked(@dots + @halos + @revealed, event) }}
         on.pointercancel={brush.cancel()}
       >
         <Brushed/>
@@ -87,33 +96,21 @@ view Stripe(from: Day, to: Day, low: Euros, high: Euros) {
 }
 
 view Dots() {
-  for order in records.town.orders {
-    <circle
-      class="dot {tone(records.standings.of(order))}"
-      class.faded={not focus.matching_ids.has(order.id)}
-      cx="{day_middle(order.day)}%"
-      cy="{amount_depth(order.net)}%"
-      r="2.5"
-      data-order={order.id}
-      data-tip={words.describe(order)}
+  for spot in @dots key spot.order.id {
+    <Mark
+      spot={spot}
+      class="dot {tone(records.standings.of(spot.order))}"
+      class.faded={not focus.matching_ids.has(spot.order.id)}
+      data-order={spot.order.id}
     />
   }
 }
 
 // The selected group is drawn again on top, so that no other dot covers it.
 view Revealed() {
-  for order in selection.orders {
-    <circle class="halo" cx="{day_middle(order.day)}%" cy="{amount_depth(order.net)}%" r="11"/>
-  }
-
-  for order in selection.orders {
-    <circle
-      class="revealed {tone(records.standings.of(order))}"
-      cx="{day_middle(order.day)}%"
-      cy="{amount_depth(order.net)}%"
-      r="4"
-      data-tip={words.describe(order)}
-    />
+  for spot in @halos key spot.order.id { <Mark spot={spot} class="halo"/> }
+  for spot in @revealed key spot.order.id {
+    <Mark spot={spot} class="revealed {tone(records.standings.of(spot.order))}"/>
   }
 }
 

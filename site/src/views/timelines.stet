@@ -6,7 +6,7 @@ import ../rules/timelines { Lane, find_lanes }
 import ../state/focus
 import ../state/records
 import ../state/selection
-import ./marks { Spot, TimeAxis, select_nearest, tone }
+import ./marks { Mark, Spot, TimeAxis, select_clicked, tone }
 import ./scales { day_edge, day_middle }
 import ./words
 
@@ -31,23 +31,25 @@ pub view Timelines() {
 
 fn climb(group: Group) -> List<Spot> {
   step = min(tallest_step, tallest_climb / F64(max(group.orders.size - 1, 1)))
-  List.filled_by(group.orders.size, at => Spot {
-    order: group.orders[at],
-    depth: baseline - F64(at) * step,
-  })
+  List.filled_by(group.orders.size, at => bead_at(group.orders[at], baseline - F64(at) * step))
 }
 
 fn spots_in(lane: Lane) -> List<Spot> {
-  on_the_line = lane.contracted.map(order => Spot { order, depth: baseline })
+  on_the_line = lane.contracted.map(order => bead_at(order, baseline))
   (on_the_line + lane.groups.flat_map(climb)).sorted_by(spot => spot.order.day)
 }
 
 // A dot grows with its amount.
-fn radius(order: Order) -> F64 { (1.8 + F64(order.net.units).sqrt() / 330.0).clamp(2.0, 8.0) }
+fn bead_at(order: Order, depth: F64) -> Spot {
+  Spot { order, depth, radius: (1.8 + F64(order.net.units).sqrt() / 330.0).clamp(2.0, 8.0) }
+}
 
 view LaneRow(lane: Lane) {
   live spots = spots_in(lane)
   live selected_at = @spots.find_where(spot => selection.order == spot.order)
+
+  // Larger beads are drawn first, so that they don't hide smaller ones.
+  live stacked = @spots.sorted_by(spot => -spot.order.net.units)
 
   fn step(direction: Int) {
     next = @selected_at.map(at => Int(at) + direction) else 0
@@ -77,7 +79,7 @@ view LaneRow(lane: Lane) {
       on.keydown.left.prevent={step(-1)}
       on.keydown.right.prevent={step(1)}
       aria-label="Orders to {lane.supplier.label} over time"
-      on.click={select_nearest(@spots, event)}
+      on.click={select_clicked(@stacked, event)}
     >
       <line class="base" x2="100%" y1="{baseline}%" y2="{baseline}%"/>
       for change in records.town.limits.changes key change.from {
@@ -86,7 +88,7 @@ view LaneRow(lane: Lane) {
       for group in lane.groups if group.orders.size > 1 key group.first().id {
         <Thread group={group}/>
       }
-      for spot in @spots key spot.order.id { <Bead spot={spot}/> }
+      for spot in @stacked key spot.order.id { <Bead spot={spot}/> }
     </svg>
   </div>
 }
@@ -108,14 +110,11 @@ view Thread(group: Group) {
 }
 
 view Bead(spot: Spot) {
-  <circle
+  <Mark
+    spot={spot}
     class="bead {tone(records.standings.of(spot.order))}"
     class.faded={not focus.matching_ids.has(spot.order.id)}
     class.revealed={selection.orders.has(spot.order)}
-    cx="{day_middle(spot.order.day)}%"
-    cy="{spot.depth}%"
-    r={radius(spot.order)}
     data-order={spot.order.id}
-    data-tip={words.describe(spot.order)}
   />
 }

@@ -1,0 +1,19 @@
+// The officer's notes and decisions are the only thing here that can't be worked out again.
+import test_tabs { css, open_tab }
+
+with test_tabs
+
+// A browser takes up to a minute to write `:local` to its disk, and a crash undoes what it hasn't.
+test "a note and a decision outlast a crash just after them" {
+  set_time_limit(120s)
+  tab = open_tab("/")
+  tab.click(css("#run-1283"))
+  tab.type("Note", "Asked")
+  tab.click("Referred to audit")
+  for key in tab.stored_keys(:local) { tab.store(:local, key, none, is_heard: false) }
+
+  tab.reload()
+  expect tab.texts(css("#reviewed .total")) == ["€22,972.02"]
+  tab.click(css("#run-1283"))
+  expect tab.value("Note") == "Asked"
+}

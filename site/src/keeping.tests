@@ -1,5 +1,5 @@
 // The officer's notes and decisions are the only thing here that can't be worked out again.
-import test_tabs { css, open_tab }
+import test_tabs { css, open_blank_tab, open_tab }
 
 with test_tabs
 
@@ -16,4 +16,23 @@ test "a note and a decision outlast a crash just after them" {
   expect tab.texts(css("#reviewed .total")) == ["€22,972.02"]
   tab.click(css("#run-1283"))
   expect tab.value("Note") == "Asked"
+}
+
+test "the logbooks that an earlier release saved are carried over whole" {
+  set_time_limit(120s)
+  tab = open_blank_tab()
+  tab.store(
+    :local,
+    "logbooks",
+    `{"Falkenrode":{"reviews_a_month":2},"Lindenbrück":{"reviews":[{"order_ids":[1283,1291],"decision":{"verdict":"referred","on":"2027-03-01"}}]}}`,
+  )
+  tab.visit("/")
+  tab.click(css("#run-1111"))
+  tab.click("Explained")
+
+  tab.store(:local, "logbooks", none)
+  tab.reload()
+  expect tab.texts(css("#reviewed .total")) == ["€22,972.02", "€7,718.89"]
+  tab.type("Invented town", "Falkenrode")
+  expect tab.value("Reviews a month") == "2"
 }

@@ -7,7 +7,10 @@ import ../rules/logbook { Capacity, Decision, Logbook, Verdict }
 import ./focus
 import ./records
 
-live by_town = storage.slot("logbooks", Map<Text, Logbook>())
+// Only `:unsent` outlasts a crash. Earlier releases saved in `:local`, so that stands in until the
+// first change, which carries it over.
+live earlier = storage.slot("logbooks", Map<Text, Logbook>())
+live by_town = storage.slot("logbooks", @earlier.value, area: :unsent)
 
 pub var today = read_date()
 

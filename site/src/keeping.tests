@@ -1,5 +1,5 @@
 // The officer's notes and decisions are the only thing here that can't be worked out again.
-import test_tabs { css, open_blank_tab, open_tab }
+import test_tabs { css, open_blank_tab, open_tab, role }
 
 with test_tabs
 
@@ -35,4 +35,15 @@ test "the logbooks that an earlier release saved are carried over whole" {
   expect tab.texts(css("#reviewed .total")) == ["€22,972.02", "€7,718.89"]
   tab.type("Invented town", "Falkenrode")
   expect tab.value("Reviews a month") == "2"
+}
+
+test "a mistake in one town's logbook doesn't empty the others without a word" {
+  tab = open_blank_tab()
+  tab.store(
+    :local,
+    "logbooks",
+    `{"Falkenrode":{"reviews_a_month":13},"Lindenbrück":{"reviews":[{"order_ids":[1283,1291],"decision":{"verdict":"referred","on":"2027-03-01"}}]}}`,
+  )
+  tab.visit("/")
+  expect tab.texts(role(:alert)).any(alert => alert.contains("notes and decisions can’t be read"))
 }

@@ -1,5 +1,5 @@
 // The officer's notes and decisions are the only thing here that can't be worked out again.
-import test_tabs { css, open_blank_tab, open_tab, role }
+import test_tabs { TabStorageArea, css, open_blank_tab, open_tab, role }
 
 with test_tabs
 
@@ -46,4 +46,36 @@ test "a mistake in one town's logbook doesn't empty the others without a word" {
   )
   tab.visit("/")
   expect tab.texts(role(:alert)).any(alert => alert.contains("notes and decisions can’t be read"))
+}
+
+const saved_review =
+  `{"order_ids":[1283,1291],"note":"Asked","decision":{"verdict":"referred","on":"2027-03-01"}}`
+
+const saved_books = `{"Lindenbrück":{"reviews_a_month":2,"reviews":[` + saved_review + "]\}\}"
+
+// The text cut short at many places, and with each of its parts made wrong.
+fn damaged_books() -> List<Text> {
+  List.filled_by(saved_books.size / 20, at => Text(saved_books.first_bytes(20 * at + 1))) + [
+    saved_books.replace(":2,", ":0,"),
+    saved_books.replace("1291", "null"),
+    saved_books.replace(`"Asked"`, "7"),
+    saved_books.replace("referred", "postponed"),
+    saved_books.replace("03-01", "02-30"),
+    saved_books.replace(saved_review, "{saved_review},{saved_review}"),
+  ]
+}
+
+test "whatever is saved is either shown, or reported and handed over as it is" {
+  set_time_limit(120s)
+  area = each(TabStorageArea.local, TabStorageArea.unsent)
+  tab = open_tab("/")
+  for at, text in damaged_books() {
+    tab.store(area, "logbooks", text)
+    expect tab.count(role(:alert)) == 1
+    tab.click("Download what was saved")
+    expect tab.downloads()[at].text() == text
+  }
+
+  tab.store(area, "logbooks", saved_books)
+  expect tab.count(role(:alert)) == 0 and tab.texts(css("#reviewed .total")) == ["€22,972.02"]
 }

@@ -1,5 +1,5 @@
 // The officer's notes and decisions are the only thing here that can't be worked out again.
-import test_tabs { TabStorageArea, css, open_blank_tab, open_tab, role }
+import test_tabs { TabStorageArea, css, open_blank_tab, open_tab, role, wait }
 
 with test_tabs
 
@@ -74,6 +74,9 @@ test "whatever is saved is either shown, or reported and handed over as it is" {
     expect tab.count(role(:alert)) == 1
     tab.click("Download what was saved")
     expect tab.downloads()[at].text() == text
+
+    // A browser drops the eleventh download in quick succession.
+    wait(2s)
   }
 
   tab.store(area, "logbooks", saved_books)

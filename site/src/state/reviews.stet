@@ -7,10 +7,16 @@ import ../rules/logbook { Capacity, Decision, Logbook, Verdict }
 import ./focus
 import ./records
 
+const saved_as = "logbooks"
+
 // Only `:unsent` outlasts a crash. Earlier releases saved in `:local`, so that stands in until the
 // first change, which carries it over.
-live earlier = storage.slot("logbooks", Map<Text, Logbook>())
-live by_town = storage.slot("logbooks", @earlier.value, area: :unsent)
+live earlier = storage.slot(saved_as, Map<Text, Logbook>())
+live by_town = storage.slot(saved_as, @earlier.value, area: :unsent)
+
+pub live is_unreadable = @by_town.is_unreadable or (@by_town.found is none and @earlier.is_unreadable)
+
+pub fn saved_text() -> Text? { Storage.get(:unsent, saved_as) else Storage.get(:local, saved_as) }
 
 pub var today = read_date()
 

@@ -27,10 +27,11 @@ fn run_shortcut(shortcut: Shortcut) {
 view Page() {
   var keys = shortcuts.Listener()
 
-  <div
-    class="desk"
-    on.keydown={if @keys.press(event, commands) is some(shortcut) { run_shortcut(shortcut) }}
-  >
+  fn hear(key: KeyEvent) {
+    if @keys.press(key, commands) is some(shortcut) { run_shortcut(shortcut) }
+  }
+
+  <div class="desk" on.keydown={hear(event)}>
     <main>
       <Masthead on.help={@shows_help = true}/>
       <FilterBar/>
@@ -38,7 +39,7 @@ view Page() {
       <Scatter/>
       <Details/>
     </main>
-    <Side/>
+    <Side on.sheet_key={hear(value)}/>
     if @shows_help { <Help on.close={@shows_help = false}/> }
     <tooltips.Tooltips delay={100ms}/>
   </div>

@@ -19,7 +19,8 @@ task follow_window {
   }
 }
 
-pub view Side() {
+// A key never leaves a dialog, so the sheet has to pass its own on to the page's shortcuts.
+pub view Side(on.sheet_key: KeyEvent) {
   <aside
     id="review"
     class="side-pane"
@@ -40,6 +41,7 @@ pub view Side() {
         class="case-sheet"
         aria-label="Selected orders"
         on.close={selection.clear()}
+        on.keydown={on.sheet_key(event)}
       >
         <OpenCase group={group}/>
       </dialog.Sheet>

@@ -1,5 +1,5 @@
 import test_tabs { BrowserTab, css, open_tab }
-import ./steps { click_bead, click_department, set_gap }
+import ./steps { click_department, set_gap }
 
 with test_tabs
 
@@ -103,7 +103,13 @@ test "a group that's longer than a table's usual page is listed whole" {
 
 test "an order under a contract is shown alone, with its contract" {
   tab = open_tab("/")
-  click_bead(tab, 1003)
+
+  // A smaller bead lies over this one's middle.
+  bead = css(".bead[data-order='1003']")
+  box = tab.bounding_box(bead)
+  tab.point_at(bead, box.width - 0.5, box.height / 2.0)
+  tab.pointer_down()
+  tab.pointer_up()
   expect listed(tab) == "1003" and tab.texts(css(".judgment")) == ["Under contract"]
   expect tab.has_text(
     css(".verdict"),

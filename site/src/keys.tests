@@ -33,3 +33,12 @@ test "every shortcut works from a case file, in either layout" {
     if command.id != :back { tab.click("Back") }
   }
 }
+
+const histogram = "Orders by their share of the Treasurer’s limit"
+
+test "the arrow keys brush a histogram's bar, which gives its count" {
+  tab = open_tab("/")
+  tab.press_in(histogram, "right")
+  expect tab.is_visible("Over 95% and up to 100% of the Treasurer’s limit")
+  expect tab.texts(css("#matching")) == ["38 of 1,108 orders"]
+}

@@ -1,16 +1,10 @@
 import test_tabs { BrowserTab, css, open_tab }
-import ./steps { set_gap }
+import ./steps { point_at_bar, set_gap }
 
 with test_tabs
 
 fn matching(tab: BrowserTab) -> Text {
   tab.texts(css("#matching"))[0].replace(" of 1,108 orders", "")
-}
-
-// Points at the middle of one of the treasurer's twenty bars, counted from 0.
-fn point_at_bar(tab: BrowserTab, bar: Int) {
-  chart = css(".histogram.treasurer svg")
-  tab.point_at(chart, tab.bounding_box(chart).width * (F64(bar) + 0.5) / 20.0, 3.0)
 }
 
 test "dragging across bars brushes them, in either direction and past the edge" {

@@ -1,4 +1,5 @@
-import test_tabs { css, open_tab }
+import test_tabs { BrowserTab, css, open_tab }
+import ./steps { point_at_bar }
 import ./views/help { commands }
 
 with test_tabs
@@ -41,4 +42,36 @@ test "the arrow keys brush a histogram's bar, which gives its count" {
   tab.press_in(histogram, "right")
   expect tab.is_visible("Over 95% and up to 100% of the Treasurer’s limit")
   expect tab.texts(css("#matching")) == ["38 of 1,108 orders"]
+}
+
+fn brushed(tab: BrowserTab) -> List<Text> { tab.texts(css("#bands, #matching")) }
+
+test "the keys can brush the same bars as a drag can" {
+  set_time_limit(120s)
+  (from, to) = each((0, 1), (19, 17), (8, 11), (12, 12))
+  tab = open_tab("/")
+  point_at_bar(tab, from)
+  tab.pointer_down()
+  point_at_bar(tab, to)
+  tab.pointer_up()
+  dragged = brushed(tab)
+  tab.click("Clear filters")
+
+  // The first key goes to the bar that ends at the limit.
+  tab.press_in(histogram, "left")
+  for _ in 0..(from - 9).abs() {
+    tab.press(if from < 9 { "left" } else { "right" })
+  }
+
+  for _ in 0..(to - from).abs() {
+    tab.press(if to < from { "shift+left" } else { "shift+right" })
+  }
+
+  expect brushed(tab) == dragged
+
+  // Neither end goes past the chart's edge.
+  if from is 0 | 19 {
+    tab.press(if from == 0 { "shift+left" } else { "shift+right" })
+    expect brushed(tab) == dragged
+  }
 }

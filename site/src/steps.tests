@@ -16,3 +16,9 @@ pub fn set_gap(tab: BrowserTab, days: Int) {
 pub fn middle(box: BoundingBox) -> (F64, F64) {
   (box.x + box.width / 2.0, box.y + box.height / 2.0)
 }
+
+// Points at the middle of one of the treasurer's twenty bars, counted from 0.
+pub fn point_at_bar(tab: BrowserTab, bar: Int) {
+  chart = css(".histogram.treasurer svg")
+  tab.point_at(chart, tab.bounding_box(chart).width * (F64(bar) + 0.5) / 20.0, 3.0)
+}

@@ -24,6 +24,7 @@ figcaption {
 .strength.strong { color: var(--foreground); font-weight: 600 }
 
 svg { width: 100%; height: 4.75rem; box-shadow: 0 1px 0 var(--border) }
+svg:focus:not(:focus-visible) { outline: none }
 
 .bar { fill: var(--input); opacity: 0.4; transition: y 0.25s, height 0.25s }
 .bar.under { fill: var(--tone); opacity: 1 }

@@ -1,6 +1,6 @@
 // One histogram for each limit, of the orders that come near it.
 import ../rules/bunching {
-  Bunching, band_count, band_percent, first_band, is_just_over, is_just_under, limit_band, measure,
+  Bunching, band_count, band_percent, first_band, is_just_over, is_just_under, last_band, limit_band, measure,
 }
 import ../rules/filter { Amounts, Filter }
 import ../rules/limits { Level }
@@ -20,7 +20,7 @@ pub view Histograms() {
     <header>
       <h2 id="bunching-title">"Where amounts bunch"</h2>
       <p class="hint">
-        "Orders without a contract, as a share of the limit on their date. Drag across the bars to brush."
+        "Orders without a contract, as a share of the limit on their date. Brush by dragging, or with the arrow keys and Shift."
       </p>
     </header>
     <div class="three">
@@ -31,16 +31,37 @@ pub view Histograms() {
 
 view Histogram(level: Level, orders: List<Order>) {
   live found = measure(orders, level, records.town.limits)
+  live brushed: (Int, Int)? = if brush.amounts is :bands(of, low, high) and of == level {
+    (low, high)
+  } else {
+    none
+  }
+
+  // An arrow goes to the next bar, and with Shift it adds that bar to the brush.
+  fn brush_by_key(key: KeyEvent) {
+    if key.key is not "ArrowLeft" | "ArrowRight" or key.alt or key.ctrl or key.meta { return }
+    key.prevent_default()
+
+    (low, high) = @brushed else return brush.choose(:bands(level, limit_band, limit_band))
+    next = (if key.key == "ArrowLeft" { low - 1 } else { high + 1 }).clamp(first_band, last_band)
+    brush.choose(
+      if key.shift { :bands(level, min(low, next), max(high, next)) } else { :bands(level, next, next) }
+    )
+  }
 
   <figure class="histogram {level.name}">
     <figcaption>
       <strong>"{level.approver}’s limit"</strong>
       <span class="strength {@found.strength().name}">{@found.strength().label}</span>
     </figcaption>
-    // allow(a11y): the buttons under the chart brush by keyboard.
     <svg
       class="brushable"
-      role="img"
+      role="slider"
+      tabindex="0"
+      aria-valuemin={first_band * band_percent}
+      aria-valuemax={last_band * band_percent}
+      aria-valuenow={(@brushed?.1 else limit_band) * band_percent}
+      on.keydown={brush_by_key(event)}
       aria-label="Orders by their share of the {level.approver}’s limit"
       on.pointerdown={brush.begin(event)}
       on.pointermove={brush.drag(event, (start_x, _) => bands_between(level, start_x, event))}
@@ -48,7 +69,7 @@ view Histogram(level: Level, orders: List<Order>) {
       on.click={if brush.was_click { brush.toggle(bands_between(level, event.x, event)) }}
       on.pointercancel={brush.cancel()}
     >
-      if brush.amounts is :bands(brushed, low, high) and brushed == level {
+      if @brushed is some((low, high)) {
         <rect
           class="brushed"
           x="{F64(low - first_band) * band_width}%"

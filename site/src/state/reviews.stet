@@ -14,9 +14,12 @@ const saved_as = "logbooks"
 live earlier = storage.slot(saved_as, Map<Text, Logbook>())
 live by_town = storage.slot(saved_as, @earlier.value, area: :unsent)
 
-pub live is_unreadable = @by_town.is_unreadable or (@by_town.found is none and @earlier.is_unreadable)
+pub live is_unreadable =
+  @by_town.is_unreadable or (@by_town.found is none and @earlier.is_unreadable)
 
-pub fn saved_text() -> Text? { Storage.get(:unsent, saved_as) else Storage.get(:local, saved_as) }
+pub fn saved_text() -> Text? {
+  Storage.get(:unsent, saved_as) else Storage.get(:local, saved_as)
+}
 
 pub var today = read_date()
 

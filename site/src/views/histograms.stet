@@ -1,6 +1,7 @@
 // One histogram for each limit, of the orders that come near it.
 import ../rules/bunching {
-  Bunching, band_count, band_percent, first_band, is_just_over, is_just_under, last_band, limit_band, measure,
+  Bunching, band_count, band_percent, first_band, is_just_over, is_just_under, last_band,
+  limit_band, measure,
 }
 import ../rules/filter { Amounts, Filter }
 import ../rules/limits { Level }
@@ -45,7 +46,11 @@ view Histogram(level: Level, orders: List<Order>) {
     (low, high) = @brushed else return brush.choose(:bands(level, limit_band, limit_band))
     next = (if key.key == "ArrowLeft" { low - 1 } else { high + 1 }).clamp(first_band, last_band)
     brush.choose(
-      if key.shift { :bands(level, min(low, next), max(high, next)) } else { :bands(level, next, next) }
+      if key.shift {
+        :bands(level, min(low, next), max(high, next))
+      } else {
+        :bands(level, next, next)
+      }
     )
   }
 

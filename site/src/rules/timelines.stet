@@ -4,12 +4,13 @@ import ./filter { Filter }
 import ./groups { Gap, Group, are_related, are_whole, group_orders }
 import ./names { Supplier }
 import ./order { Euros, Order }
-import ./runs { Run, find_runs }
+import ./runs { Run, find_run, find_runs }
 import ./town { Town }
 
 // An order under a contract is in no group, so it's revealed by itself.
 pub fn revealed_by(selected: Order, groups: [Group]) -> Group {
   claim result.orders.has(selected)
+  claim groups.has(result) or result.orders == [selected]
   claim every gap: Gap {
     every group in groups {
       if are_whole(groups, gap) and group.orders.has(selected) { result == group }
@@ -32,6 +33,15 @@ pub proof fn nothing_related_stays_hidden(
   require are_related(seen, other, gap)
   claim if revealed_by(selected, group_orders(town.orders, town.contracts, gap)) returns shown {
     if shown.orders.has(seen) { shown.orders.has(other) }
+  }
+}
+
+// A case file finds its own run, from what's revealed. That has no order under a contract either.
+pub proof fn no_case_file_counts_a_contract(town: Town, gap: Gap, selected: Order) {
+  claim if revealed_by(selected, group_orders(town.orders, town.contracts, gap)) returns shown {
+    if find_run(shown, town.limits) is some(run) {
+      every order in run.parts { not is_under_contract(order, town.contracts) }
+    }
   }
 }
 

@@ -34,6 +34,35 @@ spec fn mentions_the_limit(explanations: [Explanation]) -> Bool {
   any explanation in explanations { explanation is :limit_changed(_) }
 }
 
+// What an explanation says of the run is so. That a need grew says nothing about the records.
+spec fn is_true_of(explanation: Explanation, run: Run, town: Town) -> Bool {
+  first = run.parts[0]
+  last = run.parts[run.parts.size - 1]
+  match explanation {
+    :emergency(urgent) => 0 < urgent == run.parts.count(order => order.is_urgent)
+    :contract_ended(contract) =>
+      is_its_contract(contract, first, town) and first.day - 90 <= contract.last_day < first.day
+    :contract_coming(contract) =>
+      is_its_contract(contract, first, town) and last.day < contract.first_day <= last.day + 90
+    :limit_changed(day) => first.day < day <= last.day
+      and town.limits.on(day, run.level) != town.limits.on(day - 1, run.level)
+    :follow_up(larger) => run.group.orders.has(larger) and not run.parts.has(larger)
+    :fixed_price(price, times) => 3 <= times == run.parts.count(order => order.net == price)
+    :barely_over(excess) => excess == run.total() - run.limit(town.limits)
+      and excess.units * 10 <= run.limit(town.limits).units
+    :separate_departments(_) => run.parts.any(order => order.department != first.department)
+    :separate_sites(_) => run.parts.any(order => order.site != first.site)
+    :two_budget_years => year(first.day) != year(last.day)
+    :unforeseen => true
+  }
+}
+
+spec fn is_its_contract(contract: Contract, order: Order, town: Town) -> Bool {
+  town.contracts.has(contract)
+    and contract.supplier == order.supplier
+    and contract.purpose == order.purpose
+}
+
 // The most specific come first.
 pub fn explain(run: Run, town: Town) -> List<Explanation> {
   // Nobody goes on the review list without something that could speak for them.
@@ -41,6 +70,9 @@ pub fn explain(run: Run, town: Town) -> List<Explanation> {
 
   // If the run's limit moved between its first order and its last, the officer is always told.
   claim if limit_moves_during(run, town.limits) { mentions_the_limit(result) }
+
+  // Nor is a run talked down with an excuse that the records don't bear out.
+  claim every explanation in result { is_true_of(explanation, run, town) }
 
   var found = from_circumstances(run, town) + from_orders(run)
   limit = run.limit(town.limits)

@@ -87,7 +87,8 @@ pub proof fn tax_never_matters(limits: Limits, order: Order, level: Level, vat_p
   claim limits.allows(Order { ..order, vat_percent }, level) == limits.allows(order, level)
 }
 
-// Nobody is blamed, or let off, by a limit that came after they ordered.
+// The approval that an order needs by itself never depends on a later limit. A run can, since its
+// total meets the limit of each later order's date.
 pub proof fn later_change_never_matters(was: Limits, now: Limits, change: Change, order: Order) {
   require now.first == was.first and now.changes == was.changes + [change]
   require order.day < change.from

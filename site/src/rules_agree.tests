@@ -1,13 +1,16 @@
 // The rules against the slow model, on the invented towns and on small, awkward ones.
 import ./invent/invent { invent_town, town_names }
-import ./model { ModelRun, model_groups, model_runs }
+import ./model { ModelRun, model_explanations, model_groups, model_points, model_runs }
 import ./rules/contracts { Contract }
+import ./rules/explanations { explain }
 import ./rules/groups { Gap, group_orders }
 import ./rules/limits { Change, Ladder, Limits }
 import ./rules/order { Euros, Order }
+import ./rules/priority { Signal, score }
 import ./rules/runs { find_runs }
 import ./rules/samples { sample, sample_contract }
 import ./rules/town { Town }
+import ./views/advice { advise }
 
 fn expect_agreement(town: Town, gap: Gap) {
   groups = group_orders(town.orders, town.contracts, gap)
@@ -30,6 +33,22 @@ fn expect_agreement(town: Town, gap: Gap) {
 test "the runs in every town are those that a slow model finds, at every gap" {
   town = invent_town(each(0..town_names.size))
   for gap in 0..=60 { expect_agreement(town, gap) }
+}
+
+test "every run's points and explanations are the model's, in every town at every gap" {
+  set_time_limit(120s)
+  town = invent_town(each(0..town_names.size))
+  for gap in 0..=60 {
+    runs = find_runs(group_orders(town.orders, town.contracts, gap), town.limits)
+      .sorted_by(run => (run.group.first().day, run.id()))
+    for at, expected in model_runs(town, gap) {
+      points = model_points(town, expected)
+      expect Signal.all.map(signal => signal.points(runs[at], town.limits)) == points
+      expect score(runs[at], town.limits) == points.sum() and 0 < points.sum() <= 100
+      expect explain(runs[at], town).map(it => advise(it).title).sorted()
+        == model_explanations(town, expected)
+    }
+  }
 }
 
 // With so few days and cents, orders often share a day, total exactly a limit, or fall on the day

@@ -150,3 +150,14 @@ test "keys and buttons step through the runs, but not while a note is being type
   tab.press("escape")
   expect listed(tab) == "" and tab.is_focused(css("#run-1111"))
 }
+
+test "a run that spans two changes of limits has both in its case file, but one in its entry" {
+  set_time_limit(120s)
+  tab = open_tab("/")
+  set_gap(tab, 60)
+  expect tab.texts(css("#run-1041 .perhaps"))[0].split_text("the limit moved").list().size == 2
+  tab.click("Download CSV")
+  expect not tab.downloads()[0].text().contains("The limit moved / The limit moved")
+  tab.click(css("#run-1041"))
+  expect tab.count(css(".explanations dt", text: "The limit moved")) == 2
+}

@@ -4,6 +4,11 @@ import ./words
 
 pub data Advice { title: Text, detail: Text }
 
+// Without its details, an explanation that fits twice is given once.
+pub fn titles(explanations: [Explanation]) -> List<Text> {
+  Set.of(explanations.map(it => advise(it).title)).keys()
+}
+
 pub fn advise(explanation: Explanation) -> Advice {
   match explanation {
     :emergency(urgent) => Advice {

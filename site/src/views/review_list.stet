@@ -7,7 +7,7 @@ import ../state/focus
 import ../state/records
 import ../state/reviews
 import ../state/selection
-import ./advice { advise }
+import ./advice { titles }
 import ./decision_form { Stamp }
 import ./spreadsheet
 import ./words
@@ -93,7 +93,7 @@ view Entry(run: Run) {
         "{run.parts.size} orders in {run.days().with_noun("day", "days")} pass the {run.level.approver}’s {words.short(run.limit(records.town.limits))}"
       </span>
       <span class="hint perhaps">
-        "Perhaps: {explain(run, records.town).map(it => advise(it).title.lower_ascii()).join(", ")}"
+        "Perhaps: {titles(explain(run, records.town)).join(", ").lower_ascii()}"
       </span>
       if reviews.book.review_of(run.group).decision is some(made) {
         <span><Stamp decision={made}/></span>

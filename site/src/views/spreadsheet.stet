@@ -7,7 +7,7 @@ import ../rules/order { Order }
 import ../rules/priority { score }
 import ../rules/runs { Run }
 import ../rules/town { Town }
-import ./advice { advise }
+import ./advice { titles }
 
 const headings: List<Text> = [
   "Status",
@@ -54,7 +54,7 @@ fn run_cells(run: Run, town: Town) -> List<Text> {
     run.group.first().purpose.label,
     run.level.approver,
     "{run.total()}",
-    explain(run, town).map(it => advise(it).title).join(" / "),
+    titles(explain(run, town)).join(" / "),
   ]
 }
 

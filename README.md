@@ -8,9 +8,18 @@ A purchasing dashboard for the compliance officer of a German town. It finds run
 
 It's written in Stet and has no server. Stet's pages are experimental, and this one has only been tried in Chromium.
 
+## Questions for the owner
+
+SPEC.md doesn't settle these, and each can do harm as it's built.
+
+1. **Should a decision stay in view when the orders are regrouped?** Refer Lindenbrück's run 1969 to audit, and set the gap to 5 days. The referral and its note leave the list and the download until the gap is set back. Only its orders' case files mention them, and deciding the new run uses a second review. The alternative is a list of all past reviews, whatever the grouping.
+2. **Should a lowered limit count orders that were placed before it?** Tannwedel's run 1665 is fifth on its list. It totals €8,401.89, and is a run at the Treasurer's limit only because that fell from €10,000 to €7,500 halfway through. The alternative is to require that the total passes the highest limit in force on any of its orders' dates.
+3. **Should a changed verdict keep its history?** A new verdict replaces the old one and its date, and uses one of this month's reviews. Reopen erases both. The alternative is to keep every verdict.
+4. **Should the download suit a German spreadsheet?** It has commas between columns and points in amounts, to match the page's English. The alternative is semicolons and decimal commas.
+
 ## Using it
 
-- **Click a department, or drag across a chart** to brush amounts. The supplier timelines and the review list follow. Try "just under" on a histogram, and see which departments are left.
+- **Click a department, or drag across a chart** to brush amounts. The arrow keys brush a histogram too, and Shift widens the range. The supplier timelines and the review list follow. Try "just under" on a histogram, and see which departments are left.
 - **Click any order, or an entry in the list,** for its case file: the whole group, how its total climbs past the limit, and what might innocently explain it. J and K step through the runs.
 - **Mark a run explained or referred,** with a note. That uses one of this month's reviews. Notes and decisions are kept in the browser, and the list can be downloaded as CSV.
 
@@ -22,17 +31,17 @@ The proofs are about the functions in site/src/rules, for calls that return, and
 |-|-|-|
 | Each order is judged against the limit on its date, to the cent, before tax. | The limit used is the one in force that day, and it's compared with the net amount in cents. Neither the tax rate nor a later change of limits alters that. The periods that are drawn and listed cover each day of the records once, with the limits that judge that day's orders. | The limit that's shown or downloaded beside each order. |
 | Bunching is measured just below each limit. | Each bar, "just under" and "just over" count exactly the orders in their share of that day's limit. Bunching is never reported without a surplus of 4 orders under the limit, and 20 or more that outnumber those over it four to one are always strong. | The strength between those two cases. |
-| Orders under a contract never count as split purchases. | Such an order is in no group and no run. | That they're left out of the histograms too. |
-| Selecting one order reveals its whole group. | Each order without a contract is in exactly one group. The group found for it has every order that's related to any of its members. The timelines' data has that whole group under any filter. Its other groups are exactly those with a matching order. | That the charts and the case file draw it all. Each supplier's total, and the order of the lanes. |
+| Orders under a contract never count as split purchases. | Such an order is in no group, and in no run, whether in the list or in a case file. | That they're left out of the histograms too. |
+| Selecting one order reveals its whole group. | Each order without a contract is in exactly one group. The group found for it has every order that's related to any of its members. The timelines' data has that whole group under any filter. Its other groups are exactly those with a matching order. | That a click selects the mark that's on top. That the charts and the case file draw it all. Each supplier's total, and the order of the lanes. |
 | A run is small orders that together pass a limit. | A group is a run exactly when its small orders pass a limit, and it's reported at the highest such limit. One order alone never is. Its total is the sum of those orders. Its date and limit are those of the first order that takes the total past the limit, and the total is over that limit. The same holds for the lower limits in a case file. | How many days it lasts. |
 | Only a few reviews fit in a month. | The plan proposes no more than there's room for after this month's decisions, and leaves no room while a run waits. A run is reviewed exactly when there's a decision about its very orders, and all the others stay queued, in order. Runs are ranked by their priority. | The priority's points, which runs a filter leaves on the list, and the reader's date. |
-| A note or a decision belongs to one group. | It changes that group's review and no other. A note leaves the decision as it was, and a decision the note. A group has one review at most. | Saving, and keeping the towns apart. That each town's order numbers go on meaning the same orders. |
-| A stray click decides nothing. | No button gives or erases a decision with a click that the browser counts as a second or later one. This rests on Stet's experimental model of a page. | That a single click or a key does decide, and that a quick double click on an entry presses nothing. |
-| Each run comes with innocent explanations. | It has at least one. If its limit moved between its first counted order and its last, that's among them. | Which others fit, and their words. |
+| A note or a decision belongs to one group. | It changes that group's review and no other. A note leaves the decision as it was, and a decision the note. A group has one review at most. | Saving, including through a crash, and keeping the towns apart. That each town's order numbers go on meaning the same orders. |
+| A stray click decides nothing. | No button gives or erases a decision with a click that the browser counts as a second or later one. This rests on Stet's experimental model of a page. | That the tap which opens a case file presses nothing in it. That a single click or a key does decide, and that a quick double click on an entry presses nothing. |
+| Each run comes with innocent explanations. | It has at least one. If its limit moved between its first counted order and its last, that's among them. An emergency, a contract, a moved limit, a larger order, a fixed price, a small excess, or separate departments or sites is only given if the records show it. | That none of the others is missed, the number of departments or sites, the budget years, and the words. |
 
-Some rules are checked as the page runs: that a town's limits rise from level to level and change in date order, that amounts don't overflow, and that what's read from the browser's storage is valid. Saved settings or logbooks that aren't valid are ignored.
+Some rules are checked as the page runs: that a town's limits rise from level to level and change in date order, that amounts don't overflow, and that what's read from the browser's storage is valid. Saved settings that aren't valid are ignored. If any town's logbook isn't valid, none is read. The page then says so, and offers them for download until the next change replaces them.
 
-site/src/model.tests is a slow, separate model of the rules. The groups and runs are compared with it in all six towns at every gap from 0 to 60, and in small generated towns with ties, unsorted orders and changing limits. So is the page itself, in all six towns at 7 days and in the first at 21: every entry in the list, every row of the download, and the case file of each run that crosses a change of limits. The model has no priorities or explanations. The other page tests read back figures and drawings, mostly the first town's.
+site/src/model.tests is a slow, separate model of the rules. The groups and runs are compared with it in all six towns at every gap from 0 to 60, and in small generated towns with ties, unsorted orders and changing limits. So is the page itself, in all six towns at 7 days and in the first at 21: every entry in the list, every row of the download, and the case file of each run that crosses a change of limits. Each run's points, and which explanations it gets, are compared in all six towns at every gap, though the model takes its weights and thresholds from the rules. The other page tests read back figures and drawings, mostly the first town's.
 
 ## What the brief left open
 

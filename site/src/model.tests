@@ -105,7 +105,8 @@ pub fn model_points(town: Town, run: ModelRun) -> List<Int> {
 pub fn model_explanations(town: Town, run: ModelRun) -> List<Text> {
   orders = run.counted
   (first, last) = (orders[0], orders[orders.size - 1])
-  contracts = town.contracts.filter(it => (it.supplier, it.purpose) == (first.supplier, first.purpose))
+  contracts =
+    town.contracts.filter(it => (it.supplier, it.purpose) == (first.supplier, first.purpose))
   years = orders.map(it => time.Date.from_day_number(it.day).year)
   moves = town.limits.changes.filter(
     it => first.day < it.from <= last.day

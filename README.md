@@ -8,20 +8,12 @@ A purchasing dashboard for the compliance officer of a German town. It finds run
 
 It's written in Stet and has no server. Stet's pages are experimental, and this one has only been tried in Chromium.
 
-## Questions for the owner
-
-SPEC.md doesn't settle these, and each can do harm as it's built.
-
-1. **Should a decision stay in view when the orders are regrouped?** Refer Lindenbrück's run 1969 to audit, and set the gap to 5 days. The referral and its note leave the list and the download until the gap is set back. Only its orders' case files mention them, and deciding the new run uses a second review. The alternative is a list of all past reviews, whatever the grouping.
-2. **Should a lowered limit count orders that were placed before it?** Tannwedel's run 1665 is fifth on its list. It totals €8,401.89, and is a run at the Treasurer's limit only because that fell from €10,000 to €7,500 halfway through. The alternative is to require that the total passes the highest limit in force on any of its orders' dates.
-3. **Should a changed verdict keep its history?** A new verdict replaces the old one and its date, and uses one of this month's reviews. Reopen erases both. The alternative is to keep every verdict.
-4. **Should the download suit a German spreadsheet?** It has commas between columns and points in amounts, to match the page's English. The alternative is semicolons and decimal commas.
-
 ## Using it
 
 - **Click a department, or drag across a chart** to brush amounts. The arrow keys brush a histogram too, and Shift widens the range. The supplier timelines and the review list follow. Try "just under" on a histogram, and see which departments are left.
 - **Click any order, or an entry in the list,** for its case file: the whole group, how its total climbs past the limit, and what might innocently explain it. J and K step through the runs.
-- **Mark a run explained or referred,** with a note. That uses one of this month's reviews. Notes and decisions are kept in the browser, and the list can be downloaded as CSV.
+- **Mark a run explained or referred,** with a note. That uses one of this month's reviews. Notes and decisions are kept in the browser.
+- **Open the record of decisions,** beside the review list, to show what was decided and when. The list and the record can each be downloaded as CSV.
 
 ## Its rules
 
@@ -53,6 +45,14 @@ site/src/model.tests is a slow, separate model of the rules. The groups and runs
 - Filters apply after grouping. A run is listed, with its whole total, if any order of its group matches.
 - A decision is about exactly the orders that were reviewed. If regrouping changes them, the new run is open, and its case file mentions the earlier review.
 - The month is the calendar month on the reader's device. Priority is a judgment, and each case file shows its points.
+
+## The record of decisions
+
+- Each verdict and each Reopen adds a dated step to its group's history, and no step ever leaves it or changes. The last step is what stands. A decision that an earlier release saved is a history of one step.
+- The month's count is of the groups whose standing verdict is dated this month.
+- Each town's record has an entry for each group that has a note or ever had a verdict, whatever the gap and the filters. Its total is the net of all the entry's orders, including any that were too large to count in the run. An entry says so if its orders are now grouped differently.
+- Entries go by the date of their last step, newest first, and then by their lowest order number. Those with only a note come last.
+- Both downloads have semicolons between columns, and amounts with a decimal comma and no thousands marks. The record's has a row for each step, oldest first and each with the present note, or one row with no date or step for a group that has only a note. A note can't run as a formula.
 
 ## The code
 

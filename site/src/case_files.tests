@@ -64,6 +64,16 @@ test "a run that crosses a change of limits is shown with the limit of each day"
   expect tab.texts(css(".explanations dt")).has("The limit moved")
 }
 
+test "a lowered limit counts the orders that were placed before it, and the case file says so" {
+  tab = open_tab("/")
+  tab.type("Invented town", "Tannwedel")
+  tab.click(css("#run-1665"))
+  expect tab.texts(css("#place"))[0].starts_with("Run 5 of ")
+  expect tab.texts(css("#run-1665 .total")) == ["€8,401.89"]
+  expect tab.has_text(css("#run-1665 .finding"), "pass the Treasurer’s €7,500")
+  expect tab.texts(css(".explanations dt")).has("The limit moved")
+}
+
 test "the staircase steps with a limit that changes during the run" {
   tab = open_tab("/")
   tab.click(css("#run-1766"))

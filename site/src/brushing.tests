@@ -1,4 +1,4 @@
-import test_tabs { BrowserTab, css, open_tab }
+import test_tabs { BrowserTab, css, open_blank_tab, open_tab }
 import ./steps { point_at_bar, set_gap }
 
 with test_tabs
@@ -123,4 +123,14 @@ test "an amount may be typed with a comma, as the page writes it" {
   tab.focus("Lowest net amount")
   for character in "20,000".chars { tab.press("{character}") }
   expect matching(tab) == "37"
+}
+
+test "a German browser takes a lowest amount with thousands marks" {
+  tab = open_blank_tab()
+  tab.set_language("de-DE")
+  tab.visit("/")
+  for amount in ["20.000", "20.000,00", "20,000.00"] {
+    tab.type("Lowest net amount", amount)
+    expect matching(tab) == "37"
+  }
 }

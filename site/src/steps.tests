@@ -22,3 +22,16 @@ pub fn point_at_bar(tab: BrowserTab, bar: Int) {
   chart = css(".histogram.treasurer svg")
   tab.point_at(chart, tab.bounding_box(chart).width * (F64(bar) + 0.5) / 20.0, 3.0)
 }
+
+// Every German and English way to write this many cents.
+pub fn spellings(cents: Int) -> List<Text> {
+  var written = List<Text>()
+  for (thousands, point) in [(".", ","), (",", "."), ("", ","), ("", ".")] {
+    euros = (cents / 100).with_commas().replace(",", thousands)
+    written.push("{euros}{point}{(cents % 100).zero_pad(2)}")
+    if cents % 10 == 0 { written.push("{euros}{point}{cents % 100 / 10}") }
+    if cents % 100 == 0 { written.push(euros) }
+  }
+
+  written
+}

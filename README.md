@@ -46,6 +46,12 @@ site/src/model.tests is a slow, separate model of the rules. The groups and runs
 - A decision is about exactly the orders that were reviewed. If regrouping changes them, the new run is open, and its case file mentions the earlier review.
 - The month is the calendar month on the reader's device. Priority is a judgment, and each case file shows its points.
 
+## Typing an amount
+
+The amount fields take the German and the English form, with or without thousands marks, whatever the browser's language. A point or a comma before exactly three digits is a thousands mark, and one before one or two final digits marks the cents. So 20000, 20.000, 20,000, 20.000,00 and 20,000.00 are all the same amount. Spaces around it are ignored.
+
+Any other text sets no bound, and the page says so beside the field. That includes a mix of the two forms, such as 20.000.00 or 1.234,567.
+
 ## The record of decisions
 
 - Each verdict and each Reopen adds a dated step to its group's history, and no step ever leaves it or changes. The last step is what stands. A decision that an earlier release saved is a history of one step.

@@ -53,3 +53,14 @@ test "any other text sets no bound, and the page says so until it's put right" {
     expect shows_count(tab, 1108) and tab.count(css(".amounts .danger")) == 0
   }
 }
+
+test "a cent decides whether an order is left, and what was typed stays in the field" {
+  set_time_limit(120s)
+  tab = open_in(each("de-DE", "en-US"))
+  for (text, count) in [
+    ("20,000.00", 37), ("7.412,11", 174), ("7,412.12", 173), ("20.00.0", 1108),
+  ] {
+    tab.type("Lowest net amount", text)
+    expect shows_count(tab, count) and tab.value("Lowest net amount") == text
+  }
+}

@@ -2,6 +2,6 @@
 .amounts { display: flex; flex-wrap: wrap; align-items: center; gap: 0.3rem; min-width: min(23rem, 100%); min-height: 1.9rem }
 
 input { width: 6rem; height: 1.9rem; min-height: 0; padding-block: 0; background: var(--card) }
-input:invalid { border-color: var(--destructive); color: var(--destructive) }
+input[aria-invalid="true"] { border-color: var(--destructive); color: var(--destructive) }
 
 #bands { color: var(--tone-text); font-size: 0.75rem; font-weight: 600 }

@@ -1,6 +1,7 @@
 // The brushed amounts in words, with fields to set them exactly or without a pointer.
 import ../rules/bunching { band_percent }
 import ../rules/filter { Bound }
+import ../rules/typed_amounts { read_amount }
 import ../state/brush
 
 live bounds: (Bound?, Bound?) = if brush.amounts is :euros(low, high) {
@@ -34,22 +35,25 @@ pub view AmountFields() {
   </div>
 }
 
-// The field is tied to a var of its own, so that text which isn't an amount sets no bound.
-// Otherwise its first few digits would stay in force.
+// The field is tied to text, since one that's tied to a number is read in the browser's language.
 view BoundField(label: Str, bound: Bound?, on.enter: Bound?) {
-  var typed: Bound? = bound
+  var typed = ""
+  live is_mistaken = not @typed.is_blank() and read_amount(@typed) is none
 
+  // What's being typed is left alone for as long as it means the bound.
   task follow_brush {
     restart on bound
 
-    @typed = bound
+    if read_amount(@typed) != bound { @typed = bound.map(amount => "{amount}") else "" }
   }
 
   <input
     aria-label={label}
+    aria-invalid={@is_mistaken}
     inputmode="decimal"
     placeholder="any"
     value={edit @typed}
-    on.input={on.enter(@typed)}
+    on.input={on.enter(read_amount(@typed))}
   />
+  if @is_mistaken { <span class="danger" role="alert">"That isn’t an amount."</span> }
 }

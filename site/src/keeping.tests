@@ -1,5 +1,5 @@
 // The officer's notes and decisions are the only thing here that can't be worked out again.
-import test_tabs { TabStorageArea, css, open_blank_tab, open_tab, role, wait }
+import test_tabs { BrowserTab, TabStorageArea, css, open_blank_tab, open_tab, role, wait }
 
 with test_tabs
 
@@ -46,6 +46,59 @@ test "a mistake in one town's logbook doesn't empty the others without a word" {
   )
   tab.visit("/")
   expect tab.texts(role(:alert)).any(alert => alert.contains("notes and decisions can’t be read"))
+}
+
+const one_damaged_town = `{"Falkenrode":{"reviews_a_month":13},"Lindenbrück":{"reviews":[{"order_ids":[1283,1291],"decision":{"verdict":"referred","on":"2027-01-01"}}]}}`
+
+fn open_with(area: TabStorageArea, key: Str, text: Str) -> BrowserTab {
+  tab = open_tab("/")
+  tab.store(area, key, text, is_heard: false)
+  tab.reload()
+  tab
+}
+
+fn note_first_run(tab: BrowserTab, town: Str, note: Str) {
+  tab.type("Invented town", town)
+  tab.click(css("#this-month li:first-child .entry"))
+  tab.type("Note", note)
+  tab.click("Back")
+}
+
+fn first_note(tab: BrowserTab, town: Str) -> Text {
+  tab.type("Invented town", town)
+  tab.click(css("#this-month li:first-child .entry"))
+  note = tab.value("Note")
+  tab.click("Back")
+  note
+}
+
+fn expect_work_is_kept(tab: BrowserTab) {
+  expect first_note(tab, "Falkenrode") == "There" and first_note(tab, "Lindenbrück") == "Here"
+  expect tab.texts(css("#reviewed .badge")) == ["Referred to audit on 1 Jan 2027"]
+}
+
+test "damage in one town costs no other its decisions, and is kept until it's discarded" {
+  set_time_limit(120s)
+  tab = open_with(:unsent, "logbooks", one_damaged_town)
+  expect tab.texts(css("#reviewed .total")) == ["€22,972.02"]
+  expect tab.has_text(role(:alert), "Falkenrode’s notes and decisions can’t be read")
+
+  note_first_run(tab, "Lindenbrück", "Here")
+  note_first_run(tab, "Falkenrode", "There")
+  tab.reload()
+  expect_work_is_kept(tab)
+
+  tab.click("Discard")
+  tab.click("Keep it")
+  tab.click("Download what was saved")
+  expect tab.downloads()[0].text() == one_damaged_town
+
+  tab.click("Discard")
+  tab.click("Discard for good")
+  expect tab.count(role(:alert)) == 0
+  tab.reload()
+  expect tab.count(role(:alert)) == 0
+  expect_work_is_kept(tab)
 }
 
 const saved_review =

@@ -55,5 +55,7 @@ view BoundField(label: Str, bound: Bound?, on.enter: Bound?) {
     value={edit @typed}
     on.input={on.enter(read_amount(@typed))}
   />
-  if @is_mistaken { <span class="danger" role="alert">"That isn’t an amount."</span> }
+  if @is_mistaken {
+    <span class="danger" role="alert">"That isn’t an amount."</span>
+  }
 }

@@ -135,3 +135,81 @@ test "whatever is saved is either shown, or reported and handed over as it is" {
   tab.store(area, "logbooks", saved_books)
   expect tab.count(role(:alert)) == 0 and tab.texts(css("#reviewed .total")) == ["€22,972.02"]
 }
+
+// Falkenrode's logbook, damaged in ways that leave the text around it whole. The last two would
+// pass for sound if what isn't understood were skipped.
+const damaged_towns: List<Text> = [
+  `"Falkenrode":null`,
+  `"Falkenrode":{"reviews_a_month":0}`,
+  `"Falkenrode":{"reviews":[{"order_ids":[1001],"note":"Asked","note":"Heard"}]}`,
+  `"Falkenrode":{"reviews":[{"order_ids":[1001],"decision":{"verdict":"referred"}}]}`,
+  `"Falkenrode":{"reviews":[{"order_ids":[1001],"nose":"Asked"}]}`,
+  `"Falkenrose":{"reviews":[{"order_ids":[1001],"note":"Asked"}]}`,
+]
+
+fn beside_a_sound_town(damaged: Str) -> Text {
+  saved_books.replace(`{"Lind`, "\{ {damaged},\n\"Lind")
+}
+
+test "whatever is wrong with one town, the others are read" {
+  set_time_limit(120s)
+  area = each(TabStorageArea.local, TabStorageArea.unsent)
+  tab = open_tab("/")
+  for damaged in damaged_towns {
+    tab.store(area, "logbooks", beside_a_sound_town(damaged))
+    expect tab.texts(css("#reviewed .total")) == ["€22,972.02"] and tab.count(role(:alert)) == 1
+  }
+}
+
+fn make_every_change(tab: BrowserTab) {
+  tab.type("Reviews a month", "7")
+  tab.click(css("#run-1111"))
+  tab.type("Note", "Asked")
+  tab.click("Explained")
+  tab.click("Back")
+}
+
+// Where earlier releases saved, and where they put a text that they couldn't read.
+const earlier_places: List<(TabStorageArea, Text)> = [
+  (:local, "logbooks"), (:unsent, "logbooks"), (:local, "logbooks.unread"),
+  (:unsent, "logbooks.unread"),
+]
+
+test "what can't be read outlasts every kind of change, and a reload, wherever it was saved" {
+  set_time_limit(120s)
+  (area, key) = earlier_places[each(0..earlier_places.size)]
+  text = each(beside_a_sound_town(damaged_towns[4]), Text(saved_books.first_bytes(80)))
+  tab = open_with(area, key, text)
+  make_every_change(tab)
+  tab.reload()
+  tab.click("Download what was saved")
+  expect tab.downloads()[0].text() == text and tab.value("Reviews a month") == "7"
+}
+
+test "a second damage is kept beside the first, and each is discarded by itself" {
+  set_time_limit(120s)
+  tab = open_with(:unsent, "logbooks", one_damaged_town)
+  make_every_change(tab)
+  tab.type("Invented town", "Tannwedel")
+  tab.type("Reviews a month", "9")
+
+  // This spoils Tannwedel wherever the page has saved it.
+  var spoiled = ""
+  for key in tab.stored_keys(:unsent) {
+    text = tab.stored(:unsent, key) else continue
+    if not text.contains("Tannwedel") { continue }
+    spoiled = text.replace(`"reviews_a_month":9`, `"reviews_a_month":99`)
+    tab.store(:unsent, key, spoiled)
+  }
+
+  tab.type("Reviews a month", "3")
+  tab.type("Invented town", "Lindenbrück")
+  tab.reload()
+  expect tab.texts(css("#reviewed .total")) == ["€22,972.02", "€7,718.89"]
+  tab.click(css(".damage:first-child button", text: "Download what was saved"))
+  tab.click(css(".damage:first-child button", text: "Discard"))
+  tab.click("Discard for good")
+  tab.reload()
+  tab.click("Download what was saved")
+  expect tab.downloads().map(file => file.text()) == [one_damaged_town, spoiled]
+}

@@ -31,7 +31,7 @@ The proofs are about the functions in site/src/rules, for calls that return, and
 | A stray click decides nothing. | No button gives or erases a decision with a click that the browser counts as a second or later one. This rests on Stet's experimental model of a page. | That the tap which opens a case file presses nothing in it. That a single click or a key does decide, and that a quick double click on an entry presses nothing. |
 | Each run comes with innocent explanations. | It has at least one. If its limit moved between its first counted order and its last, that's among them. An emergency, a contract, a moved limit, a larger order, a fixed price, a small excess, or separate departments or sites is only given if the records show it. | That none of the others is missed, the number of departments or sites, the budget years, and the words. |
 
-Some rules are checked as the page runs: that a town's limits rise from level to level and change in date order, that amounts don't overflow, and that what's read from the browser's storage is valid. Saved settings that aren't valid are ignored. If any town's logbook isn't valid, none is read. The page then says so, and offers them for download until the next change replaces them.
+Some rules are checked as the page runs: that a town's limits rise from level to level and change in date order, that amounts don't overflow, and that what's read from the browser's storage is valid. Saved settings that aren't valid are ignored.
 
 site/src/model.tests is a slow, separate model of the rules. The groups and runs are compared with it in all six towns at every gap from 0 to 60, and in small generated towns with ties, unsorted orders and changing limits. So is the page itself, in all six towns at 7 days and in the first at 21: every entry in the list, every row of the download, and the case file of each run that crosses a change of limits. Each run's points, and which explanations it gets, are compared in all six towns at every gap, though the model takes its weights and thresholds from the rules. The other page tests read back figures and drawings, mostly the first town's.
 
@@ -59,6 +59,13 @@ Any other text sets no bound, and the page says so beside the field. That includ
 - Each town's record has an entry for each group that has a note or ever had a verdict, whatever the gap and the filters. Its total is the net of all the entry's orders, including any that were too large to count in the run. An entry says so if its orders are now grouped differently.
 - Entries go by the date of their last step, newest first, and then by their lowest order number. Those with only a note come last.
 - Both downloads have semicolons between columns, and amounts with a decimal comma and no thousands marks. The record's has a row for each step, oldest first and each with the present note, or one row with no date or step for a group that has only a note. A note can't run as a formula.
+
+## What's saved
+
+- Each town's logbook is read by itself, so damage in one costs no other. If a saved text isn't valid JSON, none of its towns can be read. A name that the page doesn't know counts as damage too.
+- The page warns of any text that it can't read in full, and offers all of that text for download, exactly as it was. The offer lasts through changes and reloads, until the officer discards it and confirms. If there are several, each has its own.
+- Until its first change, the page reads what earlier releases saved, including a damaged text that they set aside. Each town gets its newest logbook that can be read.
+- That change carries it all over to a key that earlier releases don't use, so they can't drop a history. After a rollback, or in a tab that was left open, the older page shows the logbooks as they were, and what's done there no longer reaches this one.
 
 ## The code
 

@@ -1,3 +1,4 @@
+import widgets/dialog
 import widgets/shortcuts
 import widgets/tabs
 import widgets/tooltips
@@ -41,6 +42,7 @@ view Page() {
     </main>
     <Side on.sheet_key={hear(value)}/>
     if @shows_help { <Help on.close={@shows_help = false}/> }
+    <dialog.ConfirmDialog/>
     <tooltips.Tooltips delay={100ms}/>
   </div>
 }

@@ -2,28 +2,40 @@
 import locale
 import storage
 import time
+import ../invent/invent { town_names }
 import ../rules/groups { Group }
 import ../rules/logbook { Capacity, Decision, Logbook, Verdict }
+import ../rules/shelf { Shelf, combine, read_earlier, read_shelf }
 import ./focus
 import ./records
 
-const saved_as = "logbooks"
+// Earlier releases saved under "logbooks", at first in `:local`, and moved a text that they
+// couldn't read to "logbooks.unread". These stand in until the first change, which carries them
+// over.
+live local_unread = storage.slot("logbooks.unread", Shelf(), from_text: from_earlier)
+live local = storage.slot("logbooks", Shelf(), from_text: from_earlier)
 
-// Only `:unsent` outlasts a crash. Earlier releases saved in `:local`, so that stands in until the
-// first change, which carries it over.
-live earlier = storage.slot(saved_as, Map<Text, Logbook>())
-live by_town = storage.slot(saved_as, @earlier.value, area: :unsent)
+live unsent_unread =
+  storage.slot("logbooks.unread", Shelf(), from_text: from_earlier, area: :unsent)
 
-pub live is_unreadable =
-  @by_town.is_unreadable or (@by_town.found is none and @earlier.is_unreadable)
+live unsent = storage.slot("logbooks", Shelf(), from_text: from_earlier, area: :unsent)
+live earlier = combine([@local_unread.value, @local.value, @unsent_unread.value, @unsent.value])
 
-pub fn saved_text() -> Text? {
-  Storage.get(:unsent, saved_as) else Storage.get(:local, saved_as)
-}
+// Only `:unsent` outlasts a crash. The key is new so that an earlier release, which would drop what
+// it doesn't know, never writes to it.
+live saved = storage.slot("shelf", @earlier, from_text: from_saved, area: :unsent)
+
+fn from_earlier(text: Str) -> Shelf? { read_earlier(text, town_names) }
+
+fn from_saved(text: Str) -> Shelf? { read_shelf(text, town_names) }
+
+pub live damaged = @saved.value.damaged
+
+pub fn discard(text: Str) { @saved.change(it => it.discard(text)) }
 
 pub var today = read_date()
 
-pub live book = @by_town.value.get(records.town.name) else Logbook()
+pub live book = @saved.value.books.get(records.town.name) else Logbook()
 pub live plan = @book.plan(focus.shown_runs, @today)
 
 fn read_date() -> time.Date { locale.local_date(Clock.now()) else time.date(Clock.now()) }
@@ -38,12 +50,12 @@ task follow_date {
 
 pub fn set_capacity(reviews_a_month: Capacity) {
   town = records.town.name
-  @by_town.change(it => it.get_or_insert(town, Logbook()).reviews_a_month = reviews_a_month)
+  @saved.change(it => it.books.get_or_insert(town, Logbook()).reviews_a_month = reviews_a_month)
 }
 
 pub fn write_note(group: Group, note: Str) {
   town = records.town.name
-  @by_town.change(it => it.get_or_insert(town, Logbook()).write_note(group, note))
+  @saved.change(it => it.books.get_or_insert(town, Logbook()).write_note(group, note))
 }
 
 // With no verdict, the group is open again.
@@ -54,5 +66,5 @@ pub fn decide(group: Group, verdict: Verdict?, click: PointerEvent) {
   @today = read_date()
   town = records.town.name
   decision = verdict.map(chosen => Decision { verdict: chosen, on: @today })
-  @by_town.change(it => it.get_or_insert(town, Logbook()).decide(group, decision))
+  @saved.change(it => it.books.get_or_insert(town, Logbook()).decide(group, decision))
 }

@@ -1,8 +1,7 @@
-import browser
 import icons { Icon }
 import ../invent/invent { town_names }
 import ../state/records
-import ../state/reviews
+import ./damage { DamageWarnings }
 
 pub view Masthead(on.help) {
   <header class="masthead">
@@ -23,18 +22,5 @@ pub view Masthead(on.help) {
       <a class="jump" href="#review">"Go to the review list"</a>
     </p>
   </header>
-  if reviews.is_unreadable { <Unreadable/> }
-}
-
-view Unreadable() {
-  <div class="alert danger row" role="alert">
-    "Your saved notes and decisions can’t be read. Download them first, since your next note, decision or number of reviews will take their place."
-    <button on.click={download_saved()}>"Download what was saved"</button>
-  </div>
-}
-
-fn download_saved() {
-  // Another tab may have just removed it.
-  text = reviews.saved_text() else return
-  Files.download(File([text], "logbooks.txt"))
+  <DamageWarnings/>
 }

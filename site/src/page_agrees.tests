@@ -25,6 +25,8 @@ fn exact(cents: Int) -> Text { words.exact(Euros.units(cents)) }
 
 fn short(cents: Int) -> Text { words.short(Euros.units(cents)) }
 
+fn cell(cents: Int) -> Text { "{cents / 100},{(cents % 100).zero_pad(2)}" }
+
 // Reads some parts of each row, and joins them.
 fn read_rows(tab: BrowserTab, row: Str, parts: [Str]) -> List<Text> {
   columns = parts.map(part => tab.texts(css("{row} {part}")))
@@ -53,13 +55,13 @@ fn expected_download(run: ModelRun, town: Town) -> List<Text> {
       order.supplier.label,
       order.purpose.label,
       approvers[run.level],
-      "{Euros.units(run.total)}",
+      cell(run.total),
       "{order.id}",
       "{time.Date.from_day_number(order.day)}",
       order.department.label,
       order.buyer,
-      "{order.net}",
-      "{Euros.units(model_limit(town, order.day, run.level))}",
+      cell(order.net.units),
+      cell(model_limit(town, order.day, run.level)),
       if run.counted.has(order) { "yes" } else { "no" },
     ].join(" | ")
   )
@@ -68,7 +70,7 @@ fn expected_download(run: ModelRun, town: Town) -> List<Text> {
 // Finds each column by its heading, so that a heading over the wrong column is noticed too.
 fn read_download(tab: BrowserTab) -> List<Text> {
   tab.click("Download CSV")
-  rows = csv.rows(tab.downloads()[0].text(), ',')
+  rows = csv.rows(tab.downloads()[0].text(), ';')
   places =
     compared_headings.map(heading => rows[0].find(heading) else panic("a heading is missing"))
   rows[1..].map(row => places.map(at => row[at]).join(" | "))

@@ -225,14 +225,14 @@ test "the download has the list as it's shown, with every order behind it" {
   tab.click("Back")
   tab.click("Download CSV")
 
-  rows = csv.rows(tab.downloads()[0].text(), ',').map(row => row.join("|"))
+  rows = csv.rows(tab.downloads()[0].text(), ';').map(row => row.join("|"))
   expect rows.size == 1 + 49
-  expect rows[1]
-    == "This month|1283|97|Kessler Tiefbau|Road repairs|Council|22972.02|A need that grew||1283|2025-07-21|Public works|U. Dietrich|11320.00|12500.00|yes"
+  expect tab.downloads()[0].text().lines()[1]
+    == "This month;1283;97;Kessler Tiefbau;Road repairs;Council;22972,02;A need that grew;;1283;2025-07-21;Public works;U. Dietrich;11320,00;12500,00;yes"
   expect rows.count(
     row => row.starts_with("Referred to audit|1930|") and row.contains("|Two streets, one quote|")
   ) == 4
-  expect rows.any(row => row.ends_with("|53168.86|25000.00|no"))
+  expect rows.any(row => row.ends_with("|53168,86|25000,00|no"))
   expect rows[rows.size - 1].starts_with("Waiting|")
 }
 
@@ -244,7 +244,7 @@ test "the download has the month's runs, and a note can't run as a formula in it
   tab.click("Back")
   tab.click("Download CSV")
 
-  rows = csv.rows(tab.downloads()[0].text(), ',')
+  rows = csv.rows(tab.downloads()[0].text(), ';')
   expect rows[1..4].map(row => "{row[0]}|{row[1]}|{row[8]}")
     == ["This month|1283|'=1+1", "This month|1283|'=1+1", "Waiting|1111|"]
 }

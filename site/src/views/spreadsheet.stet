@@ -1,15 +1,16 @@
-// The review list as a CSV file, with a row for each order of each entry's group.
+// The review list as a CSV file, with a row for each order of each entry's group. It's for a German
+// spreadsheet, so it has semicolons between columns and a decimal comma.
 import csv
 import time
 import ../rules/explanations { explain }
 import ../rules/logbook { Logbook, Plan }
-import ../rules/order { Order }
+import ../rules/order { Euros, Order }
 import ../rules/priority { score }
 import ../rules/runs { Run }
 import ../rules/town { Town }
 import ./advice { titles }
 
-const headings: List<Text> = [
+const list_headings: List<Text> = [
   "Status",
   "Run",
   "Priority",
@@ -29,21 +30,17 @@ const headings: List<Text> = [
 ]
 
 pub fn write(plan: Plan, book: Logbook, town: Town) -> Text {
-  var sheet = csv.Writer.for_people(',')
-  sheet.write_row(headings)
+  var sheet = start_sheet(list_headings)
   for at, run in plan.this_month + plan.reviewed + plan.waiting {
     review = book.review_of(run.group)
     status: Text = review.decision?.verdict.label
       else if at < plan.this_month.size { "This month" } else { "Waiting" }
     for order in run.group.orders {
-      sheet.write_row(
-        [status] + run_cells(run, town) + [review.note] + order_cells(order, run, town)
-      )
+      sheet += row([status] + run_cells(run, town), review.note, order_cells(order, run, town))
     }
   }
 
-  // Excel needs this mark to read the umlauts.
-  "\u{feff}{sheet.take_text()}"
+  sheet
 }
 
 fn run_cells(run: Run, town: Town) -> List<Text> {
@@ -53,7 +50,7 @@ fn run_cells(run: Run, town: Town) -> List<Text> {
     run.group.first().supplier.label,
     run.group.first().purpose.label,
     run.level.approver,
-    "{run.total()}",
+    amount(run.total()),
     titles(explain(run, town)).join(" / "),
   ]
 }
@@ -64,8 +61,30 @@ fn order_cells(order: Order, run: Run, town: Town) -> List<Text> {
     "{time.Date.from_day_number(order.day)}",
     order.department.label,
     order.buyer,
-    "{order.net}",
-    "{town.limits.on(order.day, run.level)}",
+    amount(order.net),
+    amount(town.limits.on(order.day, run.level)),
     if run.parts.has(order) { "yes" } else { "no" },
   ]
+}
+
+fn amount(euros: Euros) -> Text { "{euros}".replace(".", ",") }
+
+// Excel needs the mark to read the umlauts.
+fn start_sheet(headings: [Text]) -> Text {
+  var sheet = "\u{feff}"
+  csv.add_exact_row(edit sheet, headings, ';')
+  sheet
+}
+
+// The writer for people keeps a note from running as a formula, but quotes every cell of a row that
+// has a decimal comma. Only a note is free text, so a row without one is written plainly.
+fn row(before: [Text], note: Text, after: [Text]) -> Text {
+  var writer = if note.is_empty() {
+    csv.Writer.for_programs(';')
+  } else {
+    csv.Writer.for_people(';')
+  }
+
+  writer.write_row(before + [note] + after)
+  writer.take_text()
 }

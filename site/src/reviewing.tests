@@ -1,16 +1,10 @@
 import csv
 import test_tabs { BrowserTab, css, open_blank_tab, open_tab, wait }
-import ./steps { click_department, set_gap }
+import ./steps { click_department, decide, set_gap }
 
 with test_tabs
 
 fn totals(tab: BrowserTab, list: Str) -> List<Text> { tab.texts(css("#{list} .total")) }
-
-fn decide(tab: BrowserTab, run_id: Int, verdict: Str) {
-  tab.click(css("#run-{run_id}"))
-  tab.click(verdict)
-  tab.click("Back")
-}
 
 test "the review list has every run, with the most pressing first" {
   tab = open_tab("/")

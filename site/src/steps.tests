@@ -13,6 +13,12 @@ pub fn set_gap(tab: BrowserTab, days: Int) {
   tab.type("Most days between related orders", "{days}")
 }
 
+pub fn decide(tab: BrowserTab, run_id: Int, verdict: Str) {
+  tab.click(css("#run-{run_id}"))
+  tab.click(verdict)
+  tab.click("Back")
+}
+
 pub fn middle(box: BoundingBox) -> (F64, F64) {
   (box.x + box.width / 2.0, box.y + box.height / 2.0)
 }

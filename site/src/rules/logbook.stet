@@ -4,16 +4,46 @@ import time
 import ./groups { Group }
 import ./runs { Run }
 
-pub table Verdict | label: Str {
+pub table Outcome | label: Str {
   explained       | "Explained"
   referred        | "Referred to audit"
+  reopened        | "Reopened"
 }
 
-pub data Decision { verdict: Verdict, on: time.Date }
+pub data Step { outcome: Outcome, on: time.Date }
 
 // A review is of exactly these orders. If they're grouped differently later, it doesn't carry over,
-// since that could clear an order that nobody has looked at.
-pub data Review { order_ids: List<Int>, note: Text = "", decision: Decision? = none }
+// since that could clear an order that nobody has looked at. Its history is oldest first.
+pub data Review { order_ids: List<Int>, note: Text = "", history: List<Step> = [] }
+
+pub Review is Json {
+  version = 2
+
+  fn upgrade(take old: ReviewV1) -> Review {
+    history: List<Step> = match old.decision {
+      some(Decision { verdict: :explained, on }) => [Step { outcome: :explained, on }]
+      some(Decision { verdict: :referred, on }) => [Step { outcome: :referred, on }]
+      none => []
+    }
+
+    Review { order_ids: old.order_ids, note: old.note, history }
+  }
+}
+
+// Earlier releases saved only the decision that stood.
+type Verdict = explained | referred
+data Decision { verdict: Verdict, on: time.Date }
+data ReviewV1 { order_ids: List<Int>, note: Text = "", decision: Decision? = none }
+
+pub ReviewV1 is Json
+
+// The verdict that stands, which is the last step unless that reopened the group.
+pub fn Review.decision(self) -> Step? {
+  last = try @history.last()
+  if last.outcome == :reopened { none } else { last }
+}
+
+pub fn Review.is_blank(self) -> Bool { @note.is_empty() and @history.is_empty() }
 
 pub type Capacity = Int where 1 <= it <= 12
 
@@ -25,7 +55,7 @@ pub type Logbook { pub reviews_a_month: Capacity = 4, pub readonly reviews: List
     every earlier in 0..later { @reviews[earlier].order_ids != @reviews[later].order_ids }
   }
 
-pub Logbook is Json
+pub Logbook is Json { is_saved = true }
 
 pub fn Logbook.new() -> Logbook { Logbook {} }
 
@@ -33,12 +63,19 @@ spec fn is_about(review: Review, group: Group) -> Bool {
   review.order_ids == group.orders.map(order => order.id)
 }
 
+spec fn ends_in_verdict(review: Review) -> Bool {
+  review.history.last() is some(step) and step.outcome is :explained | :referred
+}
+
 spec fn is_decided(group: Group, book: Logbook) -> Bool {
-  any review in book.reviews { is_about(review, group) and review.decision is not none }
+  any review in book.reviews { is_about(review, group) and ends_in_verdict(review) }
 }
 
 spec fn is_of_month(review: Review, today: time.Date) -> Bool {
-  review.decision is some(made) and made.on.year == today.year and made.on.month == today.month
+  ends_in_verdict(review)
+    and review.history.last() is some(made)
+    and made.on.year == today.year
+    and made.on.month == today.month
 }
 
 // No other group's review has been added, changed or lost, and the capacity is as it was.
@@ -54,7 +91,7 @@ pub fn Logbook.review_of(self, group: Group) -> Review {
     if is_about(review, group) { result == review }
   }
 
-  claim @reviews.has(result) or (result.note.is_empty() and result.decision is none)
+  claim @reviews.has(result) or (result.note.is_empty() and result.history.is_empty())
 
   order_ids = group.orders.map(order => order.id)
   @reviews.first_where(review => review.order_ids == order_ids) else Review { order_ids }
@@ -77,34 +114,36 @@ pub fn Logbook.overlapping(self, group: Group) -> List<Review> {
 
 pub fn Logbook.write_note(edit self, group: Group, note: Str) {
   claim @review_of(group).note == note
-  claim @review_of(group).decision == (old self).review_of(group).decision
+  claim @review_of(group).history == (old self).review_of(group).history
   claim differ_only_in(group, old self, self)
 
   @file(Review { ..@review_of(group), note })
 }
 
-pub fn Logbook.decide(edit self, group: Group, decision: Decision?) {
-  claim @review_of(group).decision == decision
+pub fn Logbook.add_step(edit self, group: Group, step: Step) {
+  claim @review_of(group).history == (old self).review_of(group).history + [step]
   claim @review_of(group).note == (old self).review_of(group).note
   claim differ_only_in(group, old self, self)
 
-  @file(Review { ..@review_of(group), decision })
+  var review = @review_of(group)
+  review.history.push(step)
+  @file(review)
 }
 
 fn Logbook.file(edit self, take review: Review) {
   @reviews.retain(other => other.order_ids != review.order_ids)
-  if review.decision is not none or not review.note.is_empty() { @reviews.push(review) }
+  if not review.is_blank() { @reviews.push(review) }
 }
 
 pub fn Logbook.done_in_month(self, today: time.Date) -> Size {
   claim result == @reviews.count(review => is_of_month(review, today))
 
   @reviews.count(
-    review => review.decision is some(made) and made.on.year_month() == today.year_month()
+    review => review.decision() is some(made) and made.on.year_month() == today.year_month()
   )
 }
 
-pub fn Logbook.is_open(self, run: Run) -> Bool { @review_of(run.group).decision is none }
+pub fn Logbook.is_open(self, run: Run) -> Bool { @review_of(run.group).decision() is none }
 
 pub data Plan { this_month: List<Run>, waiting: List<Run>, reviewed: List<Run> }
 

@@ -4,7 +4,7 @@ import storage
 import time
 import ../invent/invent { town_names }
 import ../rules/groups { Group }
-import ../rules/logbook { Capacity, Decision, Logbook, Verdict }
+import ../rules/logbook { Capacity, Logbook, Outcome, Step }
 import ../rules/shelf { Shelf, combine, read_earlier, read_shelf }
 import ./focus
 import ./records
@@ -58,13 +58,12 @@ pub fn write_note(group: Group, note: Str) {
   @saved.change(it => it.books.get_or_insert(town, Logbook()).write_note(group, note))
 }
 
-// With no verdict, the group is open again.
-pub fn decide(group: Group, verdict: Verdict?, click: PointerEvent) {
-  // No decision is made, changed or erased by the second half of a double click.
+pub fn decide(group: Group, outcome: Outcome, click: PointerEvent) {
+  // No step is added by the second half of a double click.
   proved require click.click_count < 2
 
   @today = read_date()
   town = records.town.name
-  decision = verdict.map(chosen => Decision { verdict: chosen, on: @today })
-  @saved.change(it => it.books.get_or_insert(town, Logbook()).decide(group, decision))
+  step = Step { outcome, on: @today }
+  @saved.change(it => it.books.get_or_insert(town, Logbook()).add_step(group, step))
 }

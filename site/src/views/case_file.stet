@@ -5,10 +5,12 @@ import ../rules/limits { Level }
 import ../rules/priority { Signal, count_just_under, most_by_one_buyer, score }
 import ../rules/runs { Run, run_at }
 import ../state/records
+import ../state/reviews
 import ../state/selection
 import ./advice { advise }
-import ./decision_form { DecisionForm, EarlierReviews }
+import ./decision_form { DecisionForm }
 import ./group_table { GroupTable }
+import ./history { EarlierReviews, History }
 import ./staircase { Staircase }
 import ./words
 
@@ -18,6 +20,7 @@ pub view CaseFile(group: Group) {
       <h2>{group.first().supplier.label}</h2>
       <p>"{group.first().purpose.label} · {words.dates(group.first().day, group.last().day)}"</p>
     </hgroup>
+    <History steps={reviews.book.review_of(group).history}/>
     <EarlierReviews group={group}/>
     if selection.run is some(run) {
       <Finding run={run}/>

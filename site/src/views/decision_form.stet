@@ -1,7 +1,6 @@
 import ../rules/groups { Group }
-import ../rules/logbook { Decision, Verdict }
+import ../rules/logbook { Outcome }
 import ../state/reviews
-import ./words
 
 // The note is saved as it's typed, so that leaving the case never loses it.
 pub view DecisionForm(group: Group) {
@@ -16,8 +15,8 @@ pub view DecisionForm(group: Group) {
       on.input={reviews.write_note(group, value)}
     ></textarea>
     <div class="row">
-      for verdict in Verdict.all {
-        is_chosen = @review.decision?.verdict == verdict
+      for verdict in Outcome.all if verdict != :reopened {
+        is_chosen = @review.decision()?.outcome == verdict
         <button
           class="{verdict.name}"
           aria-pressed={is_chosen}
@@ -28,10 +27,10 @@ pub view DecisionForm(group: Group) {
           {verdict.label}
         </button>
       }
-      if @review.decision is not none {
+      if @review.decision() is not none {
         <button
           class="link end"
-          on.click={if is_deliberate(event) { reviews.decide(group, none, event) }}
+          on.click={if is_deliberate(event) { reviews.decide(group, :reopened, event) }}
         >
           "Reopen"
         </button>
@@ -43,23 +42,3 @@ pub view DecisionForm(group: Group) {
 // The second half of a double click on an entry lands on whatever the case file has put there. Stet
 // drops it if it comes within half a second, but a double click can be set to be slower than that.
 fn is_deliberate(click: PointerEvent) -> Bool { click.click_count < 2 }
-
-pub view EarlierReviews(group: Group) {
-  for at, review in reviews.book.overlapping(group) key at {
-    <p class="earlier hint">
-      "You looked at some of these orders in a group of {review.order_ids.size}. "
-      if review.decision is some(made) { <Stamp decision={made}/> }
-      " {review.note}"
-    </p>
-  }
-}
-
-pub view Stamp(decision: Decision) {
-  <span
-    class="badge"
-    class.success={decision.verdict == :explained}
-    class.danger={decision.verdict == :referred}
-  >
-    "{decision.verdict.label} on {words.date(decision.on.day_number())}"
-  </span>
-}

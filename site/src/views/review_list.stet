@@ -8,7 +8,7 @@ import ../state/records
 import ../state/reviews
 import ../state/selection
 import ./advice { titles }
-import ./decision_form { Stamp }
+import ./history { Stamp }
 import ./spreadsheet
 import ./words
 
@@ -95,8 +95,8 @@ view Entry(run: Run) {
       <span class="hint perhaps">
         "Perhaps: {titles(explain(run, records.town)).join(", ").lower_ascii()}"
       </span>
-      if reviews.book.review_of(run.group).decision is some(made) {
-        <span><Stamp decision={made}/></span>
+      if reviews.book.review_of(run.group).decision() is some(made) {
+        <span><Stamp step={made}/></span>
       }
     </button>
   </li>

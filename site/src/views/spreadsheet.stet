@@ -33,7 +33,7 @@ pub fn write(plan: Plan, book: Logbook, town: Town) -> Text {
   var sheet = start_sheet(list_headings)
   for at, run in plan.this_month + plan.reviewed + plan.waiting {
     review = book.review_of(run.group)
-    status: Text = review.decision?.verdict.label
+    status: Text = review.decision()?.outcome.label
       else if at < plan.this_month.size { "This month" } else { "Waiting" }
     for order in run.group.orders {
       sheet += row([status] + run_cells(run, town), review.note, order_cells(order, run, town))

@@ -1,0 +1,78 @@
+import test_tabs { BrowserTab, TabStorageArea, css, open_tab, wait }
+import ./steps { decide, set_gap }
+
+with test_tabs
+
+fn done(tab: BrowserTab) -> Text { tab.texts(css("#progress"))[0].cut(' ').0 }
+
+fn steps_shown(tab: BrowserTab) -> List<Text> { tab.texts(css(".case-file > .history li")) }
+
+// Waiting with the page open would run its clock's task for every minute.
+fn come_back(tab: BrowserTab, days: Int) -> BrowserTab {
+  tab.close()
+  wait(24h * days)
+  open_tab("/")
+}
+
+test "each verdict and each Reopen adds a dated step, and the last one stands" {
+  set_time_limit(120s)
+  var tab = open_tab("/")
+  decide(tab, 1283, "Explained")
+
+  tab = come_back(tab, 32)
+  expect done(tab) == "0"
+  decide(tab, 1283, "Referred to audit")
+  expect done(tab) == "1"
+
+  tab = come_back(tab, 1)
+  decide(tab, 1283, "Reopen")
+  expect done(tab) == "0" and tab.texts(css("#this-month .total"))[0] == "€22,972.02"
+
+  tab.reload()
+  tab.click(css("#run-1283"))
+  expect steps_shown(tab)
+    == ["Explained on 1 Mar 2027", "Referred to audit on 2 Apr 2027", "Reopened on 3 Apr 2027"]
+}
+
+test "a regrouped run has no history of its own, but shows the whole of the earlier one" {
+  set_time_limit(120s)
+  tab = open_tab("/")
+  decide(tab, 1969, "Referred to audit")
+  decide(tab, 1969, "Reopen")
+  set_gap(tab, 5)
+  tab.click(css("#run-1979"))
+  expect steps_shown(tab).is_empty()
+  expect tab.texts(css(".earlier li"))
+    == ["Referred to audit on 1 Mar 2027", "Reopened on 1 Mar 2027"]
+}
+
+test "two tabs add to one history" {
+  set_time_limit(120s)
+  (one, other) = (open_tab("/"), open_tab("/"))
+  one.click(css("#run-1283"))
+  other.click(css("#run-1283"))
+  one.click("Explained")
+  other.click("Referred to audit")
+  one.click("Reopen")
+  expect steps_shown(other)
+    == ["Explained on 1 Mar 2027", "Referred to audit on 1 Mar 2027", "Reopened on 1 Mar 2027"]
+}
+
+test "an earlier release's decision is the first step, and that release can't undo later ones" {
+  set_time_limit(120s)
+  (saved_as, verdict, label) = each(
+    (TabStorageArea.local, "explained", "Explained"),
+    (TabStorageArea.unsent, "referred", "Referred to audit"),
+  )
+  text = `{"Lindenbrück":{"reviews":[{"order_ids":[1283,1291],"decision":{"verdict":"?","on":"2027-01-01"}}]}}`
+  tab = open_tab("/")
+  tab.store(saved_as, "logbooks", text.replace("?", verdict))
+  tab.click(css("#run-1283"))
+  expect steps_shown(tab) == ["{label} on 1 Jan 2027"]
+
+  tab.click("Reopen")
+  tab.store(saved_as, "logbooks", `{"Lindenbrück":{"reviews":[]}}`)
+  tab.reload()
+  tab.click(css("#run-1283"))
+  expect steps_shown(tab) == ["{label} on 1 Jan 2027", "Reopened on 1 Mar 2027"]
+}

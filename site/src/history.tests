@@ -1,18 +1,11 @@
-import test_tabs { BrowserTab, TabStorageArea, css, open_tab, wait }
-import ./steps { decide, set_gap }
+import test_tabs { BrowserTab, TabStorageArea, css, open_tab }
+import ./steps { come_back, decide, set_gap }
 
 with test_tabs
 
 fn done(tab: BrowserTab) -> Text { tab.texts(css("#progress"))[0].cut(' ').0 }
 
 fn steps_shown(tab: BrowserTab) -> List<Text> { tab.texts(css(".case-file > .history li")) }
-
-// Waiting with the page open would run its clock's task for every minute.
-fn come_back(tab: BrowserTab, days: Int) -> BrowserTab {
-  tab.close()
-  wait(24h * days)
-  open_tab("/")
-}
 
 test "each verdict and each Reopen adds a dated step, and the last one stands" {
   set_time_limit(120s)

@@ -1,5 +1,5 @@
 // Steps that the page tests share.
-import test_tabs { BoundingBox, BrowserTab, css }
+import test_tabs { BoundingBox, BrowserTab, css, open_tab, wait }
 
 pub fn click_department(tab: BrowserTab, name: Str) {
   tab.click(css(".departments .name", text: name))
@@ -17,6 +17,13 @@ pub fn decide(tab: BrowserTab, run_id: Int, verdict: Str) {
   tab.click(css("#run-{run_id}"))
   tab.click(verdict)
   tab.click("Back")
+}
+
+// Waiting with the page open would run its clock's task for every minute.
+pub fn come_back(tab: BrowserTab, days: Int) -> BrowserTab {
+  tab.close()
+  wait(24h * days)
+  open_tab("/")
 }
 
 pub fn middle(box: BoundingBox) -> (F64, F64) {

@@ -1,4 +1,4 @@
-.review-list { display: grid; grid-template-columns: minmax(0, 1fr); gap: 0.6rem; padding: 1.1rem 1.1rem 2rem }
+.review-list { display: grid; grid-template-columns: minmax(0, 1fr); gap: 0.6rem; padding: 0.8rem 1.1rem 2rem }
 
 header { display: flex; align-items: center; justify-content: space-between }
 h2 { margin: 0; font-family: var(--font-heading); font-size: 1.4rem }

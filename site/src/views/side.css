@@ -10,6 +10,8 @@
   }
 }
 
+.side-pane :global([role="tablist"]) { padding: 0.4rem 1.1rem 0 }
+
 .case-sheet { gap: 0; padding: 0; background: var(--card) }
 
 .case-bar {

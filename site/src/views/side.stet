@@ -1,15 +1,23 @@
-// The review list, and the case file that covers it while an order is selected. A narrow window has
-// no room for that beside the charts, so there it's a sheet.
+// The review list or the record, and the case file that covers them while an order is selected. A
+// narrow window has no room for that beside the charts, so there it's a sheet.
 import icons { Icon }
 import widgets/dialog
+import widgets/tabs
 import ../rules/groups { Group }
 import ../state/focus
 import ../state/selection
 import ./case_file { CaseFile }
+import ./record { Record }
 import ./review_list { ReviewList }
 
 const wide_window = "(width >= 64rem)"
 
+table Pane | label: Str {
+  list     | "Review list"
+  record   | "Record of decisions"
+}
+
+var shown = Pane.list
 var is_wide = Window.matches_media(wide_window)
 
 task follow_window {
@@ -27,7 +35,21 @@ pub view Side(on.sheet_key: KeyEvent) {
     aria-label="Review list"
     inert={@is_wide and selection.group is not none}
   >
-    <ReviewList/>
+    <tabs.Tabs
+      id="panes"
+      aria-label="List or record"
+      items={Pane.all}
+      selected={@shown}
+      on.select={@shown = value}
+    >
+      view label(pane) { {pane.label} }
+    </tabs.Tabs>
+    <tabs.Panel id="panes">
+      match @shown {
+        :list => <ReviewList/>
+        :record => <Record/>
+      }
+    </tabs.Panel>
   </aside>
   if selection.group is some(group) {
     if @is_wide {
@@ -85,6 +107,12 @@ view OpenCase(group: Group) {
 
 // A sheet gives the focus back by itself.
 pub fn close_case() {
-  if @is_wide and selection.run is some(run) { Window.focus("run-{run.id()}") }
+  if @is_wide and selection.group is not none {
+    match @shown {
+      :list => if selection.run is some(run) { Window.focus("run-{run.id()}") }
+      :record => Window.focus(record.opener)
+    }
+  }
+
   selection.clear()
 }

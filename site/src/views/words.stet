@@ -27,6 +27,8 @@ pub fn dates(first: Day, last: Day) -> Text {
   if first == last { date(first) } else { "{date(first)} to {date(last)}" }
 }
 
+pub fn order_numbers(ids: [Int]) -> Text { ids.map(id => "{id}").join(" ") }
+
 pub fn margin(amount: Euros, limit: Euros) -> Text {
   if amount == limit { return "exactly at it" }
   if amount < limit { "{exact(limit - amount)} under" } else { "{exact(amount - limit)} over" }

@@ -1,0 +1,77 @@
+import ../rules/order { Order }
+import ../rules/record { Entry, make_record }
+import ../state/records
+import ../state/reviews
+import ../state/selection
+import ./history { History }
+import ./words
+
+// The button that last opened a case file from the record, to give it the focus back.
+pub var opener: HtmlName = "record"
+
+pub view Record() {
+  live entries = make_record(reviews.book, records.town.orders, records.all_groups)
+
+  <div id="record" class="record" tabindex="-1">
+    <header>
+      <h2>"Record of decisions"</h2>
+    </header>
+    if @entries.is_empty() {
+      <p class="empty">"{records.town.name} has no notes or decisions yet."</p>
+    } else {
+      <p class="hint">
+        "Everything noted or decided in {records.town.name}, however it’s grouped or filtered now."
+      </p>
+      <ol>
+        for entry in @entries key words.order_numbers(entry.review.order_ids) {
+          <RecordEntry entry={entry}/>
+        }
+      </ol>
+    }
+  </div>
+}
+
+view RecordEntry(entry: Entry) {
+  <li class="on-record">
+    <div class="line">
+      <strong class="supplier">
+        {entry.orders.first()?.supplier.label else "Unknown supplier"}
+      </strong>
+      if entry.total() is some(total) { <strong class="net-total">{words.exact(total)}</strong> }
+    </div>
+    <div class="line hint">
+      <span class="purpose">{entry.orders.first()?.purpose.label else ""}</span>
+      if entry.total() is none { "The town doesn’t have all these orders." } else { "Net total" }
+    </div>
+    <div class="orders">
+      <span class="hint">"Orders"</span>
+      for at, id in entry.review.order_ids key at {
+        if entry.orders.first_where(order => order.id == id) is some(order) {
+          <OrderLink order={order} entry={entry}/>
+        } else {
+          <span>"{id}"</span>
+        }
+      }
+    </div>
+    if entry.is_regrouped {
+      <p class="regrouped hint">"These orders are now grouped differently."</p>
+    }
+    <History steps={entry.review.history}/>
+    if not entry.review.note.is_empty() { <p class="note">{entry.review.note}</p> }
+  </li>
+}
+
+// An order can be in several entries, so its button's id names the entry too.
+view OrderLink(order: Order, entry: Entry) {
+  live id: HtmlName = "record-{entry.review.order_ids[0]}-{entry.orders.size}-{order.id}"
+
+  fn open_case() {
+    @opener = @id
+    selection.select(order)
+    Window.focus("close-case")
+  }
+
+  <button id={@id} class="link" aria-label="Open order {order.id}" on.click={open_case()}>
+    "{order.id}"
+  </button>
+}

@@ -1,4 +1,4 @@
-import test_tabs { BrowserTab, TabStorageArea, css, open_tab }
+import test_tabs { BrowserTab, TabStorageArea, css, open_tab, role }
 import ./steps { come_back, decide, set_gap }
 
 with test_tabs
@@ -25,6 +25,17 @@ test "each verdict and each Reopen adds a dated step, and the last one stands" {
   tab.click(css("#run-1283"))
   expect steps_shown(tab)
     == ["Explained on 1 Mar 2027", "Referred to audit on 2 Apr 2027", "Reopened on 3 Apr 2027"]
+
+  tab.click("Back")
+  tab.click(role(:tab, "Record of decisions"))
+  tab.click("Download CSV")
+  expect tab.downloads()[0].body.starts_with("\u{feff}")
+  expect tab.downloads()[0].text().lines() == [
+    "Date;Step;Supplier;Purpose;Orders;Net total;Note",
+    "2027-03-01;Explained;Kessler Tiefbau;Road repairs;1283 1291;22972,02;",
+    "2027-04-02;Referred to audit;Kessler Tiefbau;Road repairs;1283 1291;22972,02;",
+    "2027-04-03;Reopened;Kessler Tiefbau;Road repairs;1283 1291;22972,02;",
+  ]
 }
 
 test "a regrouped run has no history of its own, but shows the whole of the earlier one" {

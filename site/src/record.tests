@@ -1,3 +1,4 @@
+import csv
 import test_tabs { BrowserTab, css, open_tab, role }
 import ./steps { click_department, come_back, decide, set_gap }
 
@@ -12,6 +13,11 @@ fn write_note(tab: BrowserTab, run_id: Int, note: Str) {
 }
 
 fn shown(tab: BrowserTab, parts: Str) -> List<Text> { tab.texts(css(".on-record :is({parts})")) }
+
+fn download(tab: BrowserTab) -> Text {
+  tab.click("Download CSV")
+  tab.downloads()[0].text()
+}
 
 test "a decision stays on the record through a new gap and a filter" {
   set_time_limit(120s)
@@ -33,6 +39,12 @@ test "a decision stays on the record through a new gap and a filter" {
   ]
   expect shown(tab, "button").join(" ") == "1969 1979 1982 1985 1988 1996"
   expect shown(tab, ".regrouped") == ["These orders are now grouped differently."]
+  expect csv.rows(download(tab), ';')[1..] == [
+    [
+      "2027-03-01", "Referred to audit", "Spielgeräte Haas", "Play equipment",
+      "1969 1979 1982 1985 1988 1996", "40825,69", "Asked; no reply",
+    ],
+  ]
 
   set_gap(tab, 7)
   expect shown(tab, ".regrouped").is_empty() and shown(tab, ".net-total") == ["€40,825.69"]
@@ -67,9 +79,19 @@ test "the newest decision comes first, a note alone comes last, and each town ha
 
   open_record(tab)
   expect shown(tab, "button:first-of-type") == ["1969", "1111", "1283", "1649"]
+  expect csv.rows(download(tab), ';')[1..]
+      .map(row => "{row[0]}|{row[1]}|{row[4].cut(' ').0}|{row[6]}")
+    == [
+      "2027-03-02|Explained|1969|",
+      "2027-03-01|Explained|1111|",
+      "2027-03-01|Referred to audit|1283|",
+      "||1649|Ask in April",
+    ]
+
   tab.type("Invented town", "Falkenrode")
   expect tab.count(css(".on-record")) == 0
   expect tab.is_visible("Falkenrode has no notes or decisions yet.")
+    and tab.is_disabled("Download CSV")
 }
 
 test "a reopened group stays on the record, with the total of all its orders" {

@@ -1,9 +1,12 @@
+import browser
+import icons { Icon }
 import ../rules/order { Order }
 import ../rules/record { Entry, make_record }
 import ../state/records
 import ../state/reviews
 import ../state/selection
 import ./history { History }
+import ./spreadsheet
 import ./words
 
 // The button that last opened a case file from the record, to give it the focus back.
@@ -12,9 +15,16 @@ pub var opener: HtmlName = "record"
 pub view Record() {
   live entries = make_record(reviews.book, records.town.orders, records.all_groups)
 
+  fn download() {
+    Files.download(File([spreadsheet.write_record(@entries)], "record-of-decisions.csv"))
+  }
+
   <div id="record" class="record" tabindex="-1">
     <header>
       <h2>"Record of decisions"</h2>
+      <button class="ghost small" disabled={@entries.is_empty()} on.click={download()}>
+        <Icon name={icons.download}/>"Download CSV"
+      </button>
     </header>
     if @entries.is_empty() {
       <p class="empty">"{records.town.name} has no notes or decisions yet."</p>

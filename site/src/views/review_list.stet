@@ -31,7 +31,7 @@ pub view ReviewList() {
 }
 
 fn download() {
-  text = spreadsheet.write(reviews.plan, reviews.book, records.town)
+  text = spreadsheet.write_list(reviews.plan, reviews.book, records.town)
   Files.download(File([text], "review-list.csv"))
 }
 

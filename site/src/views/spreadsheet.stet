@@ -1,14 +1,16 @@
-// The review list as a CSV file, with a row for each order of each entry's group. It's for a German
-// spreadsheet, so it has semicolons between columns and a decimal comma.
+// The review list and the record as CSV files. They're for a German spreadsheet, so they have
+// semicolons between columns and a decimal comma.
 import csv
 import time
 import ../rules/explanations { explain }
 import ../rules/logbook { Logbook, Plan }
 import ../rules/order { Euros, Order }
 import ../rules/priority { score }
+import ../rules/record { Entry }
 import ../rules/runs { Run }
 import ../rules/town { Town }
 import ./advice { titles }
+import ./words
 
 const list_headings: List<Text> = [
   "Status",
@@ -29,7 +31,8 @@ const list_headings: List<Text> = [
   "Counted",
 ]
 
-pub fn write(plan: Plan, book: Logbook, town: Town) -> Text {
+// There's a row for each order of each entry's group.
+pub fn write_list(plan: Plan, book: Logbook, town: Town) -> Text {
   var sheet = start_sheet(list_headings)
   for at, run in plan.this_month + plan.reviewed + plan.waiting {
     review = book.review_of(run.group)
@@ -64,6 +67,33 @@ fn order_cells(order: Order, run: Run, town: Town) -> List<Text> {
     amount(order.net),
     amount(town.limits.on(order.day, run.level)),
     if run.parts.has(order) { "yes" } else { "no" },
+  ]
+}
+
+const record_headings: List<Text> = [
+  "Date", "Step", "Supplier", "Purpose", "Orders", "Net total", "Note",
+]
+
+// There's a row for each step, or one for an entry that has only a note.
+pub fn write_record(entries: [Entry]) -> Text {
+  var sheet = start_sheet(record_headings)
+  for entry in entries {
+    (history, note) = (entry.review.history, entry.review.note)
+    if history.is_empty() { sheet += row(["", ""] + entry_cells(entry), note, []) }
+    for step in history {
+      sheet += row(["{step.on}", step.outcome.label] + entry_cells(entry), note, [])
+    }
+  }
+
+  sheet
+}
+
+fn entry_cells(entry: Entry) -> List<Text> {
+  [
+    entry.orders.first()?.supplier.label else "",
+    entry.orders.first()?.purpose.label else "",
+    words.order_numbers(entry.review.order_ids),
+    entry.total().map(amount) else "",
   ]
 }
 

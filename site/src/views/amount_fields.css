@@ -4,4 +4,9 @@
 input { width: 6rem; height: 1.9rem; min-height: 0; padding-block: 0; background: var(--card) }
 input[aria-invalid="true"] { border-color: var(--destructive); color: var(--destructive) }
 
+/* On a phone, a message between the fields would push the second onto another line. */
+@media (width < 40rem) {
+  .danger { order: 1 }
+}
+
 #bands { color: var(--tone-text); font-size: 0.75rem; font-weight: 600 }

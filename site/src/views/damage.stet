@@ -9,10 +9,12 @@ pub view DamageWarnings() {
     for damage in reviews.damaged key damage.text {
       <div class="damage alert danger row" role="alert">
         "{whose(damage)} notes and decisions can’t be read. What was saved is kept until you discard it."
-        <button on.click={Files.download(File([damage.text], "logbooks.txt"))}>
-          "Download what was saved"
-        </button>
-        <button on.click={ask_to_discard(damage)}>"Discard"</button>
+        <div class="row">
+          <button on.click={Files.download(File([damage.text], "logbooks.txt"))}>
+            "Download what was saved"
+          </button>
+          <button on.click={ask_to_discard(damage)}>"Discard"</button>
+        </div>
       </div>
     }
   </div>

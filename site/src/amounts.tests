@@ -64,3 +64,11 @@ test "a cent decides whether an order is left, and what was typed stays in the f
     expect shows_count(tab, count) and tab.value("Lowest net amount") == text
   }
 }
+
+test "clearing the filters clears a mistake too" {
+  tab = open_in("de-DE")
+  tab.type("Lowest net amount", "20.00.0")
+  tab.type("Highest net amount", "500")
+  tab.click("Clear filters")
+  expect tab.value("Lowest net amount") == "" and tab.count(css(".amounts .danger")) == 0
+}

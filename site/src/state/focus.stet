@@ -6,6 +6,9 @@ import ./records
 
 pub var department: Department? = none
 
+// The amount fields start over when this changes, even if what they hold sets no bound.
+pub var times_cleared = 0
+
 pub live filter = Filter { department: @department, amounts: brush.amounts }
 pub live is_narrowed = @filter != Filter {}
 pub live matching = records.town.orders.filter(order => @filter.matches(order, records.town))
@@ -18,5 +21,6 @@ pub fn toggle_department(clicked: Department?) {
 
 pub fn show_everything() {
   @department = none
+  @times_cleared += 1
   brush.choose(:everything)
 }

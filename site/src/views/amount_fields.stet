@@ -3,6 +3,7 @@ import ../rules/bunching { band_percent }
 import ../rules/filter { Bound }
 import ../rules/typed_amounts { read_amount }
 import ../state/brush
+import ../state/focus
 
 live bounds: (Bound?, Bound?) = if brush.amounts is :euros(low, high) {
   (low, high)
@@ -17,7 +18,7 @@ fn set_bounds(low: Bound?, high: Bound?) {
 // The fields act at each key. If they waited to lose the focus, the page would be reshaped in the
 // middle of the click that took it.
 pub view AmountFields() {
-  <div class="amounts">
+  <div class="amounts" key={focus.times_cleared}>
     if brush.amounts is :bands(level, first, last) {
       <span id="bands" class="{level.name}">
         "Over {(first - 1) * band_percent}% and up to {last * band_percent}% of the {level.approver}’s limit"

@@ -3,6 +3,7 @@ import widgets/shortcuts
 import widgets/tabs
 import widgets/tooltips
 import ./state/brush
+import ./state/reviews
 import ./state/selection
 import ./views/filter_bar { FilterBar }
 import ./views/help { Help, Shortcut, commands }
@@ -13,6 +14,9 @@ import ./views/rule_book { RuleBook }
 import ./views/scatter { Scatter }
 import ./views/side { Side, close_case }
 import ./views/timelines { Timelines }
+
+// What can't be read is only ever discarded after a yes.
+claim before reviews.discard(_) { dialog.confirm returned true }
 
 var shows_help = false
 

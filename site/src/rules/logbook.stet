@@ -54,10 +54,24 @@ pub type Logbook { pub reviews_a_month: Capacity = 4, pub readonly reviews: List
   claim every later in 0..@reviews.size {
     every earlier in 0..later { @reviews[earlier].order_ids != @reviews[later].order_ids }
   }
+  claim every method { keeps_every_step(old @reviews, @reviews) }
 
 pub Logbook is Json { is_saved = true }
 
 pub fn Logbook.new() -> Logbook { Logbook {} }
+
+// Each history is still there, about the same orders, and has only grown at its end.
+pub spec fn keeps_every_step(was: [Review], now: [Review]) -> Bool {
+  every earlier in was {
+    earlier.history.is_empty() or any later in now { goes_on_from(earlier, later) }
+  }
+}
+
+spec fn goes_on_from(earlier: Review, later: Review) -> Bool {
+  later.order_ids == earlier.order_ids
+    and later.history.size >= earlier.history.size
+    and later.history[..earlier.history.size] == earlier.history
+}
 
 spec fn is_about(review: Review, group: Group) -> Bool {
   review.order_ids == group.orders.map(order => order.id)
@@ -131,6 +145,10 @@ pub fn Logbook.add_step(edit self, group: Group, step: Step) {
 }
 
 fn Logbook.file(edit self, take review: Review) {
+  proved require every filed in @reviews {
+    if filed.order_ids == review.order_ids { goes_on_from(filed, review) }
+  }
+
   @reviews.retain(other => other.order_ids != review.order_ids)
   if not review.is_blank() { @reviews.push(review) }
 }

@@ -9,11 +9,42 @@ pub data Entry { review: Review, orders: List<Order>, is_regrouped: Bool }
 
 // Unlike a run's total, this has the orders that were too large to count.
 pub fn Entry.total(self) -> Euros? {
+  claim (result is not none) == (0 < @orders.size == @review.order_ids.size)
+  claim if result is some(total) { total.units == @orders.sum(order => order.net.units) }
+
   if @orders.is_empty() or @orders.size != @review.order_ids.size { return none }
   @orders.sum(order => order.net)
 }
 
+spec fn may_precede(upper: Review, lower: Review) -> Bool {
+  is_no_higher = (upper.order_ids.min() else 0) <= (lower.order_ids.min() else 0)
+  match (upper.history.last(), lower.history.last()) {
+    (some(one), some(other)) => one.on.day_number() > other.on.day_number()
+      or (one.on.day_number() == other.on.day_number() and is_no_higher)
+    (some(_), none) => true
+    (none, some(_)) => false
+    (none, none) => is_no_higher
+  }
+}
+
 pub fn make_record(book: Logbook, orders: [Order], groups: [Group]) -> List<Entry> {
+  // Whatever the groups are, each note and each history is there once, as it is in the logbook.
+  claim is_permutation(
+    result.map(entry => entry.review),
+    book.reviews.filter(review => review.note != "" or review.history.size > 0),
+  )
+  claim every at in 1..result.size { may_precede(result[at - 1].review, result[at].review) }
+
+  claim every entry in result {
+    entry.orders == orders.filter(order => entry.review.order_ids.has(order.id))
+  }
+
+  claim every entry in result {
+    entry.is_regrouped == every group in groups {
+      group.orders.map(order => order.id) != entry.review.order_ids
+    }
+  }
+
   book.reviews
     .filter(review => not review.is_blank())
     .sorted_by(review => place_of(review))

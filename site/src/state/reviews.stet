@@ -4,7 +4,7 @@ import storage
 import time
 import ../invent/invent { town_names }
 import ../rules/groups { Group }
-import ../rules/logbook { Capacity, Logbook, Outcome, Step }
+import ../rules/logbook { Capacity, Outcome, Step }
 import ../rules/shelf { Shelf, combine, read_earlier, read_shelf }
 import ./focus
 import ./records
@@ -35,7 +35,7 @@ pub fn discard(text: Str) { @saved.change(it => it.discard(text)) }
 
 pub var today = read_date()
 
-pub live book = @saved.value.books.get(records.town.name) else Logbook()
+pub live book = @saved.value.book_of(records.town.name)
 pub live plan = @book.plan(focus.shown_runs, @today)
 
 fn read_date() -> time.Date { locale.local_date(Clock.now()) else time.date(Clock.now()) }
@@ -50,12 +50,12 @@ task follow_date {
 
 pub fn set_capacity(reviews_a_month: Capacity) {
   town = records.town.name
-  @saved.change(it => it.books.get_or_insert(town, Logbook()).reviews_a_month = reviews_a_month)
+  @saved.change(it => it.set_capacity(town, reviews_a_month))
 }
 
 pub fn write_note(group: Group, note: Str) {
   town = records.town.name
-  @saved.change(it => it.books.get_or_insert(town, Logbook()).write_note(group, note))
+  @saved.change(it => it.write_note(town, group, note))
 }
 
 pub fn decide(group: Group, outcome: Outcome, click: PointerEvent) {
@@ -65,5 +65,5 @@ pub fn decide(group: Group, outcome: Outcome, click: PointerEvent) {
   @today = read_date()
   town = records.town.name
   step = Step { outcome, on: @today }
-  @saved.change(it => it.books.get_or_insert(town, Logbook()).add_step(group, step))
+  @saved.change(it => it.add_step(town, group, step))
 }

@@ -213,3 +213,33 @@ test "a second damage is kept beside the first, and each is discarded by itself"
   tab.click("Download what was saved")
   expect tab.downloads().map(file => file.text()) == [one_damaged_town, spoiled]
 }
+
+test "a save that finds the storage full loses nothing that was there" {
+  set_time_limit(120s)
+  tab = open_with(:unsent, "logbooks", one_damaged_town)
+  tab.set_storage_full(true)
+  tab.type("Reviews a month", "7")
+  tab.reload()
+  tab.click("Download what was saved")
+  expect tab.downloads()[0].text() == one_damaged_town
+  expect tab.texts(css("#reviewed .total")) == ["€22,972.02"]
+}
+
+test "a discard in one tab keeps what another decided while it was being confirmed" {
+  set_time_limit(120s)
+  one = open_with(:unsent, "logbooks", one_damaged_town)
+  other = open_tab("/")
+  one.click("Discard")
+  other.click(css("#run-1111"))
+  other.click("Explained")
+  one.click("Discard for good")
+  expect other.count(role(:alert)) == 0
+  expect one.texts(css("#reviewed .total")) == ["€22,972.02", "€7,718.89"]
+}
+
+test "a kept text that's saved twice over is still offered" {
+  kept = `{"text":"?","towns":[]}`
+  tab = open_with(:unsent, "shelf", `{"books":{},"damaged":[` + "{kept},{kept}]\}")
+  tab.click(css(".damage:first-child button", text: "Download what was saved"))
+  expect tab.downloads()[0].text() == "?"
+}

@@ -6,7 +6,7 @@ import ../state/reviews
 pub view DamageWarnings() {
   if reviews.damaged.is_empty() { return }
   <div class="stack">
-    for damage in reviews.damaged key damage.text {
+    for at, damage in reviews.damaged key at {
       <div class="damage alert danger row" role="alert">
         "{whose(damage)} notes and decisions can’t be read. What was saved is kept until you discard it."
         <div class="row">

@@ -17,7 +17,7 @@ It's written in Stet and has no server. Stet's pages are experimental, and this 
 
 ## Its rules
 
-The proofs are about the functions in site/src/rules, for calls that return, and about one in site/src/state/reviews.stet. They stop at the data that the page is given. That the page passes these functions the right town, gap and logbook, and draws or downloads what they return, is only tested.
+The proofs are about the functions in site/src/rules, for calls that return, and about when the page calls two in site/src/state/reviews.stet. They stop at the data that the page is given. That the page passes these functions the right town, gap and logbook, and draws or downloads what they return, is only tested.
 
 | Rule | Proved | Only tested |
 |-|-|-|
@@ -26,9 +26,13 @@ The proofs are about the functions in site/src/rules, for calls that return, and
 | Orders under a contract never count as split purchases. | Such an order is in no group, and in no run, whether in the list or in a case file. | That they're left out of the histograms too. |
 | Selecting one order reveals its whole group. | Each order without a contract is in exactly one group. The group found for it has every order that's related to any of its members. The timelines' data has that whole group under any filter. Its other groups are exactly those with a matching order. | That a click selects the mark that's on top. That the charts and the case file draw it all. Each supplier's total, and the order of the lanes. |
 | A run is small orders that together pass a limit. | A group is a run exactly when its small orders pass a limit, and it's reported at the highest such limit. One order alone never is. Its total is the sum of those orders. Its date and limit are those of the first order that takes the total past the limit, and the total is over that limit. The same holds for the lower limits in a case file. | How many days it lasts. |
-| Only a few reviews fit in a month. | The plan proposes no more than there's room for after this month's decisions, and leaves no room while a run waits. A run is reviewed exactly when there's a decision about its very orders, and all the others stay queued, in order. Runs are ranked by their priority. | The priority's points, which runs a filter leaves on the list, and the reader's date. |
-| A note or a decision belongs to one group. | It changes that group's review and no other. A note leaves the decision as it was, and a decision the note. A group has one review at most. | Saving, including through a crash, and keeping the towns apart. That each town's order numbers go on meaning the same orders. |
-| A stray click decides nothing. | No button gives or erases a decision with a click that the browser counts as a second or later one. This rests on Stet's experimental model of a page. | That the tap which opens a case file presses nothing in it. That a single click or a key does decide, and that a quick double click on an entry presses nothing. |
+| Only a few reviews fit in a month. | The plan proposes no more than there's room for after this month's decisions, and leaves no room while a run waits. A run is reviewed exactly when the history of its very orders ends in a verdict, and all the others stay queued, in order. Runs are ranked by their priority. | The priority's points, which runs a filter leaves on the list, and the reader's date. |
+| A note or a decision belongs to one group. | It changes that group's review and no other, and no other town's logbook. A note leaves the history as it was, and a step the note. A group has one review at most. | Saving, including through a crash. That each town's order numbers go on meaning the same orders. |
+| No step leaves a history or changes. | A new step goes at the end of its group's history. No change to a logbook, in any town, removes or alters a step, or the orders that it's about. | That the page saves only through those changes, that histories are read back whole, and that an earlier release's decision becomes a step. |
+| The record has every note and decision. | At any grouping, it has each review with a note or a step exactly once, unchanged, by date and then by lowest order. An entry has the town's orders with its numbers, and their net total if none is missing. It's marked as regrouped exactly when no group has those very orders. | Both downloads, and that a note can't run as a formula in them. |
+| What can't be read is never lost unless it's discarded. | A saved text is either decoded in full or kept whole. Carrying earlier releases' texts over keeps each of those, and no change but a discard removes one. A discard removes just that text, and changes no logbook. The page only discards after a confirmation, which rests on Stet's experimental model of a page. Once a damaged text is split by town, each town whose own part is sound is read. | Splitting it by town. That the page looks in each place where a release has saved, and that kept texts are saved and read back, even beside new damage. |
+| A typed amount means the same in any browser. | Nothing. | All of it, with generated amounts in each form, and on the page in German, English and French. |
+| A stray click decides nothing. | No button gives a verdict or reopens a run with a click that the browser counts as a second or later one. This rests on Stet's experimental model of a page. | That the tap which opens a case file presses nothing in it. That a single click or a key does decide, and that a quick double click on an entry presses nothing. |
 | Each run comes with innocent explanations. | It has at least one. If its limit moved between its first counted order and its last, that's among them. An emergency, a contract, a moved limit, a larger order, a fixed price, a small excess, or separate departments or sites is only given if the records show it. | That none of the others is missed, the number of departments or sites, the budget years, and the words. |
 
 Some rules are checked as the page runs: that a town's limits rise from level to level and change in date order, that amounts don't overflow, and that what's read from the browser's storage is valid. Saved settings that aren't valid are ignored.
@@ -39,7 +43,7 @@ site/src/model.tests is a slow, separate model of the rules. The groups and runs
 
 - An order that's exactly at a limit is within it.
 - A group is a chain. Each order follows the last within 7 days, which can be set from 0 to 60, so a group may last longer than that. It may cross departments.
-- If a limit changes during a group, the total so far is compared with the limit on the date of each order. So a lowered limit can make a run, and the case file then gives that as an explanation.
+- If a limit changes during a group, the total so far is compared with the limit on the date of each order. So a lowered limit can make a run, and the case file then says that the limit moved.
 - An order that's over a limit isn't added to that limit's total, since it needed the approval anyway. It's still shown with its group.
 - A contract covers one supplier and one purpose, from its first day to its last.
 - Filters apply after grouping. A run is listed, with its whole total, if any order of its group matches.
@@ -56,9 +60,9 @@ Any other text sets no bound, and the page says so beside the field. That includ
 
 - Each verdict and each Reopen adds a dated step to its group's history, and no step ever leaves it or changes. The last step is what stands. A decision that an earlier release saved is a history of one step.
 - The month's count is of the groups whose standing verdict is dated this month.
-- Each town's record has an entry for each group that has a note or ever had a verdict, whatever the gap and the filters. Its total is the net of all the entry's orders, including any that were too large to count in the run. An entry says so if its orders are now grouped differently.
+- Each town's record has an entry for each group that has a note or ever had a verdict, whatever the gap and the filters. Its total is the net of all the entry's orders, including any that were too large to count in the run. An entry says so if its orders are now grouped differently, and each order opens its case file as it's grouped now.
 - Entries go by the date of their last step, newest first, and then by their lowest order number. Those with only a note come last.
-- Both downloads have semicolons between columns, and amounts with a decimal comma and no thousands marks. The record's has a row for each step, oldest first and each with the present note, or one row with no date or step for a group that has only a note. A note can't run as a formula.
+- Both downloads have semicolons between columns, and amounts with a decimal comma and no thousands marks. The record's has a row for each step, oldest first and each with the present note, or one row with no date or step for a group that has only a note. A note can't run as a formula, and a row that has one is in quotes.
 
 ## What's saved
 
@@ -76,4 +80,5 @@ The tables, tabs, dialogs, tooltips, shortcuts, icons and base look are Stet's o
 - widgets/range_slider, since amounts are brushed on the charts themselves, and typed when they have to be exact to the cent.
 - extra/panes, since the charts scroll with the page, and the side pane becomes a sheet in a narrow window.
 - widgets/combobox, since six towns fit a plain select.
+- extra/data_table for the record, since its order is fixed and each entry holds a list of steps and a note, as cards like the review list's.
 - widgets/toasts, since a decision shows where it's made, with Reopen beside it.

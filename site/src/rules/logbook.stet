@@ -171,7 +171,7 @@ pub fn Logbook.plan(self, ranked: [Run], today: time.Date) -> Plan {
   claim result.this_month.is_empty() or booked <= @reviews_a_month
   claim result.waiting.is_empty() or booked >= @reviews_a_month
 
-  // A run leaves the queue exactly when there's a decision about its very orders.
+  // A run leaves the queue exactly when a verdict stands on its very orders.
   claim result.this_month + result.waiting == ranked.filter(run => not is_decided(run.group, self))
   claim result.reviewed == ranked.filter(run => is_decided(run.group, self))
 

@@ -22,17 +22,11 @@ test "every way to write an amount bounds the orders to the cent, in any languag
   nets = invent_town(0).orders.map(order => order.net.units)
 
   // The second is an order's own amount, and the third is a cent more.
-  for cents in [2_000_000, 741_211, 741_212, 99_950] {
-    for text in spellings(cents) {
-      tab.type("Lowest net amount", text)
-      expect shows_count(tab, nets.count(net => net >= cents))
-    }
-  }
-
-  tab.click("Clear filters")
-  for text in spellings(741_211) {
-    tab.type("Highest net amount", text)
-    expect shows_count(tab, nets.count(net => net <= 741_211))
+  (is_lowest, cents) =
+    each((true, 2_000_000), (true, 741_211), (true, 741_212), (true, 99_950), (false, 741_211))
+  for text in spellings(cents) {
+    tab.type(if is_lowest { "Lowest net amount" } else { "Highest net amount" }, text)
+    expect shows_count(tab, nets.count(net => if is_lowest { net >= cents } else { net <= cents }))
   }
 }
 

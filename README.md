@@ -1,6 +1,6 @@
 # Orders Under the Limit
 
-A purchasing dashboard for the compliance officer of a German town. It finds runs of small orders that together pass an approval limit, shows where amounts bunch just under each limit, and picks the few cases that there's time to review this month. Its six towns are invented, with all their orders, limits and contracts.
+A purchasing dashboard for the compliance officer of a German town. It finds runs of small orders that together pass an approval limit, shows where amounts bunch just under each limit, and picks the few cases that there's time to review this month. Six towns are invented, with all their orders, limits and contracts, and the officer can load their own.
 
     stet run --watch    # serves it at http://127.0.0.1:8080
     stet test           # needs Node 22.15 or later, and Chromium
@@ -14,6 +14,7 @@ It's written in Stet and has no server. Stet's pages are experimental, and this 
 - **Click any order, or an entry in the list,** for its case file: the whole group, how its total climbs past the limit, and what might innocently explain it. J and K step through the runs.
 - **Mark a run explained or referred,** with a note. That uses one of this month's reviews. Notes and decisions are kept in the browser.
 - **Open the record of decisions,** beside the review list, to show what was decided and when. The list and the record can each be downloaded as CSV.
+- **Choose "Your town"** to load your own limits, contracts and orders, and add each month's orders as they come. Each invented town offers its three files as samples.
 
 ## Its rules
 
@@ -55,6 +56,35 @@ site/src/model.tests is a slow, separate model of the rules. The groups and runs
 The amount fields take the German and the English form, with or without thousands marks, whatever the browser's language. A point or a comma before exactly three digits is a thousands mark, and one before one or two final digits marks the cents. So 20000, 20.000, 20,000, 20.000,00 and 20,000.00 are all the same amount. Spaces around it are ignored.
 
 Any other text sets no bound, and the page says so beside the field. That includes a mix of the two forms, such as 20.000.00 or 1.234,567.
+
+## Your town's files
+
+They're CSV as a German spreadsheet saves it: semicolons, any cell perhaps quoted, in UTF-8 or else Windows-1252. The first row names the columns, in any order. Other columns and blank rows are ignored, and rows come in any order.
+
+| File | Columns | Rules |
+|-|-|-|
+| Limits | From, Department head, Treasurer, Council | Each row is in force from its date, and its three amounts rise. No date comes twice. |
+| Contracts | Contract, Supplier, Purpose, From, To | No contract comes twice, and To isn't before From. |
+| Orders | Order, Date, Supplier, Purpose, Department, Buyer, Net, and optionally Site and Urgent | Order is a whole number of up to 12 digits, once in a file. No order is dated after today. Urgent is yes or no. |
+
+- Only Site and Urgent may be blank. A blank site never counts as a separate one.
+- Dates are 2026-03-31 or 31.03.2026, from 2000 to 2099.
+- Amounts are read as in the amount fields, and are above zero and under a billion. A loaded order shows no gross amount.
+- Suppliers, purposes, departments, buyers and sites are any text. Names that differ only in capitals, or in how many spaces surround their words, are one name, in orders and contracts alike. No other likeness counts.
+
+## Loading
+
+A file is loaded whole or not at all, one at a time. Limits or contracts replace the earlier ones. Orders join those already there: a known number with the same details is unchanged, and with other details corrects that order. Orders can't be removed. A file is refused if it:
+
+- breaks a rule above, or lacks a column;
+- would leave any order without a limit in force on its date, so the limits come first;
+- would correct an order that's in an entry of the record;
+- would take the town past 10,000 orders;
+- or can't be saved.
+
+The page says why. It gives the first 20 faulty rows by their number in a spreadsheet, each with what's wrong, and counts the rest.
+
+Afterwards every rule works as in an invented town. Orders of one day go by number, and a load that regroups reviewed orders is like a change of the gap. No load changes a note, a step, or an order that they're about.
 
 ## The record of decisions
 

@@ -36,9 +36,9 @@ fn read_rows(tab: BrowserTab, row: Str, parts: [Str]) -> List<Text> {
 fn expected_entry(run: ModelRun) -> Text {
   first = run.counted[0]
   [
-    first.supplier.label,
+    first.supplier,
     exact(run.total),
-    "{first.purpose.label} · {words.date(first.day)}",
+    "{first.purpose} · {words.date(first.day)}",
     "{run.counted.size} orders in {run.days.with_noun("day", "days")} pass the {approvers[run.level]}’s {short(run.limit)}",
   ].join(" | ")
 }
@@ -52,13 +52,13 @@ fn expected_download(run: ModelRun, town: Town) -> List<Text> {
   run.group.map(
     order => [
       "{run.group[0].id}",
-      order.supplier.label,
-      order.purpose.label,
+      order.supplier,
+      order.purpose,
       approvers[run.level],
       cell(run.total),
       "{order.id}",
       "{time.Date.from_day_number(order.day)}",
-      order.department.label,
+      order.department,
       order.buyer,
       cell(order.net.units),
       cell(model_limit(town, order.day, run.level)),

@@ -8,7 +8,7 @@ import ./rules/limits { Change, Ladder, Limits }
 import ./rules/order { Euros, Order }
 import ./rules/priority { Signal, score }
 import ./rules/runs { find_runs }
-import ./rules/samples { sample, sample_contract }
+import ./rules/samples { sample, sample_contract, sample_town }
 import ./rules/town { Town }
 import ./views/advice { advise }
 
@@ -74,8 +74,8 @@ fn order_of(id: Int, placed: Placed) -> Order {
   order = sample(id, placed.day, Euros.units(placed.cents))
   match placed.kind {
     :usual => order
-    :other_supplier => Order { ..order, supplier: :roth }
-    :other_purpose => Order { ..order, purpose: :painting }
+    :other_supplier => Order { ..order, supplier: "Roth" }
+    :other_purpose => Order { ..order, purpose: "Painting" }
   }
 }
 
@@ -87,7 +87,7 @@ test "the runs in a small town with unsorted orders are those that the model fin
   gap: FewDays,
 ) {
   town = Town {
-    name: "Musterstadt",
+    ..sample_town,
     limits: Limits {
       first: ladder_of(first),
       changes: changes

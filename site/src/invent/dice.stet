@@ -1,7 +1,7 @@
 // The random choices that the town's orders are made from.
 import random { Rng }
 import time
-import ../rules/names { Department }
+import ./names { Department }
 import ../rules/order { Day, Euros, Order, Price }
 import ../rules/town { first_day, last_day }
 import ./needs { Need, buyers_in, sites_of }
@@ -36,9 +36,9 @@ pub fn ordinary_order(edit rng: Rng, need: Need, department: Department, day: Da
   Order {
     id: 0,
     day,
-    supplier: need.supplier,
-    purpose: need.purpose,
-    department,
+    supplier: need.supplier.label,
+    purpose: need.purpose.label,
+    department: department.label,
     buyer: pick(edit rng, buyers_in(department)),
     site: pick(edit rng, sites_of(department)),
     net: Euros.units(cents.to_int_clamped(10_000, 9_000_000)),

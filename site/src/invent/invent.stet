@@ -3,7 +3,7 @@ import random { Rng }
 import time
 import ../rules/contracts { Contract }
 import ../rules/limits { Change, Ladder, Limits }
-import ../rules/names { Department }
+import ./names { Department, Purpose, Supplier }
 import ../rules/order { Day, Order }
 import ../rules/town { Town, first_day, last_day }
 import ./dice { any_workday, ordinary_order, pick, share_of, workday }
@@ -28,14 +28,23 @@ pub fn invent_town(number: TownNumber) -> Town {
   for need in all_needs {
     orders.append(everyday_orders(edit rng, need, evaders, limits))
     for contract in contracts {
-      if contract.purpose == need.purpose { orders.append(call_offs(edit rng, need, contract)) }
+      if contract.purpose == need.purpose.label {
+        orders.append(call_offs(edit rng, need, contract))
+      }
     }
   }
 
   orders.sort_by(order => order.day)
   for at, edit order in orders { order.id = 1001 + at }
 
-  Town { name: town_names[number], limits, contracts, orders }
+  Town {
+    name: town_names[number],
+    limits,
+    contracts,
+    orders,
+    departments: Department.all.map(it => town.Department { name: it.label, german: it.german }),
+    suppliers: Supplier.all.map(supplier => supplier.label),
+  }
 }
 
 // Months count from 0, which is the first in the records.
@@ -78,29 +87,29 @@ fn invent_contracts(edit rng: Rng) -> List<Contract> {
   [
     Contract {
       number: "RV-01",
-      supplier: :eichner,
-      purpose: :stationery,
+      supplier: Supplier.eichner.label,
+      purpose: Purpose.stationery.label,
       first_day: long_ago,
       last_day: far_off,
     },
     Contract {
       number: "RV-02",
-      supplier: :yilmaz,
-      purpose: :vehicles,
+      supplier: Supplier.yilmaz.label,
+      purpose: Purpose.vehicles.label,
       first_day: long_ago,
       last_day: far_off,
     },
     Contract {
       number: "RV-03",
-      supplier: :blank,
-      purpose: :cleaning,
+      supplier: Supplier.blank.label,
+      purpose: Purpose.cleaning.label,
       first_day: long_ago,
       last_day: runs_out,
     },
     Contract {
       number: "RV-04",
-      supplier: :lenz,
-      purpose: :signs,
+      supplier: Supplier.lenz.label,
+      purpose: Purpose.signs.label,
       first_day: starts_late,
       last_day: far_off,
     },

@@ -26,7 +26,12 @@ test "every town's orders fit the charts, and have something to find" {
 test "every town's order numbers still mean the same orders" {
   checksums = List.filled_by(town_names.size, number => {
     town = invent_town(number)
-    lines = town.orders.map(it => "{it.id} {it.day} {it.supplier.name} {it.purpose.name} {it.net}")
+    lines = town.orders.map(order => {
+      supplier = Supplier.all.first_where(it => it.label == order.supplier)?.name else "?"
+      purpose = Purpose.all.first_where(it => it.label == order.purpose)?.name else "?"
+      "{order.id} {order.day} {supplier} {purpose} {order.net}"
+    })
+
     "{town.name} {codec.hex(sha256.sha256(lines.join("\n")))[..8]}"
   })
 

@@ -1,5 +1,5 @@
 // What a small town buys, and who does the buying.
-import ../rules/names { Department, Purpose, Supplier }
+import ./names { Department, Purpose, Supplier }
 
 // `usual_euros` is the middle price of an order, and `count` is how many two years bring.
 pub data Need {

@@ -3,7 +3,7 @@
 import random { Rng }
 import ../rules/contracts { Contract }
 import ../rules/limits { Level, Limits }
-import ../rules/names { Department, Purpose }
+import ./names { Department, Purpose }
 import ../rules/order { Day, Order }
 import ./dice { any_workday, ordinary_order, pick, share_of, workday }
 import ./needs { Need, all_needs, buyers_in, sites_of }
@@ -73,7 +73,7 @@ pub fn separate_schools(edit rng: Rng, limits: Limits) -> List<Order> {
 
 // Nobody has noticed that the contract ran out.
 pub fn after_contract(edit rng: Rng, contract: Contract, limits: Limits) -> List<Order> {
-  need = need_for(edit rng, [contract.purpose])
+  need = need_for(edit rng, Purpose.all.filter(purpose => purpose.label == contract.purpose))
   shape = Shape { count: 5, most_days_apart: 7, low: 40, high: 95 }
   series(edit rng, need, need.departments[0], workday(contract.last_day + 3), shape, limits)
 }

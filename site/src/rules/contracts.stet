@@ -1,14 +1,7 @@
-import ./names { Purpose, Supplier }
 import ./order { Day, Order }
 
 // A framework contract was approved as a whole, so the orders under it may be of any size.
-pub data Contract {
-  key number: Text,
-  supplier: Supplier,
-  purpose: Purpose,
-  first_day: Day,
-  last_day: Day,
-}
+pub data Contract { key number: Text, supplier: Text, purpose: Text, first_day: Day, last_day: Day }
 
 pub fn Contract.is_for(self, order: Order) -> Bool {
   @supplier == order.supplier and @purpose == order.purpose

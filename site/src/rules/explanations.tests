@@ -27,7 +27,7 @@ test "a change of limits is mentioned only if it moved the run's own limit" {
 test "urgency, departments and sites are read from the orders" {
   var group = sample_group([(0, 900), (1, 950), (2, 980)])
   group.orders[0] = Order { ..group.orders[0], is_urgent: true, site: "Museum" }
-  group.orders[1] = Order { ..group.orders[1], department: :parks, site: "Friedhof" }
+  group.orders[1] = Order { ..group.orders[1], department: "Parks", site: "Friedhof" }
   run = find_run(group, sample_town.limits) else panic("these orders are a run")
   expect explain(run, sample_town) == [:emergency(1), :separate_departments(2), :separate_sites(3)]
 }

@@ -3,7 +3,6 @@ import ./bunching { band_of, lies_between }
 import ./contracts { is_under_contract }
 import ./groups { Group }
 import ./limits { Level }
-import ./names { Department }
 import ./order { Euros, Order }
 import ./town { Town }
 
@@ -16,7 +15,7 @@ pub type Amounts =
   | euros(low: Bound?, high: Bound?)
   | bands(level: Level, low: Int, high: Int)
 
-pub data Filter { department: Department? = none, amounts: Amounts = :everything }
+pub data Filter { department: Text? = none, amounts: Amounts = :everything }
 
 spec fn is_brushed(order: Order, amounts: Amounts, town: Town) -> Bool {
   match amounts {

@@ -17,10 +17,10 @@ test "a range of bands follows the limit as it changes" {
 }
 
 test "the department and the amount have to match in the same order" {
-  group = Group { orders: [sample(1, 0, 150), Order { ..sample(2, 0, 900), department: :parks }] }
-  expect Filter { department: :parks }.touches(group, sample_town)
+  group = Group { orders: [sample(1, 0, 150), Order { ..sample(2, 0, 900), department: "Parks" }] }
+  expect Filter { department: "Parks" }.touches(group, sample_town)
   expect Filter { amounts: :euros(100, 200) }.touches(group, sample_town)
-  expect not Filter { department: :parks, amounts: :euros(100, 200) }.touches(group, sample_town)
+  expect not Filter { department: "Parks", amounts: :euros(100, 200) }.touches(group, sample_town)
 }
 
 test "an order under a contract is in a range of euros, but in no band" {

@@ -46,13 +46,13 @@ pub fn group_orders(orders: [Order], contracts: [Contract], gap: Gap) -> List<Gr
   claim are_whole(result, gap)
 
   var free = orders.filter(order => not is_under_contract(order, contracts))
-  free.sort_by(order => (Int(order.supplier), Int(order.purpose), order.day, order.id))
+  free.sort_by(order => (order.supplier[..], order.purpose[..], order.day, order.id))
 
   cut_into_groups(free, gap)
 }
 
 spec fn is_no_later(a: Order, b: Order) -> Bool {
-  (Int(a.supplier), Int(a.purpose), a.day) <= (Int(b.supplier), Int(b.purpose), b.day)
+  (a.supplier[..], a.purpose[..], a.day) <= (b.supplier[..], b.purpose[..], b.day)
 }
 
 // Sorting has put each group's orders side by side, so it's enough to compare neighbors.

@@ -16,9 +16,9 @@ test "orders are joined up to the gap, and not a day beyond it" {
 test "another supplier or purpose makes another group, but another department doesn't" {
   orders = [
     sample(1, 0, 10),
-    Order { ..sample(2, 1, 10), purpose: :painting },
-    Order { ..sample(3, 2, 10), supplier: :roth },
-    Order { ..sample(4, 3, 10), department: :schools },
+    Order { ..sample(2, 1, 10), purpose: "Tiling" },
+    Order { ..sample(3, 2, 10), supplier: "Roth" },
+    Order { ..sample(4, 3, 10), department: "Schools" },
   ]
   expect ids(group_orders(orders, [], 14)) == ["1 4", "2", "3"]
 }
@@ -29,8 +29,8 @@ test "a contract covers its first and last day, and only its own supplier and pu
     sample(2, 10, 10),
     sample(3, 20, 10),
     sample(4, 21, 10),
-    Order { ..sample(5, 15, 10), purpose: :painting },
-    Order { ..sample(6, 15, 10), supplier: :roth },
+    Order { ..sample(5, 15, 10), purpose: "Tiling" },
+    Order { ..sample(6, 15, 10), supplier: "Roth" },
   ]
 
   // Orders 2 and 3 would have linked 1 to 4.

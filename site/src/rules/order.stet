@@ -1,6 +1,5 @@
 import fields
 import time
-import ./names { Department, Purpose, Supplier }
 
 // Money is exact to the cent. No rule turns it into a float.
 pub type Euros = Decimal(2)
@@ -12,9 +11,9 @@ pub type Day = time.DayNumber
 pub data Order {
   key id: Int,
   day: Day,
-  supplier: Supplier,
-  purpose: Purpose,
-  department: Department,
+  supplier: Text,
+  purpose: Text,
+  department: Text,
   buyer: Text,
   site: Text,
   net: Price,

@@ -19,9 +19,9 @@ pub fn sample(id: Int, day: Day, net: Price) -> Order {
   Order {
     id,
     day,
-    supplier: :brandt,
-    purpose: :roofing,
-    department: :buildings,
+    supplier: "Brandt",
+    purpose: "Roofing",
+    department: "Buildings",
     buyer: "A. Lang",
     site: "Rathaus",
     net,
@@ -31,7 +31,7 @@ pub fn sample(id: Int, day: Day, net: Price) -> Order {
 }
 
 pub fn sample_contract(first_day: Day, last_day: Day) -> Contract {
-  Contract { number: "RV-1", supplier: :brandt, purpose: :roofing, first_day, last_day }
+  Contract { number: "RV-1", supplier: "Brandt", purpose: "Roofing", first_day, last_day }
 }
 
 // The orders are numbered from 1.
@@ -44,6 +44,8 @@ pub const sample_town = Town {
   limits: sample_limits,
   contracts: [sample_contract(500, 600)],
   orders: [],
+  departments: [],
+  suppliers: [],
 }
 
 pub fn sample_run(orders: [(Day, Price)]) -> Run {

@@ -2,7 +2,6 @@
 import ./contracts { is_under_contract }
 import ./filter { Filter }
 import ./groups { Gap, Group, are_related, are_whole, group_orders }
-import ./names { Supplier }
 import ./order { Euros, Order }
 import ./runs { Run, find_run, find_runs }
 import ./town { Town }
@@ -47,10 +46,10 @@ pub proof fn no_case_file_counts_a_contract(town: Town, gap: Gap, selected: Orde
 
 // One supplier's timeline.
 pub data Lane {
-  key supplier: Supplier,
-  groups: List<Group>,
-  runs: List<Run>,
-  contracted: List<Order>,
+  key supplier: Text,
+  groups: List<Group> = [],
+  runs: List<Run> = [],
+  contracted: List<Order> = [],
 }
 
 pub fn Lane.total_in_runs(self) -> Euros { @runs.sum(run => run.total()) }
@@ -105,36 +104,21 @@ pub fn find_lanes(town: Town, groups: [Group], filter: Filter, selected: Order?)
       and (filter.matches(order, town) or selected == order)
   )
 
-  var lanes = List<Lane>()
-  for at, supplier in Supplier.all {
-    invariant every group in shown {
-      if Int(group.first().supplier) < at { is_drawn(group, lanes) }
-    }
-
-    invariant every lane in lanes {
-      every group in lane.groups {
-        shown.has(group) and group.orders[0].supplier == lane.supplier
-      }
-    }
-
-    invariant every order in contracted {
-      if Int(order.supplier) < at { is_drawn_alone(order, lanes) }
-    }
-
-    lane = lane_of(supplier, shown, contracted, town)
-    if not (lane.groups.is_empty() and lane.contracted.is_empty()) { lanes.push(lane) }
+  var by_supplier = Map<Text, Lane>()
+  for group in shown {
+    supplier = group.first().supplier
+    by_supplier.get_or_insert(supplier, Lane { supplier }).groups.push(group)
   }
 
-  lanes.sort_by(lane => -lane.total_in_runs().units)
-  lanes
-}
-
-fn lane_of(supplier: Supplier, groups: [Group], contracted: [Order], town: Town) -> Lane {
-  own_groups = groups.filter(group => group.first().supplier == supplier)
-  Lane {
-    supplier,
-    runs: find_runs(own_groups, town.limits),
-    groups: own_groups,
-    contracted: contracted.filter(order => order.supplier == supplier),
+  for order in contracted {
+    supplier = order.supplier
+    by_supplier.get_or_insert(supplier, Lane { supplier }).contracted.push(order)
   }
+
+  var places = Map<Text, Int>()
+  for at, supplier in town.suppliers { places[supplier] = at }
+
+  by_supplier.values()
+    .map(lane => Lane { ..lane, runs: find_runs(lane.groups, town.limits) })
+    .sorted_by(lane => (-lane.total_in_runs().units, places.get(lane.supplier) else places.size))
 }

@@ -6,7 +6,17 @@ import ./order { Day, Order }
 pub const first_day: Day = 20_089
 pub const last_day: Day = 20_818
 
-pub data Town { name: Text, limits: Limits, contracts: List<Contract>, orders: List<Order> }
+pub data Department { key name: Text, german: Text? = none }
+
+// The departments and the suppliers are in the order that the page lists them in.
+pub data Town {
+  name: Text,
+  limits: Limits,
+  contracts: List<Contract>,
+  orders: List<Order>,
+  departments: List<Department>,
+  suppliers: List<Text>,
+}
 
 // A stretch of the records during which the limits stayed the same.
 pub data Period { key from: Day, to: Day, ladder: Ladder }

@@ -1,10 +1,9 @@
 // What the officer has narrowed the page down to.
 import ../rules/filter { Filter }
-import ../rules/names { Department }
 import ./brush
 import ./records
 
-pub var department: Department? = none
+pub var department: Text? = none
 
 // The amount fields start over when this changes, even if what they hold sets no bound.
 pub var times_cleared = 0
@@ -15,7 +14,7 @@ pub live matching = records.town.orders.filter(order => @filter.matches(order, r
 pub live matching_ids = Set.of(@matching.map(order => order.id))
 pub live shown_runs = records.all_runs.filter(run => @filter.touches(run.group, records.town))
 
-pub fn toggle_department(clicked: Department?) {
+pub fn toggle_department(clicked: Text?) {
   @department = if @department == clicked { none } else { clicked }
 }
 

@@ -17,8 +17,8 @@ import ./words
 pub view CaseFile(group: Group) {
   <article class="case-file">
     <hgroup>
-      <h2>{group.first().supplier.label}</h2>
-      <p>"{group.first().purpose.label} · {words.dates(group.first().day, group.last().day)}"</p>
+      <h2>{group.first().supplier}</h2>
+      <p>"{group.first().purpose} · {words.dates(group.first().day, group.last().day)}"</p>
     </hgroup>
     <History steps={reviews.book.review_of(group).history}/>
     <EarlierReviews group={group}/>

@@ -1,5 +1,5 @@
 import ../rules/filter { Filter }
-import ../rules/names { Department }
+import ../rules/town { Department }
 import ../state/focus
 import ../state/records
 import ./amount_fields { AmountFields }
@@ -8,7 +8,7 @@ pub view FilterBar() {
   <div class="filter-bar">
     <div class="departments" role="group" aria-label="Departments">
       <DepartmentButton department={none}/>
-      for department in Department.all { <DepartmentButton department={department}/> }
+      for department in records.town.departments { <DepartmentButton department={department}/> }
     </div>
     <div class="settings">
       <AmountFields/>
@@ -36,15 +36,15 @@ pub view FilterBar() {
 
 // Each button says how many runs a click on it would leave.
 view DepartmentButton(department: Department?) {
-  live its_filter = Filter { ..focus.filter, department }
+  live its_filter = Filter { ..focus.filter, department: department?.name }
   live run_count = records.all_runs.count(run => @its_filter.touches(run.group, records.town))
 
   <button
-    aria-pressed={focus.department == department}
+    aria-pressed={focus.department == department?.name}
     data-tip={department?.german}
-    on.click={focus.toggle_department(department)}
+    on.click={focus.toggle_department(department?.name)}
   >
-    <span class="name">{department?.label else "Whole town"}</span>
+    <span class="name">{department?.name else "Whole town"}</span>
     <small>{@run_count.with_noun("run", "runs")}</small>
     <i style.width="{@run_count * 100 / max(records.all_runs.size, 1)}%"></i>
   </button>

@@ -31,7 +31,7 @@ pub view GroupTable(group: Group, level: Level?) {
           {words.date(order.day)}<small>"No. {order.id}"</small>
         </div>
         "buyer" => <div class="who">
-          {order.buyer}<small>"{order.department.label}, {order.site}"</small>
+          {order.buyer}<small>"{order.department}, {order.site}"</small>
         </div>
         "net" => <div class="net">
           <b>{words.exact(order.net)}</b><small>"{words.exact(order.gross())} gross"</small>

@@ -24,9 +24,9 @@ fn row_for(order: Order) -> OrderRow {
   OrderRow {
     order,
     date: time.Date.from_day_number(order.day),
-    supplier: order.supplier.label,
-    purpose: order.purpose.label,
-    department: order.department.label,
+    supplier: order.supplier,
+    purpose: order.purpose,
+    department: order.department,
     approval: words.approval(order, records.town),
   }
 }

@@ -44,13 +44,11 @@ pub view Record() {
 view RecordEntry(entry: Entry) {
   <li class="on-record">
     <div class="line">
-      <strong class="supplier">
-        {entry.orders.first()?.supplier.label else "Unknown supplier"}
-      </strong>
+      <strong class="supplier">{entry.orders.first()?.supplier else "Unknown supplier"}</strong>
       if entry.total() is some(total) { <strong class="net-total">{words.exact(total)}</strong> }
     </div>
     <div class="line hint">
-      <span class="purpose">{entry.orders.first()?.purpose.label else ""}</span>
+      <span class="purpose">{entry.orders.first()?.purpose else ""}</span>
       if entry.total() is none { "The town doesn’t have all these orders." } else { "Net total" }
     </div>
     <div class="orders">

@@ -79,13 +79,11 @@ view Entry(run: Run) {
   <li>
     <button id="run-{run.id()}" class="entry plain {run.level.name}" on.click={open_case(run)}>
       <span class="line">
-        <strong>{run.group.first().supplier.label}</strong>
+        <strong>{run.group.first().supplier}</strong>
         <strong class="total">{words.exact(run.total())}</strong>
       </span>
       <span class="line hint">
-        <span class="what">
-          "{run.group.first().purpose.label} · {words.date(run.parts[0].day)}"
-        </span>
+        <span class="what">"{run.group.first().purpose} · {words.date(run.parts[0].day)}"</span>
         <span class="score">"Priority {score(run, records.town.limits)}"</span>
       </span>
       <Slices run={run}/>

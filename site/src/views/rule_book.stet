@@ -49,8 +49,8 @@ view ContractTable() {
   ]
   live rows = records.town.contracts.map(contract => ContractRow {
     number: contract.number,
-    supplier: contract.supplier.label,
-    purpose: contract.purpose.label,
+    supplier: contract.supplier,
+    purpose: contract.purpose,
     in_force: words.dates(contract.first_day, contract.last_day),
     orders: records.town.orders.count(order => contract.covers(order)),
   })

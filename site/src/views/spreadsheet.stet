@@ -50,8 +50,8 @@ fn run_cells(run: Run, town: Town) -> List<Text> {
   [
     "{run.id()}",
     "{score(run, town.limits)}",
-    run.group.first().supplier.label,
-    run.group.first().purpose.label,
+    run.group.first().supplier,
+    run.group.first().purpose,
     run.level.approver,
     amount(run.total()),
     titles(explain(run, town)).join(" / "),
@@ -62,7 +62,7 @@ fn order_cells(order: Order, run: Run, town: Town) -> List<Text> {
   [
     "{order.id}",
     "{time.Date.from_day_number(order.day)}",
-    order.department.label,
+    order.department,
     order.buyer,
     amount(order.net),
     amount(town.limits.on(order.day, run.level)),
@@ -90,8 +90,8 @@ pub fn write_record(entries: [Entry]) -> Text {
 
 fn entry_cells(entry: Entry) -> List<Text> {
   [
-    entry.orders.first()?.supplier.label else "",
-    entry.orders.first()?.purpose.label else "",
+    entry.orders.first()?.supplier else "",
+    entry.orders.first()?.purpose else "",
     words.order_numbers(entry.review.order_ids),
     entry.total().map(amount) else "",
   ]

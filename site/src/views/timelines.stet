@@ -36,7 +36,7 @@ fn climb(group: Group) -> List<Spot> {
 
 fn spots_in(lane: Lane) -> List<Spot> {
   on_the_line = lane.contracted.map(order => bead_at(order, baseline))
-  (on_the_line + lane.groups.flat_map(climb)).sorted_by(spot => spot.order.day)
+  (on_the_line + lane.groups.flat_map(climb)).sorted_by(spot => (spot.order.day, spot.order.id))
 }
 
 // A dot grows with its amount.
@@ -58,7 +58,7 @@ view LaneRow(lane: Lane) {
 
   <div class="lane supplier">
     <div class="label">
-      <strong>{lane.supplier.label}</strong>
+      <strong>{lane.supplier}</strong>
       <small>
         if lane.runs.is_empty() {
           "No runs"
@@ -78,7 +78,7 @@ view LaneRow(lane: Lane) {
       }
       on.keydown.left.prevent={step(-1)}
       on.keydown.right.prevent={step(1)}
-      aria-label="Orders to {lane.supplier.label} over time"
+      aria-label="Orders to {lane.supplier} over time"
       on.click={select_clicked(@stacked, event)}
     >
       <line class="base" x2="100%" y1="{baseline}%" y2="{baseline}%"/>

@@ -41,7 +41,7 @@ pub fn approval(order: Order, town: Town) -> Text {
 }
 
 pub fn describe(order: Order) -> Text {
-  "{exact(order.net)} on {date(order.day)} · {order.supplier.label} · {order.purpose.label}"
+  "{exact(order.net)} on {date(order.day)} · {order.supplier} · {order.purpose}"
 }
 
 expect exact(1_234_567.05) == "€1,234,567.05" and exact(0) == "€0.00"

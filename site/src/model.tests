@@ -108,6 +108,7 @@ pub fn model_explanations(town: Town, run: ModelRun) -> List<Text> {
   contracts =
     town.contracts.filter(it => (it.supplier, it.purpose) == (first.supplier, first.purpose))
   years = orders.map(it => time.Date.from_day_number(it.day).year)
+  sites = orders.filter(it => not it.site.is_empty()).map(it => it.site)
   moves = town.limits.changes.filter(
     it => first.day < it.from <= last.day
       and model_limit(town, it.from, run.level) != model_limit(town, it.from - 1, run.level)
@@ -121,7 +122,7 @@ pub fn model_explanations(town: Town, run: ModelRun) -> List<Text> {
     ("An estimate that slipped", 10 * (run.total - run.limit) <= run.limit),
     ("Extras to a larger order", run.group.size > orders.size),
     ("Separate departments", orders.any(it => it.department != first.department)),
-    ("Separate sites", orders.any(it => it.site != first.site)),
+    ("Separate sites", sites.min() != sites.max()),
     ("Two budget years", years.min() != years.max()),
   ]
 

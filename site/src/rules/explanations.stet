@@ -51,7 +51,11 @@ spec fn is_true_of(explanation: Explanation, run: Run, town: Town) -> Bool {
     :barely_over(excess) => excess == run.total() - run.limit(town.limits)
       and excess.units * 10 <= run.limit(town.limits).units
     :separate_departments(_) => run.parts.any(order => order.department != first.department)
-    :separate_sites(_) => run.parts.any(order => order.site != first.site)
+    :separate_sites(_) => any one in run.parts {
+      any other in run.parts {
+        one.site != "" and other.site != "" and one.site != other.site
+      }
+    }
     :two_budget_years => year(first.day) != year(last.day)
     :unforeseen => true
   }
@@ -119,7 +123,7 @@ fn from_orders(run: Run) -> List<Explanation> {
   departments = Set.of(run.parts.map(order => order.department)).size
   if departments > 1 { found.push(:separate_departments(departments)) }
 
-  sites = Set.of(run.parts.map(order => order.site)).size
+  sites = Set.of(run.parts.map(order => order.site).filter(site => site != "")).size
   if sites > 1 { found.push(:separate_sites(sites)) }
   found
 }

@@ -31,3 +31,14 @@ test "urgency, departments and sites are read from the orders" {
   run = find_run(group, sample_town.limits) else panic("these orders are a run")
   expect explain(run, sample_town) == [:emergency(1), :separate_departments(2), :separate_sites(3)]
 }
+
+test "a blank site isn't a separate one" {
+  var group = sample_group([(0, 900), (1, 950), (2, 980)])
+  group.orders[0].site = ""
+  with_one_site = find_run(group, sample_town.limits) else panic("these orders are a run")
+  expect explain(with_one_site, sample_town) == [:unforeseen]
+
+  group.orders[1].site = "Museum"
+  with_two_sites = find_run(group, sample_town.limits) else panic("these orders are a run")
+  expect explain(with_two_sites, sample_town) == [:separate_sites(2), :unforeseen]
+}

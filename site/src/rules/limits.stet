@@ -83,7 +83,7 @@ pub fn Limits.approval_for(self, order: Order) -> Level? {
   Level.all.last_where(level => not @allows(order, level))
 }
 
-pub proof fn tax_never_matters(limits: Limits, order: Order, level: Level, vat_percent: u8) {
+pub proof fn tax_never_matters(limits: Limits, order: Order, level: Level, vat_percent: u8?) {
   claim limits.allows(Order { ..order, vat_percent }, level) == limits.allows(order, level)
 }
 

@@ -6,3 +6,5 @@ test "tax is rounded to the nearest cent, and a half goes up" {
   expect sample(1, 0, 0.02).gross() == 0.02
   expect Order { ..sample(1, 0, 99.99), vat_percent: 7 }.gross() == 106.99
 }
+
+expect Order { ..sample(1, 0, 1000), vat_percent: none }.gross() is none

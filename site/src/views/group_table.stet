@@ -31,10 +31,12 @@ pub view GroupTable(group: Group, level: Level?) {
           {words.date(order.day)}<small>"No. {order.id}"</small>
         </div>
         "buyer" => <div class="who">
-          {order.buyer}<small>"{order.department}, {order.site}"</small>
+          {order.buyer}
+          <small>{order.department} if order.site != "" { ", {order.site}" }</small>
         </div>
         "net" => <div class="net">
-          <b>{words.exact(order.net)}</b><small>"{words.exact(order.gross())} gross"</small>
+          <b>{words.exact(order.net)}</b>
+          if order.gross() is some(gross) { <small>"{words.exact(gross)} gross"</small> }
         </div>
         else => <Judgment order={order} level={level}/>
       }

@@ -3,8 +3,11 @@ import random { Rng }
 import time
 import ./names { Department }
 import ../rules/order { Day, Euros, Order, Price }
-import ../rules/town { first_day, last_day }
 import ./needs { Need, buyers_in, sites_of }
+
+// The records cover 1 January 2025 to 31 December 2026.
+pub const first_day: Day = 20_089
+pub const last_day: Day = 20_818
 
 pub fn pick<T: Copy>(edit rng: Rng, choices: [T]) -> T {
   rng.choice(choices) else panic("there's always something to choose from")

@@ -5,8 +5,8 @@ import ../rules/contracts { Contract }
 import ../rules/limits { Change, Ladder, Limits }
 import ./names { Department, Purpose, Supplier }
 import ../rules/order { Day, Order }
-import ../rules/town { Town, first_day, last_day }
-import ./dice { any_workday, ordinary_order, pick, share_of, workday }
+import ../rules/town { Town }
+import ./dice { any_workday, first_day, last_day, ordinary_order, pick, share_of, workday }
 import ./needs { Need, all_needs }
 import ./stories
 
@@ -39,6 +39,8 @@ pub fn invent_town(number: TownNumber) -> Town {
 
   Town {
     name: town_names[number],
+    first_day,
+    last_day,
     limits,
     contracts,
     orders,
@@ -70,6 +72,7 @@ fn invent_limits(edit rng: Rng) -> Limits {
     Ladder { head: 2000, treasurer: 6000, council: 25_000 },
   ])
 
+  // allow(slow-guard): there are only two changes to compare.
   Limits {
     first,
     changes: [

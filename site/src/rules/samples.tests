@@ -41,6 +41,8 @@ pub fn sample_group(orders: [(Day, Price)]) -> Group {
 
 pub const sample_town = Town {
   name: "Musterstadt",
+  first_day: 0,
+  last_day: 729,
   limits: sample_limits,
   contracts: [sample_contract(500, 600)],
   orders: [],

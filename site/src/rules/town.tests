@@ -7,13 +7,13 @@ fn periods_with(changes: [(Int, Price)]) -> List<Text> {
   limits = Limits {
     first: sample_limits.first,
     changes: changes.map(((day, head)) => Change {
-      from: first_day + day,
+      from: day,
       ladder: Ladder { ..sample_limits.first, head },
     }),
   }
 
   Town { ..sample_town, limits }.periods()
-    .map(period => "{period.from - first_day} to {period.to - first_day}: {period.ladder.head}")
+    .map(period => "{period.from} to {period.to}: {period.ladder.head}")
 }
 
 expect periods_with([]) == ["0 to 729: 1000.00"]

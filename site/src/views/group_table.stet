@@ -32,7 +32,9 @@ pub view GroupTable(group: Group, level: Level?) {
         </div>
         "buyer" => <div class="who">
           {order.buyer}
-          <small>{order.department} if order.site != "" { ", {order.site}" }</small>
+          <small>
+            {order.department} if order.site != "" { ", {order.site}" }
+          </small>
         </div>
         "net" => <div class="net">
           <b>{words.exact(order.net)}</b>

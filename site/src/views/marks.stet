@@ -1,16 +1,14 @@
 // The pieces that the charts share.
-import time
 import ../rules/limits { Level }
 import ../rules/order { Order }
 import ../rules/standing { Standing }
-import ../rules/town { first_day }
+import ../state/records
 import ../state/selection
-import ./scales { day_edge, day_middle }
+import ./scales { axes_of }
 import ./words
 
-const quarters: List<time.Date> = List.filled_by(8, quarter => {
-  time.Date.from_day_number(first_day).plus_months(3 * quarter) else panic("it's in the records")
-})
+pub live axes = axes_of(records.town)
+pub live periods = records.town.periods()
 
 // A click this many pixels from a dot still selects it, since the dots are small.
 const reach = 18.0
@@ -20,7 +18,7 @@ const reach = 18.0
 pub data Spot { order: Order, depth: F64, radius: F64 }
 
 fn Spot.distance_to(self, event: PointerEvent) -> F64 {
-  across = day_middle(@order.day) / 100.0 * event.width - event.x
+  across = marks.axes.day_middle(@order.day) / 100.0 * event.width - event.x
   across.hypot(@depth / 100.0 * event.height - event.y)
 }
 
@@ -46,7 +44,7 @@ pub fn tone(standing: Standing) -> Literal {
 
 pub view Mark(spot: Spot, ...circle) {
   <circle
-    cx="{day_middle(spot.order.day)}%"
+    cx="{@axes.day_middle(spot.order.day)}%"
     cy="{spot.depth}%"
     r={spot.radius}
     data-tip={words.describe(spot.order)}
@@ -55,11 +53,19 @@ pub view Mark(spot: Spot, ...circle) {
 }
 
 pub view TimeAxis() {
+  live ticks = @axes.date_ticks()
+
   <div class="time-axis" aria-hidden="true">
-    for at, date in quarters key at {
+    for at, date in @ticks key at {
       day = date.day_number()
-      <span class.year={date.month == 1} style.left="{day_edge(day)}%">
-        if date.month == 1 { "{date.year}" } else { {words.month(day)} }
+      <span class.year={date.month == 1} style.left="{@axes.day_edge(day)}%">
+        if date.month == 1 {
+          "{date.year}"
+        } else if at == 0 and @ticks.all(tick => tick.month != 1) {
+          "{words.month(day)} {date.year}"
+        } else {
+          {words.month(day)}
+        }
       </span>
     }
   </div>

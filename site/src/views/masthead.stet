@@ -2,6 +2,7 @@ import icons { Icon }
 import ../invent/invent { town_names }
 import ../state/records
 import ./damage { DamageWarnings }
+import ./words
 
 pub view Masthead(on.help) {
   <header class="masthead">
@@ -16,7 +17,7 @@ pub view Masthead(on.help) {
       <button class="ghost" on.click={on.help()}><Icon name={icons.info}/>"How it works"</button>
     </div>
     <p id="summary">
-      "{records.town.name} placed {records.town.orders.size.with_commas()} orders in 2025 and 2026. "
+      "{records.town.name} placed {records.town.orders.size.with_noun("order", "orders")} {words.years(records.town.first_day, records.town.last_day)}. "
       <strong>"{records.all_runs.size.with_noun("run", "runs")} of small orders"</strong>
       " add up to more than an approval limit. "
       <a class="jump" href="#review">"Go to the review list"</a>

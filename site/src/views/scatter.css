@@ -1,4 +1,4 @@
-.frame { display: grid; grid-template-columns: 3.6rem minmax(0, 1fr) }
+.frame { display: grid; grid-template-columns: calc(var(--characters) * 0.45rem) minmax(0, 1fr) }
 .under { grid-column: 2 }
 
 .amount-axis {

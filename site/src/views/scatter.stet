@@ -2,16 +2,16 @@
 import ../rules/bunching { limit_band }
 import ../rules/limits { Level }
 import ../rules/order { Day, Euros, Order }
-import ../rules/town { first_day, last_day }
+import ../rules/town { Period }
 import ../state/brush
 import ../state/focus
 import ../state/records
 import ../state/selection
 import ./marks { Legend, Mark, Spot, TimeAxis, select_clicked, tone }
-import ./scales { amount_at, amount_depth, day_edge }
 import ./words
 
-const ticks: List<Euros> = [100, 1000, 10_000, 100_000]
+// A limit's label needs this much of the chart's width, as a percentage.
+const label_room = 15.0
 
 // Faded dots can hardly be seen, so they go underneath, where they take no click from the others.
 live dots =
@@ -21,7 +21,7 @@ live halos = spots_of(selection.orders, 11.0)
 live revealed = spots_of(selection.orders, 4.0)
 
 fn spots_of(orders: [Order], radius: F64) -> List<Spot> {
-  orders.map(order => Spot { order, depth: amount_depth(order.net), radius })
+  orders.map(order => Spot { order, depth: marks.axes.amount_depth(order.net), radius })
 }
 
 pub view Scatter() {
@@ -30,10 +30,10 @@ pub view Scatter() {
       <h2 id="scatter-title">"Every order, and the limits of its day"</h2>
       <p class="hint">"Drag up or down to brush amounts."</p>
     </header>
-    <div class="frame">
+    <div class="frame" style.--characters="{words.short(marks.axes.highest).char_count()}">
       <div class="amount-axis" aria-hidden="true">
-        for at, tick in ticks key at {
-          <span style.top="{amount_depth(tick)}%">{words.short(tick)}</span>
+        for at, tick in marks.axes.amount_ticks() key at {
+          <span style.top="{marks.axes.amount_depth(tick)}%">{words.short(tick)}</span>
         }
       </div>
       // allow(a11y): the timelines and the table of orders select any order by keyboard.
@@ -62,8 +62,8 @@ pub view Scatter() {
 
 fn sweep(event: PointerEvent) {
   brush.drag(event, (_, start_y) => {
-    start = amount_at(start_y / event.height * 100.0)
-    end = amount_at(event.y / event.height * 100.0)
+    start = marks.axes.amount_at(start_y / event.height * 100.0)
+    end = marks.axes.amount_at(event.y / event.height * 100.0)
     :euros(min(start, end), max(start, end))
   })
 }
@@ -73,12 +73,12 @@ view Brushed() {
   match brush.amounts {
     :everything => {}
     :euros(low, high) => <Stripe
-      from={first_day}
-      to={last_day}
+      from={records.town.first_day}
+      to={records.town.last_day}
       low={low else 0}
-      high={high else 100_000}
+      high={high else marks.axes.highest}
     />
-    :bands(level, low, high) => for period in records.town.periods() {
+    :bands(level, low, high) => for period in marks.periods {
       band = period.ladder.at(level).div(limit_band, :half_up)
       <Stripe from={period.from} to={period.to} low={band * (low - 1)} high={band * high}/>
     }
@@ -88,10 +88,10 @@ view Brushed() {
 view Stripe(from: Day, to: Day, low: Euros, high: Euros) {
   <rect
     class="brushed"
-    x="{day_edge(from)}%"
-    y="{amount_depth(high)}%"
-    width="{day_edge(to + 1) - day_edge(from)}%"
-    height="{max(amount_depth(low) - amount_depth(high), 0.0)}%"
+    x="{marks.axes.day_edge(from)}%"
+    y="{marks.axes.amount_depth(high)}%"
+    width="{marks.axes.day_edge(to + 1) - marks.axes.day_edge(from)}%"
+    height="{max(marks.axes.amount_depth(low) - marks.axes.amount_depth(high), 0.0)}%"
   />
 }
 
@@ -115,17 +115,22 @@ view Revealed() {
 }
 
 view LimitLines() {
-  for change in records.town.limits.changes key change.from {
-    <line class="change" x1="{day_edge(change.from)}%" x2="{day_edge(change.from)}%" y2="100%"/>
+  for change in marks.periods[1..] {
+    <line
+      class="change"
+      x1="{marks.axes.day_edge(change.from)}%"
+      x2="{marks.axes.day_edge(change.from)}%"
+      y2="100%"
+    />
   }
 
-  for period in records.town.periods() {
+  for period in marks.periods {
     for level in Level.all {
-      depth = amount_depth(period.ladder.at(level))
+      depth = marks.axes.amount_depth(period.ladder.at(level))
       <line
         class="limit {level.name}"
-        x1="{day_edge(period.from)}%"
-        x2="{day_edge(period.to + 1)}%"
+        x1="{marks.axes.day_edge(period.from)}%"
+        x2="{marks.axes.day_edge(period.to + 1)}%"
         y1="{depth}%"
         y2="{depth}%"
       />
@@ -133,14 +138,18 @@ view LimitLines() {
   }
 }
 
+fn has_room_for_labels(period: Period) -> Bool {
+  marks.axes.day_edge(period.to + 1) - marks.axes.day_edge(period.from) >= label_room
+}
+
 view LimitLabels() {
-  for period in records.town.periods() {
+  for period in marks.periods if has_room_for_labels(period) {
     for level in Level.all {
       limit = period.ladder.at(level)
       <text
         class="limit-label {level.name}"
-        x="{day_edge(period.from)}%"
-        y="{amount_depth(limit)}%"
+        x="{marks.axes.day_edge(period.from)}%"
+        y="{marks.axes.amount_depth(limit)}%"
         dx="4"
         dy="-5"
       >

@@ -7,7 +7,6 @@ import ../state/focus
 import ../state/records
 import ../state/selection
 import ./marks { Mark, Spot, TimeAxis, select_clicked, tone }
-import ./scales { day_edge, day_middle }
 import ./words
 
 // These are percentages of a lane's height.
@@ -82,8 +81,13 @@ view LaneRow(lane: Lane) {
       on.click={select_clicked(@stacked, event)}
     >
       <line class="base" x2="100%" y1="{baseline}%" y2="{baseline}%"/>
-      for change in records.town.limits.changes key change.from {
-        <line class="change" x1="{day_edge(change.from)}%" x2="{day_edge(change.from)}%" y2="100%"/>
+      for change in marks.periods[1..] {
+        <line
+          class="change"
+          x1="{marks.axes.day_edge(change.from)}%"
+          x2="{marks.axes.day_edge(change.from)}%"
+          y2="100%"
+        />
       }
       for group in lane.groups if group.orders.size > 1 key group.first().id {
         <Thread group={group}/>
@@ -101,9 +105,9 @@ view Thread(group: Group) {
     <line
       class="thread"
       class.revealed={selection.group == group}
-      x1="{day_middle(from.order.day)}%"
+      x1="{marks.axes.day_middle(from.order.day)}%"
       y1="{from.depth}%"
-      x2="{day_middle(to.order.day)}%"
+      x2="{marks.axes.day_middle(to.order.day)}%"
       y2="{to.depth}%"
     />
   }

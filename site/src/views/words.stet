@@ -27,6 +27,15 @@ pub fn dates(first: Day, last: Day) -> Text {
   if first == last { date(first) } else { "{date(first)} to {date(last)}" }
 }
 
+pub fn years(first: Day, last: Day) -> Text {
+  (from, to) = (time.Date.from_day_number(first).year, time.Date.from_day_number(last).year)
+  match to - from {
+    0 => "in {from}"
+    1 => "in {from} and {to}"
+    else => "from {from} to {to}"
+  }
+}
+
 pub fn order_numbers(ids: [Int]) -> Text { ids.map(id => "{id}").join(" ") }
 
 pub fn margin(amount: Euros, limit: Euros) -> Text {
@@ -47,6 +56,7 @@ pub fn describe(order: Order) -> Text {
 expect exact(1_234_567.05) == "€1,234,567.05" and exact(0) == "€0.00"
 expect short(5000) == "€5,000" and short(5000.01) == "€5,000.01"
 expect date(20_089) == "1 Jan 2025" and date(20_818) == "31 Dec 2026"
+expect years(20_089, 20_453) == "in 2025" and years(20_088, 20_454) == "from 2024 to 2026"
 expect margin(9.99, 10) == "€0.01 under" and margin(10.01, 10) == "€0.01 over"
 expect margin(10, 10) == "exactly at it"
 

@@ -8,6 +8,19 @@ pub fn tidy(text: Str) -> Text { unicode.words(text).join(" ") }
 // stored as one character or as two.
 pub fn key_of(name: Str) -> Text { unicode.fold_simple(unicode.nfc(tidy(name))) }
 
+// The first spelling of a name stands for all the later ones. `seen` only saves working out a key.
+pub type Spellings { by_key: Map<Text, Text> = Map(), seen: Map<Text, Text> = Map() }
+
+pub fn Spellings.new() -> Spellings { Spellings {} }
+
+pub fn Spellings.of(edit self, name: Str) -> Text {
+  if @seen.get(name) is some(spelling) { return spelling }
+
+  spelling = copy @by_key.get_or_insert(key_of(name), name)
+  @seen[name] = spelling
+  spelling
+}
+
 expect tidy(" Müller \u{a0}\n Bau ") == "Müller Bau" and tidy(" \t") == ""
 expect ["MÜLLER  Bau", " müller bau", "Mu\u{308}ller Bau"].all(it => key_of(it) == "müller bau")
 

@@ -1,4 +1,5 @@
 // What each of a town's three files has to hold, row by row.
+import json { Json }
 import time
 import unicode
 import ../rules/order { Day, Price }
@@ -28,6 +29,10 @@ pub data Details {
   site: Text,
   is_urgent: Bool,
 }
+
+pub Amounts is Json
+pub Terms is Json
+pub Details is Json
 
 pub const limit_columns: List<Text> = ["From", "Department head", "Treasurer", "Council"]
 pub const contract_columns: List<Text> = ["Contract", "Supplier", "Purpose", "From", "To"]

@@ -1,4 +1,5 @@
 // All that has been loaded into Your town, and the only ways in which it can change.
+import json { Json }
 import time
 import ./files { Amounts, Details, FileDay, Name, OrderNumber, Terms }
 import ./names { Spellings }
@@ -13,6 +14,13 @@ pub type Ledger {
   pub readonly contracts: Map<Name, Terms>,
   pub readonly orders: Map<OrderNumber, Details>,
 }
+  // allow(slow-guard): a town changes its limits now and then, so the inner loop is short.
+  claim every _, order in @orders {
+    any from, _ in @limits { from <= order.day }
+  }
+  claim @orders.size <= most_orders
+
+pub Ledger is Json { is_saved = true }
 
 pub fn Ledger.new() -> Ledger { Ledger { limits: Map(), contracts: Map(), orders: Map() } }
 

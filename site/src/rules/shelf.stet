@@ -122,7 +122,7 @@ fn salvage(text: Str, books_text: Str, towns: [Text]) -> Shelf {
 }
 
 // Unlike `try_decode`, this refuses a name that it doesn't know, which may be a garbled "note".
-fn read_fully<T: Json + Owned>(text: Str) -> T? {
+pub fn read_fully<T: Json + Owned>(text: Str) -> T? {
   json.decode_saved<T>(text) catch json.Error(_) { return none }
 }
 
@@ -131,4 +131,4 @@ fn are_known(books: Map<Text, Logbook>, towns: [Text]) -> Bool {
 }
 
 // The members of a JSON object, or nothing if the text isn't one.
-fn split(text: Str) -> Map<Text, RawJson> { json.try_decode<Map<Text, RawJson>>(text) else Map() }
+pub fn split(text: Str) -> Map<Text, RawJson> { json.try_decode<Map<Text, RawJson>>(text) else Map() }

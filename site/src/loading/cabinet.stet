@@ -1,0 +1,56 @@
+// The ledger, and every saved text of it that couldn't be read in full. As on the shelf of
+// logbooks, they're one value, so no save can replace such a text without also keeping it.
+import json { Json }
+import ../rules/order { Day }
+import ../rules/shelf { Damage, read_fully, split }
+import ./files { read_contracts, read_limits, read_orders }
+import ./ledger { Ledger, Tally }
+
+pub type Cabinet { pub readonly ledger: Ledger, pub readonly damaged: List<Damage> }
+  claim every method except [discard] { @damaged == old @damaged }
+
+pub Cabinet is Json { is_saved = true }
+
+pub fn Cabinet.new() -> Cabinet { Cabinet { ledger: Ledger(), damaged: [] } }
+
+pub type FileKind = limits | contracts | orders
+
+// Only orders have a tally, since the other files replace what was there.
+pub fn Cabinet.load(
+  edit self,
+  kind: FileKind,
+  bytes: [u8],
+  today: Day,
+  recorded: Set<Int>,
+) -> Tally? {
+  match kind {
+    :limits => @ledger.load_limits(read_limits(bytes))
+    :contracts => @ledger.load_contracts(read_contracts(bytes))
+    :orders => return @ledger.load_orders(read_orders(bytes, today), recorded)
+  }
+
+  none
+}
+
+pub fn Cabinet.discard(edit self, text: Str) {
+  claim @damaged == (old @damaged).filter(damage => damage.text != text)
+  claim identical(@ledger, old @ledger)
+
+  @damaged.retain(damage => damage.text != text)
+}
+
+// The ledger is read whole or not at all, since orders would be misjudged without their limits and
+// contracts.
+pub fn read_cabinet(text: Str) -> Cabinet {
+  claim result.damaged.any(damage => damage.text == text)
+    or (json.decode_saved<Cabinet>(text) returns whole and whole == result)
+
+  if read_fully<Cabinet>(text) is some(cabinet) { return cabinet }
+
+  parts = split(text)
+  earlier = json.try_decode<List<Damage>>(parts.get("damaged")?.text() else "") else []
+  Cabinet {
+    ledger: read_fully<Ledger>(parts.get("ledger")?.text() else "") else Ledger(),
+    damaged: earlier + [Damage { text, towns: [] }],
+  }
+}

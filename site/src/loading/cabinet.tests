@@ -1,0 +1,51 @@
+import ./cases { contracts_file, limits_file, order_rows, orders_file, today }
+
+fn filled(take cabinet: Cabinet) -> Cabinet {
+  _ = cabinet.load(:limits, limits_file, today, Set())
+  _ = cabinet.load(:contracts, contracts_file, today, Set())
+  _ = cabinet.load(:orders, orders_file(order_rows), today, Set())
+  cabinet
+}
+
+test "a cabinet reads back as it was saved, with whatever text it keeps" (text: Text) {
+  cabinet = filled(read_cabinet(text))
+  expect cabinet.ledger.orders.size == 8 and cabinet.damaged.size == 1
+  expect read_cabinet(json.encode(cabinet)) == cabinet
+}
+
+test "a cabinet that's changed at one byte is read in full, or is kept" (at: u16, byte: u8) {
+  var bytes = json.encode(filled(Cabinet())).into_bytes()
+  bytes[Int(at) % bytes.size] = byte % 128
+  text = bytes.utf8_lossy()
+  cabinet = read_cabinet(text)
+  if cabinet.damaged.is_empty() {
+    expect json.parse(json.encode(cabinet)).root().tree() == json.parse(text).root().tree()
+  } else {
+    expect cabinet.damaged == [Damage { text, towns: [] }]
+  }
+}
+
+test "a ledger that no files could have made is damaged" {
+  (sound, spoiled) = each(
+    ("[21,", "[20,"),
+    ("[19723,", "[20100,"),
+    ("20515", "99999"),
+    ("4900.00", "0.00"),
+    ("4900.00", "4900.001"),
+    ("7500.00", "1.00"),
+    (`"B. Lang"`, `""`),
+    (`"site"`, `"side"`),
+    (`"to":20634`, `"to":20000`),
+  )
+  text = json.encode(filled(Cabinet())).replace(sound, spoiled)
+  expect read_cabinet(text) == Cabinet { ledger: Ledger(), damaged: [Damage { text, towns: [] }] }
+}
+
+test "damage to the ledger or to the kept texts spares the other" {
+  cabinet = filled(read_cabinet("?"))
+  bad_list = json.encode(cabinet).replace(`"towns"`, `"tons"`)
+  expect read_cabinet(bad_list).ledger == cabinet.ledger
+
+  bad_ledger = json.encode(cabinet).replace(`"net"`, `"not"`)
+  expect read_cabinet(bad_ledger).damaged.map(damage => damage.text) == ["?", bad_ledger]
+}

@@ -3,11 +3,13 @@ import widgets/shortcuts
 import widgets/tabs
 import widgets/tooltips
 import ./state/brush
+import ./state/records
 import ./state/reviews
 import ./state/selection
 import ./views/filter_bar { FilterBar }
 import ./views/help { Help, Shortcut, commands }
 import ./views/histograms { Histograms }
+import ./views/loader { Loader }
 import ./views/masthead { Masthead }
 import ./views/order_book { OrderBook }
 import ./views/rule_book { RuleBook }
@@ -39,10 +41,13 @@ view Page() {
   <div class="desk" on.keydown={hear(event)}>
     <main>
       <Masthead on.help={@shows_help = true}/>
-      <FilterBar/>
-      <Histograms/>
-      <Scatter/>
-      <Details/>
+      if records.is_own { <Loader/> }
+      if not records.town.orders.is_empty() {
+        <FilterBar/>
+        <Histograms/>
+        <Scatter/>
+        <Details/>
+      }
     </main>
     <Side on.sheet_key={hear(value)}/>
     if @shows_help { <Help on.close={@shows_help = false}/> }

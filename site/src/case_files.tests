@@ -66,7 +66,7 @@ test "a run that crosses a change of limits is shown with the limit of each day"
 
 test "a lowered limit counts the orders that were placed before it, and the case file says so" {
   tab = open_tab("/")
-  tab.type("Invented town", "Tannwedel")
+  tab.type("Town", "Tannwedel")
   tab.click(css("#run-1665"))
   expect tab.texts(css("#place"))[0].starts_with("Run 5 of ")
   expect tab.texts(css("#run-1665 .total")) == ["€8,401.89"]

@@ -33,7 +33,7 @@ test "the logbooks that an earlier release saved are carried over whole" {
   tab.store(:local, "logbooks", none)
   tab.reload()
   expect tab.texts(css("#reviewed .total")) == ["€22,972.02", "€7,718.89"]
-  tab.type("Invented town", "Falkenrode")
+  tab.type("Town", "Falkenrode")
   expect tab.value("Reviews a month") == "2"
 }
 
@@ -58,14 +58,14 @@ fn open_with(area: TabStorageArea, key: Str, text: Str) -> BrowserTab {
 }
 
 fn note_first_run(tab: BrowserTab, town: Str, note: Str) {
-  tab.type("Invented town", town)
+  tab.type("Town", town)
   tab.click(css("#this-month li:first-child .entry"))
   tab.type("Note", note)
   tab.click("Back")
 }
 
 fn first_note(tab: BrowserTab, town: Str) -> Text {
-  tab.type("Invented town", town)
+  tab.type("Town", town)
   tab.click(css("#this-month li:first-child .entry"))
   note = tab.value("Note")
   tab.click("Back")
@@ -190,7 +190,7 @@ test "a second damage is kept beside the first, and each is discarded by itself"
   set_time_limit(120s)
   tab = open_with(:unsent, "logbooks", one_damaged_town)
   make_every_change(tab)
-  tab.type("Invented town", "Tannwedel")
+  tab.type("Town", "Tannwedel")
   tab.type("Reviews a month", "9")
 
   // This spoils Tannwedel wherever the page has saved it.
@@ -203,7 +203,7 @@ test "a second damage is kept beside the first, and each is discarded by itself"
   }
 
   tab.type("Reviews a month", "3")
-  tab.type("Invented town", "Lindenbrück")
+  tab.type("Town", "Lindenbrück")
   tab.reload()
   expect tab.texts(css("#reviewed .total")) == ["€22,972.02", "€7,718.89"]
   tab.click(css(".damage:first-child button", text: "Download what was saved"))

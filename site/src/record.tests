@@ -88,7 +88,7 @@ test "the newest decision comes first, a note alone comes last, and each town ha
       "||1649|Ask in April",
     ]
 
-  tab.type("Invented town", "Falkenrode")
+  tab.type("Town", "Falkenrode")
   expect tab.count(css(".on-record")) == 0
   expect tab.is_visible("Falkenrode has no notes or decisions yet.")
     and tab.is_disabled("Download CSV")

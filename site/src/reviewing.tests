@@ -158,14 +158,14 @@ test "each town has its own orders and decisions, and the choice is kept" {
   decide(tab, 1283, "Explained")
   tab.click(css("#run-1111"))
   expect tab.count(css(".case-file")) == 1
-  tab.type("Invented town", "Falkenrode")
+  tab.type("Town", "Falkenrode")
   expect tab.count(css(".case-file")) == 0
 
   tab.reload()
   expect tab.has_text(css("#summary"), "Falkenrode placed 1,074 orders")
   expect totals(tab, "this-month").size == 4 and totals(tab, "reviewed").is_empty()
 
-  tab.type("Invented town", "Lindenbrück")
+  tab.type("Town", "Lindenbrück")
   expect totals(tab, "reviewed") == ["€22,972.02"]
 }
 
@@ -173,7 +173,7 @@ test "the grouping is kept, and each town has its own notes and number of review
   set_time_limit(120s)
   tab = open_tab("/")
   set_gap(tab, 0)
-  tab.type("Invented town", "Falkenrode")
+  tab.type("Town", "Falkenrode")
   tab.type("Reviews a month", "2")
   tab.click(css("#this-month li:first-child .entry"))
   tab.type("Note", "Asked in Falkenrode")
@@ -184,7 +184,7 @@ test "the grouping is kept, and each town has its own notes and number of review
   tab.click(css("#this-month li:first-child .entry"))
   expect tab.value("Note") == "Asked in Falkenrode"
 
-  tab.type("Invented town", "Lindenbrück")
+  tab.type("Town", "Lindenbrück")
   expect totals(tab, "this-month").size == 4
 }
 

@@ -26,6 +26,19 @@ pub fn come_back(tab: BrowserTab, days: Int) -> BrowserTab {
   open_tab("/")
 }
 
+pub fn open_own_town() -> BrowserTab {
+  tab = open_tab("/")
+  tab.type("Town", "Your town")
+  tab
+}
+
+// Returns what the page says of the file, after its name.
+pub fn load(tab: BrowserTab, kind: Str, contents: [u8]) -> Text {
+  tab.add_file("file.csv", "text/csv", contents)
+  tab.type(css(".kind.{kind} input[type=file]"), "file.csv")
+  tab.texts(css("#taken:not(:empty), #refused > strong")).join("").replace("file.csv ", "")
+}
+
 pub fn middle(box: BoundingBox) -> (F64, F64) {
   (box.x + box.width / 2.0, box.y + box.height / 2.0)
 }

@@ -51,6 +51,17 @@ pub fn make_record(book: Logbook, orders: [Order], groups: [Group]) -> List<Entr
     .map(review => entry_for(review, orders, groups))
 }
 
+// The numbers of all the orders that the record's entries are about.
+pub fn recorded_orders(book: Logbook) -> Set<Int> {
+  claim every id: Int {
+    result.has(id) == any review in book.reviews {
+      (review.note != "" or review.history.size > 0) and review.order_ids.has(id)
+    }
+  }
+
+  Set.of(book.reviews.filter(review => not review.is_blank()).flat_map(review => review.order_ids))
+}
+
 // Groups that were made at different gaps can share their lowest order. The shorter comes first.
 fn place_of(review: Review) -> (Bool, Int, Int, Int) {
   day = review.history.last().map(step => Int(step.on.day_number()))

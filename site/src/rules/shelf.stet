@@ -51,6 +51,8 @@ pub fn Shelf.add_step(edit self, town: Str, group: Group, step: Step) {
   @books.get_or_insert(town, Logbook()).add_step(group, step)
 }
 
+pub fn Shelf.keeps(self, text: Str) -> Bool { @damaged.any(damage => damage.text == text) }
+
 pub fn Shelf.discard(edit self, text: Str) {
   claim @damaged == (old @damaged).filter(damage => damage.text != text)
   claim identical(@books, old @books)

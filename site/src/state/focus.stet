@@ -3,7 +3,11 @@ import ../rules/filter { Filter }
 import ./brush
 import ./records
 
-pub var department: Text? = none
+var clicked_department: Text? = none
+
+// The town may have been changed since the click.
+pub live department: Text? =
+  records.town.departments.first_where(it => @clicked_department == it.name)?.name
 
 // The amount fields start over when this changes, even if what they hold sets no bound.
 pub var times_cleared = 0
@@ -15,11 +19,11 @@ pub live matching_ids = Set.of(@matching.map(order => order.id))
 pub live shown_runs = records.all_runs.filter(run => @filter.touches(run.group, records.town))
 
 pub fn toggle_department(clicked: Text?) {
-  @department = if @department == clicked { none } else { clicked }
+  @clicked_department = if @department == clicked { none } else { clicked }
 }
 
 pub fn show_everything() {
-  @department = none
+  @clicked_department = none
   @times_cleared += 1
   brush.choose(:everything)
 }

@@ -1,12 +1,18 @@
 // The town that's being looked at, and what the rules find in its orders.
 import json { Json }
 import storage
-import ../invent/invent { TownNumber, invent_town }
+import ../invent/invent { invent_town }
+import ../loading/own_town { town_of }
 import ../rules/contracts { is_under_contract }
 import ../rules/groups { Gap, group_orders }
 import ../rules/priority { rank }
 import ../rules/runs { find_runs }
 import ../rules/standing { find_standings }
+import ./loaded
+
+// Your town comes after the invented ones.
+pub const own_number = 6
+pub type TownNumber = Int where 0 <= it <= own_number
 
 data Settings { town_number: TownNumber = 0, gap: Gap = 7 }
 
@@ -18,7 +24,9 @@ live settings = storage.slot("settings", Settings {})
 pub live gap: Gap = @settings.value.gap
 pub live town_number: TownNumber = @settings.value.town_number
 
-pub live town = invent_town(@town_number)
+pub live is_own = @town_number == own_number
+
+pub live town = if @is_own { town_of(loaded.ledger) } else { invent_town(@town_number) }
 pub live contracted = @town.orders.filter(order => is_under_contract(order, @town.contracts))
 pub live all_groups = group_orders(@town.orders, @town.contracts, @gap)
 pub live all_runs = rank(find_runs(@all_groups, @town.limits), @town.limits)

@@ -3,8 +3,10 @@ import locale
 import storage
 import time
 import ../invent/invent { town_names }
+import ../loading/own_town { own_name }
 import ../rules/groups { Group }
 import ../rules/logbook { Capacity, Outcome, Step }
+import ../rules/record { recorded_orders }
 import ../rules/shelf { Shelf, combine, read_earlier, read_shelf }
 import ./focus
 import ./records
@@ -29,16 +31,34 @@ fn from_earlier(text: Str) -> Shelf? { read_earlier(text, town_names) }
 
 fn from_saved(text: Str) -> Shelf? { read_shelf(text, town_names) }
 
-pub live damaged = @saved.value.damaged
+// Your town's logbook has a key of its own, since an earlier release would take it for damage.
+live own = storage.slot("own-shelf", Shelf(), from_text: from_own, area: :unsent)
 
-pub fn discard(text: Str) { @saved.change(it => it.discard(text)) }
+fn from_own(text: Str) -> Shelf? { read_shelf(text, [own_name]) }
+
+fn change_shelf(change: pure fn(edit Shelf)) {
+  if records.is_own { @own.change(change) } else { @saved.change(change) }
+}
+
+pub live damaged = @saved.value.damaged + @own.value.damaged
+
+pub fn discard(text: Str) {
+  if @saved.value.keeps(text) { @saved.change(it => it.discard(text)) }
+  if @own.value.keeps(text) { @own.change(it => it.discard(text)) }
+}
+
+// The orders in Your town's record, with any that another tab has only just put there.
+pub fn own_recorded() -> Set<Int> {
+  @own.read_again()
+  recorded_orders(@own.value.book_of(own_name))
+}
 
 pub var today = read_date()
 
-pub live book = @saved.value.book_of(records.town.name)
+pub live book = (if records.is_own { @own.value } else { @saved.value }).book_of(records.town.name)
 pub live plan = @book.plan(focus.shown_runs, @today)
 
-fn read_date() -> time.Date { locale.local_date(Clock.now()) else time.date(Clock.now()) }
+pub fn read_date() -> time.Date { locale.local_date(Clock.now()) else time.date(Clock.now()) }
 
 // The page may be left open into a new month.
 task follow_date {
@@ -50,12 +70,12 @@ task follow_date {
 
 pub fn set_capacity(reviews_a_month: Capacity) {
   town = records.town.name
-  @saved.change(it => it.set_capacity(town, reviews_a_month))
+  change_shelf(it => it.set_capacity(town, reviews_a_month))
 }
 
 pub fn write_note(group: Group, note: Str) {
   town = records.town.name
-  @saved.change(it => it.write_note(town, group, note))
+  change_shelf(it => it.write_note(town, group, note))
 }
 
 pub fn decide(group: Group, outcome: Outcome, click: PointerEvent) {
@@ -65,5 +85,5 @@ pub fn decide(group: Group, outcome: Outcome, click: PointerEvent) {
   @today = read_date()
   town = records.town.name
   step = Step { outcome, on: @today }
-  @saved.change(it => it.add_step(town, group, step))
+  change_shelf(it => it.add_step(town, group, step))
 }

@@ -17,7 +17,7 @@ pub view Help(on.close) {
       <button class="ghost small end" on.click={on.close()}>"Close"</button>
     </header>
     <p>
-      "A large purchase needs someone’s signature. Cut into small orders, it can slip past them. This page looks for the traces that leaves, in a town where every name, order and limit is made up."
+      "A large purchase needs someone’s signature. Cut into small orders, it can slip past them. This page looks for the traces that leaves, in six towns where every name, order and limit is made up, or in your own, from files that you load."
     </p>
     <p>
       <b>"Limits. "</b>

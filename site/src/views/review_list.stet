@@ -21,7 +21,9 @@ pub view ReviewList() {
       </button>
     </header>
     <Capacity/>
-    if focus.shown_runs.is_empty() {
+    if records.all_runs.is_empty() {
+      <p class="empty">"{records.town.name} has no runs to review."</p>
+    } else if focus.shown_runs.is_empty() {
       <p class="empty">"No run has an order that matches these filters."</p>
     }
     <Entries id="this-month" title="To review this month" runs={reviews.plan.this_month}/>

@@ -1,0 +1,110 @@
+// Where the officer loads their own town's files, and hears what came of each.
+import browser
+import icons { Icon }
+import uploads
+import ../loading/cabinet { FileKind }
+import ../loading/files { contract_columns, limit_columns, optional_order_columns, order_columns }
+import ../loading/ledger { Tally, most_orders }
+import ../loading/sheet { Refusal }
+import ../state/loaded
+import ../state/records
+import ../state/reviews
+
+const most_faults_shown = 20
+
+type Report = taken(Text) | refused(file_name: Text, why: Refusal)
+
+pub view Loader() {
+  var report: Report? = none
+
+  action load(kind: FileKind, file: File) {
+    queue if running
+
+    @report = none
+    name = Files.name(file)
+    bytes = await Files.read_bytes(file) else {
+      @report = :refused(name, Refusal { reasons: ["It can’t be read. Try choosing it again."] })
+      return
+    }
+
+    tally = loaded.load(kind, bytes, reviews.read_date().day_number(), reviews.own_recorded()) catch Refusal(why) {
+      @report = :refused(name, why)
+      return
+    }
+
+    @report = :taken("{name} was loaded. {describe(kind, tally)}")
+  }
+
+  <section class="panel loader" aria-labelledby="loader-title">
+    <header>
+      <h2 id="loader-title">"Your town’s files"</h2>
+      <p class="hint">"They stay in this browser, and are sent nowhere."</p>
+    </header>
+    if records.town.orders.is_empty() { <Instructions/> }
+    <div class="kinds">
+      for kind in FileKind.all {
+        <div class="kind {kind.name}">
+          <uploads.FileButton
+            class="small"
+            accept=".csv,text/csv"
+            multiple={false}
+            on.files={for file in value { load(kind, file) }}
+          >
+            <Icon name={icons.upload}/>"Load {kind.name}"
+          </uploads.FileButton>
+          <span class="holding">{holding(kind)}</span>
+          if records.town.orders.is_empty() { <span class="hint">{columns(kind)}</span> }
+        </div>
+      }
+    </div>
+    <p id="taken" class="success" role="status">if @report is some(:taken(news)) { {news} }</p>
+    if @report is some(:refused(file_name, why)) { <Refused file_name={file_name} why={why}/> }
+  </section>
+}
+
+view Instructions() {
+  <p id="instructions">
+    "Load your approval limits first, then any contracts, and then up to {most_orders.with_commas()} orders. You can add each month’s orders as they come. Each file is CSV with semicolons, and its first row names the columns. Write dates as 31.03.2026 or 2026-03-31. Each invented town offers its three files as samples."
+  </p>
+}
+
+fn columns(kind: FileKind) -> Text {
+  match kind {
+    :limits => limit_columns.join(", ")
+    :contracts => contract_columns.join(", ")
+    :orders => "{order_columns.join(", ")}, and optionally {optional_order_columns.join(" and ")} (yes or no)"
+  }
+}
+
+fn holding(kind: FileKind) -> Text {
+  (ledger, town) = (loaded.ledger, records.town)
+  match kind {
+    :limits => ledger.limits.size.with_noun("row of limits", "rows of limits")
+    :contracts => ledger.contracts.size.with_noun("contract", "contracts")
+    :orders if town.orders.is_empty() => "0 orders"
+    :orders => "{town.orders.size.with_noun("order", "orders")}, from {town.suppliers.size.with_noun("supplier", "suppliers")} in {town.departments.size.with_noun("department", "departments")}"
+  }
+}
+
+fn describe(kind: FileKind, tally: Tally?) -> Text {
+  Tally { added, corrected, unchanged } = tally else return "Its {kind.name} replace any earlier ones."
+  "{added.with_commas()} added, {corrected.with_commas()} corrected, {unchanged.with_commas()} unchanged."
+}
+
+view Refused(file_name: Str, why: Refusal) {
+  live shown = why.faults[..min(why.faults.size, most_faults_shown)]
+  live more = why.faults.size - @shown.size
+
+  <div id="refused" class="alert danger" role="alert">
+    <strong>"{file_name} was refused, and nothing has changed."</strong>
+    if not why.reasons.is_empty() { <p class="reasons">{why.reasons.join(" ")}</p> }
+    if not @shown.is_empty() {
+      <ul>
+        for fault in @shown { <li><b>"Row {fault.number}: "</b>{fault.problems.join(" ")}</li> }
+      </ul>
+    }
+    if @more > 0 {
+      <p class="more">"And {@more.with_noun("more faulty row", "more faulty rows")}."</p>
+    }
+  </div>
+}

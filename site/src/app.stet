@@ -3,6 +3,7 @@ import widgets/shortcuts
 import widgets/tabs
 import widgets/tooltips
 import ./state/brush
+import ./state/loaded
 import ./state/records
 import ./state/reviews
 import ./state/selection
@@ -19,6 +20,7 @@ import ./views/timelines { Timelines }
 
 // What can't be read is only ever discarded after a yes.
 claim before reviews.discard(_) { dialog.confirm returned true }
+claim before loaded.discard(_) { dialog.confirm returned true }
 
 var shows_help = false
 

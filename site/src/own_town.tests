@@ -1,23 +1,13 @@
 // Loading the officer's own town, and reviewing it.
 import test_tabs { BrowserTab, css, open_tab, role }
 import ./loading/cases { contracts_file, limits_file, order_40, order_rows, orders_file }
-import ./steps { click_department, decide, load, open_own_town }
+import ./steps { click_department, decide, load, open_loaded_town, open_own_town, order_count }
 
 with test_tabs
 
 const refused = "was refused, and nothing has changed."
 
 fn add(tab: BrowserTab, rows: [Text]) -> Text { load(tab, "orders", orders_file(rows)) }
-
-pub fn open_loaded_town() -> BrowserTab {
-  tab = open_own_town()
-  _ = load(tab, "limits", limits_file)
-  _ = add(tab, order_rows)
-  _ = load(tab, "contracts", contracts_file)
-  tab
-}
-
-pub fn order_count(tab: BrowserTab) -> Int { tab.count(css("#scatter .dot")) }
 
 fn run(tab: BrowserTab, id: Int) -> Text {
   tab.texts(css("#run-{id} :is(.total, .finding)")).join(": ")

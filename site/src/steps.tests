@@ -1,5 +1,6 @@
 // Steps that the page tests share.
 import test_tabs { BoundingBox, BrowserTab, css, open_tab, wait }
+import ./loading/cases { contracts_file, limits_file, order_rows, orders_file }
 
 pub fn click_department(tab: BrowserTab, name: Str) {
   tab.click(css(".departments .name", text: name))
@@ -38,6 +39,16 @@ pub fn load(tab: BrowserTab, kind: Str, contents: [u8]) -> Text {
   tab.type(css(".kind.{kind} input[type=file]"), "file.csv")
   tab.texts(css("#taken:not(:empty), #refused > strong")).join("").replace("file.csv ", "")
 }
+
+pub fn open_loaded_town() -> BrowserTab {
+  tab = open_own_town()
+  _ = load(tab, "limits", limits_file)
+  _ = load(tab, "orders", orders_file(order_rows))
+  _ = load(tab, "contracts", contracts_file)
+  tab
+}
+
+pub fn order_count(tab: BrowserTab) -> Int { tab.count(css("#scatter .dot")) }
 
 pub fn middle(box: BoundingBox) -> (F64, F64) {
   (box.x + box.width / 2.0, box.y + box.height / 2.0)

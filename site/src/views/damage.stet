@@ -1,22 +1,35 @@
 import browser
 import widgets/dialog
 import ../rules/shelf { Damage }
+import ../state/loaded
 import ../state/reviews
 
+table Source | file_name: Str  | what_stays: Str {
+  logbooks   | "logbooks.txt"  | "The notes and decisions that the page shows"
+  own_town   | "your-town.txt" | "Your notes and decisions, and the orders that the page shows,"
+}
+
 pub view DamageWarnings() {
-  if reviews.damaged.is_empty() { return }
+  if reviews.damaged.is_empty() and loaded.damaged.is_empty() { return }
   <div class="stack">
     for at, damage in reviews.damaged key at {
-      <div class="damage alert danger row" role="alert">
-        "{whose(damage)} notes and decisions can’t be read. What was saved is kept until you discard it."
-        <div class="row">
-          <button on.click={Files.download(File([damage.text], "logbooks.txt"))}>
-            "Download what was saved"
-          </button>
-          <button on.click={ask_to_discard(damage)}>"Discard"</button>
-        </div>
-      </div>
+      <Warning source={:logbooks} text={damage.text} what="{whose(damage)} notes and decisions"/>
     }
+    for at, damage in loaded.damaged key at {
+      <Warning source={:own_town} text={damage.text} what="What was loaded into Your town"/>
+    }
+  </div>
+}
+
+view Warning(source: Source, text: Text, what: Str) {
+  <div class="damage alert danger row" role="alert">
+    "{what} can’t be read. What was saved is kept until you discard it."
+    <div class="row">
+      <button on.click={Files.download(File([text], source.file_name))}>
+        "Download what was saved"
+      </button>
+      <button on.click={ask_to_discard(source, text)}>"Discard"</button>
+    </div>
   </div>
 }
 
@@ -25,15 +38,20 @@ fn whose(damage: Damage) -> Text {
   damage.towns.map(town => "{town}’s").join(" and ")
 }
 
-action ask_to_discard(damage: Damage) {
+action ask_to_discard(source: Source, text: Text) {
   skip if running
 
   is_sure = await dialog.confirm(
     "Discard what can’t be read?",
-    detail: "You won’t be able to download it again. The notes and decisions that the page shows will stay.",
+    detail: "You won’t be able to download it again. {source.what_stays} will stay.",
     accept: "Discard for good",
     decline: "Keep it",
     is_destructive: true,
   )
-  if is_sure { reviews.discard(damage.text) }
+  if not is_sure { return }
+
+  match source {
+    :logbooks => reviews.discard(text)
+    :own_town => loaded.discard(text)
+  }
 }

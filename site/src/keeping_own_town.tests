@@ -1,0 +1,100 @@
+// What's loaded is kept as carefully as the notes and decisions about it.
+import test_tabs { BrowserTab, css, open_tab, role }
+import ./loading/cases { limits_file, order_40, order_rows, orders_file }
+import ./steps { decide, load, open_loaded_town, order_count }
+
+with test_tabs
+
+fn saved(tab: BrowserTab, key: Str) -> Text { tab.stored(:unsent, key) else panic("it's saved") }
+
+fn totals_on_record(tab: BrowserTab) -> List<Text> {
+  tab.click(role(:tab, "Record of decisions"))
+  tab.texts(css(".on-record :is(.net-total, .badge)"))
+}
+
+const referral: List<Text> = ["€5,000.01", "Referred to audit on 1 Mar 2027"]
+
+test "a damaged town is reported, and kept through new loads until it's discarded" {
+  set_time_limit(120s)
+  tab = open_loaded_town()
+  decide(tab, 12, "Referred to audit")
+  sound = saved(tab, "own-town")
+  damaged = each(sound.replace("RV-7\":\{", "RV-7\":["), sound.replace("100.01", "null"))
+  tab.store(:unsent, "own-town", damaged, is_heard: false)
+  tab.reload()
+  expect tab.has_text(role(:alert), "What was loaded into Your town can’t be read")
+  expect order_count(tab) == 0 and totals_on_record(tab) == referral[1..]
+
+  _ = load(tab, "limits", limits_file)
+  _ = load(tab, "orders", orders_file(order_rows))
+  tab.reload()
+  tab.click("Discard")
+  tab.click("Keep it")
+  tab.click("Download what was saved")
+  expect tab.downloads()[0].text() == damaged
+
+  tab.click("Discard")
+  tab.click("Discard for good")
+  tab.reload()
+  expect tab.count(role(:alert)) == 0 and order_count(tab) == 8
+  expect totals_on_record(tab) == referral
+}
+
+test "damage to Your town's notes costs it no orders, and no other town its notes" {
+  set_time_limit(120s)
+  tab = open_loaded_town()
+  decide(tab, 12, "Referred to audit")
+  tab.type("Town", "Lindenbrück")
+  decide(tab, 1283, "Explained")
+  damaged = saved(tab, "own-shelf").replace("referred", "deferred")
+  tab.store(:unsent, "own-shelf", damaged)
+  expect tab.has_text(role(:alert), "Your town’s notes and decisions can’t be read")
+  expect tab.texts(css("#reviewed .total")) == ["€22,972.02"]
+
+  tab.type("Town", "Your town")
+  decide(tab, 12, "Referred to audit")
+  tab.reload()
+  tab.click("Download what was saved")
+  expect tab.downloads()[0].text() == damaged and order_count(tab) == 8
+
+  tab.click("Discard")
+  tab.click("Discard for good")
+  expect tab.count(role(:alert)) == 0 and totals_on_record(tab) == referral
+}
+
+// The last release reads "shelf", and would take a seventh town in it for damage.
+test "nothing that's done in Your town touches the invented towns' saved text" {
+  set_time_limit(120s)
+  tab = open_tab("/")
+  decide(tab, 1283, "Explained")
+  before = saved(tab, "shelf")
+  own = open_loaded_town()
+  decide(own, 12, "Referred to audit")
+  own.type("Reviews a month", "7")
+  expect saved(own, "shelf") == before
+}
+
+test "two tabs that load and decide lose nothing of each other's" {
+  set_time_limit(120s)
+  one = open_loaded_town()
+  other = open_tab("/")
+  _ = load(one, "orders", orders_file([order_40]))
+  _ = load(other, "orders", orders_file([order_40.replace("40;", "41;")]))
+  expect order_count(one) == 10 and order_count(other) == 10
+
+  decide(other, 12, "Explained")
+  expect load(one, "orders", orders_file(["{order_40},01"])).starts_with("was refused")
+}
+
+test "a load respects what another tab has saved, even if this one hasn't heard of it" {
+  set_time_limit(120s)
+  tab = open_loaded_town()
+  book = `{"books":{"Your town":{"reviews":[{"order_ids":[20,21],"note":"Asked"}]}},"damaged":[]}`
+  tab.store(:unsent, "own-shelf", book, is_heard: false)
+  expect load(tab, "orders", orders_file(["{order_rows[2]},01"])).starts_with("was refused")
+
+  tab.store(:unsent, "own-town", saved(tab, "own-town").replace("[31,", "[32,"), is_heard: false)
+  expect load(tab, "orders", orders_file(order_rows))
+    .ends_with("1 added, 0 corrected, 7 unchanged.")
+  expect order_count(tab) == 9
+}

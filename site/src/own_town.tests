@@ -177,3 +177,23 @@ test "a department that the next town doesn't have stops narrowing it" {
   tab.type("Town", "Lindenbrück")
   expect tab.texts(css("#matching")) == ["1,108 of 1,108 orders"]
 }
+
+test "an invented town's samples give the same review list, with a record of its own" {
+  set_time_limit(120s)
+  tab = open_tab("/")
+  kinds: List<Text> = ["limits", "contracts", "orders"]
+  for kind in kinds { tab.click("{kind}.csv") }
+  tab.click("Download CSV")
+
+  tab.type("Town", "Your town")
+  for at, kind in kinds { _ = load(tab, kind, tab.downloads()[at].body) }
+  expect tab.has_text(css("#summary"), "Your town placed 1,108 orders in 2025 and 2026. 82 runs")
+  tab.click("Download CSV")
+  expect tab.downloads()[4].body == tab.downloads()[3].body
+
+  decide(tab, 1283, "Referred to audit")
+  tab.click(role(:tab, "Record of decisions"))
+  expect tab.count(css(".on-record")) == 1
+  tab.type("Town", "Lindenbrück")
+  expect tab.is_visible("Lindenbrück has no notes or decisions yet.")
+}

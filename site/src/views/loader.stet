@@ -27,7 +27,12 @@ pub view Loader() {
       return
     }
 
-    tally = loaded.load(kind, bytes, reviews.read_date().day_number(), reviews.own_recorded()) catch Refusal(why) {
+    tally = loaded.load(
+      kind,
+      bytes,
+      reviews.read_date().day_number(),
+      reviews.own_recorded(),
+    ) catch Refusal(why) {
       @report = :refused(name, why)
       return
     }
@@ -57,7 +62,9 @@ pub view Loader() {
         </div>
       }
     </div>
-    <p id="taken" class="success" role="status">if @report is some(:taken(news)) { {news} }</p>
+    <p id="taken" class="success" role="status">
+      if @report is some(:taken(news)) { {news} }
+    </p>
     if @report is some(:refused(file_name, why)) { <Refused file_name={file_name} why={why}/> }
   </section>
 }
@@ -87,7 +94,8 @@ fn holding(kind: FileKind) -> Text {
 }
 
 fn describe(kind: FileKind, tally: Tally?) -> Text {
-  Tally { added, corrected, unchanged } = tally else return "Its {kind.name} replace any earlier ones."
+  Tally { added, corrected, unchanged } =
+    tally else return "Its {kind.name} replace any earlier ones."
   "{added.with_commas()} added, {corrected.with_commas()} corrected, {unchanged.with_commas()} unchanged."
 }
 
@@ -100,7 +108,9 @@ view Refused(file_name: Str, why: Refusal) {
     if not why.reasons.is_empty() { <p class="reasons">{why.reasons.join(" ")}</p> }
     if not @shown.is_empty() {
       <ul>
-        for fault in @shown { <li><b>"Row {fault.number}: "</b>{fault.problems.join(" ")}</li> }
+        for fault in @shown {
+          <li><b>"Row {fault.number}: "</b>{fault.problems.join(" ")}</li>
+        }
       </ul>
     }
     if @more > 0 {

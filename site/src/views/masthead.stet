@@ -3,6 +3,7 @@ import ../invent/invent { town_names }
 import ../loading/own_town { own_name }
 import ../state/records
 import ./damage { DamageWarnings }
+import ./samples { Samples }
 import ./words
 
 pub view Masthead(on.help) {
@@ -30,6 +31,7 @@ pub view Masthead(on.help) {
         <a class="jump" href="#review">"Go to the review list"</a>
       }
     </p>
+    if not records.is_own { <Samples/> }
   </header>
   <DamageWarnings/>
 }

@@ -97,10 +97,10 @@ fn entry_cells(entry: Entry) -> List<Text> {
   ]
 }
 
-fn amount(euros: Euros) -> Text { "{euros}".replace(".", ",") }
+pub fn amount(euros: Euros) -> Text { "{euros}".replace(".", ",") }
 
 // Excel needs the mark to read the umlauts.
-fn start_sheet(headings: [Text]) -> Text {
+pub fn start_sheet(headings: [Text]) -> Text {
   var sheet = "\u{feff}"
   csv.add_exact_row(edit sheet, headings, ';')
   sheet

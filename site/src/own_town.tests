@@ -1,4 +1,5 @@
 // Loading the officer's own town, and reviewing it.
+import csv
 import test_tabs { BrowserTab, css, open_tab, role }
 import ./loading/cases { contracts_file, limits_file, order_40, order_rows, orders_file }
 import ./steps { click_department, decide, load, open_loaded_town, open_own_town, order_count }
@@ -196,4 +197,32 @@ test "an invented town's samples give the same review list, with a record of its
   expect tab.count(css(".on-record")) == 1
   tab.type("Town", "Lindenbrück")
   expect tab.is_visible("Lindenbrück has no notes or decisions yet.")
+}
+
+test "a blank site isn't a separate one, and no loaded text runs as a formula" {
+  set_time_limit(120s)
+  tab = open_loaded_town()
+  _ = load(
+    tab,
+    "orders",
+    """
+      Net;Gross;Order;Date;Supplier;Purpose;Department;Buyer;Site;Urgent
+      600;714;61;02.02.2026;=1+1;Farbe;Bauamt;A. Kern;Rathaus;yes
+      600;714;60;02.02.2026;=1+1;Farbe;Bauamt;A. Kern;;
+      """,
+  )
+  expect run(tab, 60) == "€1,200.00: 2 orders in 1 day pass the Department head’s €1,000"
+  tab.click(css("#run-60"))
+  expect tab.texts(css(".explanations dt")) == ["An emergency", "A need that grew"]
+  expect tab.texts(css(".case-file .who small")) == ["Bauamt", "Bauamt, Rathaus"]
+  tab.click("Referred to audit")
+  tab.click("Back")
+
+  tab.click("Download CSV")
+  tab.click(role(:tab, "Record of decisions"))
+  tab.click("Download CSV")
+  for at in 0..2 {
+    cells = csv.rows(tab.downloads()[at].text(), ';').flat_map(row => row)
+    expect cells.has("'=1+1") and cells.all(cell => not cell.starts_with("="))
+  }
 }

@@ -106,15 +106,18 @@ pub fn start_sheet(headings: [Text]) -> Text {
   sheet
 }
 
-// The writer for people keeps a note from running as a formula, but quotes every cell of a row that
-// has a decimal comma. Only a note is free text, so a row without one is written plainly.
+// The writer for people keeps a cell from running as a formula, but quotes every cell of a row that
+// has a decimal comma. So a row is written plainly if it has no note, and no cell needed a mark.
 fn row(before: [Text], note: Text, after: [Text]) -> Text {
-  var writer = if note.is_empty() {
-    csv.Writer.for_programs(';')
-  } else {
-    csv.Writer.for_people(';')
-  }
+  cells = before + [note] + after
+  var writer = csv.Writer.for_people(';')
+  writer.write_row(cells)
+  guarded = writer.take_text()
+  if not note.is_empty() or marks_in(guarded) > cells.sum(cell => marks_in(cell)) { return guarded }
 
-  writer.write_row(before + [note] + after)
-  writer.take_text()
+  var plain = ""
+  csv.add_exact_row(edit plain, cells, ';')
+  plain
 }
+
+fn marks_in(text: Str) -> Int { text.bytes.count(byte => byte == '\'') }

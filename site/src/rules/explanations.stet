@@ -112,12 +112,15 @@ fn from_circumstances(run: Run, town: Town) -> List<Explanation> {
 
 fn from_orders(run: Run) -> List<Explanation> {
   var found = List<Explanation>()
-  if run.group.orders.first_where(order => not run.parts.has(order)) is some(larger) {
+  counted = Set.of(run.parts.map(order => order.id))
+  if run.group.orders.first_where(order => not counted.has(order.id)) is some(larger) {
     found.push(:follow_up(larger))
   }
 
-  if run.parts.first_where(order => times_priced(run, order.net) >= 3) is some(repeated) {
-    found.push(:fixed_price(repeated.net, times_priced(run, repeated.net)))
+  var times_priced = Map<Euros, Size>()
+  for order in run.parts { times_priced.get_or_insert(order.net, 0) += 1 }
+  if run.parts.first_where(order => times_priced[order.net] >= 3) is some(repeated) {
+    found.push(:fixed_price(repeated.net, times_priced[repeated.net]))
   }
 
   departments = Set.of(run.parts.map(order => order.department)).size
@@ -127,7 +130,5 @@ fn from_orders(run: Run) -> List<Explanation> {
   if sites > 1 { found.push(:separate_sites(sites)) }
   found
 }
-
-fn times_priced(run: Run, price: Euros) -> Size { run.parts.count(order => order.net == price) }
 
 fn year(day: Day) -> Int { time.Date.from_day_number(day).year }

@@ -15,8 +15,9 @@ pub fn count_just_under(run: Run, limits: Limits) -> Size {
 }
 
 pub fn most_by_one_buyer(run: Run) -> Size {
-  counts = run.parts.map(order => run.parts.count(other => other.buyer == order.buyer))
-  counts.max() else panic("a run has orders")
+  var counts = Map<Text, Size>()
+  for order in run.parts { counts.get_or_insert(order.buyer, 0) += 1 }
+  counts.values().max() else panic("a run has orders")
 }
 
 pub fn Signal.points(self, run: Run, limits: Limits) -> Int {

@@ -45,10 +45,11 @@ pub fn make_record(book: Logbook, orders: [Order], groups: [Group]) -> List<Entr
     }
   }
 
+  grouped = Set.of(groups.map(group => group.orders.map(order => order.id)))
   book.reviews
     .filter(review => not review.is_blank())
     .sorted_by(review => place_of(review))
-    .map(review => entry_for(review, orders, groups))
+    .map(review => entry_for(review, orders, grouped))
 }
 
 // The numbers of all the orders that the record's entries are about.
@@ -68,10 +69,11 @@ fn place_of(review: Review) -> (Bool, Int, Int, Int) {
   (day is none, -(day else 0), review.order_ids.min() else 0, review.order_ids.size)
 }
 
-fn entry_for(review: Review, orders: [Order], groups: [Group]) -> Entry {
+fn entry_for(review: Review, orders: [Order], grouped: Set<List<Int>>) -> Entry {
+  ids = Set.of(review.order_ids)
   Entry {
     review,
-    orders: orders.filter(order => review.order_ids.has(order.id)),
-    is_regrouped: not groups.any(group => group.orders.map(order => order.id) == review.order_ids),
+    orders: orders.filter(order => ids.has(order.id)),
+    is_regrouped: not grouped.has(review.order_ids),
   }
 }

@@ -133,4 +133,6 @@ fn are_known(books: Map<Text, Logbook>, towns: [Text]) -> Bool {
 }
 
 // The members of a JSON object, or nothing if the text isn't one.
-pub fn split(text: Str) -> Map<Text, RawJson> { json.try_decode<Map<Text, RawJson>>(text) else Map() }
+pub fn split(text: Str) -> Map<Text, RawJson> {
+  json.try_decode<Map<Text, RawJson>>(text) else Map()
+}

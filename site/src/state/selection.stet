@@ -17,6 +17,7 @@ pub live order: Order? = if @clicked is some(it) and records.town.orders.has(it)
 
 pub live group = @order.map(selected => revealed_by(selected, records.all_groups))
 pub live orders: List<Order> = @group?.orders else []
+pub live order_ids = Set.of(@orders.map(it => it.id))
 pub live run = if @group is some(revealed) { find_run(revealed, records.town.limits) } else { none }
 
 // Where the selected run comes among those that match the filters, by priority.

@@ -20,11 +20,25 @@ pub view GroupTable(group: Group, level: Level?) {
     ),
   ]
 
-  // One page holds the whole group, however large it is.
+  // One page holds the whole group, however large it is. A long one scrolls, and is only drawn
+  // where it's in view.
+  live is_long = group.orders.size > 200
   live one_page = data_table.Query { page_size: group.orders.size }
-  live table = data_table.table(group.orders, order => "{order.id}", @columns, @one_page)
+  live table = data_table.table(
+    group.orders,
+    order => "{order.id}",
+    @columns,
+    @one_page,
+    is_paged: not @is_long,
+  )
 
-  <data_table.Table table={@table} label="Orders in this group" cards={false} class="group-table">
+  <data_table.Table
+    table={@table}
+    label="Orders in this group"
+    cards={false}
+    class="group-table"
+    style.max-height={if @is_long { "60vh" } else { "none" }}
+  >
     view cell(order, field) {
       match field {
         "order" => <div class="when" class.picked={selection.order == order}>

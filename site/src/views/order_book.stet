@@ -59,7 +59,7 @@ pub view OrderBook() {
 view OrderButton(order: Order) {
   <button
     class="link"
-    class.revealed={selection.orders.has(order)}
+    class.revealed={selection.order_ids.has(order.id)}
     aria-label="Show order {order.id}"
     on.click={selection.select(order)}
   >

@@ -1,5 +1,6 @@
 import browser
 import icons { Icon }
+import extra/data_table/pagination { Pagination }
 import ../rules/explanations { explain }
 import ../rules/priority { score }
 import ../rules/runs { Run }
@@ -64,11 +65,31 @@ view Capacity() {
   </div>
 }
 
+const entries_a_page = 200
+
 view Entries(id: HtmlName, title: Str, runs: List<Run>) {
+  var chosen_page = 1
+  live pages = runs.chunks(entries_a_page).list()
+  live page = min(@chosen_page, @pages.size)
+
+  task start_at_top {
+    restart on focus.filter, records.town_number
+
+    @chosen_page = 1
+  }
+
   if runs.is_empty() { return }
   <h3>"{title} · {runs.size}"</h3>
+  if @pages.size > 1 {
+    <Pagination
+      page={@page}
+      page_count={@pages.size}
+      label={title}
+      on.change={@chosen_page = value}
+    />
+  }
   <ol id={id}>
-    for run in runs key run.id() { <Entry run={run}/> }
+    for run in @pages[@page - 1] key run.id() { <Entry run={run}/> }
   </ol>
 }
 
@@ -102,16 +123,23 @@ view Entry(run: Run) {
   </li>
 }
 
+// With more orders than this, the gaps between them would fill the bar.
+const most_slices = 100
+
 // The run's orders laid end to end, with a mark at the limit.
 view Slices(run: Run) {
   live width_of_a_cent = 100.0 / F64(run.total().units)
 
   <span class="slices" aria-hidden="true">
-    for order in run.parts {
-      <i
-        style.width="{F64(order.net.units) * @width_of_a_cent}%"
-        data-tip={words.describe(order)}
-      ></i>
+    if run.parts.size > most_slices {
+      <i style.width="100%"></i>
+    } else {
+      for order in run.parts {
+        <i
+          style.width="{F64(order.net.units) * @width_of_a_cent}%"
+          data-tip={words.describe(order)}
+        ></i>
+      }
     }
     <b style.left="{F64(run.limit(records.town.limits).units) * @width_of_a_cent}%"></b>
   </span>

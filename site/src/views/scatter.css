@@ -9,11 +9,13 @@
   span { position: absolute; right: 0.5rem; translate: 0 -50% }
 }
 
-#scatter { width: 100%; height: 13.5rem; overflow: visible; box-shadow: -1px 1px 0 var(--border) }
+/* In a layer of its own, it isn't painted again whenever something else changes. */
+#scatter { width: 100%; height: 13.5rem; overflow: visible; box-shadow: -1px 1px 0 var(--border); will-change: transform }
 
-.dot { fill: var(--tone); opacity: 0.55 }
-.dot.in-run { opacity: 0.9 }
-.dot.faded { opacity: 0.12 }
+/* Plain `opacity` would make a layer of each dot, which is slow to paint with thousands. */
+.dot { fill: var(--tone); fill-opacity: 0.55; stroke-opacity: 0.55 }
+.dot.in-run { fill-opacity: 0.9 }
+.dot.faded { fill-opacity: 0.12; stroke-opacity: 0.12 }
 .dot.contracted { fill: transparent; stroke: var(--tone) }
 
 .halo { fill: var(--highlight) }

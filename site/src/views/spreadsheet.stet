@@ -38,8 +38,9 @@ pub fn write_list(plan: Plan, book: Logbook, town: Town) -> Text {
     review = book.review_of(run.group)
     status: Text = review.decision()?.outcome.label
       else if at < plan.this_month.size { "This month" } else { "Waiting" }
+    about_run = [status] + run_cells(run, town)
     for order in run.group.orders {
-      sheet += row([status] + run_cells(run, town), review.note, order_cells(order, run, town))
+      sheet += row(about_run, review.note, order_cells(order, run, town))
     }
   }
 
@@ -66,7 +67,7 @@ fn order_cells(order: Order, run: Run, town: Town) -> List<Text> {
     order.buyer,
     amount(order.net),
     amount(town.limits.on(order.day, run.level)),
-    if run.parts.has(order) { "yes" } else { "no" },
+    if town.limits.allows(order, run.level) { "yes" } else { "no" },
   ]
 }
 

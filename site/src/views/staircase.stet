@@ -10,6 +10,7 @@ const most_labels = 8
 
 pub view Staircase(run: Run) {
   live limits = run.parts.map(order => records.town.limits.on(order.day, run.level))
+  live totals = running_totals(run)
   live highest = max(run.total(), @limits.max() else 0)
   live column = 100.0 / F64(run.parts.size)
 
@@ -17,7 +18,7 @@ pub view Staircase(run: Run) {
     <svg role="img" aria-label="The total of the orders, as it climbs past the limit">
       for at, order in run.parts {
         left = F64(at) * @column
-        so_far = run.parts[..at + 1].sum(part => part.net)
+        so_far = @totals[at]
         limit_depth = 100.0 - height_of(@limits[at], @highest)
         <rect
           class.past={at >= run.tipping_at}
@@ -44,6 +45,12 @@ pub view Staircase(run: Run) {
       }
     </svg>
   </figure>
+}
+
+fn running_totals(run: Run) -> List<Euros> {
+  var totals = List<Euros>()
+  for order in run.parts { totals.push((totals.last() else 0) + order.net) }
+  totals
 }
 
 // The highest amount leaves room above it for a label.

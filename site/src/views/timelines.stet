@@ -1,5 +1,6 @@
 // A lane for each supplier. Each order of a group is drawn a step above the one before, so that
 // orders a day apart don't cover each other, and a run stands up from the line.
+import extra/data_table/pagination { Pagination }
 import ../rules/groups { Group }
 import ../rules/order { Order }
 import ../rules/timelines { Lane, find_lanes }
@@ -14,8 +15,27 @@ const baseline = 80.0
 const tallest_climb = 62.0
 const tallest_step = 18.0
 
+const lanes_a_page = 20
+
 pub view Timelines() {
+  var chosen_page = 1
   live lanes = find_lanes(records.town, records.all_groups, focus.filter, selection.order)
+  live pages = @lanes.chunks(lanes_a_page).list()
+  live page = min(@chosen_page, @pages.size)
+  live selected_at = @lanes.find_where(lane => selection.order?.supplier == lane.supplier)
+
+  task start_at_top {
+    restart on focus.filter, records.town_number
+
+    if @selected_at is none { @chosen_page = 1 }
+  }
+
+  // A selected order's lane is brought up, wherever a filter has moved it.
+  task follow_selection {
+    restart on selection.order, @selected_at
+
+    if @selected_at is some(at) { @chosen_page = at / lanes_a_page + 1 }
+  }
 
   if @lanes.is_empty() {
     <p class="empty">"No orders match these filters."</p>
@@ -23,8 +43,16 @@ pub view Timelines() {
     <p class="hint">
       "Related orders stack up, and a larger dot is a larger amount. Click any order to see its whole group."
     </p>
-    for lane in @lanes { <LaneRow lane={lane}/> }
+    for lane in @pages[@page - 1] { <LaneRow lane={lane}/> }
     <div class="lane axis"><div></div><TimeAxis/></div>
+    if @pages.size > 1 {
+      <Pagination
+        page={@page}
+        page_count={@pages.size}
+        label="Suppliers"
+        on.change={@chosen_page = value}
+      />
+    }
   }
 }
 
@@ -99,12 +127,13 @@ view LaneRow(lane: Lane) {
 
 view Thread(group: Group) {
   live spots = climb(group)
+  live is_revealed = selection.order_ids.has(group.first().id)
 
   for at in 1..@spots.size {
     (from, to) = (@spots[at - 1], @spots[at])
     <line
       class="thread"
-      class.revealed={selection.group == group}
+      class.revealed={@is_revealed}
       x1="{marks.axes.day_middle(from.order.day)}%"
       y1="{from.depth}%"
       x2="{marks.axes.day_middle(to.order.day)}%"
@@ -118,7 +147,7 @@ view Bead(spot: Spot) {
     spot={spot}
     class="bead {tone(records.standings.of(spot.order))}"
     class.faded={not focus.matching_ids.has(spot.order.id)}
-    class.revealed={selection.orders.has(spot.order)}
+    class.revealed={selection.order_ids.has(spot.order.id)}
     data-order={spot.order.id}
   />
 }

@@ -1,0 +1,78 @@
+// Your town with as many orders as it can hold.
+import csv
+import test_tabs { BrowserTab, css, role }
+import ./loading/cases { limits_file, many_rows, orders_file }
+import ./steps { click_department, load, open_own_town }
+
+with test_tabs
+
+fn open_with(rows: [Text]) -> BrowserTab {
+  tab = open_own_town()
+  _ = load(tab, "limits", limits_file)
+  expect load(tab, "orders", orders_file(rows)).starts_with("was loaded")
+  tab
+}
+
+fn cents_in(amount: Str) -> Int {
+  amount.replace("€", "").replace(",", "").replace(".", "").to_int() else panic("that's an amount")
+}
+
+fn turn_to(tab: BrowserTab, list: Str, page: Int) {
+  tab.click(css("nav[aria-label='{list}'] button", text: "{page}"))
+}
+
+test "10,000 orders are kept through a reload, and the town takes no more" {
+  set_time_limit(300s)
+  tab = open_with(many_rows(10_000))
+  tab.reload()
+  expect tab.has_text(css("#summary"), "10,000 orders in 2025 and 2026. 822 runs")
+  expect tab.texts(css(".orders .holding"))
+    == ["10,000 orders, from 500 suppliers in 25 departments"]
+
+  var totals = tab.texts(css("#this-month .total"))
+  for page in 1..=5 {
+    turn_to(tab, "Waiting", page)
+    totals += tab.texts(css("#waiting .total"))
+  }
+
+  expect totals.size == 822 and totals.sum(cents_in) == 92_932_200
+  expect load(tab, "orders", orders_file(many_rows(10_000)))
+    == "was loaded. 0 added, 0 corrected, 10,000 unchanged."
+  expect load(tab, "orders", orders_file(many_rows(10_001)[10_000..])).starts_with("was refused")
+  expect tab.texts(css("#refused .reasons"))
+    == ["It would take the town to 10,001 orders, past 10,000."]
+}
+
+// 45 suppliers, each with a run that's smaller than the one before.
+fn paired_rows() -> List<Text> {
+  List.filled_by(90, at => "{at};02.02.2026;S{at / 2};P;D{at % 2};B;{1000 - at}")
+}
+
+test "the timelines come in pages, and turn to the selected order's supplier" {
+  set_time_limit(120s)
+  tab = open_with(paired_rows())
+  expect tab.texts(css(".supplier strong")) == List.filled_by(20, at => "S{at}")
+  turn_to(tab, "Suppliers", 3)
+  expect tab.texts(css(".supplier strong")) == ["S40", "S41", "S42", "S43", "S44"]
+  click_department(tab, "D1")
+  expect tab.texts(css(".supplier strong"))[0] == "S0"
+
+  tab.click(css("#run-50"))
+  expect tab.texts(css(".supplier strong"))[0] == "S20" and tab.count(css(".bead.revealed")) == 2
+}
+
+test "a group of thousands of the largest amounts is one entry, with every order in the download" {
+  set_time_limit(300s)
+  tab = open_own_town()
+  _ = load(tab, "limits", "From;Department head;Treasurer;Council\n2000-01-01;1;2;999999999,99")
+  rows = List.filled_by(2000, at => "{999_999_998_000 + at};02.02.2026;S;P;D;B;999.999.999,99")
+  _ = load(tab, "orders", orders_file(rows))
+  expect tab.texts(css(".entry .total")) == ["€1,999,999,999,980.00"]
+  tab.click("Download CSV")
+  expect csv.rows(tab.downloads()[0].text(), ';').size == 2001
+
+  tab.click(css(".entry"))
+  expect tab.count(css(".bead.revealed")) == 2000
+  tab.scroll_by(css(".group-table"), 0.0, 1_000_000.0)
+  expect tab.is_visible("No. 999999999999")
+}

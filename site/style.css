@@ -19,6 +19,9 @@ html, body { background: var(--paper); font-variant-numeric: tabular-nums lining
 .council { --tone: var(--council); --tone-text: var(--council) }
 .ordinary, .contracted { --tone: light-dark(#958f85, #8b867e); --tone-text: var(--muted-foreground) }
 
+/* A loaded name can be of any length. */
+.name, .supplier strong, strong.supplier, .purpose, .what, .who, td.wrap, .case-file hgroup, .verdict, .explanations { overflow-wrap: anywhere }
+
 .swatch { display: inline-block; flex: none; width: 0.6rem; height: 0.6rem; border-radius: 50%; background: var(--tone) }
 .swatch.contracted { border: 1px solid var(--tone); background: none }
 

@@ -1,6 +1,6 @@
 // Your town with as many orders as it can hold.
 import csv
-import test_tabs { BrowserTab, css, role }
+import test_tabs { BrowserTab, css }
 import ./loading/cases { limits_file, many_rows, orders_file }
 import ./steps { click_department, load, open_own_town }
 
@@ -75,4 +75,26 @@ test "a group of thousands of the largest amounts is one entry, with every order
   expect tab.count(css(".bead.revealed")) == 2000
   tab.scroll_by(css(".group-table"), 0.0, 1_000_000.0)
   expect tab.is_visible("No. 999999999999")
+}
+
+test "long names, 25 departments and a long group fit a phone and a desk" {
+  set_time_limit(300s)
+  name = "Donaudampfschifffahrtselektrizitätenhauptbetriebswerk"
+  tab = open_with(
+    List.filled_by(
+      250,
+      at => "{4_500_000_000 + at};02.02.2026;{name};{name};{name} {at % 25};{name};900",
+    )
+  )
+  tab.resize(each(390, 1280), 800)
+  for detail in ["Orders", "Limits and contracts", "Supplier timelines"] {
+    tab.click(detail)
+    expect not tab.overflows_horizontally(css("html"))
+  }
+
+  expect not tab.overflows_horizontally(css("#review"))
+  expect not tab.overflows_horizontally(css(".departments button:last-child"))
+  tab.click(css(".entry"))
+  expect not tab.overflows_horizontally(css("#case"))
+  expect not tab.overflows_horizontally(css(".group-table"))
 }

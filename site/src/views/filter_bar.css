@@ -8,7 +8,8 @@
 }
 
 @media (width >= 40rem) and (height >= 40rem) {
-  .filter-bar { position: sticky; top: 0; z-index: 5 }
+  /* Many departments would cover the charts. */
+  .filter-bar:not(.many) { position: sticky; top: 0; z-index: 5 }
 }
 
 .departments {
@@ -21,6 +22,7 @@
   button {
     position: relative;
     display: grid;
+    align-content: space-between;
     justify-content: start;
     justify-items: start;
     gap: 0;
@@ -32,12 +34,23 @@
     background: var(--card);
     font-size: 0.8rem;
     line-height: 1.25;
+    text-align: start;
+    white-space: normal;
   }
 
   button:hover { border-color: var(--input) }
   button[aria-pressed="true"] { background: var(--foreground); color: var(--card) }
   small { color: inherit; font-weight: 400; opacity: 0.75 }
   i { position: absolute; bottom: 0; left: 0; height: 3px; background: currentColor; opacity: 0.4 }
+}
+
+/* Real names are of any length, so each takes the room that it needs. */
+.own .departments {
+  display: flex;
+  flex-wrap: wrap;
+
+  button { flex: 1 1 auto; min-width: 5.2rem }
+  &::after { content: ""; flex: 100 }
 }
 
 .settings { display: flex; flex-wrap: wrap; align-items: center; gap: 0.2rem 0.8rem; font-size: 0.8rem }

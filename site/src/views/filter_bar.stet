@@ -5,7 +5,7 @@ import ../state/records
 import ./amount_fields { AmountFields }
 
 pub view FilterBar() {
-  <div class="filter-bar">
+  <div class="filter-bar" class.own={records.is_own} class.many={records.town.departments.size > 7}>
     <div class="departments" role="group" aria-label="Departments">
       <DepartmentButton department={none}/>
       for department in records.town.departments { <DepartmentButton department={department}/> }

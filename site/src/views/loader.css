@@ -15,4 +15,4 @@ p { margin: 0 }
 #refused { display: grid; grid-template-columns: minmax(0, 1fr); gap: 0.3rem }
 
 ul { margin: 0; padding: 0; list-style: none }
-li { margin: 0 }
+li { margin: 0 0 0.25rem }

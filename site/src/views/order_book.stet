@@ -32,12 +32,13 @@ fn row_for(order: Order) -> OrderRow {
 }
 
 pub view OrderBook() {
+  live names_class: HtmlName? = if records.is_own { "wrap" } else { none }
   live columns = [
     column("order.id", "No."),
     column("date", "Date", searchable: false),
-    column("supplier", "Supplier"),
-    column("purpose", "Purpose"),
-    column("department", "Department"),
+    column("supplier", "Supplier", cell_class: @names_class),
+    column("purpose", "Purpose", cell_class: @names_class),
+    column("department", "Department", cell_class: @names_class),
     column("order.net", "Net"),
     column("approval", "Approval", filter: true),
   ]

@@ -69,9 +69,11 @@ view RecordEntry(entry: Entry) {
   </li>
 }
 
-// An order can be in several entries, so its button's id names the entry too.
+// An order can be in several entries, so its button's id names the entry too. After a load, two
+// entries can have the same first order and the same size.
 view OrderLink(order: Order, entry: Entry) {
-  live id: HtmlName = "record-{entry.review.order_ids[0]}-{entry.orders.size}-{order.id}"
+  live ids = entry.review.order_ids
+  live id: HtmlName = "record-{@ids[0]}-{@ids.size}-{entry.orders.sum(it => it.id)}-{order.id}"
 
   fn open_case() {
     @opener = @id

@@ -31,6 +31,7 @@ h3 { margin: 0.5rem 0 -0.1rem; color: var(--muted-foreground); font-size: 0.72re
 }
 
 .line { display: flex; justify-content: space-between; gap: 0.5rem }
+.total, .score { white-space: nowrap }
 .perhaps { color: var(--success) }
 
 .slices {

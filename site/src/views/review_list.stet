@@ -102,7 +102,7 @@ view Entry(run: Run) {
   <li>
     <button id="run-{run.id()}" class="entry plain {run.level.name}" on.click={open_case(run)}>
       <span class="line">
-        <strong>{run.group.first().supplier}</strong>
+        <strong class="name">{run.group.first().supplier}</strong>
         <strong class="total">{words.exact(run.total())}</strong>
       </span>
       <span class="line hint">

@@ -21,7 +21,7 @@
 .halo { fill: var(--highlight) }
 .revealed { fill: var(--tone); stroke: var(--foreground); stroke-width: 1.5 }
 
-.limit { stroke: var(--tone); stroke-width: 1.25 }
+.limit { stroke: var(--tone); stroke-width: 1.25; pointer-events: none }
 
 .limit-label {
   fill: var(--tone-text);
@@ -41,4 +41,5 @@
 
 @media (width < 40rem) {
   .dot { r: 1.7px }
+  .crowded :global(.dot) { r: 1px }
 }

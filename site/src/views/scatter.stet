@@ -13,11 +13,15 @@ import ./words
 // A limit's label needs this much of the chart's width, as a percentage.
 const label_room = 15.0
 
+// Thousands of dots would run together, and hide the limits.
+live is_crowded = records.town.orders.size > 3000
+
 // Faded dots can hardly be seen, so they go underneath, where they take no click from the others.
 live dots =
-  spots_of(records.town.orders, 2.5).sorted_by(spot => focus.matching_ids.has(spot.order.id))
+  spots_of(records.town.orders, if @is_crowded { 1.5 } else { 2.5 }).sorted_by(spot => focus.matching_ids.has(spot.order.id))
 
-live halos = spots_of(selection.orders, 11.0)
+// The halos of a long group would cover the whole chart.
+live halos: List<Spot> = if selection.orders.size > 200 { [] } else { spots_of(selection.orders, 11.0) }
 live revealed = spots_of(selection.orders, 4.0)
 
 fn spots_of(orders: [Order], radius: F64) -> List<Spot> {
@@ -40,6 +44,7 @@ pub view Scatter() {
       <svg
         id="scatter"
         class="brushable"
+        class.crowded={@is_crowded}
         role="img"
         aria-label="Orders by date and net amount"
         on.pointerdown={brush.begin(event)}
@@ -49,8 +54,9 @@ pub view Scatter() {
         on.pointercancel={brush.cancel()}
       >
         <Brushed/>
-        <LimitLines/>
+        if not @is_crowded { <LimitLines/> }
         <Dots/>
+        if @is_crowded { <LimitLines/> }
         <LimitLabels/>
         <Revealed/>
       </svg>

@@ -5,6 +5,7 @@ svg { width: 100%; height: 8rem; overflow: visible; box-shadow: 0 1px 0 var(--bo
 
 rect { fill: var(--tone); opacity: 0.45 }
 rect.past { opacity: 1 }
+.long rect { stroke: var(--tone) }
 line { stroke: var(--foreground); stroke-width: 1.5; stroke-linecap: square }
 
 text { font-size: 0.72rem }

@@ -14,7 +14,7 @@ pub view Staircase(run: Run) {
   live highest = max(run.total(), @limits.max() else 0)
   live column = 100.0 / F64(run.parts.size)
 
-  <figure class="staircase {run.level.name}">
+  <figure class="staircase {run.level.name}" class.long={run.parts.size > 50}>
     <svg role="img" aria-label="The total of the orders, as it climbs past the limit">
       for at, order in run.parts {
         left = F64(at) * @column

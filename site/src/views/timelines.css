@@ -4,7 +4,7 @@
 
 .label {
   display: grid;
-  padding-bottom: 0.2rem;
+  padding: 0 0.5rem 0.2rem 0;
   font-size: 0.82rem;
   line-height: 1.3;
 
@@ -25,5 +25,6 @@ svg { width: 100%; height: 3rem; overflow: visible; cursor: pointer }
 
 @media (width < 40rem) {
   .lane { grid-template-columns: minmax(0, 1fr) }
-  .label { display: flex; justify-content: space-between; padding: 0.6rem 0 0 }
+  .label { display: flex; justify-content: space-between; gap: 0.5rem; padding: 0.6rem 0 0 }
+  .label small { white-space: nowrap }
 }

@@ -98,3 +98,18 @@ test "long names, 25 departments and a long group fit a phone and a desk" {
   expect not tab.overflows_horizontally(css("#case"))
   expect not tab.overflows_horizontally(css(".group-table"))
 }
+
+test "more contracts or limits than fit on a page can all be reached" {
+  set_time_limit(120s)
+  tab = open_with(["1;01.01.2026;S;P;D;B;1"])
+  days = List.filled_by(30, at => "{(at + 1).zero_pad(2)}.01.2026")
+  limits = days.map(day => "\n{day};1;2;3").join("")
+  contracts = days.map(day => "\nRV {day};S;P;{day};{day}").join("")
+  _ = load(tab, "limits", "From;Department head;Treasurer;Council{limits}")
+  _ = load(tab, "contracts", "Contract;Supplier;Purpose;From;To{contracts}")
+
+  tab.click("Limits and contracts")
+  for id in ["limits", "contracts"] { tab.click(css("#{id} + * nav button", text: "2")) }
+  expect tab.texts(css("#limits td:first-child")).last() == "30 Jan 2026 to 31 Jan 2026"
+  expect tab.texts(css("#contracts td:first-child")).last() == "RV 30.01.2026"
+}

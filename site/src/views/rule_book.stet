@@ -11,6 +11,9 @@ data ContractRow { number: Text, supplier: Text, purpose: Text, in_force: Text, 
 LimitRow is fields.Fields
 ContractRow is fields.Fields
 
+// A table that's longer than its first page needs buttons for the others.
+const first_page_size = data_table.Query {}.page_size
+
 pub view RuleBook() {
   <div class="stack">
     <p class="hint">
@@ -37,6 +40,7 @@ view LimitTable() {
   live table = data_table.table(@rows, row => row.in_force, @columns)
 
   <data_table.Table table={@table} label="Approval limits" id="limits"/>
+  if @rows.size > first_page_size { <data_table.Footer table={@table}/> }
 }
 
 view ContractTable() {
@@ -58,4 +62,5 @@ view ContractTable() {
   live table = data_table.table(@rows, row => row.number, @columns)
 
   <data_table.Table table={@table} label="Contracts" id="contracts"/>
+  if @rows.size > first_page_size { <data_table.Footer table={@table}/> }
 }

@@ -23,6 +23,13 @@ pub fn Cabinet.load(
   today: Day,
   recorded: Set<Int>,
 ) -> Tally? {
+  claim if fails { identical(self, old self) }
+
+  // No file of any kind changes an order that's on the record.
+  claim every id, order in old @ledger.orders {
+    if recorded.has(id) { @ledger.orders.get(id) == order }
+  }
+
   match kind {
     :limits => @ledger.load_limits(read_limits(bytes))
     :contracts => @ledger.load_contracts(read_contracts(bytes))

@@ -2,7 +2,7 @@
 import json { Json }
 import time
 import ./files { Amounts, Details, FileDay, Name, OrderNumber, Terms }
-import ./names { Spellings }
+import ./names { Spellings, key_of }
 import ./sheet { Fault, Reading, Refusal, Row }
 
 pub const most_orders = 10_000
@@ -15,34 +15,66 @@ pub type Ledger {
   pub readonly orders: Map<OrderNumber, Details>,
 }
   // allow(slow-guard): a town changes its limits now and then, so the inner loop is short.
-  claim every _, order in @orders {
-    any from, _ in @limits { from <= order.day }
+  claim every _, order in @orders { has_limit(order, @limits) }
+  claim @orders.size <= 10_000
+  claim every method {
+    every id, _ in old @orders { @orders.has(id) }
   }
-  claim @orders.size <= most_orders
+  claim every method except [load_orders] { identical(@orders, old @orders) }
 
 pub Ledger is Json { is_saved = true }
 
 pub fn Ledger.new() -> Ledger { Ledger { limits: Map(), contracts: Map(), orders: Map() } }
 
+fn has_limit<T>(order: Details, limits: Map<FileDay, T>) -> Bool {
+  any from, _ in limits { from <= order.day }
+}
+
+spec fn holds_just<K: Key, T: Equal>(values: Map<K, T>, file: Reading<K, T>) -> Bool {
+  (every key, row in file.rows { values.get(key) == row.value })
+    and every key, _ in values { file.rows.has(key) }
+}
+
 pub fn Ledger.load_limits(edit self, file: Reading<FileDay, Amounts>) {
+  claim succeeds
+    == (file.faults.is_empty() and every _, order in old @orders { has_limit(order, file.rows) })
+  claim if fails { identical(self, old self) } else { holds_just(@limits, file) }
+  claim identical(@contracts, old @contracts)
+
   if not file.faults.is_empty() { fail Refusal { faults: file.faults } }
 
-  start = file.rows.keys().min()
-  stranded = @orders.values().filter(order => is_before_limits(order, start))
+  stranded = @orders.values().filter(order => not has_limit(order, file.rows))
   if stranded.map(order => order.day).min() is some(day) {
     count = stranded.size.with_noun("order", "orders")
     fail Refusal { reasons: ["It would leave {count} without a limit in force, from {date(day)}."] }
   }
 
-  @limits = values_of(file)
+  @limits = Map()
+  join(edit @limits, file.rows)
 }
 
 pub fn Ledger.load_contracts(edit self, file: Reading<Name, Terms>) {
+  claim succeeds == file.faults.is_empty()
+  claim if fails { identical(self, old self) } else { holds_just(@contracts, file) }
+  claim identical(@limits, old @limits)
+
   if not file.faults.is_empty() { fail Refusal { faults: file.faults } }
-  @contracts = values_of(file)
+  @contracts = Map()
+  join(edit @contracts, file.rows)
 }
 
+type OrderRows = Map<OrderNumber, Row<Details>>
+
 pub data Tally { added: Size, corrected: Size, unchanged: Size }
+
+spec fn is_same_order(one: Details, other: Details) -> Bool {
+  (one.day, one.net, one.is_urgent) == (other.day, other.net, other.is_urgent)
+    and key_of(one.supplier) == key_of(other.supplier)
+    and key_of(one.purpose) == key_of(other.purpose)
+    and key_of(one.department) == key_of(other.department)
+    and key_of(one.buyer) == key_of(other.buyer)
+    and key_of(one.site) == key_of(other.site)
+}
 
 // `recorded` has the orders that are in an entry of the record.
 pub fn Ledger.load_orders(
@@ -50,29 +82,41 @@ pub fn Ledger.load_orders(
   file: Reading<OrderNumber, Details>,
   recorded: Set<Int>,
 ) -> Tally {
-  rows = @respelled(file.rows)
-  start = @limits.keys().min()
-  var faults = copy file.faults, added = 0, corrected = 0
-  for id, row in rows {
-    var problems = List<Text>()
-    if is_before_limits(row.value, start) {
-      problems.push("No limit is in force on {date(row.value.day)}.")
-    }
-
-    if not @orders.has(id) {
-      added += 1
-    } else if @orders[id] != row.value {
-      corrected += 1
-      if recorded.has(id) {
-        problems.push("Order {id} is in the record of decisions, so it can’t be corrected.")
-      }
-    }
-
-    if not problems.is_empty() { faults.push(Fault { number: row.number, problems }) }
+  // The file is there in full, and nothing else is new, or nothing has changed.
+  claim if fails { identical(self, old self) } else { file.faults.is_empty() }
+  claim every id, row in file.rows {
+    fails or (@orders.get(id) is some(order) and is_same_order(order, row.value))
   }
 
+  claim every id, _ in @orders { (old @orders).has(id) or file.rows.has(id) }
+  claim identical(@limits, old @limits) and identical(@contracts, old @contracts)
+
+  // An order that's on the record, or isn't in the file, stays exactly as it was.
+  claim every id, order in old @orders {
+    if recorded.has(id) or not file.rows.has(id) { @orders.get(id) == order }
+  }
+
+  // A sound file of orders that have their limits and aren't on the record is taken, if it fits.
+  claim if file.faults.is_empty()
+      and old @orders.size + file.rows.size <= 10_000
+      and every id, row in file.rows {
+        has_limit(row.value, old @limits) and not recorded.has(id)
+      } {
+    succeeds
+  }
+
+  claim if succeeds { @orders.size == old @orders.size + result.added }
+
+  rows = @respelled(file.rows)
+  faults = file.faults + @objections(rows, recorded)
+  added = rows.count((id, _) => not @orders.has(id))
+  corrected = rows.count((id, row) => @would_correct(id, row.value))
+
   var reasons = List<Text>()
-  if start is none and rows.size > 0 { reasons.push("The limits have to be loaded first.") }
+  if @limits.size == 0 and faults.size > file.faults.size {
+    reasons.push("The limits have to be loaded first.")
+  }
+
   if @orders.size + added > most_orders {
     total = (@orders.size + added).with_commas()
     reasons.push("It would take the town to {total} orders, past {most_orders.with_commas()}.")
@@ -82,19 +126,52 @@ pub fn Ledger.load_orders(
     fail Refusal { reasons, faults: faults.sorted_by(fault => fault.number) }
   }
 
-  for id, row in rows { @orders[id] = row.value }
+  join(edit @orders, rows)
   Tally { added, corrected, unchanged: rows.size - added - corrected }
+}
+
+fn Ledger.would_correct(self, id: OrderNumber, order: Details) -> Bool {
+  @orders.get(id) is some(known) and known != order
+}
+
+// What's wrong with rows that are sound in themselves.
+fn Ledger.objections(self, rows: OrderRows, recorded: Set<Int>) -> List<Fault> {
+  claim result.is_empty() == every id, row in rows {
+    has_limit(row.value, @limits) and not (recorded.has(id) and @would_correct(id, row.value))
+  }
+
+  var faults = List<Fault>()
+  for id, row in rows {
+    var problems = List<Text>()
+    if not has_limit(row.value, @limits) {
+      problems.push("No limit is in force on {date(row.value.day)}.")
+    }
+
+    if recorded.has(id) and @would_correct(id, row.value) {
+      problems.push("Order {id} is in the record of decisions, so it can’t be corrected.")
+    }
+
+    if not problems.is_empty() { faults.push(Fault { number: row.number, problems }) }
+  }
+
+  faults
 }
 
 // Each name keeps the spelling that the town's orders have, so that no load alters how an order is
 // shown. A new name is spelled as in its earliest order, wherever that is in the file.
-fn Ledger.respelled(self, rows: Map<OrderNumber, Row<Details>>) -> Map<OrderNumber, Row<Details>> {
+fn Ledger.respelled(self, rows: OrderRows) -> OrderRows {
+  claim result.size == rows.size
+  claim every id, _ in result { rows.has(id) }
+  claim every id, row in rows {
+    result.get(id) is some(it) and is_same_order(it.value, row.value)
+  }
+
   var spellings = @spellings()
   for (_, id) in rows.map((id, row) => (row.value.day, id)).sorted() {
     _ = respell(rows[id].value, edit spellings)
   }
 
-  var respelled = Map<OrderNumber, Row<Details>>()
+  var respelled = OrderRows()
   for id, row in rows {
     respelled[id] = Row { ..row, value: respell(row.value, edit spellings) }
   }
@@ -109,6 +186,8 @@ pub fn Ledger.spellings(self) -> Spellings {
 }
 
 fn respell(details: Details, edit spellings: Spellings) -> Details {
+  claim is_same_order(result, details)
+
   Details {
     ..details,
     supplier: spellings.of(details.supplier),
@@ -119,15 +198,23 @@ fn respell(details: Details, edit spellings: Spellings) -> Details {
   }
 }
 
-// `start` is the first day on which a limit is in force.
-fn is_before_limits(order: Details, start: FileDay?) -> Bool {
-  not (start is some(day) and day <= order.day)
-}
+// Each row adds its value, or replaces the one that has its key.
+fn join<K: Key + Copy + Owned, T: Copy + Owned + Equal>(
+  edit values: Map<K, T>,
+  rows: Map<K, Row<T>>,
+) {
+  claim every key, row in rows { values.get(key) == row.value }
+  claim every key, value in old values { rows.has(key) or values.get(key) == value }
+  claim every key, _ in values { rows.has(key) or (old values).has(key) }
+  claim values.size == old values.size + rows.count((key, _) => not (old values).has(key))
 
-fn values_of<K: Key + Copy + Owned, T: Copy + Owned>(file: Reading<K, T>) -> Map<K, T> {
-  var values = Map<K, T>()
-  for key, row in file.rows { values[key] = row.value }
-  values
+  for key, row in rows {
+    invariant every later, _ in _rest { values.has(later) == (old values).has(later) }
+    invariant values.size + rows.count((it, _) => _rest.has(it) and not (old values).has(it))
+      == old values.size + rows.count((it, _) => not (old values).has(it))
+
+    values[key] = row.value
+  }
 }
 
 fn date(day: FileDay) -> Text { "{time.Date.from_day_number(day)}" }

@@ -10,10 +10,15 @@ pub fn key_of(name: Str) -> Text { unicode.fold_simple(unicode.nfc(tidy(name))) 
 
 // The first spelling of a name stands for all the later ones. `seen` only saves working out a key.
 pub type Spellings { by_key: Map<Text, Text> = Map(), seen: Map<Text, Text> = Map() }
+  claim every key, spelling in @by_key { key_of(spelling) == key }
+  claim every name, spelling in @seen { key_of(spelling) == key_of(name) }
 
 pub fn Spellings.new() -> Spellings { Spellings {} }
 
 pub fn Spellings.of(edit self, name: Str) -> Text {
+  // No name is ever turned into another.
+  claim key_of(result) == key_of(name)
+
   if @seen.get(name) is some(spelling) { return spelling }
 
   spelling = copy @by_key.get_or_insert(key_of(name), name)

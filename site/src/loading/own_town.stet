@@ -22,19 +22,43 @@ const empty_town = Town {
   suppliers: [],
 }
 
+// On each day from a row's date until the next row's, the limits are that row's amounts.
+spec fn are_as_given(limits: Limits, ledger: Ledger) -> Bool {
+  every from, amounts in ledger.limits {
+    every day: Day {
+      if from <= day and (every other, _ in ledger.limits { not (from < other <= day) }) {
+        limits.on(day, :head) == amounts.head
+          and limits.on(day, :treasurer) == amounts.treasurer
+          and limits.on(day, :council) == amounts.council
+      }
+    }
+  }
+}
+
 pub fn town_of(ledger: Ledger) -> Town {
+  claim is_permutation(result.orders, ledger.orders.map(order_of))
+  claim every at in 1..result.orders.size {
+    (result.orders[at - 1].day, result.orders[at - 1].id)
+      <= (result.orders[at].day, result.orders[at].id)
+  }
+
+  // No order is judged by a limit that the town didn't give for its date.
+  claim result.orders.is_empty() or are_as_given(result.limits, ledger)
+  claim every order in result.orders {
+    any from, _ in ledger.limits { from <= order.day }
+  }
+
   orders = ledger.orders.map(order_of).sorted_by(order => (order.day, order.id))
   if orders.is_empty() { return empty_town }
 
-  changes = ledger.limits.map(change_of).sorted_by(change => change.from)
+  start = ledger.limits.keys().min() else panic("every order has a limit")
 
   // The records are whole months, but don't reach back before the limits do.
   Town {
     name: own_name,
-    first_day: max(month_of(orders[0].day).first_day().day_number(), changes[0].from),
+    first_day: max(month_of(orders[0].day).first_day().day_number(), start),
     last_day: month_of(orders[orders.size - 1].day).last_day().day_number(),
-    // allow(slow-guard): a town changes its limits now and then, so there are few to compare.
-    limits: Limits { first: changes[0].ladder, changes: changes[1..] },
+    limits: limits_of(ledger),
     contracts: contracts_of(ledger),
     orders,
     departments: names_in(orders.map(order => order.department)).map(name => Department { name }),
@@ -43,8 +67,23 @@ pub fn town_of(ledger: Ledger) -> Town {
 }
 
 fn order_of(id: Int, details: Details) -> Order {
+  claim (result.id, result.day, result.net) == (id, details.day, details.net)
+
   Details { day, supplier, purpose, department, buyer, net, site, is_urgent } = details
   Order { id, day, supplier, purpose, department, buyer, site, net, vat_percent: none, is_urgent }
+}
+
+fn limits_of(ledger: Ledger) -> Limits {
+  require ledger.limits.size > 0
+  claim are_as_given(result, ledger)
+
+  days = ledger.limits.keys().sorted()
+  changes = days.map(from => change_of(from, ledger.limits[from]))
+  prove every from, _ in ledger.limits { days.has(from) }
+  prove every at, from in days { ledger.limits.has(from) and changes[at].from == from }
+
+  // allow(slow-guard): a town changes its limits now and then, so there are few to compare.
+  Limits { first: changes[0].ladder, changes: changes[1..] }
 }
 
 fn change_of(from: Day, amounts: Amounts) -> Change {

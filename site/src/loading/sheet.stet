@@ -66,7 +66,10 @@ pub fn Sheet.read<K: Key + Copy + Owned, T: Copy + Owned>(
   claim result.rows.size + result.faults.size == @row_count()
 
   var rows = Map<K, Row<T>>(), faults = List<Fault>(), first_seen = Map<K, Int>()
-  for line in @lines {
+  for done, line in @lines {
+    invariant rows.size + faults.size == done
+    invariant every key, _ in rows { first_seen.has(key) }
+
     if @misshapen(line) is some(problem) {
       faults.push(Fault { number: line.number, problems: [problem] })
       continue

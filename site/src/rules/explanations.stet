@@ -87,6 +87,7 @@ pub fn explain(run: Run, town: Town) -> List<Explanation> {
 
 fn from_circumstances(run: Run, town: Town) -> List<Explanation> {
   claim if limit_moves_during(run, town.limits) { mentions_the_limit(result) }
+  claim every explanation in result { is_true_of(explanation, run, town) }
 
   (first, last) = (run.parts[0], run.parts[run.parts.size - 1])
   var found = List<Explanation>()
@@ -111,14 +112,17 @@ fn from_circumstances(run: Run, town: Town) -> List<Explanation> {
 }
 
 fn from_orders(run: Run) -> List<Explanation> {
+  claim every town: Town {
+    every explanation in result { is_true_of(explanation, run, town) }
+  }
+
   var found = List<Explanation>()
   counted = Set.of(run.parts.map(order => order.id))
   if run.group.orders.first_where(order => not counted.has(order.id)) is some(larger) {
     found.push(:follow_up(larger))
   }
 
-  var times_priced = Map<Euros, Size>()
-  for order in run.parts { times_priced.get_or_insert(order.net, 0) += 1 }
+  times_priced = count_prices(run.parts)
   if run.parts.first_where(order => times_priced[order.net] >= 3) is some(repeated) {
     found.push(:fixed_price(repeated.net, times_priced[repeated.net]))
   }
@@ -129,6 +133,16 @@ fn from_orders(run: Run) -> List<Explanation> {
   sites = Set.of(run.parts.map(order => order.site).filter(site => site != "")).size
   if sites > 1 { found.push(:separate_sites(sites)) }
   found
+}
+
+fn count_prices(orders: [Order]) -> Map<Euros, Size> {
+  claim every price: Euros {
+    (result.get(price) else 0) == orders.count(order => order.net == price)
+  }
+
+  var counts = Map<Euros, Size>()
+  for order in orders { counts.get_or_insert(order.net, 0) += 1 }
+  counts
 }
 
 fn year(day: Day) -> Int { time.Date.from_day_number(day).year }

@@ -104,21 +104,41 @@ pub fn find_lanes(town: Town, groups: [Group], filter: Filter, selected: Order?)
       and (filter.matches(order, town) or selected == order)
   )
 
-  var by_supplier = Map<Text, Lane>()
-  for group in shown {
+  var places = Map<Text, Int>()
+  for at, supplier in town.suppliers { places[supplier] = at }
+
+  var lanes = by_supplier(shown, contracted)
+    .values()
+    .map(lane => Lane { ..lane, runs: find_runs(lane.groups, town.limits) })
+  lanes.sort_by(lane => (-lane.total_in_runs().units, places.get(lane.supplier) else places.size))
+  lanes
+}
+
+// These lanes have no runs yet.
+fn by_supplier(groups: [Group], contracted: [Order]) -> Map<Text, Lane> {
+  claim every supplier, lane in result {
+    lane.supplier == supplier
+      and every group in lane.groups { groups.has(group) and group.first().supplier == supplier }
+  }
+
+  claim every group in groups {
+    result.get(group.first().supplier) is some(lane) and lane.groups.has(group)
+  }
+
+  claim every order in contracted {
+    result.get(order.supplier) is some(lane) and lane.contracted.has(order)
+  }
+
+  var lanes = Map<Text, Lane>()
+  for group in groups {
     supplier = group.first().supplier
-    by_supplier.get_or_insert(supplier, Lane { supplier }).groups.push(group)
+    lanes.get_or_insert(supplier, Lane { supplier }).groups.push(group)
   }
 
   for order in contracted {
     supplier = order.supplier
-    by_supplier.get_or_insert(supplier, Lane { supplier }).contracted.push(order)
+    lanes.get_or_insert(supplier, Lane { supplier }).contracted.push(order)
   }
 
-  var places = Map<Text, Int>()
-  for at, supplier in town.suppliers { places[supplier] = at }
-
-  by_supplier.values()
-    .map(lane => Lane { ..lane, runs: find_runs(lane.groups, town.limits) })
-    .sorted_by(lane => (-lane.total_in_runs().units, places.get(lane.supplier) else places.size))
+  lanes
 }

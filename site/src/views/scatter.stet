@@ -17,11 +17,16 @@ const label_room = 15.0
 live is_crowded = records.town.orders.size > 3000
 
 // Faded dots can hardly be seen, so they go underneath, where they take no click from the others.
-live dots =
-  spots_of(records.town.orders, if @is_crowded { 1.5 } else { 2.5 }).sorted_by(spot => focus.matching_ids.has(spot.order.id))
+live dots = spots_of(records.town.orders, if @is_crowded { 1.5 } else { 2.5 })
+  .sorted_by(spot => focus.matching_ids.has(spot.order.id))
 
 // The halos of a long group would cover the whole chart.
-live halos: List<Spot> = if selection.orders.size > 200 { [] } else { spots_of(selection.orders, 11.0) }
+live halos: List<Spot> = if selection.orders.size > 200 {
+  []
+} else {
+  spots_of(selection.orders, 11.0)
+}
+
 live revealed = spots_of(selection.orders, 4.0)
 
 fn spots_of(orders: [Order], radius: F64) -> List<Spot> {

@@ -43,14 +43,14 @@ test "10,000 orders are kept through a reload, and the town takes no more" {
     == ["It would take the town to 10,001 orders, past 10,000."]
 }
 
-// 45 suppliers, each with a run that's smaller than the one before.
-fn paired_rows() -> List<Text> {
-  List.filled_by(90, at => "{at};02.02.2026;S{at / 2};P;D{at % 2};B;{1000 - at}")
+// Each supplier has a run that's smaller than the one before.
+fn paired_rows(suppliers: Int) -> List<Text> {
+  List.filled_by(2 * suppliers, at => "{at};02.02.2026;S{at / 2};P;D{at % 2};B;{1000 - at}")
 }
 
 test "the timelines come in pages, and turn to the selected order's supplier" {
   set_time_limit(120s)
-  tab = open_with(paired_rows())
+  tab = open_with(paired_rows(45))
   expect tab.texts(css(".supplier strong")) == List.filled_by(20, at => "S{at}")
   turn_to(tab, "Suppliers", 3)
   expect tab.texts(css(".supplier strong")) == ["S40", "S41", "S42", "S43", "S44"]
@@ -112,4 +112,15 @@ test "more contracts or limits than fit on a page can all be reached" {
   for id in ["limits", "contracts"] { tab.click(css("#{id} + * nav button", text: "2")) }
   expect tab.texts(css("#limits td:first-child")).last() == "30 Jan 2026 to 31 Jan 2026"
   expect tab.texts(css("#contracts td:first-child")).last() == "RV 30.01.2026"
+}
+
+test "the review list turns to the open run's page, and to the first for a new filter" {
+  set_time_limit(120s)
+  tab = open_with(paired_rows(210))
+  tab.click(css("#run-406"))
+  tab.click("Next run")
+  tab.click("Back")
+  expect tab.is_focused(css("#run-408")) and tab.count(css("#waiting .entry")) == 6
+  click_department(tab, "D1")
+  expect tab.count(css("#waiting .entry")) == 200
 }

@@ -71,11 +71,19 @@ view Entries(id: HtmlName, title: Str, runs: List<Run>) {
   var chosen_page = 1
   live pages = runs.chunks(entries_a_page).list()
   live page = min(@chosen_page, @pages.size)
+  live selected_at = runs.find_where(run => selection.order_ids.has(run.id()))
 
   task start_at_top {
     restart on focus.filter, records.town_number
 
-    @chosen_page = 1
+    if @selected_at is none { @chosen_page = 1 }
+  }
+
+  // The open run's entry has to be there, to take the focus back from its case file.
+  task follow_selection {
+    restart on @selected_at
+
+    if @selected_at is some(at) { @chosen_page = at / entries_a_page + 1 }
   }
 
   if runs.is_empty() { return }

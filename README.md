@@ -18,7 +18,7 @@ It's written in Stet and has no server. Stet's pages are experimental, and this 
 
 ## Its rules
 
-The proofs are about the functions in site/src/rules, for calls that return, and about when the page calls two in site/src/state/reviews.stet. They stop at the data that the page is given. That the page passes these functions the right town, gap and logbook, and draws or downloads what they return, is only tested.
+The proofs are about the functions in site/src/rules and site/src/loading, for calls that return, and about when the page calls three in site/src/state. They stop at the data that the page is given. That the page passes these functions the right town, gap and logbook, and draws or downloads what they return, is only tested.
 
 | Rule | Proved | Only tested |
 |-|-|-|
@@ -30,15 +30,19 @@ The proofs are about the functions in site/src/rules, for calls that return, and
 | Only a few reviews fit in a month. | The plan proposes no more than there's room for after this month's decisions, and leaves no room while a run waits. A run is reviewed exactly when the history of its very orders ends in a verdict, and all the others stay queued, in order. Runs are ranked by their priority. | The priority's points, which runs a filter leaves on the list, and the reader's date. |
 | A note or a decision belongs to one group. | It changes that group's review and no other, and no other town's logbook. A note leaves the history as it was, and a step the note. A group has one review at most. | Saving, including through a crash. That each town's order numbers go on meaning the same orders. |
 | No step leaves a history or changes. | A new step goes at the end of its group's history. No change to a logbook, in any town, removes or alters a step, or the orders that it's about. | That the page saves only through those changes, that histories are read back whole, and that an earlier release's decision becomes a step. |
-| The record has every note and decision. | At any grouping, it has each review with a note or a step exactly once, unchanged, by date and then by lowest order. An entry has the town's orders with its numbers, and their net total if none is missing. It's marked as regrouped exactly when no group has those very orders. | Both downloads, and that a note can't run as a formula in them. |
+| The record has every note and decision. | At any grouping, it has each review with a note or a step exactly once, unchanged, by date and then by lowest order. An entry has the town's orders with its numbers, and their net total if none is missing. It's marked as regrouped exactly when no group has those very orders. | Both downloads, and that no note or loaded name can run as a formula in them. |
 | What can't be read is never lost unless it's discarded. | A saved text is either decoded in full or kept whole. Carrying earlier releases' texts over keeps each of those, and no change but a discard removes one. A discard removes just that text, and changes no logbook. The page only discards after a confirmation, which rests on Stet's experimental model of a page. Once a damaged text is split by town, each town whose own part is sound is read. | Splitting it by town. That the page looks in each place where a release has saved, and that kept texts are saved and read back, even beside new damage. |
+| A file is loaded whole or not at all. | Each row of a file counts as either sound or faulty, and one faulty row refuses the file. A refused file changes nothing. A file that's taken has each of its rows in the ledger once, with its date and its cents, and nothing else is new. No order is ever removed, and there are never more than 10,000. Sound contracts are always taken, and so are sound limits that cover every order, and sound orders that have limits, aren't on the record and would fit even if all were new. The town has exactly the ledger's orders, by date and then by number. | Decoding a file and cutting it into rows, reading each cell, and which rows are faulty. Which names are one, and their spelling. The counts of corrected and unchanged orders, and the words of a refusal. That the town has the ledger's contracts and names. Saving, and that a file which can't be saved changes nothing. |
+| No load changes a note, a step, or an order that they're about. | The orders that count as on the record are exactly those with a note or a step. No file of any kind changes one of the orders that it's given as on the record. | That the page gives it Your town's newest record, and writes no logbook as it loads. |
+| Every order is judged against a limit that the town gave for its date. | Every loaded order has a row of limits on or before its date, after any load. From each row's date until the next row's, the town's limits are that row's amounts. | That the charts cover the town's dates and amounts, and draw no limit before its date. |
+| A loaded town that can't be read is never lost unless it's discarded. | Its saved text is either decoded in full or kept whole. No load removes a kept text. A discard removes just that text and changes nothing that's loaded, and the page only discards after a confirmation. | That kept texts are saved and read back, even beside new damage. |
 | A typed amount means the same in any browser. | Nothing. | All of it, with generated amounts in each form, and on the page in German, English and French. |
 | A stray click decides nothing. | No button gives a verdict or reopens a run with a click that the browser counts as a second or later one. This rests on Stet's experimental model of a page. | That the tap which opens a case file presses nothing in it. That a single click or a key does decide, and that a quick double click on an entry presses nothing. |
 | Each run comes with innocent explanations. | It has at least one. If its limit moved between its first counted order and its last, that's among them. An emergency, a contract, a moved limit, a larger order, a fixed price, a small excess, or separate departments or sites is only given if the records show it. | That none of the others is missed, the number of departments or sites, the budget years, and the words. |
 
 Some rules are checked as the page runs: that a town's limits rise from level to level and change in date order, that amounts don't overflow, and that what's read from the browser's storage is valid. Saved settings that aren't valid are ignored.
 
-site/src/model.tests is a slow, separate model of the rules. The groups and runs are compared with it in all six towns at every gap from 0 to 60, and in small generated towns with ties, unsorted orders and changing limits. So is the page itself, in all six towns at 7 days and in the first at 21: every entry in the list, every row of the download, and the case file of each run that crosses a change of limits. Each run's points, and which explanations it gets, are compared in all six towns at every gap, though the model takes its weights and thresholds from the rules. The other page tests read back figures and drawings, mostly the first town's.
+site/src/model.tests is a slow, separate model of the rules. The groups and runs are compared with it in all six towns at every gap from 0 to 60, and in small generated towns with ties, unsorted orders and changing limits. So is the page itself, in all six towns at 7 days and in the first at 21: every entry in the list, every row of the download, and the case file of each run that crosses a change of limits. Each run's points, and which explanations it gets, are compared in all six towns at every gap, though the model takes its weights and thresholds from the rules. The other page tests read back figures and drawings, mostly the first town's. Generated series of order files are compared with a plain model of loading, and every invented town's samples are loaded and compared with that town.
 
 ## What the brief left open
 
@@ -72,6 +76,14 @@ They're CSV as a German spreadsheet saves it: semicolons, any cell perhaps quote
 - Amounts are read as in the amount fields, and are above zero and under a billion. A loaded order shows no gross amount.
 - Suppliers, purposes, departments, buyers and sites are any text. Names that differ only in capitals, or in how many spaces surround their words, are one name, in orders and contracts alike. No other likeness counts.
 
+Where that leaves a choice:
+
+- A name keeps the spelling that the town's orders already have. A new one is spelled as in its earliest order, and contracts follow the orders.
+- ß and ss are different letters, so Weiß and Weiss are two names, and so are Straße and STRASSE. An ü is one letter however it's stored.
+- Headings, yes and no may have any capitals. A contract's number has to match exactly, and 007 is order 7. Spaces around a cell are ignored.
+- A column that's needed can't come twice. A row with more cells than the first is faulty, since a name or an amount may have been cut in two.
+- Today is the date on the reader's device.
+
 ## Loading
 
 A file is loaded whole or not at all, one at a time. Limits or contracts replace the earlier ones. Orders join those already there: a known number with the same details is unchanged, and with other details corrects that order. Orders can't be removed. A file is refused if it:
@@ -86,13 +98,19 @@ The page says why. It gives the first 20 faulty rows by their number in a spread
 
 Afterwards every rule works as in an invented town. Orders of one day go by number, and a load that regroups reviewed orders is like a change of the gap. No load changes a note, a step, or an order that they're about.
 
+- A correction replaces the whole order, so a file without Site or Urgent leaves its orders without them.
+- A file of contracts that has only its first row removes them all.
+- The charts and the list of limits run from the month of the first order to that of the last, but not from before the first limit.
+- Timelines come 20 suppliers to a page, and a part of the review list 200 runs to a page. Both turn to the selected order. The download always has the whole list.
+- With 10,000 orders, 500 suppliers and 25 departments, a click took up to about a second in Chromium with no GPU, and a load or a reload up to about two. With 3,000 of the orders in one group, opening that group took about two and a half.
+
 ## The record of decisions
 
 - Each verdict and each Reopen adds a dated step to its group's history, and no step ever leaves it or changes. The last step is what stands. A decision that an earlier release saved is a history of one step.
 - The month's count is of the groups whose standing verdict is dated this month.
 - Each town's record has an entry for each group that has a note or ever had a verdict, whatever the gap and the filters. Its total is the net of all the entry's orders, including any that were too large to count in the run. An entry says so if its orders are now grouped differently, and each order opens its case file as it's grouped now.
 - Entries go by the date of their last step, newest first, and then by their lowest order number. Those with only a note come last.
-- Both downloads have semicolons between columns, and amounts with a decimal comma and no thousands marks. The record's has a row for each step, oldest first and each with the present note, or one row with no date or step for a group that has only a note. A note can't run as a formula, and a row that has one is in quotes.
+- Both downloads have semicolons between columns, and amounts with a decimal comma and no thousands marks. The record's has a row for each step, oldest first and each with the present note, or one row with no date or step for a group that has only a note. No note or loaded name can run as a formula: one that could gets a ' before it. A row that has such a name, or any note, is in quotes.
 
 ## What's saved
 
@@ -100,15 +118,18 @@ Afterwards every rule works as in an invented town. Orders of one day go by numb
 - The page warns of any text that it can't read in full, and offers all of that text for download, exactly as it was. The offer lasts through changes and reloads, until the officer discards it and confirms. If there are several, each has its own.
 - Until its first change, the page reads what earlier releases saved, including a damaged text that they set aside. Each town gets its newest logbook that can be read.
 - That change carries it all over to a key that earlier releases don't use, so they can't drop a history. After a rollback, or in a tab that was left open, the older page shows the logbooks as they were, and what's done there no longer reaches this one.
+- Your town's files and its logbook each have a key of their own, which earlier releases leave alone. The browser has room for about 5 MB in all, and 10,000 orders take 2 to 3.
+- What was loaded is read whole or not at all, since orders would be misjudged without their limits and contracts. If it's damaged, it's offered like any damaged text, the town is empty, and its record stays. Loading the files again gives the record's numbers their orders back, but the page can't tell whether they're the same orders.
 
 ## The code
 
-In site/src, rules/ has the rules, invent/ makes the towns, state/ has what the page remembers, and views/ draws it.
+In site/src, rules/ has the rules, invent/ makes the invented towns, loading/ reads and keeps the officer's own, state/ has what the page remembers, and views/ draws it.
 
-The tables, tabs, dialogs, tooltips, shortcuts, icons and base look are Stet's own parts. The charts are drawn by hand, since there's no part for them. These parts were left out:
+The tables, page buttons, file buttons, tabs, dialogs, tooltips, shortcuts, icons and base look are Stet's own parts. The charts are drawn by hand, since there's no part for them. These parts were left out:
 
 - widgets/range_slider, since amounts are brushed on the charts themselves, and typed when they have to be exact to the cent.
 - extra/panes, since the charts scroll with the page, and the side pane becomes a sheet in a narrow window.
-- widgets/combobox, since six towns fit a plain select.
+- widgets/combobox, since seven towns fit a plain select, and each department's button shows its count of runs.
+- uploads' drop zone and list, since a file's button says which kind it is, and nothing is sent.
 - extra/data_table for the record, since its order is fixed and each entry holds a list of steps and a note, as cards like the review list's.
 - widgets/toasts, since a decision shows where it's made, with Reopen beside it.

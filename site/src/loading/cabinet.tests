@@ -19,10 +19,15 @@ test "a cabinet that's changed at one byte is read in full, or is kept" (at: u16
   text = bytes.utf8_lossy()
   cabinet = read_cabinet(text)
   if cabinet.damaged.is_empty() {
-    expect json.parse(json.encode(cabinet)).root().tree() == json.parse(text).root().tree()
+    expect json.normalize(json.encode(cabinet)) == json.normalize(text)
   } else {
     expect cabinet.damaged == [Damage { text, towns: [] }]
   }
+}
+
+test "another way to write the same number isn't damage" {
+  cabinet = filled(Cabinet())
+  expect read_cabinet(json.encode(cabinet).replace("1200.00", "1200E00")) == cabinet
 }
 
 test "a ledger that no files could have made is damaged" {

@@ -1,5 +1,6 @@
 // Your town, as the rules and the views take any town.
 import time
+import unicode
 import ../rules/contracts { Contract }
 import ../rules/limits { Change, Ladder, Limits }
 import ../rules/order { Day, Order }
@@ -110,6 +111,11 @@ fn contracts_of(ledger: Ledger) -> List<Contract> {
 
 fn month_of(day: Day) -> time.YearMonth { time.Date.from_day_number(day).year_month() }
 
+// In alphabetical order, with Ä among the As.
 fn names_in(names: [Text]) -> List<Text> {
-  Set.of(names).keys().map(name => (key_of(name), name)).sorted().map(((_, name)) => name)
+  Set.of(names)
+    .keys()
+    .map(name => (unicode.nfd(key_of(name)), name))
+    .sorted()
+    .map(((_, name)) => name)
 }

@@ -18,10 +18,10 @@ fn periods(town: Town) -> List<Text> {
 expect town_of(Ledger()).orders.is_empty()
 
 test "the town has its own names and months, and its orders go by date and then by number" {
-  town = town_from(limits_file, contracts_file, order_rows + ["9;03.03.2026;aue;Dach;amt;Kern;1"])
+  town = town_from(limits_file, contracts_file, order_rows + ["9;03.03.2026;aue;Dach;Ämter;Kern;1"])
   expect town.orders.map(order => order.id) == [4_500_000_030, 9, 12, 7, 20, 21, 22, 23, 31]
   expect town.suppliers == ["aue", "Lenz; Söhne", "Müller Bau", "Müller Bau GmbH", "Papier Öztürk"]
-  expect town.departments.map(it => it.name) == ["amt", "Bauamt", "Schulamt"]
+  expect town.departments.map(it => it.name) == ["Ämter", "Bauamt", "Schulamt"]
   expect town.contracts.map(it => it.supplier) == ["Papier Öztürk"]
   expect periods(town) == ["2024-11-01 2026-06-30 1000.00", "2026-07-01 2027-02-28 2000.00"]
 }

@@ -32,7 +32,7 @@ The proofs are about the functions in site/src/rules and site/src/loading, for c
 | No step leaves a history or changes. | A new step goes at the end of its group's history. No change to a logbook, in any town, removes or alters a step, or the orders that it's about. | That the page saves only through those changes, that histories are read back whole, and that an earlier release's decision becomes a step. |
 | The record has every note and decision. | At any grouping, it has each review with a note or a step exactly once, unchanged, by date and then by lowest order. An entry has the town's orders with its numbers, and their net total if none is missing. It's marked as regrouped exactly when no group has those very orders. | Both downloads, and that no note or loaded name can run as a formula in them. |
 | What can't be read is never lost unless it's discarded. | A saved text is either decoded in full or kept whole. Carrying earlier releases' texts over keeps each of those, and no change but a discard removes one. A discard removes just that text, and changes no logbook. The page only discards after a confirmation, which rests on Stet's experimental model of a page. Once a damaged text is split by town, each town whose own part is sound is read. | Splitting it by town. That the page looks in each place where a release has saved, and that kept texts are saved and read back, even beside new damage. |
-| A file is loaded whole or not at all. | Each row of a file counts as either sound or faulty, and one faulty row refuses the file. A refused file changes nothing. A file that's taken has each of its rows in the ledger once, with its date and its cents, and nothing else is new. No order is ever removed, and there are never more than 10,000. Sound contracts are always taken, and so are sound limits that cover every order, and sound orders that have limits, aren't on the record and would fit even if all were new. The town has exactly the ledger's orders, by date and then by number. | Decoding a file and cutting it into rows, reading each cell, and which rows are faulty. Which names are one, and their spelling. The counts of corrected and unchanged orders, and the words of a refusal. That the town has the ledger's contracts and names. Saving, and that a file which can't be saved changes nothing. |
+| A file is loaded whole or not at all. | Each row of a file counts as either sound or faulty, and one faulty row refuses the file. A refused file changes nothing. A file that's taken has each of its rows there once, with its date and its cents, and nothing else is new. No order is ever removed, and there are never more than 10,000. Sound contracts are always taken, and so are sound limits that cover every order, and sound orders that have limits, aren't on the record and would fit even if all were new. The town has exactly the loaded orders, with their numbers, dates and cents, by date and then by number. | Decoding a file and cutting it into rows, reading each cell, and which rows are faulty. Which names are one, and their spelling. The counts of corrected and unchanged orders, and the words of a refusal. That the town has the loaded contracts and names. Saving, and that a file which can't be saved changes nothing. |
 | No load changes a note, a step, or an order that they're about. | The orders that count as on the record are exactly those with a note or a step. No file of any kind changes one of the orders that it's given as on the record. | That the page gives it Your town's newest record, and writes no logbook as it loads. |
 | Every order is judged against a limit that the town gave for its date. | Every loaded order has a row of limits on or before its date, after any load. From each row's date until the next row's, the town's limits are that row's amounts. | That the charts cover the town's dates and amounts, and draw no limit before its date. |
 | A loaded town that can't be read is never lost unless it's discarded. | Its saved text is either decoded in full or kept whole. No load removes a kept text. A discard removes just that text and changes nothing that's loaded, and the page only discards after a confirmation. | That kept texts are saved and read back, even beside new damage. |
@@ -118,7 +118,7 @@ Afterwards every rule works as in an invented town. Orders of one day go by numb
 - The page warns of any text that it can't read in full, and offers all of that text for download, exactly as it was. The offer lasts through changes and reloads, until the officer discards it and confirms. If there are several, each has its own.
 - Until its first change, the page reads what earlier releases saved, including a damaged text that they set aside. Each town gets its newest logbook that can be read.
 - That change carries it all over to a key that earlier releases don't use, so they can't drop a history. After a rollback, or in a tab that was left open, the older page shows the logbooks as they were, and what's done there no longer reaches this one.
-- Your town's files and its logbook each have a key of their own, which earlier releases leave alone. The browser has room for about 5 MB in all, and 10,000 orders take 2 to 3.
+- Your town's files and its logbook each have a key of their own, which earlier releases leave alone. The browser has room for about 5 MB in all, and 10,000 orders take from 1.2 MB to about 3, by the length of their names.
 - What was loaded is read whole or not at all, since orders would be misjudged without their limits and contracts. If it's damaged, it's offered like any damaged text, the town is empty, and its record stays. Loading the files again gives the record's numbers their orders back, but the page can't tell whether they're the same orders.
 
 ## The code

@@ -15,6 +15,7 @@ It's written in Stet and has no server. Stet's pages are experimental, and this 
 - **Mark a run explained or referred,** with a note. That uses one of this month's reviews. Notes and decisions are kept in the browser.
 - **Open the record of decisions,** beside the review list, to show what was decided and when. The list and the record can each be downloaded as CSV.
 - **Choose "Your town"** to load your own limits, contracts and orders, and add each month's orders as they come. Each invented town offers its three files as samples.
+- **"Remove orders"** takes cancelled or mistaken orders out of Your town again, by a file of their numbers.
 
 ## Its rules
 
@@ -86,7 +87,7 @@ Where that leaves a choice:
 
 ## Loading
 
-A file is loaded whole or not at all, one at a time. Limits or contracts replace the earlier ones. Orders join those already there: a known number with the same details is unchanged, and with other details corrects that order. Orders can't be removed. A file is refused if it:
+A file is loaded whole or not at all, one at a time. Limits or contracts replace the earlier ones. Orders join those already there: a known number with the same details is unchanged, and with other details corrects that order. A file is refused if it:
 
 - breaks a rule above, or lacks a column;
 - would leave any order without a limit in force on its date, so the limits come first;
@@ -103,6 +104,25 @@ Afterwards every rule works as in an invented town. Orders of one day go by numb
 - The charts and the list of limits run from the month of the first order to that of the last, but not from before the first limit.
 - Timelines come 20 suppliers to a page, and a part of the review list 200 runs to a page. Both turn to the selected order. The download always has the whole list.
 - With 10,000 orders, 500 suppliers and 25 departments, a click took up to about a second in Chromium with no GPU, and a load or a reload up to about two. With 3,000 of the orders in one group, opening that group took about two and a half.
+
+## Removing orders
+
+In Your town, click "Remove orders", beside "Load orders", and choose a file of the same form. It needs only the column Order and ignores the others, so the very file that was loaded will do. Numbers are written as in a file of orders, and none comes twice. A number that the town doesn't have is passed over.
+
+The page says how many orders would go, with their net total, and asks. Cancelling changes nothing. Once you confirm, it says how many were removed and how many numbers were passed over. If the town has none of the numbers, it says so without asking.
+
+A removal is carried out whole or not at all. No order goes unless the file names it and you've confirmed, and every order that's left is exactly as it was. A removal is refused as a load is, with any rows at fault, if:
+
+- the file lacks the column Order, or has a faulty row: a number that's blank, malformed or repeated, or more cells than the first row;
+- it would remove an order that's in an entry of the record;
+- another tab has added, corrected or removed one of the file's orders while the page was asking;
+- or it can't be saved.
+
+Afterwards the runs, the charts, the departments and the summary are those of the orders that are left. The limits and the contracts stay. A removed order no longer counts toward the 10,000, and its number can be loaded again as a new order. With no orders left, the town again says what to load.
+
+- **An order in the record stays,** even in a sample that was loaded by mistake. Otherwise its entry would lose its orders, and a new order with that number would inherit the verdict. Take those rows out of the file to remove the rest. An entry with only a note lets go of its orders when the note is cleared, but one with a step never does, even if it's reopened.
+- A removal that regroups reviewed orders is like a change of the gap.
+- If the selected order or the clicked department goes, so does that selection or filter, and loading it again doesn't bring that back.
 
 ## The record of decisions
 

@@ -58,6 +58,13 @@ pub fn read_orders(bytes: [u8], today: Day) -> Reading<OrderNumber, Details> {
     .read("Order", number_in, (edit cells) => details_in(edit cells, today))
 }
 
+// The orders that a file names for removal. Nothing else in their rows is read.
+pub type Numbers = Reading<OrderNumber, ()>
+
+pub fn read_numbers(bytes: [u8]) -> Numbers {
+  read_sheet(bytes, ["Order"]).read("Order", number_in, (edit _) => some(()))
+}
+
 // These three read every cell before they give up, so that a row's problems are all told at once.
 fn amounts_in(edit cells: Cells) -> Amounts? {
   head = amount_in(edit cells, "Department head")

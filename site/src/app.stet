@@ -2,6 +2,7 @@ import widgets/dialog
 import widgets/shortcuts
 import widgets/tabs
 import widgets/tooltips
+import ./loading/ledger { Ledger }
 import ./state/brush
 import ./state/loaded
 import ./state/records
@@ -21,6 +22,9 @@ import ./views/timelines { Timelines }
 // What can't be read is only ever discarded after a yes.
 claim before reviews.discard(_) { dialog.confirm returned true }
 claim before loaded.discard(_) { dialog.confirm returned true }
+
+// No order is removed without a yes either.
+claim before Ledger.remove_orders(_, _, _, _) { dialog.confirm returned true }
 
 var shows_help = false
 

@@ -2,19 +2,17 @@
 import csv
 import test_tabs { BrowserTab, css, open_tab, role }
 import ./loading/cases { contracts_file, limits_file, order_40, order_rows, orders_file }
-import ./steps { click_department, decide, load, open_loaded_town, open_own_town, order_count }
+import ./steps {
+  click_department, decide, faults, load, open_loaded_town, open_own_town, order_count, refused,
+}
 
 with test_tabs
-
-const refused = "was refused, and nothing has changed."
 
 fn add(tab: BrowserTab, rows: [Text]) -> Text { load(tab, "orders", orders_file(rows)) }
 
 fn run(tab: BrowserTab, id: Int) -> Text {
   tab.texts(css("#run-{id} :is(.total, .finding)")).join(": ")
 }
-
-fn faults(tab: BrowserTab) -> List<Text> { tab.texts(css("#refused :is(.reasons, li, .more)")) }
 
 const run_12 = "€5,000.01: 2 orders in 7 days pass the Treasurer’s €5,000"
 

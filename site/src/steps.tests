@@ -33,11 +33,41 @@ pub fn open_own_town() -> BrowserTab {
   tab
 }
 
-// Returns what the page says of the file, after its name.
-pub fn load(tab: BrowserTab, kind: Str, contents: [u8]) -> Text {
+pub const refused = "was refused, and nothing has changed."
+
+fn choose_file(tab: BrowserTab, button: Str, contents: [u8]) {
   tab.add_file("file.csv", "text/csv", contents)
-  tab.type(css(".kind.{kind} input[type=file]"), "file.csv")
-  tab.texts(css("#taken:not(:empty), #refused > strong")).join("").replace("file.csv ", "")
+  tab.type(button, "file.csv")
+}
+
+// What the page says of the file, after its name.
+fn report(tab: BrowserTab) -> Text {
+  said = tab.texts(css("#taken:not(:empty), #refused > strong")).join("")
+  said.strip_prefix("file.csv ") else said
+}
+
+pub fn faults(tab: BrowserTab) -> List<Text> {
+  tab.texts(css("#refused :is(.reasons, li, .more)"))
+}
+
+pub fn load(tab: BrowserTab, kind: Str, contents: [u8]) -> Text {
+  choose_file(tab, "Load {kind}", contents)
+  report(tab)
+}
+
+// Returns the page's question, or what it says without asking.
+pub fn ask_to_remove(tab: BrowserTab, contents: [u8]) -> Text {
+  choose_file(tab, "Remove orders", contents)
+  tab.texts(css("dialog :is(h2, p)")).join(" ") + report(tab)
+}
+
+pub fn answer(tab: BrowserTab, button: Str) -> Text {
+  tab.click(button)
+  report(tab)
+}
+
+pub fn question(orders: Str, total: Str) -> Text {
+  "Remove {orders} from Your town? The net total is {total}. To get an order back, you’d have to load it again."
 }
 
 pub fn open_loaded_town() -> BrowserTab {

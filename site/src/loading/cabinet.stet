@@ -3,8 +3,8 @@
 import json { Json }
 import ../rules/order { Day }
 import ../rules/shelf { Damage, read_fully, split }
-import ./files { read_contracts, read_limits, read_orders }
-import ./ledger { Ledger, Tally }
+import ./files { Numbers, read_contracts, read_limits, read_orders }
+import ./ledger { Ledger, Removal, Tally }
 
 pub type Cabinet { pub readonly ledger: Ledger, pub readonly damaged: List<Damage> }
   claim every method except [discard] { @damaged == old @damaged }
@@ -37,6 +37,17 @@ pub fn Cabinet.load(
   }
 
   none
+}
+
+pub fn Cabinet.remove(edit self, file: Numbers, recorded: Set<Int>, confirmed: Removal) {
+  claim if fails { identical(self, old self) }
+
+  // No removal takes or changes an order that's on the record.
+  claim every id, order in old @ledger.orders {
+    if recorded.has(id) { @ledger.orders.get(id) == order }
+  }
+
+  @ledger.remove_orders(file, recorded, confirmed)
 }
 
 pub fn Cabinet.discard(edit self, text: Str) {

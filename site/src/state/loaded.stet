@@ -2,7 +2,8 @@
 import json
 import storage
 import ../loading/cabinet { Cabinet, FileKind, read_cabinet }
-import ../loading/ledger { Tally }
+import ../loading/files { Numbers }
+import ../loading/ledger { Removal, Tally }
 import ../loading/sheet { Refusal }
 import ../rules/order { Day }
 
@@ -32,6 +33,16 @@ fn change<R: Owned>(make_change: fn(edit Cabinet) -> R fails Refusal) -> R {
 
 pub fn load(kind: FileKind, bytes: [u8], today: Day, recorded: Set<Int>) -> Tally? {
   change(it => it.load(kind, bytes, today, recorded))
+}
+
+// It counts what another tab has only just saved.
+pub fn plan_removal(file: Numbers, recorded: Set<Int>) -> Removal {
+  @saved.read_again()
+  @ledger.plan_removal(file, recorded)
+}
+
+pub fn remove(file: Numbers, recorded: Set<Int>, confirmed: Removal) {
+  change(it => it.remove(file, recorded, confirmed))
 }
 
 pub fn discard(text: Str) { change(it => it.discard(text)) }

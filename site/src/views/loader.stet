@@ -1,14 +1,18 @@
-// Where the officer loads their own town's files, and hears what came of each.
+// Where the officer loads their own town's files or removes orders, and hears what came of it.
 import browser
 import icons { Icon }
 import uploads
+import widgets/dialog
 import ../loading/cabinet { FileKind }
-import ../loading/files { contract_columns, limit_columns, optional_order_columns, order_columns }
-import ../loading/ledger { Tally, most_orders }
+import ../loading/files {
+  contract_columns, limit_columns, optional_order_columns, order_columns, read_numbers,
+}
+import ../loading/ledger { Removal, Tally, most_orders }
 import ../loading/sheet { Refusal }
 import ../state/loaded
 import ../state/records
 import ../state/reviews
+import ./words
 
 const most_faults_shown = 20
 
@@ -22,22 +26,20 @@ pub view Loader() {
 
     @report = none
     name = Files.name(file)
-    bytes = await Files.read_bytes(file) else {
-      @report = :refused(name, Refusal { reasons: ["It can’t be read. Try choosing it again."] })
-      return
+    @report = {
+      bytes = await read_file(file)
+      tally = loaded.load(kind, bytes, reviews.read_date().day_number(), reviews.own_recorded())
+      Report.taken("{name} was loaded. {describe(kind, tally)}")
+    } catch Refusal(why) {
+      :refused(name, why)
     }
+  }
 
-    tally = loaded.load(
-      kind,
-      bytes,
-      reviews.read_date().day_number(),
-      reviews.own_recorded(),
-    ) catch Refusal(why) {
-      @report = :refused(name, why)
-      return
-    }
+  action remove(file: File) {
+    queue if running
 
-    @report = :taken("{name} was loaded. {describe(kind, tally)}")
+    @report = none
+    @report = await ask_and_remove(file) catch Refusal(why) { :refused(Files.name(file), why) }
   }
 
   <section class="panel loader" aria-labelledby="loader-title">
@@ -57,6 +59,16 @@ pub view Loader() {
           >
             <Icon name={icons.upload}/>"Load {kind.name}"
           </uploads.FileButton>
+          if kind == :orders {
+            <uploads.FileButton
+              class="small"
+              accept=".csv,text/csv"
+              multiple={false}
+              on.files={for file in value { remove(file) }}
+            >
+              <Icon name={icons.trash}/>"Remove orders"
+            </uploads.FileButton>
+          }
           <span class="holding">{holding(kind)}</span>
           if records.town.orders.is_empty() { <span class="hint">{columns(kind)}</span> }
         </div>
@@ -67,6 +79,32 @@ pub view Loader() {
     </p>
     if @report is some(:refused(file_name, why)) { <Refused file_name={file_name} why={why}/> }
   </section>
+}
+
+fn read_file(file: File) -> List<u8> {
+  await Files.read_bytes(file)
+    else fail Refusal { reasons: ["It can’t be read. Try choosing it again."] }
+}
+
+// There's nothing to report if the officer cancels.
+fn ask_and_remove(file: File) -> Report? {
+  numbers = read_numbers(await read_file(file))
+  removal = loaded.plan_removal(numbers, reviews.own_recorded())
+  if removal.orders.is_empty() {
+    return :taken("Your town has none of the numbers in {Files.name(file)}. Nothing was removed.")
+  }
+
+  count = removal.orders.size.with_noun("order", "orders")
+  is_sure = await dialog.confirm(
+    "Remove {count} from Your town?",
+    detail: "The net total is {words.exact(removal.total())}. To get an order back, you’d have to load it again.",
+    accept: "Remove",
+    is_destructive: true,
+  )
+  if not is_sure { return none }
+
+  loaded.remove(numbers, reviews.own_recorded(), removal)
+  :taken("{count} removed, {removal.passed_over.with_noun("number", "numbers")} passed over.")
 }
 
 view Instructions() {

@@ -1,0 +1,145 @@
+// Taking orders out of the officer's own town again.
+import test_tabs { BrowserTab, css, open_tab }
+import ./loading/cases { orders_file }
+import ./steps {
+  answer, ask_to_remove, click_department, faults, load, open_own_town, order_count, question,
+  refused,
+}
+
+with test_tabs
+
+const limits = "From;Department head;Treasurer;Council\n01.01.2024;1.000;5.000;15.000"
+
+const rows: List<Text> = [
+  "1;02.03.2026;Müller Bau;Dach;Bauamt;A. Kern;600",
+  "2;08.03.2026;Müller Bau;Dach;Bauamt;A. Kern;300",
+  "3;14.03.2026;Müller Bau;Dach;Bauamt;A. Kern;400,01",
+  "4;15.03.2026;Müller Bau;Dach;Bauamt;A. Kern;600",
+  "5;15.11.2024;Lenz;Brücke;Tiefbau;B. Lang;250.000",
+]
+
+const one_removed = "1 order removed, 0 numbers passed over."
+
+fn open_town() -> BrowserTab {
+  tab = open_own_town()
+  _ = load(tab, "limits", limits)
+  _ = load(tab, "orders", orders_file(rows))
+  tab
+}
+
+fn remove(tab: BrowserTab, number: Int) -> Text {
+  _ = ask_to_remove(tab, "Order\n{number}")
+  answer(tab, "Remove")
+}
+
+fn is_only_run(tab: BrowserTab, id: Int, total: Text) -> Bool {
+  tab.count(css(".entry")) == 1 and tab.texts(css("#run-{id} .total")) == [total]
+}
+
+fn case_orders(tab: BrowserTab) -> List<Text> { tab.texts(css(".case-file .when small")) }
+
+test "orders go only once it's confirmed, and stay gone" {
+  set_time_limit(120s)
+  tab = open_town()
+  file = "Order\n002\n99"
+  expect ask_to_remove(tab, file) == question("1 order", "€300.00") and order_count(tab) == 5
+  expect answer(tab, "Cancel") == "" and order_count(tab) == 5
+  _ = ask_to_remove(tab, file)
+  tab.press("escape")
+  _ = ask_to_remove(tab, file)
+  tab.reload()
+  expect order_count(tab) == 5 and is_only_run(tab, 1, "€1,900.01")
+
+  _ = ask_to_remove(tab, file)
+  expect answer(tab, "Remove") == "1 order removed, 1 number passed over."
+  for _ in 0..2 {
+    expect order_count(tab) == 4 and is_only_run(tab, 3, "€1,000.01")
+    tab.click(css("#run-3"))
+    expect case_orders(tab) == ["No. 3", "No. 4"]
+    tab.reload()
+  }
+
+  expect ask_to_remove(tab, file)
+    == "Your town has none of the numbers in file.csv. Nothing was removed."
+  expect order_count(tab) == 4
+}
+
+test "a department goes with its last order, which then holds no limits back" {
+  set_time_limit(120s)
+  tab = open_town()
+  later_limits = limits.replace("2024", "2026")
+  expect load(tab, "limits", later_limits) == refused
+  click_department(tab, "Tiefbau")
+  expect remove(tab, 5) == one_removed
+  expect tab.texts(css(".departments .name")) == ["Whole town", "Bauamt"]
+  expect tab.texts(css("#matching")) == ["4 of 4 orders"]
+  expect tab.has_text(css("#summary"), "Your town placed 4 orders in 2026. 1 run ")
+  expect load(tab, "limits", later_limits).starts_with("was loaded")
+}
+
+test "an open case file loses a removed order, whose number can then be used again" {
+  set_time_limit(120s)
+  tab = open_town()
+  tab.click(css("#run-1"))
+  expect tab.count(css("[data-order='1']")) == 2
+  expect remove(tab, 1) == one_removed
+  expect tab.count(css("[data-order='1']")) == 0 and case_orders(tab) == ["No. 2", "No. 3", "No. 4"]
+  tab.click("Back")
+  expect is_only_run(tab, 2, "€1,300.01")
+  tab.click("Orders")
+  expect tab.texts(css("#order-book td button")) == ["2", "3", "4", "5"]
+
+  expect load(tab, "orders", orders_file([rows[0].replace("600", "50")]))
+    == "was loaded. 1 added, 0 corrected, 0 unchanged."
+  expect is_only_run(tab, 1, "€1,350.01")
+}
+
+test "a removal that's faulty or can't be saved is refused, and removes nothing" {
+  set_time_limit(120s)
+  tab = open_town()
+  match each(0..3) {
+    0 => {
+      expect ask_to_remove(tab, "Order\n1\nx7\n3\n1") == refused
+      expect faults(tab) == [
+        "Row 3: Order “x7” isn’t a whole number of up to 12 digits.",
+        "Row 5: Order 1 is already in row 2.",
+      ]
+    }
+    1 => {
+      expect ask_to_remove(tab, limits) == refused
+      expect faults(tab)[0].starts_with("It lacks the column Order.")
+    }
+    else => {
+      tab.set_storage_full(true)
+      expect remove(tab, 2) == refused and faults(tab)[0].starts_with("It can’t be saved")
+    }
+  }
+
+  expect order_count(tab) == 5
+  tab.reload()
+  expect order_count(tab) == 5
+}
+
+test "a sample is removed by its own file, which leaves the limits and the contracts" {
+  set_time_limit(120s)
+  tab = open_tab("/")
+  kinds: List<Text> = ["limits", "contracts", "orders"]
+  for kind in kinds { tab.click("{kind}.csv") }
+  expect not tab.is_visible("Remove orders")
+  tab.type("Town", "Your town")
+  expect tab.is_visible("Remove orders")
+  for at, kind in kinds { _ = load(tab, kind, tab.downloads()[at].body) }
+
+  sample = tab.downloads()[2].body
+  expect ask_to_remove(tab, sample) == question("1,108 orders", "€4,835,536.52")
+  expect answer(tab, "Remove") == "1,108 orders removed, 0 numbers passed over."
+  expect tab.texts(css("#summary")) == ["Your town has no orders yet."]
+  expect tab.has_text(css("#instructions"), "Load your approval limits first")
+  expect tab.texts(css(".holding")) == ["3 rows of limits", "4 contracts", "0 orders"]
+  tab.type("Town", "Lindenbrück")
+  expect order_count(tab) == 1108
+
+  tab.type("Town", "Your town")
+  expect load(tab, "orders", sample) == "was loaded. 1,108 added, 0 corrected, 0 unchanged."
+  expect tab.has_text(css("#summary"), "Your town placed 1,108 orders in 2025 and 2026. 82 runs")
+}

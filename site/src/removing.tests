@@ -2,8 +2,8 @@
 import test_tabs { BrowserTab, css, open_tab }
 import ./loading/cases { orders_file }
 import ./steps {
-  answer, ask_to_remove, click_department, faults, load, open_own_town, order_count, question,
-  refused,
+  answer, ask_to_remove, click_bead, click_department, faults, load, open_own_town, order_count,
+  question, refused,
 }
 
 with test_tabs
@@ -92,6 +92,20 @@ test "an open case file loses a removed order, whose number can then be used aga
   expect load(tab, "orders", orders_file([rows[0].replace("600", "50")]))
     == "was loaded. 1 added, 0 corrected, 0 unchanged."
   expect is_only_run(tab, 1, "€1,350.01")
+}
+
+test "a selection or a department that was removed doesn't come back with its order" {
+  set_time_limit(120s)
+  tab = open_town()
+  click_department(tab, "Tiefbau")
+  click_bead(tab, 5)
+  _ = remove(tab, 2)
+  expect tab.texts(css("#matching")) == ["1 of 4 orders"] and case_orders(tab) == ["No. 5"]
+
+  _ = remove(tab, 5)
+  expect case_orders(tab).is_empty()
+  _ = load(tab, "orders", orders_file(rows))
+  expect tab.texts(css("#matching")) == ["5 of 5 orders"] and case_orders(tab).is_empty()
 }
 
 test "a removal that's faulty or can't be saved is refused, and removes nothing" {

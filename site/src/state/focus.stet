@@ -22,6 +22,9 @@ pub fn toggle_department(clicked: Text?) {
   @clicked_department = if @department == clicked { none } else { clicked }
 }
 
+// A department that has lost its last order mustn't narrow the page again when it gets a new one.
+pub fn forget_missing() { @clicked_department = @department }
+
 pub fn show_everything() {
   @clicked_department = none
   @times_cleared += 1

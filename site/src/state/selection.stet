@@ -30,4 +30,7 @@ pub fn step(direction: Int) {
 
 pub fn select(chosen: Order) { @clicked = chosen }
 
+// A removed order's case file mustn't open by itself if that order is loaded again.
+pub fn forget_missing() { @clicked = @order }
+
 pub fn clear() { @clicked = none }

@@ -9,9 +9,11 @@ import ../loading/files {
 }
 import ../loading/ledger { Removal, Tally, most_orders }
 import ../loading/sheet { Refusal }
+import ../state/focus
 import ../state/loaded
 import ../state/records
 import ../state/reviews
+import ../state/selection
 import ./words
 
 const most_faults_shown = 20
@@ -104,6 +106,8 @@ fn ask_and_remove(file: File) -> Report? {
   if not is_sure { return none }
 
   loaded.remove(numbers, reviews.own_recorded(), removal)
+  focus.forget_missing()
+  selection.forget_missing()
   :taken("{count} removed, {removal.passed_over.with_noun("number", "numbers")} passed over.")
 }
 

@@ -1,9 +1,9 @@
 // Taking orders out of the officer's own town again.
-import test_tabs { BrowserTab, css, open_tab }
+import test_tabs { BrowserTab, css, open_tab, role }
 import ./loading/cases { orders_file }
 import ./steps {
-  answer, ask_to_remove, click_bead, click_department, faults, load, open_own_town, order_count,
-  question, refused,
+  answer, ask_to_remove, click_bead, click_department, decide, faults, load, open_own_town,
+  order_count, question, refused,
 }
 
 with test_tabs
@@ -156,4 +156,83 @@ test "a sample is removed by its own file, which leaves the limits and the contr
   tab.type("Town", "Your town")
   expect load(tab, "orders", sample) == "was loaded. 1,108 added, 0 corrected, 0 unchanged."
   expect tab.has_text(css("#summary"), "Your town placed 1,108 orders in 2025 and 2026. 82 runs")
+}
+
+fn on_record(id: Int) -> Text {
+  "Order {id} is in the record of decisions, so it can’t be removed."
+}
+
+test "an order that was ever decided on stays, with its entry, and the others can go" {
+  set_time_limit(120s)
+  tab = open_town()
+  decide(tab, 1, "Explained")
+  if each(false, true) { decide(tab, 1, "Reopen") }
+  book = tab.stored(:unsent, "own-shelf")
+  expect ask_to_remove(tab, "Order\n5\n2\n4") == refused and order_count(tab) == 5
+  expect faults(tab) == ["Row 3: {on_record(2)}", "Row 4: {on_record(4)}"]
+
+  expect remove(tab, 5) == one_removed and tab.stored(:unsent, "own-shelf") == book
+  tab.click(role(:tab, "Record of decisions"))
+  expect tab.texts(css(".on-record :is(.net-total, button)")) == ["€1,900.01", "1", "2", "3", "4"]
+}
+
+test "a note keeps its orders too, until it's cleared" {
+  set_time_limit(120s)
+  tab = open_town()
+  tab.click(css("#run-1"))
+  tab.type("Note", "Asked")
+  expect ask_to_remove(tab, "Order\n2") == refused
+  tab.type("Note", "")
+  expect remove(tab, 2) == one_removed
+}
+
+test "a yes doesn't cover what another tab did to the file's orders while the page asked" {
+  set_time_limit(120s)
+  tab = open_town()
+  other = open_tab("/")
+  expect ask_to_remove(tab, "Order\n2\n5\n6") == question("2 orders", "€250,300.00")
+  match each(0..4) {
+    0 => _ = load(other, "orders", orders_file([rows[0].replace("1;", "6;")]))
+    1 => _ = load(other, "orders", orders_file([rows[1].replace("300", "301")]))
+    2 => _ = remove(other, 5)
+    else => decide(other, 1, "Explained")
+  }
+
+  saved = tab.stored(:unsent, "own-town")
+  expect answer(tab, "Remove") == refused and tab.stored(:unsent, "own-town") == saved
+}
+
+test "a removal keeps what another tab did to other orders while the page asked" {
+  set_time_limit(120s)
+  tab = open_town()
+  other = open_tab("/")
+  _ = ask_to_remove(tab, "Order\n2")
+  _ = remove(other, 5)
+  _ = load(other, "orders", orders_file([rows[3].replace("600", "601")]))
+  expect answer(tab, "Remove") == one_removed
+  for it in [tab, other] {
+    expect order_count(it) == 3 and is_only_run(it, 3, "€1,001.01")
+  }
+}
+
+test "a removal respects what another tab has saved, even if this one hasn't heard of it" {
+  set_time_limit(120s)
+  tab = open_town()
+  saved = tab.stored(:unsent, "own-town") else panic("it's saved")
+  tab.store(:unsent, "own-town", saved.replace("[5,", "[6,"), is_heard: false)
+  expect ask_to_remove(tab, "Order\n6") == question("1 order", "€250,000.00")
+
+  book = `{"books":{"Your town":{"reviews":[{"order_ids":[6],"note":"Asked"}]}},"damaged":[]}`
+  tab.store(:unsent, "own-shelf", book, is_heard: false)
+  expect answer(tab, "Remove") == refused and faults(tab) == ["Row 2: {on_record(6)}"]
+}
+
+test "the question is dropped if another tab turns to an invented town" {
+  set_time_limit(120s)
+  tab = open_town()
+  expect ask_to_remove(tab, "Order\n2") == question("1 order", "€300.00")
+  open_tab("/").type("Town", "Lindenbrück")
+  expect tab.count(css("dialog")) == 0
+  tab.type("Town", "Your town")
+  expect order_count(tab) == 5
 }

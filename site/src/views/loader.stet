@@ -44,6 +44,12 @@ pub view Loader() {
     @report = await ask_and_remove(file) catch Refusal(why) { :refused(Files.name(file), why) }
   }
 
+  // Another tab can change the town. The question goes too, since a refusal would then be unseen.
+  task drop_question {
+    on_exit(() => remove.stop())
+    await sleep(forever)
+  }
+
   <section class="panel loader" aria-labelledby="loader-title">
     <header>
       <h2 id="loader-title">"Your town’s files"</h2>

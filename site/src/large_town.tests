@@ -2,7 +2,7 @@
 import csv
 import test_tabs { BrowserTab, css }
 import ./loading/cases { limits_file, many_rows, orders_file }
-import ./steps { click_department, load, open_own_town }
+import ./steps { answer, ask_to_remove, click_department, load, open_own_town, question }
 
 with test_tabs
 
@@ -41,6 +41,29 @@ test "10,000 orders are kept through a reload, and the town takes no more" {
   expect load(tab, "orders", orders_file(many_rows(10_001)[10_000..])).starts_with("was refused")
   expect tab.texts(css("#refused .reasons"))
     == ["It would take the town to 10,001 orders, past 10,000."]
+}
+
+test "a full town has room again once orders are removed, and can be emptied at once" {
+  set_time_limit(300s)
+  tab = open_own_town()
+  _ = load(tab, "limits", limits_file.replace("01.07.2026;2.000;7.500;25.000\n", ""))
+  _ = load(tab, "orders", orders_file(many_rows(10_000)))
+  expect tab.has_text(css("#summary"), "10,000 orders in 2025 and 2026. 1,098 runs")
+  turn_to(tab, "Waiting", 6)
+
+  thirds = List.filled_by(3333, at => "\n{3 * (at + 1)}").join("")
+  expect ask_to_remove(tab, "Order{thirds}") == question("3,333 orders", "€1,161,771.00")
+  expect answer(tab, "Remove") == "3,333 orders removed, 0 numbers passed over."
+  expect tab.has_text(css("#summary"), "6,667 orders in 2025 and 2026. 366 runs")
+  var totals = tab.texts(css(".entry .total"))
+  turn_to(tab, "Waiting", 1)
+  totals += tab.texts(css("#waiting .total"))
+  expect totals.size == 366 and totals.sum(cents_in) == 41_545_800
+
+  expect load(tab, "orders", orders_file(many_rows(10_001)[10_000..]))
+    == "was loaded. 1 added, 0 corrected, 0 unchanged."
+  _ = ask_to_remove(tab, orders_file(many_rows(10_001)))
+  expect answer(tab, "Remove") == "6,668 orders removed, 3,333 numbers passed over."
 }
 
 // Each supplier has a run that's smaller than the one before.

@@ -223,6 +223,9 @@ pub fn Ledger.plan_removal(self, file: Numbers, recorded: Set<Int>) -> Removal {
 
   var orders = Map<OrderNumber, Details>(), faults = file.faults
   for id, row in file.rows {
+    invariant every it, order in orders { file.rows.has(it) and @orders.get(it) == order }
+    invariant every it, _ in file.rows { _rest.has(it) or orders.has(it) == @orders.has(it) }
+
     order = @orders.get(id) else continue
     orders[id] = order
     if recorded.has(id) {
@@ -257,11 +260,17 @@ pub fn Ledger.remove_orders(edit self, file: Numbers, recorded: Set<Int>, confir
   claim every id, order in @orders { (old @orders).get(id) == order }
   claim identical(@limits, old @limits) and identical(@contracts, old @contracts)
 
-  if @plan_removal(file, recorded) != confirmed {
+  plan = @plan_removal(file, recorded)
+  if plan != confirmed {
     fail Refusal { reasons: ["Its orders have changed since you were asked. Choose it again."] }
   }
 
-  @orders.retain((id, _) => not confirmed.orders.has(id))
+  for id, _ in plan.orders {
+    invariant every later, _ in _rest { @orders.has(later) }
+    invariant @orders.size == old @orders.size - plan.orders.size + _rest.size()
+
+    _ = @orders.swap_remove(id)
+  }
 }
 
 // Each row adds its value, or replaces the one that has its key.

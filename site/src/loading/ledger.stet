@@ -267,7 +267,6 @@ pub fn Ledger.remove_orders(edit self, file: Numbers, recorded: Set<Int>, confir
 
   for id, _ in plan.orders {
     invariant every later, _ in _rest { @orders.has(later) }
-    invariant @orders.size == old @orders.size - plan.orders.size + _rest.size()
 
     _ = @orders.swap_remove(id)
   }

@@ -121,7 +121,8 @@ test "a removal that's faulty or can't be saved is refused, and removes nothing"
     }
     1 => {
       expect ask_to_remove(tab, limits) == refused
-      expect faults(tab)[0].starts_with("It lacks the column Order.")
+      expect faults(tab)
+        == ["It lacks the column Order. Its first row has to name its columns, between semicolons."]
     }
     else => {
       tab.set_storage_full(true)

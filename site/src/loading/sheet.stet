@@ -33,7 +33,8 @@ pub fn read_sheet(bytes: [u8], required: [Text], optional: [Text] = []) -> Sheet
   }
 
   if places.is_empty() {
-    reasons.push("Its first row has to name them, between semicolons.")
+    which = if required.size + optional.size > 1 { "them" } else { "its columns" }
+    reasons.push("Its first row has to name {which}, between semicolons.")
   }
 
   if not reasons.is_empty() { fail Refusal { reasons } }

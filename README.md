@@ -19,7 +19,7 @@ It's written in Stet and has no server. Stet's pages are experimental, and this 
 
 ## Its rules
 
-The proofs are about the functions in site/src/rules and site/src/loading, for calls that return, and about when the page calls three in site/src/state. They stop at the data that the page is given. That the page passes these functions the right town, gap and logbook, and draws or downloads what they return, is only tested.
+The proofs are about the functions in site/src/rules and site/src/loading, for calls that return, and about when the page adds a step, discards a text or removes orders. They stop at the data that the page is given. That the page passes these functions the right town, gap and logbook, and draws or downloads what they return, is only tested.
 
 | Rule | Proved | Only tested |
 |-|-|-|
@@ -33,17 +33,19 @@ The proofs are about the functions in site/src/rules and site/src/loading, for c
 | No step leaves a history or changes. | A new step goes at the end of its group's history. No change to a logbook, in any town, removes or alters a step, or the orders that it's about. | That the page saves only through those changes, that histories are read back whole, and that an earlier release's decision becomes a step. |
 | The record has every note and decision. | At any grouping, it has each review with a note or a step exactly once, unchanged, by date and then by lowest order. An entry has the town's orders with its numbers, and their net total if none is missing. It's marked as regrouped exactly when no group has those very orders. | Both downloads, and that no note or loaded name can run as a formula in them. |
 | What can't be read is never lost unless it's discarded. | A saved text is either decoded in full or kept whole. Carrying earlier releases' texts over keeps each of those, and no change but a discard removes one. A discard removes just that text, and changes no logbook. The page only discards after a confirmation, which rests on Stet's experimental model of a page. Once a damaged text is split by town, each town whose own part is sound is read. | Splitting it by town. That the page looks in each place where a release has saved, and that kept texts are saved and read back, even beside new damage. |
-| A file is loaded whole or not at all. | Each row of a file counts as either sound or faulty, and one faulty row refuses the file. A refused file changes nothing. A file that's taken has each of its rows there once, with its date and its cents, and nothing else is new. No order is ever removed, and there are never more than 10,000. Sound contracts are always taken, and so are sound limits that cover every order, and sound orders that have limits, aren't on the record and would fit even if all were new. The town has exactly the loaded orders, with their numbers, dates and cents, by date and then by number. | Decoding a file and cutting it into rows, reading each cell, and which rows are faulty. Which names are one, and their spelling. The counts of corrected and unchanged orders, and the words of a refusal. That the town has the loaded contracts and names. Saving, and that a file which can't be saved changes nothing. |
-| No load changes a note, a step, or an order that they're about. | The orders that count as on the record are exactly those with a note or a step. No file of any kind changes one of the orders that it's given as on the record. | That the page gives it Your town's newest record, and writes no logbook as it loads. |
-| Every order is judged against a limit that the town gave for its date. | Every loaded order has a row of limits on or before its date, after any load. From each row's date until the next row's, the town's limits are that row's amounts. | That the charts cover the town's dates and amounts, and draw no limit before its date. |
-| A loaded town that can't be read is never lost unless it's discarded. | Its saved text is either decoded in full or kept whole. No load removes a kept text. A discard removes just that text and changes nothing that's loaded, and the page only discards after a confirmation. | That kept texts are saved and read back, even beside new damage. |
+| A file is loaded whole or not at all. | Each row of a file counts as either sound or faulty, and one faulty row refuses the file. A refused file changes nothing. A file that's taken has each of its rows there once, with its date and its cents, and nothing else is new. No load removes an order, and there are never more than 10,000. Sound contracts are always taken, and so are sound limits that cover every order, and sound orders that have limits, aren't on the record and would fit even if all were new. The town has exactly the loaded orders, with their numbers, dates and cents, by date and then by number. | Decoding a file and cutting it into rows, reading each cell, and which rows are faulty. Which names are one, and their spelling. The counts of corrected and unchanged orders, and the words of a refusal. That the town has the loaded contracts and names. Saving, and that a file which can't be saved changes nothing. |
+| A removal is carried out whole or not at all. | A refused removal changes nothing, and one faulty row refuses it. After any other, the town has none of the file's numbers, and has exactly as many orders fewer as were confirmed. The orders to ask about are exactly those that the file names and the town has, their total is the sum of their net amounts, and every other number counts as passed over. A sound file that names none of the town's orders on the record is always carried out, if its orders are still those that were confirmed. | Reading the numbers, and which rows are faulty. The words of the question and of the answer. Saving, and that a removal which can't be saved changes nothing. |
+| No order goes unless the file names it and the officer has confirmed. Every order that's left is exactly as it was. | Only a removal takes an order from what's loaded, and only one that's named in the file and is among those given as confirmed, with the same details. The other orders, the limits and the contracts are unchanged. The page only removes after a confirmation, which rests on Stet's experimental model of a page. | That the orders given as confirmed are those that the question was about, including when another tab acts meanwhile. |
+| No load or removal changes a note, a step, or an order that they're about. | The orders that count as on the record are exactly those with a note or a step. No file of any kind changes or removes one of the orders that it's given as on the record. | That the page gives it Your town's newest record, and writes no logbook as it loads or removes. |
+| Every order is judged against a limit that the town gave for its date. | Every loaded order has a row of limits on or before its date, after any load or removal. From each row's date until the next row's, the town's limits are that row's amounts. | That the charts cover the town's dates and amounts, and draw no limit before its date. |
+| A loaded town that can't be read is never lost unless it's discarded. | Its saved text is either decoded in full or kept whole. No load or removal drops a kept text. A discard removes just that text and changes nothing that's loaded, and the page only discards after a confirmation. | That kept texts are saved and read back, even beside new damage. |
 | A typed amount means the same in any browser. | Nothing. | All of it, with generated amounts in each form, and on the page in German, English and French. |
 | A stray click decides nothing. | No button gives a verdict or reopens a run with a click that the browser counts as a second or later one. This rests on Stet's experimental model of a page. | That the tap which opens a case file presses nothing in it. That a single click or a key does decide, and that a quick double click on an entry presses nothing. |
 | Each run comes with innocent explanations. | It has at least one. If its limit moved between its first counted order and its last, that's among them. An emergency, a contract, a moved limit, a larger order, a fixed price, a small excess, or separate departments or sites is only given if the records show it. | That none of the others is missed, the number of departments or sites, the budget years, and the words. |
 
 Some rules are checked as the page runs: that a town's limits rise from level to level and change in date order, that amounts don't overflow, and that what's read from the browser's storage is valid. Saved settings that aren't valid are ignored.
 
-site/src/model.tests is a slow, separate model of the rules. The groups and runs are compared with it in all six towns at every gap from 0 to 60, and in small generated towns with ties, unsorted orders and changing limits. So is the page itself, in all six towns at 7 days and in the first at 21: every entry in the list, every row of the download, and the case file of each run that crosses a change of limits. Each run's points, and which explanations it gets, are compared in all six towns at every gap, though the model takes its weights and thresholds from the rules. The other page tests read back figures and drawings, mostly the first town's. Generated series of order files are compared with a plain model of loading, and every invented town's samples are loaded and compared with that town.
+site/src/model.tests is a slow, separate model of the rules. The groups and runs are compared with it in all six towns at every gap from 0 to 60, and in small generated towns with ties, unsorted orders and changing limits. So is the page itself, in all six towns at 7 days and in the first at 21: every entry in the list, every row of the download, and the case file of each run that crosses a change of limits. Each run's points, and which explanations it gets, are compared in all six towns at every gap, though the model takes its weights and thresholds from the rules. The other page tests read back figures and drawings, mostly the first town's. Generated series of order files and removals are compared with a plain model of loading, and every invented town's samples are loaded and compared with that town.
 
 ## What the brief left open
 
@@ -122,7 +124,9 @@ Afterwards the runs, the charts, the departments and the summary are those of th
 
 - **An order in the record stays,** even in a sample that was loaded by mistake. Otherwise its entry would lose its orders, and a new order with that number would inherit the verdict. Take those rows out of the file to remove the rest. An entry with only a note lets go of its orders when the note is cleared, but one with a step never does, even if it's reopened.
 - A removal that regroups reviewed orders is like a change of the gap.
-- If the selected order or the clicked department goes, so does that selection or filter, and loading it again doesn't bring that back.
+- If the selected order or the clicked department goes, so does that selection or filter. In the tab that removed it, loading it again doesn't bring that back.
+- If another tab turns to another town while the page is asking, the question is dropped.
+- With 10,000 orders, asking and removing each took about as long as a load.
 
 ## The record of decisions
 

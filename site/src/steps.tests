@@ -46,9 +46,7 @@ fn report(tab: BrowserTab) -> Text {
   said.strip_prefix("file.csv ") else said
 }
 
-pub fn faults(tab: BrowserTab) -> List<Text> {
-  tab.texts(css("#refused :is(.reasons, li, .more)"))
-}
+pub fn faults(tab: BrowserTab) -> List<Text> { tab.texts(css("#refused :is(.reasons, li, .more)")) }
 
 pub fn load(tab: BrowserTab, kind: Str, contents: [u8]) -> Text {
   choose_file(tab, "Load {kind}", contents)

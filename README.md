@@ -19,28 +19,35 @@ It's written in Stet and has no server. Stet's pages are experimental, and this 
 
 ## Its rules
 
-The proofs are about the functions in site/src/rules and site/src/loading, for calls that return, and about when the page adds a step, discards a text or removes orders. They stop at the data that the page is given. That the page passes these functions the right town, gap and logbook, and draws or downloads what they return, is only tested.
+A *step* is a verdict or a Reopen, and a town's *logbook* holds its notes and steps. An order is *on the record* if a note or a step is about it. The *gap* is the most days between related orders.
+
+The proofs are about the calculations in site/src/rules and site/src/loading, whenever they finish. For all the rules below:
+
+- **The way to and from a calculation is only tested.** That covers handing it the right town, gap, logbook, file or note, keeping its answer, and drawing or downloading it.
+- **Reading a file is only tested:** its rows and cells, which rows are faulty, and which spellings are one name. Groups and contracts are proved for the names as they were read.
+- **Saving and reading back are only tested,** including after a crash, and that a load or a removal which can't be saved changes nothing. If two tabs save at the same moment, one change can be lost without warning.
+- **What's proved of clicks and confirmations** rests on Stet's experimental model of a page.
 
 | Rule | Proved | Only tested |
 |-|-|-|
 | Each order is judged against the limit on its date, to the cent, before tax. | The limit used is the one in force that day, and it's compared with the net amount in cents. Neither the tax rate nor a later change of limits alters that. The periods that are drawn and listed cover each day of the records once, with the limits that judge that day's orders. | The limit that's shown or downloaded beside each order. |
-| Bunching is measured just below each limit. | Each bar, "just under" and "just over" count exactly the orders in their share of that day's limit. Bunching is never reported without a surplus of 4 orders under the limit, and 20 or more that outnumber those over it four to one are always strong. | The strength between those two cases. |
-| Orders under a contract never count as split purchases. | Such an order is in no group, and in no run, whether in the list or in a case file. | That they're left out of the histograms too. |
-| Selecting one order reveals its whole group. | Each order without a contract is in exactly one group. The group found for it has every order that's related to any of its members. The timelines' data has that whole group under any filter. Its other groups are exactly those with a matching order. | That a click selects the mark that's on top. That the charts and the case file draw it all. Each supplier's total, and the order of the lanes. |
+| Bunching is measured just below each limit. | Each bar, "just under" and "just over" count exactly the orders in their share of that day's limit. Bunching is only reported with at least 4 more orders just under than just over. It's always strong with 20 or more just under, and at least four times as many as just over. | The strength between those two cases. |
+| Orders under a contract never count as split purchases. | Such an order is in no group, and in no run, whether in the list or in a case file. | That Your town's contracts are the ones that were loaded. That such orders are left out of the histograms too. |
+| Selecting one order reveals its whole group. | Each order without a contract is in exactly one group. The group found for it has every order that's related to any of its members. The timelines are given that whole group under any filter, and otherwise just the groups with an order that matches. | That a click selects the mark that's on top. That the charts and the case file draw it all. Each supplier's total, and the order of the lanes. |
 | A run is small orders that together pass a limit. | A group is a run exactly when its small orders pass a limit, and it's reported at the highest such limit. One order alone never is. Its total is the sum of those orders. Its date and limit are those of the first order that takes the total past the limit, and the total is over that limit. The same holds for the lower limits in a case file. | How many days it lasts. |
-| Only a few reviews fit in a month. | The plan proposes no more than there's room for after this month's decisions, and leaves no room while a run waits. A run is reviewed exactly when the history of its very orders ends in a verdict, and all the others stay queued, in order. Runs are ranked by their priority. | The priority's points, which runs a filter leaves on the list, and the reader's date. |
-| A note or a decision belongs to one group. | It changes that group's review and no other, and no other town's logbook. A note leaves the history as it was, and a step the note. A group has one review at most. | Saving, including through a crash. That each town's order numbers go on meaning the same orders. |
-| No step leaves a history or changes. | A new step goes at the end of its group's history. No change to a logbook, in any town, removes or alters a step, or the orders that it's about. | That the page saves only through those changes, that histories are read back whole, and that an earlier release's decision becomes a step. |
-| The record has every note and decision. | At any grouping, it has each review with a note or a step exactly once, unchanged, by date and then by lowest order. An entry has the town's orders with its numbers, and their net total if none is missing. It's marked as regrouped exactly when no group has those very orders. | Both downloads, and that no note or loaded name can run as a formula in them. |
-| What can't be read is never lost unless it's discarded. | A saved text is either decoded in full or kept whole. Carrying earlier releases' texts over keeps each of those, and no change but a discard removes one. A discard removes just that text, and changes no logbook. The page only discards after a confirmation, which rests on Stet's experimental model of a page. Once a damaged text is split by town, each town whose own part is sound is read. | Splitting it by town. That the page looks in each place where a release has saved, and that kept texts are saved and read back, even beside new damage. |
-| A file is loaded whole or not at all. | Each row of a file counts as either sound or faulty, and one faulty row refuses the file. A refused file changes nothing. A file that's taken has each of its rows there once, with its date and its cents, and nothing else is new. No load removes an order, and there are never more than 10,000. Sound contracts are always taken, and so are sound limits that cover every order, and sound orders that have limits, aren't on the record and would fit even if all were new. The town has exactly the loaded orders, with their numbers, dates and cents, by date and then by number. | Decoding a file and cutting it into rows, reading each cell, and which rows are faulty. Which names are one, and their spelling. The counts of corrected and unchanged orders, and the words of a refusal. That the town has the loaded contracts and names. Saving, and that a file which can't be saved changes nothing. |
-| A removal is carried out whole or not at all. | A refused removal changes nothing, and one faulty row refuses it. After any other, the town has none of the file's numbers, and has exactly as many orders fewer as were confirmed. The orders to ask about are exactly those that the file names and the town has, their total is the sum of their net amounts, and every other number counts as passed over. A sound file that names none of the town's orders on the record is always carried out, if its orders are still those that were confirmed. | Reading the numbers, and which rows are faulty. The words of the question and of the answer. Saving, and that a removal which can't be saved changes nothing. |
-| No order goes unless the file names it and the officer has confirmed. Every order that's left is exactly as it was. | Only a removal takes an order from what's loaded, and only one that's named in the file and is among those given as confirmed, with the same details. The other orders, the limits and the contracts are unchanged. The page only removes after a confirmation, which rests on Stet's experimental model of a page. | That the orders given as confirmed are those that the question was about, including when another tab acts meanwhile. |
-| No load or removal changes a note, a step, or an order that they're about. | The orders that count as on the record are exactly those with a note or a step. No file of any kind changes or removes one of the orders that it's given as on the record. | That the page gives it Your town's newest record, and writes no logbook as it loads or removes. |
+| Only a few reviews fit in a month. | The plan proposes no more than there's room for after this month's decisions, and leaves no room while a run waits. A run counts as reviewed exactly when the last step on those very orders is a verdict, and all the others stay queued, in order. Runs are ranked by their priority. | The priority's points, which runs a filter leaves on the list, and the reader's date. |
+| A note or a decision belongs to one group. | Within a logbook, a note changes only that group's note, and a step only its history. Neither changes another town's logbook. A group has one note and one history at most. | That each town's order numbers go on meaning the same orders. |
+| No step leaves a history or changes. | A new step goes at the end of its group's history. No change to a logbook, in any town, removes or alters a step, or its order numbers. | That the page changes a logbook in no other way, and that an earlier release's decision becomes a step. |
+| The record has every note and decision. | At any gap, it has each group that has a note or a step exactly once, unchanged, by date and then by lowest order. An entry has the town's orders with its numbers, and their net total if none is missing. It's marked as regrouped exactly when no group has those very orders. | Both downloads, and that no note or loaded name can run as a formula in them. |
+| A saved logbook or town that can't be read is never lost unless it's discarded. | What was saved is either read in full, or kept whole as a damaged text. That includes what earlier releases saved. Only a discard removes such a text, and only after a confirmation. It removes nothing else. If damaged logbooks can be told apart by town, each sound one is read. | Telling them apart. That the page looks in each place where a release has saved, and that a damaged text survives new damage. |
+| A file is loaded whole or not at all. | No row is skipped, and one faulty row refuses the file. A refused file changes nothing. A file that's taken has each of its rows there once, with its date and its cents, and nothing else is new. No load removes an order, and there are never more than 10,000. The town has exactly the loaded orders, with their numbers, dates and cents, by date and then by number. | The names that the town's orders show. The counts of corrected and unchanged orders, and the words of a refusal. |
+| A good file isn't refused. | With no faulty row, contracts are always taken, and so are limits that cover every order. So are orders, if each has a limit, none is on the record, and the town and the file together have at most 10,000. A removal that names no order on the record is carried out, unless its orders changed while the page asked. | That known orders can be loaded again unchanged, even if they're on the record or the town is full. |
+| A removal is carried out whole or not at all. | One faulty row refuses it, and a refused removal changes nothing. Otherwise every order that the file names is gone. The orders to ask about are exactly those that the file names and the town has. Their count and net total are right, and every other number counts as passed over. | The words of the question and of the answer. |
+| No order goes unless the file names it and the officer has confirmed. Every order that's left is exactly as it was. | The page only removes after a confirmation. A removal is handed a list of confirmed orders, and only takes those that are on it, unchanged since, and named in the file. The other orders, the limits and the contracts stay as they were. | That this list is the one that the officer was asked about, even when another tab acts meanwhile. |
+| No load or removal changes a note, a step, or an order that they're about. | No file of any kind changes or removes an order that's on the record, as far as the logbook can be read. While it can't be, its orders aren't protected. | That the newest logbook is used, and that loading and removing leave it alone. |
 | Every order is judged against a limit that the town gave for its date. | Every loaded order has a row of limits on or before its date, after any load or removal. From each row's date until the next row's, the town's limits are that row's amounts. | That the charts cover the town's dates and amounts, and draw no limit before its date. |
-| A loaded town that can't be read is never lost unless it's discarded. | Its saved text is either decoded in full or kept whole. No load or removal drops a kept text. A discard removes just that text and changes nothing that's loaded, and the page only discards after a confirmation. | That kept texts are saved and read back, even beside new damage. |
 | A typed amount means the same in any browser. | Nothing. | All of it, with generated amounts in each form, and on the page in German, English and French. |
-| A stray click decides nothing. | No button gives a verdict or reopens a run with a click that the browser counts as a second or later one. This rests on Stet's experimental model of a page. | That the tap which opens a case file presses nothing in it. That a single click or a key does decide, and that a quick double click on an entry presses nothing. |
+| A stray click decides nothing. | No button gives a verdict or reopens a run with a click that the browser counts as a second or later one. | That the tap which opens a case file presses nothing in it. That a single click or a key does decide, and that a quick double click on an entry presses nothing. |
 | Each run comes with innocent explanations. | It has at least one. If its limit moved between its first counted order and its last, that's among them. An emergency, a contract, a moved limit, a larger order, a fixed price, a small excess, or separate departments or sites is only given if the records show it. | That none of the others is missed, the number of departments or sites, the budget years, and the words. |
 
 Some rules are checked as the page runs: that a town's limits rise from level to level and change in date order, that amounts don't overflow, and that what's read from the browser's storage is valid. Saved settings that aren't valid are ignored.

@@ -1,31 +1,14 @@
 // Taking orders out of the officer's own town again.
 import test_tabs { BrowserTab, css, open_tab, role }
-import ./loading/cases { orders_file }
+import ./loading/cases { five_orders, orders_file, plain_limits }
 import ./steps {
-  answer, ask_to_remove, click_bead, click_department, decide, faults, load, open_own_town,
+  answer, ask_to_remove, click_bead, click_department, decide, faults, load, open_five_orders,
   order_count, question, refused,
 }
 
 with test_tabs
 
-const limits = "From;Department head;Treasurer;Council\n01.01.2024;1.000;5.000;15.000"
-
-const rows: List<Text> = [
-  "1;02.03.2026;Müller Bau;Dach;Bauamt;A. Kern;600",
-  "2;08.03.2026;Müller Bau;Dach;Bauamt;A. Kern;300",
-  "3;14.03.2026;Müller Bau;Dach;Bauamt;A. Kern;400,01",
-  "4;15.03.2026;Müller Bau;Dach;Bauamt;A. Kern;600",
-  "5;15.11.2024;Lenz;Brücke;Tiefbau;B. Lang;250.000",
-]
-
 const one_removed = "1 order removed, 0 numbers passed over."
-
-fn open_town() -> BrowserTab {
-  tab = open_own_town()
-  _ = load(tab, "limits", limits)
-  _ = load(tab, "orders", orders_file(rows))
-  tab
-}
 
 fn remove(tab: BrowserTab, number: Int) -> Text {
   _ = ask_to_remove(tab, "Order\n{number}")
@@ -40,7 +23,7 @@ fn case_orders(tab: BrowserTab) -> List<Text> { tab.texts(css(".case-file .when 
 
 test "orders go only once it's confirmed, and stay gone" {
   set_time_limit(120s)
-  tab = open_town()
+  tab = open_five_orders()
   file = "Order\n002\n99"
   expect ask_to_remove(tab, file) == question("1 order", "€300.00") and order_count(tab) == 5
   expect answer(tab, "Cancel") == "" and order_count(tab) == 5
@@ -66,8 +49,8 @@ test "orders go only once it's confirmed, and stay gone" {
 
 test "a department goes with its last order, which then holds no limits back" {
   set_time_limit(120s)
-  tab = open_town()
-  later_limits = limits.replace("2024", "2026")
+  tab = open_five_orders()
+  later_limits = plain_limits.replace("2024", "2026")
   expect load(tab, "limits", later_limits) == refused
   click_department(tab, "Tiefbau")
   expect remove(tab, 5) == one_removed
@@ -79,7 +62,7 @@ test "a department goes with its last order, which then holds no limits back" {
 
 test "an open case file loses a removed order, whose number can then be used again" {
   set_time_limit(120s)
-  tab = open_town()
+  tab = open_five_orders()
   tab.click(css("#run-1"))
   expect tab.count(css("[data-order='1']")) == 2
   expect remove(tab, 1) == one_removed
@@ -89,14 +72,14 @@ test "an open case file loses a removed order, whose number can then be used aga
   tab.click("Orders")
   expect tab.texts(css("#order-book td button")) == ["2", "3", "4", "5"]
 
-  expect load(tab, "orders", orders_file([rows[0].replace("600", "50")]))
+  expect load(tab, "orders", orders_file([five_orders[0].replace("600", "50")]))
     == "was loaded. 1 added, 0 corrected, 0 unchanged."
   expect is_only_run(tab, 1, "€1,350.01")
 }
 
 test "a selection or a department that was removed doesn't come back with its order" {
   set_time_limit(120s)
-  tab = open_town()
+  tab = open_five_orders()
   click_department(tab, "Tiefbau")
   click_bead(tab, 5)
   _ = remove(tab, 2)
@@ -104,13 +87,13 @@ test "a selection or a department that was removed doesn't come back with its or
 
   _ = remove(tab, 5)
   expect case_orders(tab).is_empty()
-  _ = load(tab, "orders", orders_file(rows))
+  _ = load(tab, "orders", orders_file(five_orders))
   expect tab.texts(css("#matching")) == ["5 of 5 orders"] and case_orders(tab).is_empty()
 }
 
 test "a removal that's faulty or can't be saved is refused, and removes nothing" {
   set_time_limit(120s)
-  tab = open_town()
+  tab = open_five_orders()
   match each(0..3) {
     0 => {
       expect ask_to_remove(tab, "Order\n1\nx7\n3\n1") == refused
@@ -120,7 +103,7 @@ test "a removal that's faulty or can't be saved is refused, and removes nothing"
       ]
     }
     1 => {
-      expect ask_to_remove(tab, limits) == refused
+      expect ask_to_remove(tab, plain_limits) == refused
       expect faults(tab)
         == ["It lacks the column Order. Its first row has to name its columns, between semicolons."]
     }
@@ -165,7 +148,7 @@ fn on_record(id: Int) -> Text {
 
 test "an order that was ever decided on stays, with its entry, and the others can go" {
   set_time_limit(120s)
-  tab = open_town()
+  tab = open_five_orders()
   decide(tab, 1, "Explained")
   if each(false, true) { decide(tab, 1, "Reopen") }
   book = tab.stored(:unsent, "own-shelf")
@@ -179,7 +162,7 @@ test "an order that was ever decided on stays, with its entry, and the others ca
 
 test "a note keeps its orders too, until it's cleared" {
   set_time_limit(120s)
-  tab = open_town()
+  tab = open_five_orders()
   tab.click(css("#run-1"))
   tab.type("Note", "Asked")
   expect ask_to_remove(tab, "Order\n2") == refused
@@ -189,12 +172,12 @@ test "a note keeps its orders too, until it's cleared" {
 
 test "a yes doesn't cover what another tab did to the file's orders while the page asked" {
   set_time_limit(120s)
-  tab = open_town()
+  tab = open_five_orders()
   other = open_tab("/")
   expect ask_to_remove(tab, "Order\n2\n5\n6") == question("2 orders", "€250,300.00")
   match each(0..4) {
-    0 => _ = load(other, "orders", orders_file([rows[0].replace("1;", "6;")]))
-    1 => _ = load(other, "orders", orders_file([rows[1].replace("300", "301")]))
+    0 => _ = load(other, "orders", orders_file([five_orders[0].replace("1;", "6;")]))
+    1 => _ = load(other, "orders", orders_file([five_orders[1].replace("300", "301")]))
     2 => _ = remove(other, 5)
     else => decide(other, 1, "Explained")
   }
@@ -205,11 +188,11 @@ test "a yes doesn't cover what another tab did to the file's orders while the pa
 
 test "a removal keeps what another tab did to other orders while the page asked" {
   set_time_limit(120s)
-  tab = open_town()
+  tab = open_five_orders()
   other = open_tab("/")
   _ = ask_to_remove(tab, "Order\n2")
   _ = remove(other, 5)
-  _ = load(other, "orders", orders_file([rows[3].replace("600", "601")]))
+  _ = load(other, "orders", orders_file([five_orders[3].replace("600", "601")]))
   expect answer(tab, "Remove") == one_removed
   for it in [tab, other] {
     expect order_count(it) == 3 and is_only_run(it, 3, "€1,001.01")
@@ -218,7 +201,7 @@ test "a removal keeps what another tab did to other orders while the page asked"
 
 test "a removal respects what another tab has saved, even if this one hasn't heard of it" {
   set_time_limit(120s)
-  tab = open_town()
+  tab = open_five_orders()
   saved = tab.stored(:unsent, "own-town") else panic("it's saved")
   tab.store(:unsent, "own-town", saved.replace("[5,", "[6,"), is_heard: false)
   expect ask_to_remove(tab, "Order\n6") == question("1 order", "€250,000.00")
@@ -230,7 +213,7 @@ test "a removal respects what another tab has saved, even if this one hasn't hea
 
 test "the question is dropped if another tab turns to an invented town" {
   set_time_limit(120s)
-  tab = open_town()
+  tab = open_five_orders()
   expect ask_to_remove(tab, "Order\n2") == question("1 order", "€300.00")
   open_tab("/").type("Town", "Lindenbrück")
   expect tab.count(css("dialog")) == 0

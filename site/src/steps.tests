@@ -1,6 +1,6 @@
 // Steps that the page tests share.
 import test_tabs { BoundingBox, BrowserTab, css, open_tab, wait }
-import ./loading/cases { contracts_file, limits_file, order_rows, orders_file }
+import ./loading/cases { contracts_file, five_orders, limits_file, order_rows, orders_file, plain_limits }
 
 pub fn click_department(tab: BrowserTab, name: Str) {
   tab.click(css(".departments .name", text: name))
@@ -73,6 +73,18 @@ pub fn open_loaded_town() -> BrowserTab {
   _ = load(tab, "limits", limits_file)
   _ = load(tab, "orders", orders_file(order_rows))
   _ = load(tab, "contracts", contracts_file)
+  tab
+}
+
+pub fn open_with_limits() -> BrowserTab {
+  tab = open_own_town()
+  _ = load(tab, "limits", plain_limits)
+  tab
+}
+
+pub fn open_five_orders() -> BrowserTab {
+  tab = open_with_limits()
+  _ = load(tab, "orders", orders_file(five_orders))
   tab
 }
 

@@ -28,6 +28,17 @@ pub const order_rows: List<Text> = [
 
 pub const order_40 = "40;16.03.2026;Müller Bau;Dach;Schulamt;B. Lang;300"
 
+pub const plain_limits = "From;Department head;Treasurer;Council\n01.01.2024;1.000;5.000;15.000"
+
+// Under the plain limits, the first four are a run of €1,900.01.
+pub const five_orders: List<Text> = [
+  "1;02.03.2026;Müller Bau;Dach;Bauamt;A. Kern;600",
+  "2;08.03.2026;Müller Bau;Dach;Bauamt;A. Kern;300",
+  "3;14.03.2026;Müller Bau;Dach;Bauamt;A. Kern;400,01",
+  "4;15.03.2026;Müller Bau;Dach;Bauamt;A. Kern;600",
+  "5;15.11.2024;Lenz;Brücke;Tiefbau;B. Lang;250.000",
+]
+
 pub fn orders_file(rows: [Text]) -> Text {
   "Order;Date;Supplier;Purpose;Department;Buyer;Net\r\n{rows.join("\r\n")}\r\n"
 }

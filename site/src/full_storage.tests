@@ -1,0 +1,52 @@
+// A note or a step that the page shows is saved, or the page is saying that it isn't.
+import test_tabs { BrowserTab, css, open_tab }
+import ./steps { answer, ask_to_remove, open_five_orders }
+
+with test_tabs
+
+fn is_warning(tab: BrowserTab) -> Bool { tab.has_text(css("body"), "t be saved") }
+
+fn dismiss(tab: BrowserTab) {
+  if tab.is_visible("Dismiss") { tab.click("Dismiss") }
+}
+
+// The note and the steps in the open case file.
+fn work_shown(tab: BrowserTab) -> (Text, List<Text>) {
+  (tab.value("Note"), tab.texts(css(".case-file .history li")))
+}
+
+test "a verdict that can't be saved is met with a warning, and isn't shown as made later" {
+  set_time_limit(120s)
+  tab = open_five_orders()
+  tab.set_storage_full(true)
+  tab.click(css("#run-1"))
+  tab.type("Note", "Asked")
+  expect is_warning(tab)
+  dismiss(tab)
+  expect not is_warning(tab)
+  tab.click("Referred to audit")
+  expect is_warning(tab)
+
+  tab.set_storage_full(false)
+  _ = ask_to_remove(tab, "Order\n5")
+  expect answer(tab, "Remove").starts_with("1 order removed")
+  dismiss(tab)
+  shown = work_shown(tab)
+  tab.reload()
+  tab.click(css("#run-1"))
+  expect work_shown(tab) == shown
+}
+
+test "each of three verdicts in a row is met with a warning, whatever was dismissed" {
+  set_time_limit(120s)
+  tab = open_tab("/")
+  tab.set_storage_full(true)
+  for id in [1283, 1111, 1969] {
+    tab.click(css("#run-{id}"))
+    expect not is_warning(tab)
+    tab.click("Explained")
+    expect is_warning(tab)
+    dismiss(tab)
+    tab.click("Back")
+  }
+}

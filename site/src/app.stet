@@ -26,6 +26,9 @@ claim before loaded.discard(_) { dialog.confirm returned true }
 // No order is removed without a yes either.
 claim before Ledger.remove_orders(_, _, _, _) { dialog.confirm returned true }
 
+// A slot's own `change` goes on showing what it has failed to save, so only the settings use that.
+claim never uses Storage.set except [loaded.change, records.set_gap, records.visit]
+
 var shows_help = false
 
 fn run_shortcut(shortcut: Shortcut) {

@@ -50,3 +50,51 @@ test "each of three verdicts in a row is met with a warning, whatever was dismis
     tab.click("Back")
   }
 }
+
+type Act = fill | make_room | dismiss | write | decide | reopen | leave_and_return
+
+// Returns whether that asked for a change to the logbook.
+fn perform(tab: BrowserTab, act: Act, new_note: Str) -> Bool {
+  match act {
+    :fill | :make_room => tab.set_storage_full(act == :fill)
+    :dismiss => dismiss(tab)
+    :leave_and_return => {
+      tab.click("Back")
+      tab.click(css(".entry"))
+    }
+    :write => tab.type("Note", new_note)
+    :decide => {
+      is_explained = tab.attribute("Explained", "aria-pressed") == "true"
+      tab.click(if is_explained { "Referred to audit" } else { "Explained" })
+    }
+    :reopen => {
+      if not tab.is_visible("Reopen") { return false }
+      tab.click("Reopen")
+    }
+  }
+
+  act is :write | :decide | :reopen
+}
+
+test "whatever is done while the storage fills and empties, unsaved work has a warning" (
+  acts: [Act; 12],
+) {
+  set_time_limit(120s)
+  tab = open_five_orders()
+
+  // This one changes nothing, so it shows what's saved.
+  witness = open_tab("/")
+  for it in [witness, tab] { it.click(css(".entry")) }
+
+  var is_full = true
+  tab.set_storage_full(is_full)
+  for at, act in acts {
+    was_saved = work_shown(witness)
+    if act is :fill | :make_room { is_full = act == :fill }
+    if perform(tab, act, "Note {at}") {
+      expect is_warning(tab) == is_full and (work_shown(witness) == was_saved) == is_full
+    }
+
+    expect work_shown(tab) == work_shown(witness) or is_warning(tab)
+  }
+}

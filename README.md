@@ -25,7 +25,7 @@ The proofs are about the calculations in site/src/rules and site/src/loading, wh
 
 - **The way to and from a calculation is only tested.** That covers handing it the right town, gap, logbook, file or note, keeping its answer, and drawing or downloading it.
 - **Reading a file is only tested:** its rows and cells, which rows are faulty, and which spellings are one name. Groups and contracts are proved for the names as they were read.
-- **Saving and reading back are only tested,** including after a crash, and that a load or a removal which can't be saved changes nothing. If two tabs save at the same moment, one change can be lost without warning.
+- **Saving and reading back are only tested,** including after a crash, and that a load, a removal, a note or a step which can't be saved changes nothing. If two tabs save at the same moment, one change can be lost without warning.
 - **What's proved of clicks and confirmations** rests on Stet's experimental model of a page.
 
 | Rule | Proved | Only tested |
@@ -38,6 +38,7 @@ The proofs are about the calculations in site/src/rules and site/src/loading, wh
 | Only a few reviews fit in a month. | The plan proposes no more than there's room for after this month's decisions, and leaves no room while a run waits. A run counts as reviewed exactly when the last step on those very orders is a verdict, and all the others stay queued, in order. Runs are ranked by their priority. | The priority's points, which runs a filter leaves on the list, and the reader's date. |
 | A note or a decision belongs to one group. | Within a logbook, a note changes only that group's note, and a step only its history. Neither changes another town's logbook. A group has one note and one history at most. | That each town's order numbers go on meaning the same orders. |
 | No step leaves a history or changes. | A new step goes at the end of its group's history. No change to a logbook, in any town, removes or alters a step, or its order numbers. | That the page changes a logbook in no other way, and that an earlier release's decision becomes a step. |
+| A note or a step that the page shows is saved, or the page is saying that it isn't. | Apart from the gap and the choice of town, everything is saved through one function. | That this function refuses what it can't save, that the page warns of that, and that it shows only what's saved. |
 | The record has every note and decision. | At any gap, it has each group that has a note or a step exactly once, unchanged, by date and then by lowest order. An entry has the town's orders with its numbers, and their net total if none is missing. It's marked as regrouped exactly when no group has those very orders. | Both downloads, and that no note or loaded name can run as a formula in them. |
 | A saved logbook or town that can't be read is never lost unless it's discarded. | What was saved is either read in full, or kept whole as a damaged text. That includes what earlier releases saved. Only a discard removes such a text, and only after a confirmation. It removes nothing else. If damaged logbooks can be told apart by town, each sound one is read. | Telling them apart. That the page looks in each place where a release has saved, and that a damaged text survives new damage. |
 | A file is loaded whole or not at all. | No row is skipped, and one faulty row refuses the file. A refused file changes nothing. A file that's taken has each of its rows there once, with its date and its cents, and nothing else is new. No load removes an order, and there are never more than 10,000. The town has exactly the loaded orders, with their numbers, dates and cents, by date and then by number. | The names that the town's orders show. The counts of corrected and unchanged orders, and the words of a refusal. |
@@ -145,6 +146,7 @@ Afterwards the runs, the charts, the departments and the summary are those of th
 
 ## What's saved
 
+- A note, a step, a number of reviews or a discard that can't be saved is refused, as a load is, and the page goes on showing what's saved. It warns each time, until that's dismissed or the next of these is saved. Once there's room, the change has to be made again.
 - Each town's logbook is read by itself, so damage in one costs no other. If a saved text isn't valid JSON, none of its towns can be read. A name that the page doesn't know counts as damage too.
 - The page warns of any text that it can't read in full, and offers all of that text for download, exactly as it was. The offer lasts through changes and reloads, until the officer discards it and confirms. If there are several, each has its own.
 - Until its first change, the page reads what earlier releases saved, including a damaged text that they set aside. Each town gets its newest logbook that can be read.
@@ -156,11 +158,11 @@ Afterwards the runs, the charts, the departments and the summary are those of th
 
 In site/src, rules/ has the rules, invent/ makes the invented towns, loading/ reads and keeps the officer's own, state/ has what the page remembers, and views/ draws it.
 
-The tables, page buttons, file buttons, tabs, dialogs, tooltips, shortcuts, icons and base look are Stet's own parts. The charts are drawn by hand, since there's no part for them. These parts were left out:
+The tables, page buttons, file buttons, tabs, dialogs, toasts, tooltips, shortcuts, icons and base look are Stet's own parts. The charts are drawn by hand, since there's no part for them. These parts were left out:
 
 - widgets/range_slider, since amounts are brushed on the charts themselves, and typed when they have to be exact to the cent.
 - extra/panes, since the charts scroll with the page, and the side pane becomes a sheet in a narrow window.
 - widgets/combobox, since seven towns fit a plain select, and each department's button shows its count of runs.
 - uploads' drop zone and list, since a file's button says which kind it is, and nothing is sent.
 - extra/data_table for the record, since its order is fixed and each entry holds a list of steps and a note, as cards like the review list's.
-- widgets/toasts, since a decision shows where it's made, with Reopen beside it.
+- widgets/toasts for a decision that's saved, since it shows where it's made, with Reopen beside it.

@@ -10,3 +10,10 @@ main { display: grid; grid-template-columns: minmax(0, 1fr); align-content: star
 @media (width < 40rem) {
   main { padding-inline: 0.6rem }
 }
+
+/* A warning keeps clear of the note and the verdicts. */
+.warnings { --toasts-inset: auto 1rem 12rem auto }
+
+@media (width >= 64rem) {
+  .warnings { --toasts-inset: auto auto 1rem 1rem }
+}

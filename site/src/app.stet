@@ -1,12 +1,14 @@
 import widgets/dialog
 import widgets/shortcuts
 import widgets/tabs
+import widgets/toasts
 import widgets/tooltips
 import ./loading/ledger { Ledger }
 import ./state/brush
 import ./state/loaded
 import ./state/records
 import ./state/reviews
+import ./state/saving
 import ./state/selection
 import ./views/filter_bar { FilterBar }
 import ./views/help { Help, Shortcut, commands }
@@ -27,7 +29,7 @@ claim before loaded.discard(_) { dialog.confirm returned true }
 claim before Ledger.remove_orders(_, _, _, _) { dialog.confirm returned true }
 
 // A slot's own `change` goes on showing what it has failed to save, so only the settings use that.
-claim never uses Storage.set except [loaded.change, records.set_gap, records.visit]
+claim never uses Storage.set except [saving.change_saved, records.set_gap, records.visit]
 
 var shows_help = false
 
@@ -61,6 +63,7 @@ view Page() {
     <Side on.sheet_key={hear(value)}/>
     if @shows_help { <Help on.close={@shows_help = false}/> }
     <dialog.ConfirmDialog/>
+    <toasts.ToastList class="warnings"/>
     <tooltips.Tooltips delay={100ms}/>
   </div>
 }

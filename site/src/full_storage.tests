@@ -1,4 +1,5 @@
 // A note or a step that the page shows is saved, or the page is saying that it isn't.
+import random
 import test_tabs { BrowserTab, css, open_tab }
 import ./steps { answer, ask_to_remove, open_five_orders }
 
@@ -51,6 +52,39 @@ test "each of three verdicts in a row is met with a warning, whatever was dismis
   }
 }
 
+test "a number of reviews or a discard that can't be saved is refused too, until there's room" {
+  set_time_limit(120s)
+  tab = open_tab("/")
+  tab.store(:unsent, "logbooks", "?")
+  for is_full in [true, false] {
+    tab.set_storage_full(is_full)
+    tab.type("Reviews a month", "7")
+    expect is_warning(tab) == is_full
+    expect tab.value("Reviews a month") == if is_full { "4" } else { "7" }
+    dismiss(tab)
+
+    tab.click("Discard")
+    tab.click("Discard for good")
+    expect is_warning(tab) == is_full and tab.is_visible("Download what was saved") == is_full
+    dismiss(tab)
+  }
+}
+
+test "the warning is given once, and leaves the note and the verdicts within reach" {
+  set_time_limit(120s)
+  tab = open_five_orders()
+  tab.resize(each(390, 1280), 800)
+  tab.click(css("#run-1"))
+  tab.set_storage_full(true)
+  tab.type("Note", "Asked")
+  tab.click("Referred to audit")
+  expect tab.count(css("[data-kind='error']")) == 1 and work_shown(tab) == ("", [])
+
+  (warning, form) =
+    (tab.bounding_box(css("[data-kind='error']")), tab.bounding_box(css(".decision")))
+  expect warning.y + warning.height <= form.y or warning.x + warning.width <= form.x
+}
+
 type Act = fill | make_room | dismiss | write | decide | reopen | leave_and_return
 
 // Returns whether that asked for a change to the logbook.
@@ -76,9 +110,7 @@ fn perform(tab: BrowserTab, act: Act, new_note: Str) -> Bool {
   act is :write | :decide | :reopen
 }
 
-test "whatever is done while the storage fills and empties, unsaved work has a warning" (
-  acts: [Act; 12],
-) {
+test "whatever is done while the storage fills and empties, unsaved work has a warning" {
   set_time_limit(120s)
   tab = open_five_orders()
 
@@ -88,7 +120,9 @@ test "whatever is done while the storage fills and empties, unsaved work has a w
 
   var is_full = true
   tab.set_storage_full(is_full)
-  for at, act in acts {
+  var dice = random.new(each(0..4))
+  for at in 0..50 {
+    act = Act.all[dice.below(Act.all.size)]
     was_saved = work_shown(witness)
     if act is :fill | :make_room { is_full = act == :fill }
     if perform(tab, act, "Note {at}") {

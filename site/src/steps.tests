@@ -1,6 +1,8 @@
 // Steps that the page tests share.
 import test_tabs { BoundingBox, BrowserTab, css, open_tab, wait }
-import ./loading/cases { contracts_file, five_orders, limits_file, order_rows, orders_file, plain_limits }
+import ./loading/cases {
+  contracts_file, five_orders, limits_file, order_rows, orders_file, plain_limits,
+}
 
 pub fn click_department(tab: BrowserTab, name: Str) {
   tab.click(css(".departments .name", text: name))

@@ -1,11 +1,11 @@
 // What has been loaded into Your town is kept in this browser.
-import json
 import storage
 import ../loading/cabinet { Cabinet, FileKind, read_cabinet }
 import ../loading/files { Numbers }
 import ../loading/ledger { Removal, Tally }
 import ../loading/sheet { Refusal }
 import ../rules/order { Day }
+import ./saving { change_saved }
 
 const storage_key = "own-town"
 
@@ -17,16 +17,8 @@ fn from_saved(text: Str) -> Cabinet? { read_cabinet(text) }
 pub live ledger = @saved.value.ledger
 pub live damaged = @saved.value.damaged
 
-// The slot's own `change` would go on showing what it had failed to save. So this writes to the
-// storage itself, and the page only ever shows what's read back from there.
 fn change<R: Owned>(make_change: fn(edit Cabinet) -> R fails Refusal) -> R {
-  text = Storage.get(:unsent, storage_key)
-  var cabinet = text.map(it => read_cabinet(it)) else Cabinet()
-  answer = make_change(edit cabinet)
-  if not Storage.set_if_unchanged(:unsent, storage_key, text, json.encode(cabinet)) {
-    fail Refusal { reasons: ["It can’t be saved. This browser’s storage may be full or blocked."] }
-  }
-
+  answer = change_saved(storage_key, Cabinet(), from_saved, make_change)
   @saved.read_again()
   answer
 }

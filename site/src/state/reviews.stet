@@ -2,14 +2,20 @@
 import locale
 import storage
 import time
+import widgets/toasts
 import ../invent/invent { town_names }
 import ../loading/own_town { own_name }
+import ../loading/sheet { Refusal }
 import ../rules/groups { Group }
 import ../rules/logbook { Capacity, Outcome, Step }
 import ../rules/record { recorded_orders }
 import ../rules/shelf { Shelf, combine, read_earlier, read_shelf }
 import ./focus
 import ./records
+import ./saving { change_saved, likely_cause }
+
+const shelf_key = "shelf"
+const own_key = "own-shelf"
 
 // Earlier releases saved under "logbooks", at first in `:local`, and moved a text that they
 // couldn't read to "logbooks.unread". These stand in until the first change, which carries them
@@ -25,26 +31,49 @@ live earlier = combine([@local_unread.value, @local.value, @unsent_unread.value,
 
 // Only `:unsent` outlasts a crash. The key is new so that an earlier release, which would drop what
 // it doesn't know, never writes to it.
-live saved = storage.slot("shelf", @earlier, from_text: from_saved, area: :unsent)
+live saved = storage.slot(shelf_key, @earlier, from_text: from_saved, area: :unsent)
 
 fn from_earlier(text: Str) -> Shelf? { read_earlier(text, town_names) }
 
 fn from_saved(text: Str) -> Shelf? { read_shelf(text, town_names) }
 
 // Your town's logbook has a key of its own, since an earlier release would take it for damage.
-live own = storage.slot("own-shelf", Shelf(), from_text: from_own, area: :unsent)
+live own = storage.slot(own_key, Shelf(), from_text: from_own, area: :unsent)
 
 fn from_own(text: Str) -> Shelf? { read_shelf(text, [own_name]) }
 
-fn change_shelf(change: pure fn(edit Shelf)) {
-  if records.is_own { @own.change(change) } else { @saved.change(change) }
+type Owner = invented_towns | own_town
+
+fn change(owner: Owner, make_change: fn(edit Shelf)) {
+  match owner {
+    :invented_towns => change_saved(shelf_key, @earlier, from_saved, make_change)
+    :own_town => change_saved(own_key, Shelf(), from_own, make_change)
+  } catch Refusal(_) {
+    return warn_of_refusal()
+  }
+
+  warn_of_refusal.stop()
+  @saved.read_again()
+  @own.read_again()
+}
+
+fn change_shelf(make_change: fn(edit Shelf)) {
+  change(if records.is_own { :own_town } else { :invented_towns }, make_change)
+}
+
+// Each key of a note is a change, so a new warning takes the place of the last.
+action warn_of_refusal() {
+  restart if running
+
+  warning = "That change couldn’t be saved, so it wasn’t made. {likely_cause}"
+  _ = await toasts.show_with_button(warning, "OK", kind: :error, duration: 0s)
 }
 
 pub live damaged = @saved.value.damaged + @own.value.damaged
 
 pub fn discard(text: Str) {
-  if @saved.value.keeps(text) { @saved.change(it => it.discard(text)) }
-  if @own.value.keeps(text) { @own.change(it => it.discard(text)) }
+  if @saved.value.keeps(text) { change(:invented_towns, it => it.discard(text)) }
+  if @own.value.keeps(text) { change(:own_town, it => it.discard(text)) }
 }
 
 // The orders in Your town's record, with any that another tab has only just put there.

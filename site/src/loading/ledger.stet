@@ -22,6 +22,14 @@ pub type Ledger {
     every id, _ in old @orders { @orders.has(id) }
   }
   claim every method except [load_orders, remove_orders] { identical(@orders, old @orders) }
+  // An order is never overwritten by another: it keeps its date, or its supplier.
+  claim every method {
+    every id, was in old @orders {
+      if @orders.get(id) is some(now) {
+        now.day == was.day or key_of(now.supplier) == key_of(was.supplier)
+      }
+    }
+  }
 
 pub Ledger is Json { is_saved = true }
 

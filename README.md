@@ -42,7 +42,8 @@ The proofs are about the calculations in site/src/rules and site/src/loading, wh
 | The record has every note and decision. | At any gap, it has each group that has a note or a step exactly once, unchanged, by date and then by lowest order. An entry has the town's orders with its numbers, and their net total if none is missing. It's marked as regrouped exactly when no group has those very orders. | Both downloads, and that no note or loaded name can run as a formula in them. |
 | A saved logbook or town that can't be read is never lost unless it's discarded. | What was saved is either read in full, or kept whole as a damaged text. That includes what earlier releases saved. Only a discard removes such a text, and only after a confirmation. It removes nothing else. If damaged logbooks can be told apart by town, each sound one is read. | Telling them apart. That the page looks in each place where a release has saved, and that a damaged text survives new damage. |
 | A file is loaded whole or not at all. | No row is skipped, and one faulty row refuses the file. A refused file changes nothing. A file that's taken has each of its rows there once, with its date and its cents, and nothing else is new. No load removes an order, and there are never more than 10,000. The town has exactly the loaded orders, with their numbers, dates and cents, by date and then by number. | The names that the town's orders show. The counts of corrected and unchanged orders, and the words of a refusal. |
-| A good file isn't refused. | With no faulty row, contracts are always taken, and so are limits that cover every order. So are orders, if each has a limit, none is on the record, and the town and the file together have at most 10,000. A removal that names no order on the record is carried out, unless its orders changed while the page asked. | That known orders can be loaded again unchanged, even if they're on the record or the town is full. |
+| No load gives a known order both another date and another supplier. | After any one load or removal, each order that's still there has its earlier date or its earlier supplier. | That the refusal names the row, and the known order's date and supplier. |
+| A good file isn't refused. | With no faulty row, contracts are always taken, and so are limits that cover every order. So are orders, if each has a limit, none is on the record, none gives a known number both another date and another supplier, and the town and the file together have at most 10,000. A removal that names no order on the record is carried out, unless its orders changed while the page asked. | That known orders can be loaded again unchanged, even if they're on the record or the town is full. |
 | A removal is carried out whole or not at all. | One faulty row refuses it, and a refused removal changes nothing. Otherwise every order that the file names is gone. The orders to ask about are exactly those that the file names and the town has. Their count and net total are right, and every other number counts as passed over. | The words of the question and of the answer. |
 | No order goes unless the file names it and the officer has confirmed. Every order that's left is exactly as it was. | The page only removes after a confirmation. A removal is handed a list of confirmed orders, and only takes those that are on it, unchanged since, and named in the file. The other orders, the limits and the contracts stay as they were. | That this list is the one that the officer was asked about, even when another tab acts meanwhile. |
 | No load or removal changes a note, a step, or an order that they're about. | No file of any kind changes or removes an order that's on the record, as far as the logbook can be read. While it can't be, its orders aren't protected. | That the newest logbook is used, and that loading and removing leave it alone. |
@@ -101,6 +102,7 @@ A file is loaded whole or not at all, one at a time. Limits or contracts replace
 
 - breaks a rule above, or lacks a column;
 - would leave any order without a limit in force on its date, so the limits come first;
+- gives a known number both another date and another supplier, as when a new year's numbers start again at 1. Use another number, or remove the known order first;
 - would correct an order that's in an entry of the record;
 - would take the town past 10,000 orders;
 - or can't be saved.
@@ -109,6 +111,7 @@ The page says why. It gives the first 20 faulty rows by their number in a spread
 
 Afterwards every rule works as in an invented town. Orders of one day go by number, and a load that regroups reviewed orders is like a change of the gap. No load changes a note, a step, or an order that they're about.
 
+- **A reused number isn't always caught.** If the new order has the known one's supplier, or its date, it can't be told from a correction, and replaces it. So do two loads of which one changes the date and the other the supplier. Give each year's orders numbers of their own, such as 20270001, and check the count of corrected orders.
 - A correction replaces the whole order, so a file without Site or Urgent leaves its orders without them.
 - A file of contracts that has only its first row removes them all.
 - The charts and the list of limits run from the month of the first order to that of the last, but not from before the first limit.

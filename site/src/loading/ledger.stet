@@ -2,6 +2,7 @@
 import json { Json }
 import time
 import ../rules/order { Euros }
+import ../views/words
 import ./files { Amounts, Details, FileDay, Name, Numbers, OrderNumber, Terms }
 import ./names { Spellings, key_of }
 import ./sheet { Fault, Reading, Refusal, Row }
@@ -22,13 +23,9 @@ pub type Ledger {
     every id, _ in old @orders { @orders.has(id) }
   }
   claim every method except [load_orders, remove_orders] { identical(@orders, old @orders) }
-  // An order is never overwritten by another: it keeps its date, or its supplier.
+  // An order is never overwritten by another.
   claim every method {
-    every id, was in old @orders {
-      if @orders.get(id) is some(now) {
-        now.day == was.day or key_of(now.supplier) == key_of(was.supplier)
-      }
-    }
+    every id, now in @orders { keeps_date_or_supplier(old @orders, id, now) }
   }
 
 pub Ledger is Json { is_saved = true }
@@ -37,6 +34,18 @@ pub fn Ledger.new() -> Ledger { Ledger { limits: Map(), contracts: Map(), orders
 
 fn has_limit<T>(order: Details, limits: Map<FileDay, T>) -> Bool {
   any from, _ in limits { from <= order.day }
+}
+
+spec fn keeps_date_or_supplier(
+  known: Map<OrderNumber, Details>,
+  id: OrderNumber,
+  now: Details,
+) -> Bool {
+  if known.get(id) is some(was) {
+    now.day == was.day or key_of(now.supplier) == key_of(was.supplier)
+  } else {
+    true
+  }
 }
 
 spec fn holds_just<K: Key, T: Equal>(values: Map<K, T>, file: Reading<K, T>) -> Bool {
@@ -105,11 +114,14 @@ pub fn Ledger.load_orders(
     if recorded.has(id) or not file.rows.has(id) { @orders.get(id) == order }
   }
 
-  // A sound file of orders that have their limits and aren't on the record is taken, if it fits.
+  // A sound file is taken if it fits, and its orders have their limits, aren't on the record, and
+  // don't take another order's number.
   claim if file.faults.is_empty()
       and old @orders.size + file.rows.size <= 10_000
       and every id, row in file.rows {
-        has_limit(row.value, old @limits) and not recorded.has(id)
+        has_limit(row.value, old @limits)
+          and not recorded.has(id)
+          and keeps_date_or_supplier(old @orders, id, row.value)
       } {
     succeeds
   }
@@ -117,6 +129,10 @@ pub fn Ledger.load_orders(
   claim if succeeds { @orders.size == old @orders.size + result.added }
 
   rows = @respelled(file.rows)
+  prove every id, row in rows {
+    file.rows.get(id) is some(given) and is_same_order(row.value, given.value)
+  }
+
   faults = file.faults + @objections(rows, recorded)
   added = rows.count((id, _) => not @orders.has(id))
   corrected = rows.count((id, row) => @would_correct(id, row.value))
@@ -143,10 +159,19 @@ fn Ledger.would_correct(self, id: OrderNumber, order: Details) -> Bool {
   @orders.get(id) is some(known) and known != order
 }
 
+// With another date and another supplier, it's another order, as when a new year's start at 1.
+fn Ledger.would_overwrite(self, id: OrderNumber, order: Details) -> Bool {
+  @orders.get(id) is some(known)
+    and known.day != order.day
+    and key_of(known.supplier) != key_of(order.supplier)
+}
+
 // What's wrong with rows that are sound in themselves.
 fn Ledger.objections(self, rows: OrderRows, recorded: Set<Int>) -> List<Fault> {
   claim result.is_empty() == every id, row in rows {
-    has_limit(row.value, @limits) and not (recorded.has(id) and @would_correct(id, row.value))
+    has_limit(row.value, @limits)
+      and keeps_date_or_supplier(@orders, id, row.value)
+      and not (recorded.has(id) and @would_correct(id, row.value))
   }
 
   var faults = List<Fault>()
@@ -154,6 +179,13 @@ fn Ledger.objections(self, rows: OrderRows, recorded: Set<Int>) -> List<Fault> {
     var problems = List<Text>()
     if not has_limit(row.value, @limits) {
       problems.push("No limit is in force on {date(row.value.day)}.")
+    }
+
+    if @would_overwrite(id, row.value) {
+      known = @orders[id]
+      problems.push(
+        "Order {id} is already an order of {words.date(known.day)} to {known.supplier}. Use another number, or remove that order first."
+      )
     }
 
     if recorded.has(id) and @would_correct(id, row.value) {

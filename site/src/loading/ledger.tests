@@ -45,6 +45,19 @@ test "a change to any detail is a correction, unless it's only of capitals or sp
   expect add(edit ledger, [changed], [41]) == (0, 1, 0) and ledger == ledger_with([changed])
 }
 
+test "a known number can get another date or another supplier, but not both" {
+  var ledger = ledger_with([order_40])
+  date = each("16.03.2026", "2026-03-16", "17.03.2026", "16.03.2025")
+  supplier = each("Müller Bau", "MÜLLER  BAU", "Müller Bau GmbH")
+  rows: List<Text> = ["41;{date};{supplier};P;D;B;1", "040;{date};{supplier};P;D;B;1"]
+  if date is "17.03.2026" | "16.03.2025" and supplier == "Müller Bau GmbH" {
+    expect add(edit ledger, rows) fails Refusal { faults: [Fault { number: 3, problems: [_] }], .. }
+    expect ledger == ledger_with([order_40])
+  } else {
+    expect add(edit ledger, rows) == (1, 1, 0)
+  }
+}
+
 test "a name is spelled as in its earliest order, and no later load changes that" {
   var ledger = ledger_with(each(order_rows, order_rows.reversed()))
   expect add(edit ledger, ["1;01.01.2025;müller bau;DACH;BAUAMT;a. kern;5"]) == (1, 0, 0)

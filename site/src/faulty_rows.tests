@@ -1,7 +1,9 @@
 // A row that might be misread refuses its file.
 import test_tabs { BrowserTab, css }
-import ./loading/cases { orders_file }
-import ./steps { answer, ask_to_remove, faults, load, open_five_orders, order_count, refused }
+import ./loading/cases { orders_file, plain_limits }
+import ./steps {
+  answer, ask_to_remove, faults, load, open_five_orders, open_with_limits, order_count, refused,
+}
 
 with test_tabs
 
@@ -32,4 +34,28 @@ test "a new year's orders can't take last year's numbers, until those are remove
   _ = ask_to_remove(tab, "Order\n1\n2")
   _ = answer(tab, "Remove")
   expect add(tab, new_year) == "was loaded. 3 added, 0 corrected, 0 unchanged."
+}
+
+// Each goes to a supplier of its own.
+fn orders_of(nets: [Text]) -> List<Text> {
+  List.filled_by(nets.size, at => "{at + 1};02.03.2026;S{at};Dach;Bauamt;A. Kern;{nets[at]}")
+}
+
+test "an amount that may have three decimals is refused, though it can still be typed" {
+  set_time_limit(120s)
+  tab = open_with_limits()
+  expect add(tab, orders_of([
+    "840,336", "4201,681", "0,500", "0.500", "4201.681", "12,50 €", "840,34", "1.200",
+  ])) == refused
+  expect faults(tab).map(fault => Text(fault.cut(':').0)) == List.filled_by(6, at => "Row {at + 2}")
+  expect faults(tab)
+    .all(fault => fault.ends_with("1.234,56, with at most two decimals and no € sign."))
+  expect load(tab, "limits", plain_limits.replace("1.000", "1,000")) == refused
+
+  _ = add(tab, orders_of(["840,34", "1.200", "999.000", "1,234.50", "1,000,000"]))
+  tab.click("Orders")
+  expect tab.texts(css("#order-book td:nth-child(6)"))
+    == ["€840.34", "€1,200.00", "€999,000.00", "€1,234.50", "€1,000,000.00"]
+  tab.type("Lowest net amount", "20,000")
+  expect tab.texts(css("#matching")) == ["2 of 5 orders"]
 }

@@ -77,6 +77,27 @@ test "an amount is read to the cent, however it's written" (number: u64) {
   }
 }
 
+type Decimals = Int where 3 <= it <= 6
+
+// Only 1.000 to 999.999 are taken, since that's how a German spreadsheet writes whole thousands.
+test "a number with more than two decimals is refused, in orders and in limits" (
+  euros: u32,
+  fraction: u32,
+  decimals: Decimals,
+) {
+  whole = each(0, 1, 999, 1000, Int(euros) % 1000, Int(euros) % 1_000_000)
+  places = each(3, decimals)
+  mark = each(",", ".")
+  cell = "{whole}{mark}{(Int(fraction) % 10.pow(places)).zero_pad(places)}"
+  is_thousands = mark == "." and places == 3 and 1 <= whole <= 999
+  expected = if is_thousands { [100 * (1000 * whole + Int(fraction) % 1000)] } else { List<Int>() }
+
+  expect order_with("Net", cell).rows.map((_, row) => row.value.net.units) == expected
+  expect read_limits("{limit_columns.join(";")}\n01.01.2024;0,01;0,02;{cell}").rows
+      .map((_, row) => row.value.council.units)
+    == expected
+}
+
 test "an amount is above zero and under a billion" {
   expect_refused(
     "Net",

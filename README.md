@@ -85,14 +85,15 @@ They're CSV as a German spreadsheet saves it: semicolons, any cell perhaps quote
 
 - Only Site and Urgent may be blank. A blank site never counts as a separate one.
 - Dates are 2026-03-31 or 31.03.2026, from 2000 to 2099.
-- Amounts are read as in the amount fields, and are above zero and under a billion. A loaded order shows no gross amount.
+- Amounts are above zero and under a billion, with at most two decimals and no € sign. The reason for a faulty or blank one shows how to write it. A loaded order shows no gross amount.
+- They're read as in the amount fields, except that just one mark, before three final digits, has to be a point that follows a number from 1 to 999. So 1.200 is twelve hundred, and 840,336, 1,200, 0.500 and 4201.681 are faulty. A net that uses a point for three decimals, such as 840.336, can't be told from thousands.
 - Suppliers, purposes, departments, buyers and sites are any text. Names that differ only in capitals, or in how many spaces surround their words, are one name, in orders and contracts alike. No other likeness counts.
 
 Where that leaves a choice:
 
 - A name keeps the spelling that the town's orders already have. A new one is spelled as in its earliest order, and contracts follow the orders.
 - ß and ss are different letters, so Weiß and Weiss are two names, and so are Straße and STRASSE. An ü is one letter however it's stored.
-- Headings, yes and no may have any capitals. A contract's number has to match exactly, and 007 is order 7. Spaces around a cell are ignored.
+- Headings, yes and no may have any capitals. A contract's number has to match exactly, 007 is order 7, and 01.200 is 1.200. Spaces around a cell are ignored.
 - A column that's needed can't come twice. A row with more cells than the first is faulty, since a name or an amount may have been cut in two.
 - Today is the date on the reader's device.
 

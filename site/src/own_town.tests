@@ -131,7 +131,7 @@ test "each faulty row is named with its own reason, and none of the file is load
     "Row 3: Date “30.02.2026” isn’t a date such as 31.03.2026 or 2026-03-31.",
     "Row 4: No limit is in force on 2023-12-31.",
     "Row 5: Date 02.03.2027 is after today.",
-    "Row 6: Net “-10,00” isn’t an amount above zero and under a billion.",
+    "Row 6: Net “-10,00” isn’t an amount above zero and under a billion. Write an amount like 1234,56 or 1.234,56, with at most two decimals and no € sign.",
     "Row 7: Supplier is blank.",
     "Row 8: Order 50 is already in row 2.",
   ]

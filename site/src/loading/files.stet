@@ -150,12 +150,28 @@ fn read_date(text: Str) -> time.Date? {
   }
 }
 
-fn amount_in(edit cells: Cells, column: Str) -> Amount? {
-  text = try name_in(edit cells, column)
-  if read_amount(text) is some(euros) and 0 < euros < 1_000_000_000 { return euros }
+const amount_advice =
+  "Write an amount like 1234,56 or 1.234,56, with at most two decimals and no € sign."
 
-  complain(edit cells, column, "isn’t an amount above zero and under a billion")
+fn amount_in(edit cells: Cells, column: Str) -> Amount? {
+  if name_in(edit cells, column) is some(text) {
+    if read_amount(text) is some(euros) and 0 < euros < 1_000_000_000 {
+      if not may_have_three_decimals(text) { return euros }
+      complain(edit cells, column, "may have three decimals")
+    } else {
+      complain(edit cells, column, "isn’t an amount above zero and under a billion")
+    }
+  }
+
+  if not cells.problems.has(amount_advice) { cells.report(amount_advice) }
   none
+}
+
+// A net that's worked out from a gross can be 840,336, which an amount field takes for thousands.
+// A lone mark only means thousands as a German spreadsheet writes them, from 1.000 to 999.999.
+fn may_have_three_decimals(amount: Str) -> Bool {
+  [before, after] = amount.replace(",", ".").split('.').list() else return false
+  after.size == 3 and (amount.has(',') or before.parse_digits(10) is not some(1..=999))
 }
 
 fn complain(edit cells: Cells, column: Str, problem: Str) {

@@ -19,10 +19,16 @@ fn problems<K: Key, T>(reading: Reading<K, T>) -> List<Text> {
   reading.faults.map(fault => "{fault.number}: {fault.problems.join(" ")}")
 }
 
+// Every faulty amount is followed by this.
+fn advice_for(column: Str) -> Text {
+  if column == "Net" { " {amount_advice}" } else { "" }
+}
+
 fn expect_refused(column: Str, cells: [Text], problem: Str) {
   for cell in cells {
     reading = order_with(column, cell)
-    expect reading.rows.size == 0 and problems(reading) == ["2: {column} “{cell}” {problem}."]
+    expect reading.rows.size == 0
+      and problems(reading) == ["2: {column} “{cell}” {problem}.{advice_for(column)}"]
   }
 }
 
@@ -41,7 +47,7 @@ test "an order is read with all its details" {
 
 test "only Site and Urgent may be blank" {
   column = each(order_columns)
-  expect problems(order_with(column, " ")) == ["2: {column} is blank."]
+  expect problems(order_with(column, " ")) == ["2: {column} is blank.{advice_for(column)}"]
 }
 
 test "an order's number has up to 12 digits" {
@@ -70,10 +76,14 @@ test "a date has one of two forms, and lies from 2000 to today" {
   expect problems(order_with("Date", "02.03.2027")) == ["2: Date 02.03.2027 is after today."]
 }
 
-test "an amount is read to the cent, however it's written" (number: u64) {
-  cents = each(1, 99_999_999_999, 1 + Int(number % 99_999_999_999))
+test "an amount is read to the cent, however it's written, unless that's like 1,200" (number: u64) {
+  cents = each(1, 120_000, 99_999_999_999, 1 + Int(number % 99_999_999_999))
   for cell in spellings(cents) {
-    expect order_with("Net", cell).rows[50].value.net.units == cents
+    if 100_000 <= cents < 100_000_000 and cell == (cents / 100).with_commas() {
+      expect_refused("Net", [cell], "may have three decimals")
+    } else {
+      expect order_with("Net", cell).rows[50].value.net.units == cents
+    }
   }
 }
 
@@ -106,6 +116,12 @@ test "an amount is above zero and under a billion" {
   )
 }
 
+test "a row with several faulty amounts says once how to write them" {
+  expect problems(read_limits("{limit_columns.join(";")}\n01.01.2024;1,000;5.000;15.000 €")) == [
+    "2: Department head “1,000” may have three decimals. {amount_advice} Council “15.000 €” isn’t an amount above zero and under a billion.",
+  ]
+}
+
 test "Urgent is yes, no or blank" {
   expect ["yes", "Yes ", "no", ""].map(cell => order_with("Urgent", cell).rows[50].value.is_urgent)
     == [true, true, false, false]
@@ -116,7 +132,7 @@ test "a row has all its problems, and a number can't come again even after a fau
   file = "{order_columns.join(";")}\n7;02.02.2026;;Farbe;;Kern;10\n07;02.02.2026;R;F;B;K;"
   expect problems(read_orders(file, today)) == [
     "2: Supplier is blank. Department is blank.",
-    "3: Order 07 is already in row 2. Net is blank.",
+    "3: Order 07 is already in row 2. Net is blank. {amount_advice}",
   ]
 }
 

@@ -1,6 +1,6 @@
 // A row that might be misread refuses its file.
 import test_tabs { BrowserTab, css }
-import ./loading/cases { orders_file, plain_limits }
+import ./loading/cases { contracts_file, orders_file, plain_limits }
 import ./steps {
   answer, ask_to_remove, faults, load, open_five_orders, open_with_limits, order_count, refused,
 }
@@ -58,4 +58,24 @@ test "an amount that may have three decimals is refused, though it can still be 
     == ["€840.34", "€1,200.00", "€999,000.00", "€1,234.50", "€1,000,000.00"]
   tab.type("Lowest net amount", "20,000")
   expect tab.texts(css("#matching")) == ["2 of 5 orders"]
+}
+
+test "a row with a cell too many is refused in every kind of file, even if that's blank" {
+  set_time_limit(120s)
+  tab = open_with_limits()
+  too_many = "Row 2: It has more cells than the first row. A cell with a semicolon needs quotes."
+  file = """
+    Order;Date;Net;Supplier;Purpose;Department;Buyer;Site
+    1;02.03.2026;600;Lenz; Söhne;Dach;Bauamt;A. Kern;
+    2;03.03.2026;600;"Lenz; Söhne";Dach;Bauamt;A. Kern;
+    ;;;;;;;;;;
+    """
+  expect load(tab, "orders", file) == refused and faults(tab) == [too_many]
+  expect load(tab, "orders", file.replace(";Lenz; Söhne;", `;"Lenz; Söhne";`))
+    == "was loaded. 2 added, 0 corrected, 0 unchanged."
+  expect run_totals(tab) == ["€1,200.00"]
+
+  expect load(tab, "limits", "{plain_limits};") == refused and faults(tab) == [too_many]
+  expect load(tab, "contracts", "{contracts_file};") == refused and faults(tab) == [too_many]
+  expect ask_to_remove(tab, "Order\n2;") == refused and faults(tab) == [too_many]
 }

@@ -51,6 +51,32 @@ test "any cell that a spreadsheet quotes is read back in its own row" (names: Li
   expect outline(text) == List.filled_by(names.size, at => "{at + 2}: {at} {tidy(names[at])}")
 }
 
+table Cell | written: Str {
+  word     | "Aue"
+  blank    | ""
+  spaces   | " "
+  quoted   | `"Lenz; Söhne"`
+  quotes   | `""`
+}
+
+test "a row that isn't wholly blank is read exactly if it's no wider than the first" (
+  cells: List<Cell>,
+) {
+  first_row = each("Id", "Id;Name", "Id;Name;;")
+  row = cells.map(cell => Text(cell.written)).join(";")
+  reading = read_sheet("{first_row}\n{row}{each("", "\r\n")}", ["Id"])
+    .read("Id", (edit _) => some(1), (edit _) => some(()))
+
+  expect (reading.rows.size, reading.faults.size)
+    == if not cells.any(cell => cell is :word | :quoted) {
+      (0, 0)
+    } else if cells.size <= first_row.split(';').list().size {
+      (1, 0)
+    } else {
+      (0, 1)
+    }
+}
+
 test "no bytes make it panic" (bytes: List<u8>) {
   _ = outline(concat(["Id;Name\n", bytes])) catch Refusal(_) { panic("its first row is sound") }
 }

@@ -94,7 +94,7 @@ Where that leaves a choice:
 - A name keeps the spelling that the town's orders already have. A new one is spelled as in its earliest order, and contracts follow the orders.
 - ß and ss are different letters, so Weiß and Weiss are two names, and so are Straße and STRASSE. An ü is one letter however it's stored.
 - Headings, yes and no may have any capitals. A contract's number has to match exactly, 007 is order 7, and 01.200 is 1.200. Spaces around a cell are ignored.
-- A column that's needed can't come twice. A row with more cells than the first is faulty, since a name or an amount may have been cut in two.
+- A column that's needed can't come twice. A row with more cells than the first is faulty, even if they're blank, since a name or an amount may have been cut in two. A wholly blank row is ignored, however many it has.
 - Today is the date on the reader's device.
 
 ## Loading

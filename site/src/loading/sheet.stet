@@ -100,9 +100,10 @@ pub fn Sheet.read<K: Key + Copy + Owned, T: Copy + Owned>(
   Reading { rows, faults }
 }
 
-// An extra cell may be the end of a name or an amount that was cut in two.
+// A name or an amount may have been cut in two. The extra cell is then the row's last, which may
+// well be blank.
 fn Sheet.misshapen(self, line: Line) -> Text? {
-  if line.cells.size > @width and line.cells[@width..].any(cell => cell != "") {
+  if line.cells.size > @width {
     return "It has more cells than the first row. A cell with a semicolon needs quotes."
   }
 

@@ -35,14 +35,18 @@ test "a file without its columns is refused" {
 }
 
 test "a repeat or a misshapen row is faulty, and the rows after it are still read" {
-  expect outline("Id;Name\n1;Aue\n1;Berg\n2;Lenz; Söhne\n3;\"A\"ue\n4;Aue;;\n5;\"Aue\n6;Berg") == [
-    "2: 1 Aue",
-    "6: 4 Aue",
-    "3: Id 1 is already in row 2.",
-    "4: It has more cells than the first row. A cell with a semicolon needs quotes.",
-    "5: It isn’t CSV, since {csv.ErrorKind.text_after_quote.message()}.",
-    "7: It isn’t CSV, since a quote isn't closed.",
-  ]
+  expect outline(
+    "Id;Name\n1;Aue\n1;Berg\n2;Lenz; Söhne\n3;\"A\"ue\n4;Aue;;\n5;Aue\n6;\"Aue\n7;Berg"
+  )
+    == [
+      "2: 1 Aue",
+      "7: 5 Aue",
+      "3: Id 1 is already in row 2.",
+      "4: It has more cells than the first row. A cell with a semicolon needs quotes.",
+      "5: It isn’t CSV, since {csv.ErrorKind.text_after_quote.message()}.",
+      "6: It has more cells than the first row. A cell with a semicolon needs quotes.",
+      "8: It isn’t CSV, since a quote isn't closed.",
+    ]
 }
 
 test "any cell that a spreadsheet quotes is read back in its own row" (names: List<Text>) {

@@ -1,4 +1,5 @@
 import ./cases { contracts_file, limits_file, order_rows, orders_file, today }
+import ./files { Details }
 
 fn filled(take cabinet: Cabinet) -> Cabinet {
   _ = cabinet.load(:limits, limits_file, today, Set())
@@ -23,6 +24,40 @@ test "a cabinet that's changed at one byte is read in full, or is kept" (at: u16
   } else {
     expect cabinet.damaged == [Damage { text, towns: [] }]
   }
+}
+
+type Few = Int where 0 <= it <= 3
+
+const spellings: List<Text> = ["Işık", "IŞIK", "İşik", "Kern"]
+
+// Each order has a day, and one of those for each of its five names.
+test "a saved town reads as its orders would be loaded, however their names were spelled" (
+  orders: List<(Few, [Few; 5])>,
+) {
+  var rows = "Order;Date;Net;Supplier;Purpose;Department;Buyer;Site", saved = List<Text>()
+  for id, (day, names) in reverse orders {
+    [supplier, purpose, department, buyer, site] = names.map(at => spellings[at]) else continue
+    rows.add("\n{id};0{day + 2}.03.2026;1;{supplier};{purpose};{department};{buyer};{site}")
+    details = Details {
+      day: 20_514 + day,
+      net: 1,
+      is_urgent: false,
+      supplier,
+      purpose,
+      department,
+      buyer,
+      site,
+    }
+
+    saved.push(json.encode((id, details)))
+  }
+
+  var loaded = Cabinet()
+  _ = loaded.load(:limits, limits_file, today, Set())
+  text = json.encode(loaded).replace(`"orders":[]`, "\"orders\":[{saved.join(",")}]")
+  _ = loaded.load(:orders, rows, today, Set())
+  expect read_cabinet(text) == loaded
+  expect spellings[..3].count(name => json.encode(loaded).contains(name)) <= 1
 }
 
 test "another way to write the same number isn't damage" {

@@ -40,7 +40,7 @@ The proofs are about the calculations in site/src/rules and site/src/loading, wh
 | No step leaves a history or changes. | A new step goes at the end of its group's history. No change to a logbook, in any town, removes or alters a step, or its order numbers. | That the page changes a logbook in no other way, and that an earlier release's decision becomes a step. |
 | A note or a step that the page shows is saved, or the page is saying that it isn't. | Apart from the gap and the choice of town, everything is saved through one function. | That this function refuses what it can't save, that the page warns of that, and that it shows only what's saved. |
 | The record has every note and decision. | At any gap, it has each group that has a note or a step exactly once, unchanged, by date and then by lowest order. An entry has the town's orders with its numbers, and their net total if none is missing. It's marked as regrouped exactly when no group has those very orders. | Both downloads, and that no note or loaded name can run as a formula in them. |
-| A saved logbook or town that can't be read is never lost unless it's discarded. | What was saved is either read in full, or kept whole as a damaged text. That includes what earlier releases saved. Only a discard removes such a text, and only after a confirmation. It removes nothing else. If damaged logbooks can be told apart by town, each sound one is read. | Telling them apart. That the page looks in each place where a release has saved, and that a damaged text survives new damage. |
+| A saved logbook or town that can't be read is never lost unless it's discarded. | What was saved is either read in full, or kept whole as a damaged text. That includes what earlier releases saved. Reading may give a loaded name another of its spellings, and changes nothing else. Only a discard removes such a text, and only after a confirmation. It removes nothing else. If damaged logbooks can be told apart by town, each sound one is read. | Telling them apart. That the page looks in each place where a release has saved, and that a damaged text survives new damage. |
 | A file is loaded whole or not at all. | No row is skipped, and one faulty row refuses the file. A refused file changes nothing. A file that's taken has each of its rows there once, with its date and its cents, and nothing else is new. No load removes an order, and there are never more than 10,000. The town has exactly the loaded orders, with their numbers, dates and cents, by date and then by number. | The names that the town's orders show. The counts of corrected and unchanged orders, and the words of a refusal. |
 | No load gives a known order both another date and another supplier. | After any one load or removal, each order that's still there has its earlier date or its earlier supplier. | That the refusal names the row, and the known order's date and supplier. |
 | A good file isn't refused. | With no faulty row, contracts are always taken, and so are limits that cover every order. So are orders, if each has a limit, none is on the record, none gives a known number both another date and another supplier, and the town and the file together have at most 10,000. A removal that names no order on the record is carried out, unless its orders changed while the page asked. | That known orders can be loaded again unchanged, even if they're on the record or the town is full. |
@@ -87,11 +87,12 @@ They're CSV as a German spreadsheet saves it: semicolons, any cell perhaps quote
 - Dates are 2026-03-31 or 31.03.2026, from 2000 to 2099.
 - Amounts are above zero and under a billion, with at most two decimals and no € sign. The reason for a faulty or blank one shows how to write it. A loaded order shows no gross amount.
 - They're read as in the amount fields, except that just one mark, before three final digits, has to be a point that follows a number from 1 to 999. So 1.200 is twelve hundred, and 840,336, 1,200, 0.500 and 4201.681 are faulty. A net that uses a point for three decimals, such as 840.336, can't be told from thousands.
-- Suppliers, purposes, departments, buyers and sites are any text. Names that differ only in capitals, or in how many spaces surround their words, are one name, in orders and contracts alike. No other likeness counts.
+- Suppliers, purposes, departments, buyers and sites are any text. Names that differ only in capitals, or in how many spaces surround their words, are one name, in orders and contracts alike. The letters i, ı, I and İ are all one, so Yılmaz, Yilmaz and YILMAZ are one name. No other likeness counts.
 
 Where that leaves a choice:
 
 - A name keeps the spelling that the town's orders already have. A new one is spelled as in its earliest order, and contracts follow the orders.
+- If an earlier release saved one name in several spellings, such as Yılmaz and YILMAZ, they're all read as in its earliest order. If that regroups reviewed orders, it's like a change of the gap.
 - ß and ss are different letters, so Weiß and Weiss are two names, and so are Straße and STRASSE. An ü is one letter however it's stored.
 - Headings, yes and no may have any capitals. A contract's number has to match exactly, 007 is order 7, and 01.200 is 1.200. Spaces around a cell are ignored.
 - A column that's needed can't come twice. A row with more cells than the first is faulty, even if they're blank, since a name or an amount may have been cut in two. A wholly blank row is ignored, however many it has.

@@ -4,7 +4,7 @@ import json { Json }
 import ../rules/order { Day }
 import ../rules/shelf { Damage, read_fully, split }
 import ./files { Numbers, read_contracts, read_limits, read_orders }
-import ./ledger { Ledger, Removal, Tally }
+import ./ledger { Ledger, Removal, Tally, is_same_ledger }
 
 pub type Cabinet { pub readonly ledger: Ledger, pub readonly damaged: List<Damage> }
   claim every method except [discard] { @damaged == old @damaged }
@@ -61,14 +61,19 @@ pub fn Cabinet.discard(edit self, text: Str) {
 // contracts.
 pub fn read_cabinet(text: Str) -> Cabinet {
   claim result.damaged.any(damage => damage.text == text)
-    or (json.decode_saved<Cabinet>(text) returns whole and whole == result)
+    or (json.decode_saved<Cabinet>(text) returns whole
+      and result.damaged == whole.damaged
+      and is_same_ledger(result.ledger, whole.ledger))
 
-  if read_fully<Cabinet>(text) is some(cabinet) { return cabinet }
+  if read_fully<Cabinet>(text) is some(cabinet) {
+    return Cabinet { ..cabinet, ledger: cabinet.ledger.with_names_merged() }
+  }
 
   parts = split(text)
   earlier = json.try_decode<List<Damage>>(parts.get("damaged")?.text() else "") else []
   Cabinet {
-    ledger: read_fully<Ledger>(parts.get("ledger")?.text() else "") else Ledger(),
+    ledger: read_fully<Ledger>(parts.get("ledger")?.text() else "")?.with_names_merged()
+      else Ledger(),
     damaged: earlier + [Damage { text, towns: [] }],
   }
 }

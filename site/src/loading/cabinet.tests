@@ -20,7 +20,9 @@ test "a cabinet that's changed at one byte is read in full, or is kept" (at: u16
   text = bytes.utf8_lossy()
   cabinet = read_cabinet(text)
   if cabinet.damaged.is_empty() {
-    expect json.normalize(json.encode(cabinet)) == json.normalize(text)
+    saved = json.decode_saved<Cabinet>(text)
+    expect json.normalize(json.encode(saved)) == json.normalize(text)
+    expect cabinet.ledger == saved.ledger.with_names_merged()
   } else {
     expect cabinet.damaged == [Damage { text, towns: [] }]
   }
@@ -57,12 +59,17 @@ test "a saved town reads as its orders would be loaded, however their names were
   text = json.encode(loaded).replace(`"orders":[]`, "\"orders\":[{saved.join(",")}]")
   _ = loaded.load(:orders, rows, today, Set())
   expect read_cabinet(text) == loaded
+  expect read_cabinet(text.replace(`"damaged":[]`, `"damaged":7`)).ledger == loaded.ledger
   expect spellings[..3].count(name => json.encode(loaded).contains(name)) <= 1
 }
 
-test "another way to write the same number isn't damage" {
+test "another way to write the same number or name isn't damage" {
   cabinet = filled(Cabinet())
   expect read_cabinet(json.encode(cabinet).replace("1200.00", "1200E00")) == cabinet
+
+  (order, respelled) = (`"B. Lang","net":800`, `"b. Lang","net":800`)
+  expect json.encode(cabinet).contains(order)
+  expect read_cabinet(json.encode(cabinet).replace(order, respelled)) == cabinet
 }
 
 test "a ledger that no files could have made is damaged" {

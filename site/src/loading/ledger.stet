@@ -220,6 +220,27 @@ fn Ledger.respelled(self, rows: OrderRows) -> OrderRows {
   respelled
 }
 
+// Each name is spelled as in its earliest order. Loads leave a name with one spelling, but a ledger
+// that an earlier release saved can have both Yılmaz and YILMAZ.
+pub fn Ledger.with_names_merged(self) -> Ledger {
+  claim is_same_ledger(result, self)
+
+  var spellings = Spellings(), orders = @orders
+  for (_, id) in @orders.map((id, order) => (order.day, id)).sorted() {
+    orders[id] = respell(@orders[id], edit spellings)
+  }
+
+  Ledger { ..self, orders }
+}
+
+// They differ in nothing but how their orders' names are spelled.
+pub spec fn is_same_ledger(ledger: Ledger, saved: Ledger) -> Bool {
+  ledger.limits == saved.limits
+    and ledger.contracts == saved.contracts
+    and ledger.orders.size == saved.orders.size
+    and every id, was in saved.orders { ledger.orders.get(id) is some(now) and is_same_order(now, was) }
+}
+
 pub fn Ledger.spellings(self) -> Spellings {
   var spellings = Spellings()
   for _, details in @orders { _ = respell(details, edit spellings) }

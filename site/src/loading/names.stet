@@ -6,7 +6,13 @@ pub fn tidy(text: Str) -> Text { unicode.words(text).join(" ") }
 
 // Unlike `unicode.name_key`, this keeps Weiß and Weiss apart. An ü is the same letter whether it's
 // stored as one character or as two.
-pub fn key_of(name: Str) -> Text { unicode.fold_simple(unicode.nfc(tidy(name))) }
+pub fn key_of(name: Str) -> Text { unicode.fold_simple(unicode.nfc(with_plain_i(tidy(name)))) }
+
+// I is the capital of i in German and of ı in Turkish, where that of i is İ. So all four are one
+// letter. Taken apart, İ is an I and a dot, and that dot stays behind if it's put in lower case.
+fn with_plain_i(name: Str) -> Text {
+  unicode.nfd(name).replace("ı", "i").replace("I", "i").replace("i\u{307}", "i")
+}
 
 // The first spelling of a name stands for all the later ones. `seen` only saves working out a key.
 pub type Spellings { by_key: Map<Text, Text> = Map(), seen: Map<Text, Text> = Map() }

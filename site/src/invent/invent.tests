@@ -1,6 +1,7 @@
 import codec
 import sha256
 import ../rules/bunching { measure }
+import ../rules/contracts { is_under_contract }
 import ../rules/groups { group_orders }
 import ../rules/limits { Level }
 import ../rules/runs { find_runs }
@@ -18,6 +19,29 @@ test "every town's orders fit the charts, and have something to find" {
   expect Set.of(town.orders.map(order => order.id)).size == town.orders.size
   expect find_runs(group_orders(town.orders, town.contracts, 10), town.limits).size >= 20
   expect Level.all.any(level => measure(town.orders, level, town.limits).strength() == :strong)
+}
+
+// For the whole town and then each department, each limit's strength, from 0 for none to 2.
+const strengths: List<Text> = [
+  "221 000 000 221 000 220 000 000",
+  "222 010 121 001 010 221 000 000",
+  "221 000 220 000 221 000 000 000",
+  "222 000 001 000 221 221 000 000",
+  "222 000 221 000 221 000 000 000",
+  "222 000 001 220 000 220 000 000",
+]
+
+test "every town and department still shows the same bunching" {
+  number = each(0..town_names.size)
+  town = invent_town(number)
+  free = town.orders.filter(order => not is_under_contract(order, town.contracts))
+  parts = [free] + town.departments.map(it => free.filter(order => order.department == it.name))
+  found = parts.map(
+    orders => Level.all
+      .map(level => "{Int(measure(orders, level, town.limits).strength())}")
+      .join("")
+  )
+  expect found.join(" ") == strengths[number]
 }
 
 // A saved review names its orders by number. If a town were invented differently, old decisions

@@ -238,7 +238,9 @@ pub spec fn is_same_ledger(ledger: Ledger, saved: Ledger) -> Bool {
   ledger.limits == saved.limits
     and ledger.contracts == saved.contracts
     and ledger.orders.size == saved.orders.size
-    and every id, was in saved.orders { ledger.orders.get(id) is some(now) and is_same_order(now, was) }
+    and every id, was in saved.orders {
+      ledger.orders.get(id) is some(now) and is_same_order(now, was)
+    }
 }
 
 pub fn Ledger.spellings(self) -> Spellings {

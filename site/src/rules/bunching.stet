@@ -74,3 +74,13 @@ pub fn Bunching.strength(self) -> Strength {
   if surplus <= 0 or surplus * surplus < 4 * near { return :unclear }
   if surplus * surplus < 9 * near { :possible } else { :strong }
 }
+
+// Orders that thin out toward a limit, and don't at least halve across it, are never reported.
+pub proof fn thinning_out_is_not_bunching(orders: [Order], level: Level, limits: Limits) {
+  spec below = orders.count(order => lies_between(order, 80, 90, level, limits))
+  spec under = orders.count(order => lies_between(order, 90, 100, level, limits))
+  spec over = orders.count(order => lies_between(order, 100, 110, level, limits))
+  claim if below >= under and 2 * over > under {
+    measure(orders, level, limits).strength() == :unclear
+  }
+}

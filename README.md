@@ -31,7 +31,7 @@ The proofs are about the calculations in site/src/rules and site/src/loading, wh
 | Rule | Proved | Only tested |
 |-|-|-|
 | Each order is judged against the limit on its date, to the cent, before tax. | The limit used is the one in force that day, and it's compared with the net amount in cents. Neither the tax rate nor a later change of limits alters that. The periods that are drawn and listed cover each day of the records once, with the limits that judge that day's orders. | The limit that's shown or downloaded beside each order. |
-| Bunching is measured just below each limit. | Each bar, "just under" and "just over" count exactly the orders in their share of that day's limit. Bunching is only reported with at least 4 more orders just under than just over. It's always strong with 20 or more just under, and at least four times as many as just over. | The strength between those two cases. |
+| Bunching is measured just below each limit. | Each bar, "just under" and "just over" count exactly the orders in their share of that day's limit. Bunching is only reported with at least 4 more orders just under than just over. It's always strong with 20 or more just under, and at least four times as many as just over. Orders that thin out toward a limit, and don't at least halve across it, are never reported as bunching. | The strength in the other cases. |
 | Orders under a contract never count as split purchases. | Such an order is in no group, and in no run, whether in the list or in a case file. | That Your town's contracts are the ones that were loaded. That such orders are left out of the histograms too. |
 | Selecting one order reveals its whole group. | Each order without a contract is in exactly one group. The group found for it has every order that's related to any of its members. The timelines are given that whole group under any filter, and otherwise just the groups with an order that matches. | That a click selects the mark that's on top. That the charts and the case file draw it all. Each supplier's total, and the order of the lanes. |
 | A run is small orders that together pass a limit. | A group is a run exactly when its small orders pass a limit, and it's reported at the highest such limit. One order alone never is. Its total is the sum of those orders. Its date and limit are those of the first order that takes the total past the limit, and the total is over that limit. The same holds for the lower limits in a case file. | How many days it lasts. |
@@ -59,6 +59,7 @@ site/src/model.tests is a slow, separate model of the rules. The groups and runs
 ## What the brief left open
 
 - An order that's exactly at a limit is within it.
+- "Just under" and "just over" are the tenth of a limit on each side of it. A surplus underneath is possible bunching at two standard deviations, and strong at three. But it's only reported if the orders just under outnumber those in the tenth below them (over 80% of the limit, up to and including 90%), or are at least twice as many as those just over. Chance can still raise an alarm, or hide a heap.
 - A group is a chain. Each order follows the last within 7 days, which can be set from 0 to 60, so a group may last longer than that. It may cross departments.
 - If a limit changes during a group, the total so far is compared with the limit on the date of each order. So a lowered limit can make a run, and the case file then says that the limit moved.
 - An order that's over a limit isn't added to that limit's total, since it needed the approval anyway. It's still shown with its group.

@@ -71,6 +71,7 @@ test "the help opens and closes" {
   tab = open_tab("/")
   tab.click("How it works")
   expect tab.is_visible(css("dialog.help"))
+  expect tab.has_text(css("dialog.help"), "at least twice as many as those just over")
   tab.click("Close")
   expect not tab.is_visible(css("dialog.help"))
 }

@@ -29,8 +29,9 @@ pub fn is_just_under(band: Int) -> Bool { limit_band - 2 < band <= limit_band }
 
 pub fn is_just_over(band: Int) -> Bool { limit_band < band <= limit_band + 2 }
 
-// `counts` has the number of orders in each band, from `first_band` on.
-pub data Bunching { counts: List<Size>, just_under: Size, just_over: Size }
+// `counts` has the number of orders in each band, from `first_band` on. `further_under` is of the
+// tenth below those just under.
+pub data Bunching { counts: List<Size>, further_under: Size, just_under: Size, just_over: Size }
 
 // The order is over `low` percent of the limit on its date, and at most `high` percent.
 pub spec fn lies_between(order: Order, low: Int, high: Int, level: Level, limits: Limits) -> Bool {
@@ -39,6 +40,7 @@ pub spec fn lies_between(order: Order, low: Int, high: Int, level: Level, limits
 }
 
 pub fn measure(orders: [Order], level: Level, limits: Limits) -> Bunching {
+  claim result.further_under == orders.count(order => lies_between(order, 80, 90, level, limits))
   claim result.just_under == orders.count(order => lies_between(order, 90, 100, level, limits))
   claim result.just_over == orders.count(order => lies_between(order, 100, 110, level, limits))
   claim result.counts.size == 20
@@ -49,6 +51,7 @@ pub fn measure(orders: [Order], level: Level, limits: Limits) -> Bunching {
   bands = orders.map(order => band_of(order, level, limits))
   Bunching {
     counts: List.filled_by(band_count, at => bands.count(band => band == first_band + at)),
+    further_under: bands.count(band => limit_band - 4 < band <= limit_band - 2),
     just_under: bands.count(is_just_under),
     just_over: bands.count(is_just_over),
   }
@@ -68,6 +71,9 @@ pub fn Bunching.strength(self) -> Strength {
 
   // Nor is a plain heap under the limit ever missed.
   claim if @just_under >= 20 and @just_under >= 4 * @just_over { result == :strong }
+
+  // Orders thin out as amounts rise, and among many that alone gives a surplus.
+  if @just_under <= @further_under and @just_under < 2 * @just_over { return :unclear }
 
   surplus = Int(@just_under) - @just_over
   near = Int(@just_under) + @just_over

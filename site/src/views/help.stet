@@ -33,7 +33,7 @@ pub view Help(on.close) {
     </p>
     <p>
       <b>"Bunching. "</b>
-      "If a limit made no difference, about as many orders would fall in the 10% over it as in the 10% under it. A surplus underneath is called possible bunching at two standard deviations, and strong at three."
+      "The orders in the 10% just under a limit are compared with those in the 10% just over it. A surplus underneath is called possible bunching at two standard deviations, and strong at three. But orders also thin out as amounts rise. So bunching is only reported if those just under outnumber the orders in the 10% below them (over 80% of the limit, up to and including 90%), or are at least twice as many as those just over."
     </p>
     <p>
       <b>"Filters. "</b>

@@ -1,9 +1,12 @@
 // Loading the officer's own town, and reviewing it.
 import csv
 import test_tabs { BrowserTab, css, open_tab, role }
-import ./loading/cases { contracts_file, limits_file, order_40, order_rows, orders_file }
+import ./loading/cases {
+  contracts_file, five_orders, limits_file, order_40, order_rows, orders_file,
+}
 import ./steps {
-  click_department, decide, faults, load, open_loaded_town, open_own_town, order_count, refused,
+  click_department, decide, faults, load, open_loaded_town, open_own_town, open_with_limits,
+  order_count, refused,
 }
 
 with test_tabs
@@ -39,6 +42,21 @@ test "an empty town says what to load, and takes orders once it has limits" {
     expect tab.texts(css(".departments .name")) == ["Whole town", "Bauamt", "Schulamt"]
     tab.reload()
   }
+}
+
+test "the summary's verb agrees with its number of runs" {
+  set_time_limit(120s)
+  tab = open_with_limits()
+  for (rows, runs) in [
+    (five_orders[4..], "0 runs of small orders add"),
+    (five_orders[..], "1 run of small orders adds"),
+  ] {
+    _ = add(tab, rows)
+    expect tab.has_text(css("#summary"), ". {runs} up to more than an approval limit.")
+  }
+
+  tab.type("Town", "Lindenbrück")
+  expect tab.has_text(css("#summary"), "82 runs of small orders add up to")
 }
 
 test "the chart covers the town's own dates and amounts" {

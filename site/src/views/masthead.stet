@@ -27,7 +27,8 @@ pub view Masthead(on.help) {
       } else {
         "{records.town.name} placed {records.town.orders.size.with_noun("order", "orders")} {words.years(records.town.first_day, records.town.last_day)}. "
         <strong>"{records.all_runs.size.with_noun("run", "runs")} of small orders"</strong>
-        " add up to more than an approval limit. "
+        if records.all_runs.size == 1 { " adds" } else { " add" }
+        " up to more than an approval limit. "
         <a class="jump" href="#review">"Go to the review list"</a>
       }
     </p>

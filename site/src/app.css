@@ -15,5 +15,5 @@ main { display: grid; grid-template-columns: minmax(0, 1fr); align-content: star
 .warnings { --toasts-inset: auto 1rem 12rem auto }
 
 @media (width >= 64rem) {
-  .warnings { --toasts-inset: auto auto 1rem 1rem }
+  .warnings { --toasts-inset: auto calc(var(--side-width) + 1rem) 1rem auto }
 }

@@ -1,6 +1,6 @@
-// If a limit didn't affect what people order, about as many orders would fall just over it as just
-// under it. Amounts are measured as shares of the limit on their own date, so that years with
-// different limits can be counted together.
+// If a limit didn't affect what people order, amounts would thin out smoothly across it. They're
+// measured as shares of the limit on their own date, so that years with different limits can be
+// counted together.
 import ./limits { Level, Limits }
 import ./order { Order }
 

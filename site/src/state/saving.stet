@@ -5,7 +5,7 @@ import ../loading/sheet { Refusal }
 
 pub const likely_cause = "This browser’s storage may be full or blocked."
 
-// The first three are as for the key's slot, which the caller then has to read again.
+// `key`, `default` and `from_text` are those of a slot, which the caller then has to read again.
 pub fn change_saved<T: Json + Copy + Owned, R: Owned>(
   key: Str,
   default: T,

@@ -159,7 +159,7 @@ fn Ledger.would_correct(self, id: OrderNumber, order: Details) -> Bool {
   @orders.get(id) is some(known) and known != order
 }
 
-// With another date and another supplier, it's another order, as when a new year's start at 1.
+// With another date and another supplier it's another order, as when numbers start again at 1.
 fn Ledger.would_overwrite(self, id: OrderNumber, order: Details) -> Bool {
   @orders.get(id) is some(known)
     and known.day != order.day
@@ -252,14 +252,13 @@ pub fn Ledger.spellings(self) -> Spellings {
 fn respell(details: Details, edit spellings: Spellings) -> Details {
   claim is_same_order(result, details)
 
-  Details {
-    ..details,
-    supplier: spellings.of(details.supplier),
-    purpose: spellings.of(details.purpose),
-    department: spellings.of(details.department),
-    buyer: spellings.of(details.buyer),
-    site: spellings.of(details.site),
-  }
+  supplier = spellings.of(details.supplier)
+  purpose = spellings.of(details.purpose)
+  department = spellings.of(details.department)
+  buyer = spellings.of(details.buyer)
+  site = spellings.of(details.site)
+  prove key_of(supplier) == key_of(details.supplier) and key_of(purpose) == key_of(details.purpose)
+  Details { ..details, supplier, purpose, department, buyer, site }
 }
 
 // What the officer is asked about: the orders that would go, and how many numbers name none.

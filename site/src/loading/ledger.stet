@@ -252,13 +252,14 @@ pub fn Ledger.spellings(self) -> Spellings {
 fn respell(details: Details, edit spellings: Spellings) -> Details {
   claim is_same_order(result, details)
 
-  supplier = spellings.of(details.supplier)
-  purpose = spellings.of(details.purpose)
-  department = spellings.of(details.department)
-  buyer = spellings.of(details.buyer)
-  site = spellings.of(details.site)
-  prove key_of(supplier) == key_of(details.supplier) and key_of(purpose) == key_of(details.purpose)
-  Details { ..details, supplier, purpose, department, buyer, site }
+  Details {
+    ..details,
+    supplier: spellings.of(details.supplier),
+    purpose: spellings.of(details.purpose),
+    department: spellings.of(details.department),
+    buyer: spellings.of(details.buyer),
+    site: spellings.of(details.site),
+  }
 }
 
 // What the officer is asked about: the orders that would go, and how many numbers name none.

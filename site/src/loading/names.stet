@@ -11,7 +11,9 @@ pub fn key_of(name: Str) -> Text { unicode.fold_simple(unicode.nfc(with_plain_i(
 // I is the capital of i in German and of ı in Turkish, where that of i is İ. So all four are one
 // letter. Taken apart, İ is an I and a dot, and that dot stays behind if it's put in lower case.
 fn with_plain_i(name: Str) -> Text {
-  unicode.nfd(name).replace("ı", "i").replace("I", "i").replace("i\u{307}", "i")
+  var plain = unicode.nfd(name)
+  for letter in ["ı", "I", "i\u{307}"] { plain = plain.replace(letter, "i") }
+  plain
 }
 
 // The first spelling of a name stands for all the later ones. `seen` only saves working out a key.

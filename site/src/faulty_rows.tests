@@ -1,8 +1,9 @@
 // A row that might be misread refuses its file.
 import test_tabs { BrowserTab, css }
-import ./loading/cases { contracts_file, orders_file, plain_limits }
+import ./loading/cases { contracts_file, five_orders, orders_file, plain_limits }
 import ./steps {
-  answer, ask_to_remove, faults, load, open_five_orders, open_with_limits, order_count, refused,
+  answer, ask_to_remove, decide, faults, load, open_five_orders, open_with_limits, order_count,
+  refused,
 }
 
 with test_tabs
@@ -34,6 +35,30 @@ test "a new year's orders can't take last year's numbers, until those are remove
   _ = ask_to_remove(tab, "Order\n1\n2")
   _ = answer(tab, "Remove")
   expect add(tab, new_year) == "was loaded. 3 added, 0 corrected, 0 unchanged."
+}
+
+test "a row has every objection to it, each with its own form of date" {
+  set_time_limit(120s)
+  tab = open_five_orders()
+  decide(tab, 1, "Referred to audit")
+  expect add(tab, ["1;31.12.2023;Kunz;Papier;Bauamt;A. Kern;50"]) == refused
+  expect faults(tab) == [
+    "Row 2: No limit is in force on 2023-12-31. Order 1 is already an order of 2 Mar 2026 to Müller Bau. Use another number, or remove that order first. Order 1 is in the record of decisions, so it can’t be corrected.",
+  ]
+}
+
+test "two loads can change an order's date and then its supplier, but one can't change both back" {
+  set_time_limit(120s)
+  tab = open_five_orders()
+  next_day = five_orders[4].replace("15.11.", "16.11.")
+  for row in [next_day, next_day.replace("Lenz", "Roth")] {
+    expect add(tab, [row]) == "was loaded. 0 added, 1 corrected, 0 unchanged."
+  }
+
+  expect add(tab, [five_orders[4]]) == refused
+  expect faults(tab) == [
+    "Row 2: Order 5 is already an order of 16 Nov 2024 to Roth. Use another number, or remove that order first.",
+  ]
 }
 
 // Each goes to a supplier of its own.

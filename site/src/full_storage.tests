@@ -85,6 +85,24 @@ test "the warning is given once, and leaves the note and the verdicts within rea
   expect warning.y + warning.height <= form.y or warning.x + warning.width <= form.x
 }
 
+test "a note that can't be saved stays as it was, and the next saved change ends the warning" {
+  set_time_limit(120s)
+  tab = open_five_orders()
+  tab.click(css("#run-1"))
+  tab.type("Note", "Asked")
+  tab.set_storage_full(true)
+  tab.type("Note", "Asked twice")
+  expect tab.value("Note") == "Asked"
+  expect tab.has_text(css("body"), "That change couldn’t be saved, so it wasn’t made.")
+
+  tab.set_storage_full(false)
+  tab.click("Explained")
+  expect not is_warning(tab)
+  tab.reload()
+  tab.click(css("#run-1"))
+  expect work_shown(tab) == ("Asked", ["Explained on 1 Mar 2027"])
+}
+
 type Act = fill | make_room | dismiss | write | decide | reopen | leave_and_return
 
 // Returns whether that asked for a change to the logbook.

@@ -1,7 +1,7 @@
 // What's loaded is kept as carefully as the notes and decisions about it.
 import test_tabs { BrowserTab, css, open_tab, role }
 import ./loading/cases { limits_file, order_40, order_rows, orders_file }
-import ./steps { decide, load, open_loaded_town, order_count }
+import ./steps { decide, load, open_loaded_town, open_with_limits, order_count }
 
 with test_tabs
 
@@ -97,4 +97,30 @@ test "a load respects what another tab has saved, even if this one hasn't heard 
   expect load(tab, "orders", orders_file(order_rows))
     .ends_with("1 added, 0 corrected, 7 unchanged.")
   expect order_count(tab) == 9
+}
+
+test "each of the three saved texts has a warning of its own, and is discarded by itself" {
+  set_time_limit(120s)
+  tab = open_with_limits()
+  for (key, text) in [("shelf", "a"), ("own-shelf", "b"), ("own-town", "c")] {
+    tab.store(:unsent, key, text, is_heard: false)
+  }
+
+  tab.reload()
+  expect tab.texts(css(".damage")).map(warning => Text(warning.cut_text(" can’t be read").0)) == [
+    "Some of your saved notes and decisions",
+    "Some of your saved notes and decisions",
+    "What was loaded into Your town",
+  ]
+
+  tab.click(css(".damage:nth-child(2) button", text: "Discard"))
+  tab.click("Discard for good")
+  tab.reload()
+  expect tab.count(css(".damage")) == 2
+  for at in 1..=2 {
+    tab.click(css(".damage:nth-child({at}) button", text: "Download what was saved"))
+  }
+
+  expect tab.downloads().map(file => "{file.name}: {file.text()}")
+    == ["logbooks.txt: a", "your-town.txt: c"]
 }

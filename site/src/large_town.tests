@@ -2,7 +2,9 @@
 import csv
 import test_tabs { BrowserTab, css }
 import ./loading/cases { limits_file, many_rows, orders_file }
-import ./steps { answer, ask_to_remove, click_department, load, open_own_town, question }
+import ./steps {
+  answer, ask_to_remove, click_department, load, open_own_town, open_with_limits, question,
+}
 
 with test_tabs
 
@@ -82,6 +84,22 @@ test "the timelines come in pages, and turn to the selected order's supplier" {
 
   tab.click(css("#run-50"))
   expect tab.texts(css(".supplier strong"))[0] == "S20" and tab.count(css(".bead.revealed")) == 2
+}
+
+test "the timelines can be turned away from a selected order, and turn back for the next" {
+  set_time_limit(120s)
+  tab = open_with_limits()
+  pairs = List.filled_by(42, at => "{at + 1};02.02.2026;S{at / 2 + 1};P;D;B;{899 - at / 2}")
+  _ = load(tab, "orders", orders_file(pairs + ["43;01.12.2026;S21;P;D;B;50"]))
+  expect tab.texts(css(".supplier strong"))[0] == "S1"
+  tab.click(css("#run-41"))
+  expect tab.texts(css(".supplier strong")) == ["S21"]
+  turn_to(tab, "Suppliers", 1)
+  expect tab.texts(css(".supplier strong"))[0] == "S1"
+
+  // It's in the same lane as the order that's selected now.
+  tab.click(css(".dot[data-order='43']"))
+  expect tab.texts(css(".supplier strong")) == ["S21"]
 }
 
 test "a group of thousands of the largest amounts is one entry, with every order in the download" {

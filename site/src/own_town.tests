@@ -91,6 +91,20 @@ test "orders that come again are unchanged, or are corrected" {
   expect run(tab, 22) == "€2,000.01: 2 orders in 2 days pass the Department head’s €2,000"
 }
 
+test "a correction replaces the whole order, so one without Site or Urgent clears them" {
+  set_time_limit(120s)
+  tab = open_with_limits()
+  file = """
+    Order;Date;Supplier;Purpose;Department;Buyer;Net;Site;Urgent
+    1;02.03.2026;Müller Bau;Dach;Bauamt;A. Kern;600;Rathaus;yes
+    2;08.03.2026;Müller Bau;Dach;Bauamt;A. Kern;600;Schule;no
+    """
+  _ = load(tab, "orders", file)
+  expect tab.texts(css(".perhaps")) == ["Perhaps: an emergency, separate sites"]
+  expect add(tab, five_orders[..1]) == "was loaded. 0 added, 1 corrected, 0 unchanged."
+  expect tab.texts(css(".perhaps")) == ["Perhaps: a need that grew"]
+}
+
 const order_7 = "7;09.03.2026;Müller Bau;Dach;Bauamt;A. Kern;100,"
 
 test "an order in the record can't be corrected, but can be regrouped" {

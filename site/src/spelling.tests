@@ -1,6 +1,6 @@
-// In names, i, ı, I and İ are one letter.
+// A name has one spelling, in orders and contracts alike. In names, i, ı, I and İ are one letter.
 import test_tabs { BrowserTab, css, role }
-import ./loading/cases { orders_file }
+import ./loading/cases { five_orders, orders_file }
 import ./steps { answer, ask_to_remove, load, open_own_town, open_with_limits }
 
 with test_tabs
@@ -78,4 +78,20 @@ test "a name that was saved in several spellings keeps the earliest when that or
   expect answer(tab, "Remove") == "1 order removed, 0 numbers passed over."
   tab.reload()
   expect tab.texts(css(".supplier strong")).sorted() == ["Weiss", "Weiß", "Yılmaz Bau"]
+}
+
+test "a contract takes the spelling of orders that come after it, and an empty file removes it" {
+  set_time_limit(120s)
+  tab = open_with_limits()
+  headings = "Contract;Supplier;Purpose;From;To"
+  _ = load(tab, "contracts", "{headings}\nRV-1;MÜLLER BAU;DACH;01.01.2026;08.03.2026")
+  _ = load(tab, "orders", orders_file(five_orders))
+  expect runs(tab) == ["Müller Bau", "€1,000.01"]
+  tab.click("Limits and contracts")
+  expect tab.texts(css("#contracts td"))
+    == ["RV-1", "Müller Bau", "Dach", "1 Jan 2026 to 8 Mar 2026", "2"]
+
+  expect load(tab, "contracts", headings) == "was loaded. Its contracts replace any earlier ones."
+  expect tab.texts(css(".contracts .holding")) == ["0 contracts"]
+  expect runs(tab) == ["Müller Bau", "€1,900.01"]
 }

@@ -1,8 +1,7 @@
-// The ledger, and every saved text of it that couldn't be read in full. As on the shelf of
-// logbooks, they're one value, so no save can replace such a text without also keeping it.
+// The ledger, and every saved text of it that couldn't be read in full.
 import json { Json }
+import ../rules/damage { Damage, read_fully, remains_of }
 import ../rules/order { Day }
-import ../rules/shelf { Damage, read_fully, split }
 import ./files { Numbers, read_contracts, read_limits, read_orders }
 import ./ledger { Ledger, Removal, Tally, is_same_ledger }
 
@@ -65,15 +64,14 @@ pub fn read_cabinet(text: Str) -> Cabinet {
       and result.damaged == whole.damaged
       and is_same_ledger(result.ledger, whole.ledger))
 
-  if read_fully<Cabinet>(text) is some(cabinet) {
-    return Cabinet { ..cabinet, ledger: cabinet.ledger.with_names_merged() }
-  }
+  cabinet = read_fully<Cabinet>(text) else salvage(text)
+  Cabinet { ..cabinet, ledger: cabinet.ledger.with_names_merged() }
+}
 
-  parts = split(text)
-  earlier = json.try_decode<List<Damage>>(parts.get("damaged")?.text() else "") else []
+fn salvage(text: Str) -> Cabinet {
+  remains = remains_of(text, "ledger")
   Cabinet {
-    ledger: read_fully<Ledger>(parts.get("ledger")?.text() else "")?.with_names_merged()
-      else Ledger(),
-    damaged: earlier + [Damage { text, towns: [] }],
+    ledger: read_fully<Ledger>(remains.contents) else Ledger(),
+    damaged: remains.older_damage + [Damage { text, towns: [] }],
   }
 }

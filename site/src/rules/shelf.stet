@@ -1,13 +1,8 @@
-// Every town's logbook, and every saved text that couldn't be read in full. They're saved as one
-// value, so no save can replace such a text without also keeping it.
-import json { Json, RawJson }
+// Every town's logbook, and every saved text that couldn't be read in full.
+import json { Json }
+import ./damage { Damage, members_of, read_fully, remains_of }
 import ./groups { Group }
 import ./logbook { Capacity, Logbook, Step, keeps_every_step }
-
-// `text` is all that was saved. `towns` is empty if the damage can't be put down to any.
-pub data Damage { text: Text, towns: List<Text> }
-
-pub Damage is Json
 
 // Only this file can write these, so its claims cover every change to them.
 pub type Shelf { books: Map<Text, Logbook>, pub readonly damaged: List<Damage> }
@@ -86,10 +81,9 @@ pub fn read_shelf(text: Str, towns: [Text]) -> Shelf {
 
   if read_fully<Shelf>(text) is some(shelf) and are_known(shelf.books, towns) { return shelf }
 
-  parts = split(text)
-  damaged = json.try_decode<List<Damage>>(parts.get("damaged")?.text() else "") else []
-  salvaged = salvage(text, parts.get("books")?.text() else "", towns)
-  Shelf { books: salvaged.books, damaged: damaged + salvaged.damaged }
+  remains = remains_of(text, "books")
+  salvaged = salvage(text, remains.contents, towns)
+  Shelf { books: salvaged.books, damaged: remains.older_damage + salvaged.damaged }
 }
 
 // Earlier releases saved just the logbooks.
@@ -107,14 +101,14 @@ pub fn read_earlier(text: Str, towns: [Text]) -> Shelf {
 // Keeps `text`, and reads each town that it can from `books_text`, which is part of it.
 fn salvage(text: Str, books_text: Str, towns: [Text]) -> Shelf {
   // Whether a town is read depends on its own part alone.
-  claim every town, saved in split(books_text) {
+  claim every town, saved in members_of(books_text) {
     if towns.has(town) and json.try_decode<Logbook>(saved.text()) is some(book) {
       result.books.get(town) == book
     }
   }
 
   var books = Map<Text, Logbook>(), damaged_towns = List<Text>()
-  for town, saved in split(books_text) {
+  for town, saved in members_of(books_text) {
     if not towns.has(town) { continue }
     if json.try_decode<Logbook>(saved.text()) is some(book) { books[town] = book }
     if read_fully<Logbook>(saved.text()) is none { damaged_towns.push(town) }
@@ -123,16 +117,6 @@ fn salvage(text: Str, books_text: Str, towns: [Text]) -> Shelf {
   Shelf { books, damaged: [Damage { text, towns: damaged_towns }] }
 }
 
-// Unlike `try_decode`, this refuses a name that it doesn't know, which may be a garbled "note".
-pub fn read_fully<T: Json + Owned>(text: Str) -> T? {
-  json.decode_saved<T>(text) catch json.Error(_) { return none }
-}
-
 fn are_known(books: Map<Text, Logbook>, towns: [Text]) -> Bool {
   books.all((town, _) => towns.has(town))
-}
-
-// The members of a JSON object, or nothing if the text isn't one.
-pub fn split(text: Str) -> Map<Text, RawJson> {
-  json.try_decode<Map<Text, RawJson>>(text) else Map()
 }

@@ -1,6 +1,6 @@
 import browser
 import widgets/dialog
-import ../rules/shelf { Damage }
+import ../rules/damage { Damage }
 import ../state/loaded
 import ../state/reviews
 

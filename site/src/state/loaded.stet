@@ -5,11 +5,10 @@ import ../loading/files { Numbers }
 import ../loading/ledger { Removal, Tally }
 import ../loading/sheet { Refusal }
 import ../rules/order { Day }
-import ./saving { change_saved }
+import ./saving { NotSaved, change_saved, likely_cause }
 
 const storage_key = "own-town"
 
-// It's in `:unsent`, as the logbooks are, so that a crash can't keep a note and lose its orders.
 live saved = storage.slot(storage_key, Cabinet(), from_text: from_saved, area: :unsent)
 
 fn from_saved(text: Str) -> Cabinet? { read_cabinet(text) }
@@ -18,9 +17,9 @@ pub live ledger = @saved.value.ledger
 pub live damaged = @saved.value.damaged
 
 fn change<R: Owned>(make_change: fn(edit Cabinet) -> R fails Refusal) -> R {
-  answer = change_saved(storage_key, Cabinet(), from_saved, make_change)
-  @saved.read_again()
-  answer
+  change_saved(@saved, storage_key, make_change) catch NotSaved(_) {
+    fail Refusal { reasons: ["It can’t be saved. {likely_cause}"] }
+  }
 }
 
 pub fn load(kind: FileKind, bytes: [u8], today: Day, recorded: Set<Int>) -> Tally? {

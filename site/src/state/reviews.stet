@@ -5,14 +5,13 @@ import time
 import widgets/toasts
 import ../invent/invent { town_names }
 import ../loading/own_town { own_name }
-import ../loading/sheet { Refusal }
 import ../rules/groups { Group }
 import ../rules/logbook { Capacity, Outcome, Step }
 import ../rules/record { recorded_orders }
 import ../rules/shelf { Shelf, combine, read_earlier, read_shelf }
 import ./focus
 import ./records
-import ./saving { change_saved, likely_cause }
+import ./saving { NotSaved, change_saved, likely_cause }
 
 const shelf_key = "shelf"
 const own_key = "own-shelf"
@@ -29,8 +28,8 @@ live unsent_unread =
 live unsent = storage.slot("logbooks", Shelf(), from_text: from_earlier, area: :unsent)
 live earlier = combine([@local_unread.value, @local.value, @unsent_unread.value, @unsent.value])
 
-// Only `:unsent` outlasts a crash. The key is new so that an earlier release, which would drop what
-// it doesn't know, never writes to it.
+// The key is new so that an earlier release, which would drop what it doesn't know, never writes to
+// it.
 live saved = storage.slot(shelf_key, @earlier, from_text: from_saved, area: :unsent)
 
 fn from_earlier(text: Str) -> Shelf? { read_earlier(text, town_names) }
@@ -46,15 +45,13 @@ type Owner = invented_towns | own_town
 
 fn change(owner: Owner, make_change: fn(edit Shelf)) {
   match owner {
-    :invented_towns => change_saved(shelf_key, @earlier, from_saved, make_change)
-    :own_town => change_saved(own_key, Shelf(), from_own, make_change)
-  } catch Refusal(_) {
+    :invented_towns => change_saved(@saved, shelf_key, make_change)
+    :own_town => change_saved(@own, own_key, make_change)
+  } catch NotSaved(_) {
     return warn_of_refusal()
   }
 
   warn_of_refusal.stop()
-  @saved.read_again()
-  @own.read_again()
 }
 
 fn change_shelf(make_change: fn(edit Shelf)) {

@@ -1,23 +1,29 @@
-// A slot's own `change` would go on showing what it had failed to save. So the officer's work is
-// written to the storage itself, and the page only ever shows what's read back from there.
+// How the officer's work is saved. Its slots are all in `:unsent`, since only that outlasts a crash.
 import json { Json }
-import ../loading/sheet { Refusal }
+import storage
+
+// The storage didn't take a change, so it wasn't made.
+pub data NotSaved {}
 
 pub const likely_cause = "This browser’s storage may be full or blocked."
 
-// `key`, `default` and `from_text` are those of a slot, which the caller then has to read again.
-pub fn change_saved<T: Json + Copy + Owned, R: Owned>(
+// A slot's own `change` would go on showing what it had failed to save. So this writes to the
+// storage itself, and the slot only ever shows what it reads back from there.
+//
+// `key` is the slot's, which a slot doesn't tell. A helper could hold both, but Stet only guards a
+// key against being renamed where `storage.slot` is given a constant.
+pub fn change_saved<T: Json + Copy + Owned, R: Owned, E>(
+  slot: storage.slot<T>,
   key: Str,
-  default: T,
-  from_text: fn(Str) -> T?,
-  make_change: fn(edit T) -> R fails Refusal,
-) -> R {
+  make_change: fn(edit T) -> R fails E,
+) -> R fails E | NotSaved {
+  // Another tab may have only just saved.
   text = Storage.get(:unsent, key)
-  var value = (if text is some(it) { from_text(it) } else { none }) else default
-  answer = make_change(edit value)
-  if not Storage.set_if_unchanged(:unsent, key, text, json.encode(value)) {
-    fail Refusal { reasons: ["It can’t be saved. {likely_cause}"] }
-  }
+  slot.read_again()
 
+  var value = copy slot.value
+  answer = make_change(edit value)
+  if not Storage.set_if_unchanged(:unsent, key, text, json.encode(value)) { fail NotSaved {} }
+  slot.read_again()
   answer
 }

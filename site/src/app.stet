@@ -7,9 +7,9 @@ import ./loading/ledger { Ledger }
 import ./state/brush
 import ./state/loaded
 import ./state/records
-import ./state/reviews
 import ./state/saving
 import ./state/selection
+import ./state/shelves
 import ./views/filter_bar { FilterBar }
 import ./views/help { Help, Shortcut, commands }
 import ./views/histograms { Histograms }
@@ -22,7 +22,7 @@ import ./views/side { Side, close_case }
 import ./views/timelines { Timelines }
 
 // What can't be read is only ever discarded after a yes.
-claim before reviews.discard(_) { dialog.confirm returned true }
+claim before shelves.discard(_) { dialog.confirm returned true }
 claim before loaded.discard(_) { dialog.confirm returned true }
 
 // No order is removed without a yes either.

@@ -1,4 +1,4 @@
-// How the officer's work is saved. Its slots are all in `:unsent`, since only that outlasts a crash.
+// How the officer's work is saved. It's all in `:unsent`, since only that outlasts a crash.
 import json { Json }
 import storage
 

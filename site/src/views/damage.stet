@@ -2,21 +2,21 @@ import browser
 import widgets/dialog
 import ../rules/damage { Damage }
 import ../state/loaded
-import ../state/reviews
+import ../state/shelves
 
-table Source | file_name: Str  | what_stays: Str {
-  logbooks   | "logbooks.txt"  | "The notes and decisions that the page shows"
-  own_town   | "your-town.txt" | "Your notes and decisions, and the orders that the page shows,"
+table Source   | file_name: Str  | what_stays: Str {
+  logbooks     | "logbooks.txt"  | "The notes and decisions that the page shows"
+  loaded_files | "your-town.txt" | "Your notes and decisions, and the orders that the page shows,"
 }
 
 pub view DamageWarnings() {
-  if reviews.damaged.is_empty() and loaded.damaged.is_empty() { return }
+  if shelves.damaged.is_empty() and loaded.damaged.is_empty() { return }
   <div class="stack">
-    for at, damage in reviews.damaged key at {
+    for at, damage in shelves.damaged key at {
       <Warning source={:logbooks} text={damage.text} what="{whose(damage)} notes and decisions"/>
     }
     for at, damage in loaded.damaged key at {
-      <Warning source={:own_town} text={damage.text} what="What was loaded into Your town"/>
+      <Warning source={:loaded_files} text={damage.text} what="What was loaded into Your town"/>
     }
   </div>
 }
@@ -51,7 +51,7 @@ action ask_to_discard(source: Source, text: Text) {
   if not is_sure { return }
 
   match source {
-    :logbooks => reviews.discard(text)
-    :own_town => loaded.discard(text)
+    :logbooks => shelves.discard(text)
+    :loaded_files => loaded.discard(text)
   }
 }

@@ -12,8 +12,9 @@ import ../loading/sheet { Refusal }
 import ../state/focus
 import ../state/loaded
 import ../state/records
-import ../state/reviews
 import ../state/selection
+import ../state/shelves
+import ../state/today
 import ./words
 
 const most_faults_shown = 20
@@ -30,7 +31,7 @@ pub view Loader() {
     name = Files.name(file)
     @report = {
       bytes = await read_file(file)
-      tally = loaded.load(kind, bytes, reviews.read_date().day_number(), reviews.own_recorded())
+      tally = loaded.load(kind, bytes, today.read_clock().day_number(), shelves.own_recorded())
       Report.taken("{name} was loaded. {describe(kind, tally)}")
     } catch Refusal(why) {
       :refused(name, why)
@@ -97,7 +98,7 @@ fn read_file(file: File) -> List<u8> {
 // There's nothing to report if the officer cancels.
 fn ask_and_remove(file: File) -> Report? {
   numbers = read_numbers(await read_file(file))
-  removal = loaded.plan_removal(numbers, reviews.own_recorded())
+  removal = loaded.plan_removal(numbers, shelves.own_recorded())
   if removal.orders.is_empty() {
     return :taken("Your town has none of the numbers in {Files.name(file)}. Nothing was removed.")
   }
@@ -111,7 +112,7 @@ fn ask_and_remove(file: File) -> Report? {
   )
   if not is_sure { return none }
 
-  loaded.remove(numbers, reviews.own_recorded(), removal)
+  loaded.remove(numbers, shelves.own_recorded(), removal)
   focus.forget_missing()
   selection.forget_missing()
   :taken("{count} removed, {removal.passed_over.with_noun("number", "numbers")} passed over.")

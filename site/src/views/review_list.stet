@@ -8,6 +8,7 @@ import ../state/focus
 import ../state/records
 import ../state/reviews
 import ../state/selection
+import ../state/today
 import ./advice { titles }
 import ./history { Stamp }
 import ./spreadsheet
@@ -39,7 +40,7 @@ fn download() {
 }
 
 view Capacity() {
-  live done = reviews.book.done_in_month(reviews.today)
+  live done = reviews.book.done_in_month(today.date)
 
   <div class="capacity">
     <label>

@@ -5,6 +5,7 @@ import test_tabs { BrowserTab, css, open_blank_tab }
 import time
 import ./invent/invent { TownNumber, invent_town, town_names }
 import ./model { ModelRun, model_is_contracted, model_limit, model_run_at, model_runs }
+import ./rules/dates
 import ./rules/order { Euros, Order }
 import ./rules/town { Town }
 import ./views/words
@@ -38,7 +39,7 @@ fn expected_entry(run: ModelRun) -> Text {
   [
     first.supplier,
     exact(run.total),
-    "{first.purpose} · {words.date(first.day)}",
+    "{first.purpose} · {dates.in_words(first.day)}",
     "{run.counted.size} orders in {run.days.with_noun("day", "days")} pass the {approvers[run.level]}’s {short(run.limit)}",
   ].join(" | ")
 }
@@ -95,7 +96,7 @@ fn lower_runs(run: ModelRun, town: Town) -> List<ModelRun> {
 
 fn expected_verdict(run: ModelRun, town: Town) -> Text {
   var text = "{run.counted.size} orders each stayed within the {approvers[run.level]}’s limit, but add up to {exact(run.total)} before tax."
-  text += " They passed the limit of {short(run.limit)} on {words.date(run.tipping.day)}."
+  text += " They passed the limit of {short(run.limit)} on {dates.in_words(run.tipping.day)}."
   left_out = run.group.size - run.counted.size
   if left_out > 0 {
     text += " That leaves out {left_out.with_noun("larger order", "larger orders")}, which needed this approval anyway."

@@ -1,8 +1,7 @@
 // All that has been loaded into Your town, and the only ways in which it can change.
 import json { Json }
-import time
+import ../rules/dates
 import ../rules/order { Euros }
-import ../views/words
 import ./files { Amounts, Details, FileDay, Name, Numbers, OrderNumber, Terms }
 import ./names { Spellings, key_of }
 import ./sheet { Fault, Reading, Refusal, Row }
@@ -64,7 +63,9 @@ pub fn Ledger.load_limits(edit self, file: Reading<FileDay, Amounts>) {
   stranded = @orders.values().filter(order => not has_limit(order, file.rows))
   if stranded.map(order => order.day).min() is some(day) {
     count = stranded.size.with_noun("order", "orders")
-    fail Refusal { reasons: ["It would leave {count} without a limit in force, from {date(day)}."] }
+    fail Refusal {
+      reasons: ["It would leave {count} without a limit in force, from {dates.iso(day)}."],
+    }
   }
 
   @limits = Map()
@@ -178,13 +179,13 @@ fn Ledger.objections(self, rows: OrderRows, recorded: Set<Int>) -> List<Fault> {
   for id, row in rows {
     var problems = List<Text>()
     if not has_limit(row.value, @limits) {
-      problems.push("No limit is in force on {date(row.value.day)}.")
+      problems.push("No limit is in force on {dates.iso(row.value.day)}.")
     }
 
     if @would_overwrite(id, row.value) {
       known = @orders[id]
       problems.push(
-        "Order {id} is already an order of {words.date(known.day)} to {known.supplier}. Use another number, or remove that order first."
+        "Order {id} is already an order of {dates.in_words(known.day)} to {known.supplier}. Use another number, or remove that order first."
       )
     }
 
@@ -353,5 +354,3 @@ fn join<K: Key + Copy + Owned, T: Copy + Owned + Equal>(
     values[key] = row.value
   }
 }
-
-fn date(day: FileDay) -> Text { "{time.Date.from_day_number(day)}" }

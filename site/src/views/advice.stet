@@ -1,4 +1,5 @@
 // Each innocent explanation in words, with a way to check it.
+import ../rules/dates
 import ../rules/explanations { Explanation }
 import ./words
 
@@ -17,15 +18,15 @@ pub fn advise(explanation: Explanation) -> Advice {
     }
     :contract_ended(contract) => Advice {
       title: "A contract had just ended",
-      detail: "{contract.number} ran out on {words.date(contract.last_day)}. Ask whether an extension was signed but never recorded.",
+      detail: "{contract.number} ran out on {dates.in_words(contract.last_day)}. Ask whether an extension was signed but never recorded.",
     }
     :contract_coming(contract) => Advice {
       title: "A contract was on its way",
-      detail: "{contract.number} began on {words.date(contract.first_day)}. Ask whether these orders bridged the tender.",
+      detail: "{contract.number} began on {dates.in_words(contract.first_day)}. Ask whether these orders bridged the tender.",
     }
     :limit_changed(day) => Advice {
       title: "The limit moved",
-      detail: "It changed on {words.date(day)}, during this run. Ask when the purchase was planned.",
+      detail: "It changed on {dates.in_words(day)}, during this run. Ask when the purchase was planned.",
     }
     :follow_up(larger) => Advice {
       title: "Extras to a larger order",

@@ -1,4 +1,5 @@
 // Everything about the selected order's group.
+import ../rules/dates
 import ../rules/explanations { explain }
 import ../rules/groups { Group }
 import ../rules/limits { Level }
@@ -18,7 +19,7 @@ pub view CaseFile(group: Group) {
   <article class="case-file">
     <hgroup>
       <h2>{group.first().supplier}</h2>
-      <p>"{group.first().purpose} · {words.dates(group.first().day, group.last().day)}"</p>
+      <p>"{group.first().purpose} · {dates.span(group.first().day, group.last().day)}"</p>
     </hgroup>
     <History steps={reviews.book.review_of(group).history}/>
     <EarlierReviews group={group}/>
@@ -42,7 +43,7 @@ view Finding(run: Run) {
   <p class="verdict {run.level.name}">
     "{run.parts.size} orders each stayed within the {run.level.approver}’s limit, but add up to "
     <strong>{words.exact(run.total())}</strong>
-    " before tax. They passed the limit of {words.short(run.limit(records.town.limits))} on {words.date(run.tipping_order().day)}."
+    " before tax. They passed the limit of {words.short(run.limit(records.town.limits))} on {dates.in_words(run.tipping_order().day)}."
     if @left_out > 0 {
       " That leaves out {@left_out.with_noun("larger order", "larger orders")}, which needed this approval anyway."
     }
@@ -56,7 +57,7 @@ view Finding(run: Run) {
 view NoFinding(group: Group) {
   <p class="verdict ordinary">
     if records.town.contracts.first_where(it => it.covers(group.first())) is some(contract) {
-      "This order is under contract {contract.number}, which runs from {words.dates(contract.first_day, contract.last_day)}. It never counts as a split purchase."
+      "This order is under contract {contract.number}, which runs from {dates.span(contract.first_day, contract.last_day)}. It never counts as a split purchase."
     } else if group.orders.size == 1 {
       "This order stands alone, so it isn’t part of a run."
     } else {

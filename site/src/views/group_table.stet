@@ -1,4 +1,5 @@
 import extra/data_table
+import ../rules/dates
 import ../rules/groups { Group }
 import ../rules/limits { Level }
 import ../rules/order { Order }
@@ -42,7 +43,7 @@ pub view GroupTable(group: Group, level: Level?) {
     view cell(order, field) {
       match field {
         "order" => <div class="when" class.picked={selection.order == order}>
-          {words.date(order.day)}<small>"No. {order.id}"</small>
+          {dates.in_words(order.day)}<small>"No. {order.id}"</small>
         </div>
         "buyer" => <div class="who">
           {order.buyer}

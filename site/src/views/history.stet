@@ -1,7 +1,7 @@
+import ../rules/dates
 import ../rules/groups { Group }
 import ../rules/logbook { Step }
 import ../state/reviews
-import ./words
 
 pub view History(steps: List<Step>) {
   if steps.is_empty() { return }
@@ -25,6 +25,6 @@ pub view Stamp(step: Step) {
     class.success={step.outcome == :explained}
     class.danger={step.outcome == :referred}
   >
-    "{step.outcome.label} on {words.date(step.on.day_number())}"
+    "{step.outcome.label} on {dates.in_words(step.on.day_number())}"
   </span>
 }

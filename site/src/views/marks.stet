@@ -1,4 +1,5 @@
 // The pieces that the charts share.
+import ../rules/dates
 import ../rules/limits { Level }
 import ../rules/order { Order }
 import ../rules/standing { Standing }
@@ -62,9 +63,9 @@ pub view TimeAxis() {
         if date.month == 1 {
           "{date.year}"
         } else if at == 0 and @ticks.all(tick => tick.month != 1) {
-          "{words.month(day)} {date.year}"
+          "{dates.month(day)} {date.year}"
         } else {
-          {words.month(day)}
+          {dates.month(day)}
         }
       </span>
     }

@@ -1,10 +1,10 @@
 import icons { Icon }
 import ../invent/invent { town_names }
 import ../loading/own_town { own_name }
+import ../rules/dates
 import ../state/records
 import ./damage { DamageWarnings }
 import ./samples { Samples }
-import ./words
 
 pub view Masthead(on.help) {
   <header class="masthead">
@@ -25,7 +25,7 @@ pub view Masthead(on.help) {
       if records.town.orders.is_empty() {
         "{records.town.name} has no orders yet."
       } else {
-        "{records.town.name} placed {records.town.orders.size.with_noun("order", "orders")} {words.years(records.town.first_day, records.town.last_day)}. "
+        "{records.town.name} placed {records.town.orders.size.with_noun("order", "orders")} {dates.years(records.town.first_day, records.town.last_day)}. "
         <strong>"{records.all_runs.size.with_noun("run", "runs")} of small orders"</strong>
         if records.all_runs.size == 1 { " adds" } else { " add" }
         " up to more than an approval limit. "

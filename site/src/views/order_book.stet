@@ -2,6 +2,7 @@
 import fields
 import time
 import extra/data_table { DataTable, column }
+import ../rules/dates
 import ../rules/order { Order }
 import ../state/focus
 import ../state/records
@@ -49,7 +50,7 @@ pub view OrderBook() {
     view cell(row, field) {
       match field {
         "order.id" => <OrderButton order={row.order}/>
-        "date" => "{words.date(row.order.day)}"
+        "date" => "{dates.in_words(row.order.day)}"
         "order.net" => "{words.exact(row.order.net)}"
         else => "{@table.cell_text(row, field)}"
       }

@@ -1,6 +1,7 @@
 import browser
 import icons { Icon }
 import extra/data_table/pagination { Pagination }
+import ../rules/dates
 import ../rules/explanations { explain }
 import ../rules/priority { score }
 import ../rules/runs { Run }
@@ -115,7 +116,7 @@ view Entry(run: Run) {
         <strong class="total">{words.exact(run.total())}</strong>
       </span>
       <span class="line hint">
-        <span class="what">"{run.group.first().purpose} · {words.date(run.parts[0].day)}"</span>
+        <span class="what">"{run.group.first().purpose} · {dates.in_words(run.parts[0].day)}"</span>
         <span class="score">"Priority {score(run, records.town.limits)}"</span>
       </span>
       <Slices run={run}/>

@@ -1,6 +1,7 @@
 // The town's limits and contracts.
 import fields
 import extra/data_table { Column, column }
+import ../rules/dates
 import ../rules/limits { Level }
 import ../state/records
 import ./words
@@ -31,7 +32,7 @@ view LimitTable() {
   live columns: List<Column> = [column("in_force", "In force", sortable: false)]
     + Level.all.map(level => column(level.name, level.approver, sortable: false, numeric: true))
   live rows = records.town.periods().map(period => LimitRow {
-    in_force: words.dates(period.from, period.to),
+    in_force: dates.span(period.from, period.to),
     head: words.exact(period.ladder.head),
     treasurer: words.exact(period.ladder.treasurer),
     council: words.exact(period.ladder.council),
@@ -55,7 +56,7 @@ view ContractTable() {
     number: contract.number,
     supplier: contract.supplier,
     purpose: contract.purpose,
-    in_force: words.dates(contract.first_day, contract.last_day),
+    in_force: dates.span(contract.first_day, contract.last_day),
     orders: records.town.orders.count(order => contract.covers(order)),
   })
 

@@ -1,11 +1,10 @@
 // An invented town's three files, in the form that Your town loads.
 import browser
 import csv
-import time
 import ../loading/cabinet { FileKind }
 import ../loading/files { contract_columns, limit_columns, optional_order_columns, order_columns }
+import ../rules/dates
 import ../rules/limits { Level }
-import ../rules/order { Day }
 import ../rules/town { Town }
 import ../state/records
 import ./spreadsheet { amount, start_sheet }
@@ -38,8 +37,9 @@ fn write_sheet(headings: [Text], rows: [List<Text>]) -> Text {
 }
 
 fn limit_rows(town: Town) -> List<List<Text>> {
-  town.periods()
-    .map(period => [date(period.from)] + Level.all.map(level => amount(period.ladder.at(level))))
+  town.periods().map(
+    period => [dates.iso(period.from)] + Level.all.map(level => amount(period.ladder.at(level)))
+  )
 }
 
 fn contract_rows(town: Town) -> List<List<Text>> {
@@ -47,15 +47,15 @@ fn contract_rows(town: Town) -> List<List<Text>> {
     it.number,
     it.supplier,
     it.purpose,
-    date(it.first_day),
-    date(it.last_day),
+    dates.iso(it.first_day),
+    dates.iso(it.last_day),
   ])
 }
 
 fn order_rows(town: Town) -> List<List<Text>> {
   town.orders.map(order => [
     "{order.id}",
-    date(order.day),
+    dates.iso(order.day),
     order.supplier,
     order.purpose,
     order.department,
@@ -65,5 +65,3 @@ fn order_rows(town: Town) -> List<List<Text>> {
     if order.is_urgent { "yes" } else { "no" },
   ])
 }
-
-fn date(day: Day) -> Text { "{time.Date.from_day_number(day)}" }

@@ -1,7 +1,7 @@
 // The review list and the record as CSV files. They're for a German spreadsheet, so they have
 // semicolons between columns and a decimal comma.
 import csv
-import time
+import ../rules/dates
 import ../rules/explanations { explain }
 import ../rules/logbook { Logbook, Plan }
 import ../rules/order { Euros, Order }
@@ -62,7 +62,7 @@ fn run_cells(run: Run, town: Town) -> List<Text> {
 fn order_cells(order: Order, run: Run, town: Town) -> List<Text> {
   [
     "{order.id}",
-    "{time.Date.from_day_number(order.day)}",
+    dates.iso(order.day),
     order.department,
     order.buyer,
     amount(order.net),

@@ -1,3 +1,4 @@
+import time
 import ../rules/logbook { Review, Step }
 import ../rules/groups { Group }
 import ../rules/runs { find_run }

@@ -1,5 +1,6 @@
 // The run's total, order by order. Each order stands on the ones before it, under the limit of its
 // own date.
+import ../rules/dates
 import ../rules/order { Euros }
 import ../rules/runs { Run }
 import ../state/records
@@ -39,7 +40,7 @@ pub view Staircase(run: Run) {
         }
         if run.parts.size <= most_labels {
           <text class="day" x="{left + @column / 2.0}%" y="100%" dy="14">
-            {words.day_and_month(order.day)}
+            {dates.day_and_month(order.day)}
           </text>
         }
       }

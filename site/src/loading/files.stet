@@ -30,6 +30,8 @@ pub data Details {
   is_urgent: Bool,
 }
 
+pub type Orders = Map<OrderNumber, Details>
+
 pub Amounts is Json
 pub Terms is Json
 pub Details is Json

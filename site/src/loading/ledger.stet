@@ -2,9 +2,10 @@
 import json { Json }
 import ../rules/dates
 import ../rules/order { Euros }
-import ./files { Amounts, Details, FileDay, Name, Numbers, OrderNumber, Terms }
-import ./names { Spellings, key_of }
-import ./sheet { Fault, Reading, Refusal, Row }
+import ./files { Amounts, Details, FileDay, Name, Numbers, OrderNumber, Orders, Terms }
+import ./names { key_of }
+import ./sheet { Fault, Reading, Refusal }
+import ./spelling { is_same_order, respelled }
 
 pub const most_orders = 10_000
 
@@ -35,11 +36,7 @@ fn has_limit<T>(order: Details, limits: Map<FileDay, T>) -> Bool {
   any from, _ in limits { from <= order.day }
 }
 
-spec fn keeps_date_or_supplier(
-  known: Map<OrderNumber, Details>,
-  id: OrderNumber,
-  now: Details,
-) -> Bool {
+spec fn keeps_date_or_supplier(known: Orders, id: OrderNumber, now: Details) -> Bool {
   if known.get(id) is some(was) {
     now.day == was.day or key_of(now.supplier) == key_of(was.supplier)
   } else {
@@ -68,8 +65,7 @@ pub fn Ledger.load_limits(edit self, file: Reading<FileDay, Amounts>) {
     }
   }
 
-  @limits = Map()
-  join(edit @limits, file.rows)
+  @limits = values_in(file)
 }
 
 pub fn Ledger.load_contracts(edit self, file: Reading<Name, Terms>) {
@@ -78,22 +74,10 @@ pub fn Ledger.load_contracts(edit self, file: Reading<Name, Terms>) {
   claim identical(@limits, old @limits)
 
   if not file.faults.is_empty() { fail Refusal { faults: file.faults } }
-  @contracts = Map()
-  join(edit @contracts, file.rows)
+  @contracts = values_in(file)
 }
-
-type OrderRows = Map<OrderNumber, Row<Details>>
 
 pub data Tally { added: Size, corrected: Size, unchanged: Size }
-
-spec fn is_same_order(one: Details, other: Details) -> Bool {
-  (one.day, one.net, one.is_urgent) == (other.day, other.net, other.is_urgent)
-    and key_of(one.supplier) == key_of(other.supplier)
-    and key_of(one.purpose) == key_of(other.purpose)
-    and key_of(one.department) == key_of(other.department)
-    and key_of(one.buyer) == key_of(other.buyer)
-    and key_of(one.site) == key_of(other.site)
-}
 
 // `recorded` has the orders that are in an entry of the record.
 pub fn Ledger.load_orders(
@@ -129,17 +113,19 @@ pub fn Ledger.load_orders(
 
   claim if succeeds { @orders.size == old @orders.size + result.added }
 
-  rows = @respelled(file.rows)
-  prove every id, row in rows {
-    file.rows.get(id) is some(given) and is_same_order(row.value, given.value)
+  given = respelled(values_in(file), known: @orders)
+  prove every id, order in given {
+    file.rows.get(id) is some(row) and is_same_order(order, row.value)
   }
 
-  faults = file.faults + @objections(rows, recorded)
-  added = rows.count((id, _) => not @orders.has(id))
-  corrected = rows.count((id, row) => @would_correct(id, row.value))
+  objections = @objections(given, recorded)
+  faults =
+    file.faults + objections.map((id, problems) => Fault { number: file.rows[id].number, problems })
+  added = given.count((id, _) => not @orders.has(id))
+  corrected = given.count((id, order) => @would_correct(id, order))
 
   var reasons = List<Text>()
-  if @limits.size == 0 and faults.size > file.faults.size {
+  if @limits.size == 0 and objections.size > 0 {
     reasons.push("The limits have to be loaded first.")
   }
 
@@ -152,8 +138,8 @@ pub fn Ledger.load_orders(
     fail Refusal { reasons, faults: faults.sorted_by(fault => fault.number) }
   }
 
-  join(edit @orders, rows)
-  Tally { added, corrected, unchanged: rows.size - added - corrected }
+  join(edit @orders, given)
+  Tally { added, corrected, unchanged: given.size - added - corrected }
 }
 
 fn Ledger.would_correct(self, id: OrderNumber, order: Details) -> Bool {
@@ -167,71 +153,44 @@ fn Ledger.would_overwrite(self, id: OrderNumber, order: Details) -> Bool {
     and key_of(known.supplier) != key_of(order.supplier)
 }
 
-// What's wrong with rows that are sound in themselves.
-fn Ledger.objections(self, rows: OrderRows, recorded: Set<Int>) -> List<Fault> {
-  claim result.is_empty() == every id, row in rows {
-    has_limit(row.value, @limits)
-      and keeps_date_or_supplier(@orders, id, row.value)
-      and not (recorded.has(id) and @would_correct(id, row.value))
+// What's wrong with each order whose row is sound in itself.
+fn Ledger.objections(self, given: Orders, recorded: Set<Int>) -> Map<OrderNumber, List<Text>> {
+  claim result.is_empty() == every id, order in given {
+    has_limit(order, @limits)
+      and keeps_date_or_supplier(@orders, id, order)
+      and not (recorded.has(id) and @would_correct(id, order))
   }
 
-  var faults = List<Fault>()
-  for id, row in rows {
+  var objections = Map<OrderNumber, List<Text>>()
+  for id, order in given {
     var problems = List<Text>()
-    if not has_limit(row.value, @limits) {
-      problems.push("No limit is in force on {dates.iso(row.value.day)}.")
+    if not has_limit(order, @limits) {
+      problems.push("No limit is in force on {dates.iso(order.day)}.")
     }
 
-    if @would_overwrite(id, row.value) {
+    if @would_overwrite(id, order) {
       known = @orders[id]
       problems.push(
         "Order {id} is already an order of {dates.in_words(known.day)} to {known.supplier}. Use another number, or remove that order first."
       )
     }
 
-    if recorded.has(id) and @would_correct(id, row.value) {
+    if recorded.has(id) and @would_correct(id, order) {
       problems.push("Order {id} is in the record of decisions, so it can’t be corrected.")
     }
 
-    if not problems.is_empty() { faults.push(Fault { number: row.number, problems }) }
+    if not problems.is_empty() { objections[id] = problems }
   }
 
-  faults
+  objections
 }
 
-// Each name keeps the spelling that the town's orders have, so that no load alters how an order is
-// shown. A new name is spelled as in its earliest order, wherever that is in the file.
-fn Ledger.respelled(self, rows: OrderRows) -> OrderRows {
-  claim result.size == rows.size
-  claim every id, _ in result { rows.has(id) }
-  claim every id, row in rows {
-    result.get(id) is some(it) and is_same_order(it.value, row.value)
-  }
-
-  var spellings = @spellings()
-  for (_, id) in rows.map((id, row) => (row.value.day, id)).sorted() {
-    _ = respell(rows[id].value, edit spellings)
-  }
-
-  var respelled = OrderRows()
-  for id, row in rows {
-    respelled[id] = Row { ..row, value: respell(row.value, edit spellings) }
-  }
-
-  respelled
-}
-
-// Each name is spelled as in its earliest order. Loads leave a name with one spelling, but a ledger
-// that an earlier release saved can have both Yılmaz and YILMAZ.
+// Loads leave a name with one spelling, but a ledger that an earlier release saved can have both
+// Yılmaz and YILMAZ.
 pub fn Ledger.with_names_merged(self) -> Ledger {
   claim is_same_ledger(result, self)
 
-  var spellings = Spellings(), orders = @orders
-  for (_, id) in @orders.map((id, order) => (order.day, id)).sorted() {
-    orders[id] = respell(@orders[id], edit spellings)
-  }
-
-  Ledger { ..self, orders }
+  Ledger { ..self, orders: respelled(@orders, known: Orders()) }
 }
 
 // They differ in nothing but how their orders' names are spelled.
@@ -244,27 +203,8 @@ pub spec fn is_same_ledger(ledger: Ledger, saved: Ledger) -> Bool {
     }
 }
 
-pub fn Ledger.spellings(self) -> Spellings {
-  var spellings = Spellings()
-  for _, details in @orders { _ = respell(details, edit spellings) }
-  spellings
-}
-
-fn respell(details: Details, edit spellings: Spellings) -> Details {
-  claim is_same_order(result, details)
-
-  Details {
-    ..details,
-    supplier: spellings.of(details.supplier),
-    purpose: spellings.of(details.purpose),
-    department: spellings.of(details.department),
-    buyer: spellings.of(details.buyer),
-    site: spellings.of(details.site),
-  }
-}
-
 // What the officer is asked about: the orders that would go, and how many numbers name none.
-pub data Removal { orders: Map<OrderNumber, Details>, passed_over: Size }
+pub data Removal { orders: Orders, passed_over: Size }
 
 pub fn Removal.total(self) -> Euros {
   claim result.units == @orders.values().sum(order => order.net.units)
@@ -285,7 +225,7 @@ pub fn Ledger.plan_removal(self, file: Numbers, recorded: Set<Int>) -> Removal {
       and result.orders.size + result.passed_over == file.rows.size
   }
 
-  var orders = Map<OrderNumber, Details>(), faults = file.faults
+  var orders = Orders(), faults = file.faults
   for id, row in file.rows {
     invariant every it, order in orders { file.rows.has(it) and @orders.get(it) == order }
     invariant every it, _ in file.rows { _rest.has(it) or orders.has(it) == @orders.has(it) }
@@ -336,21 +276,26 @@ pub fn Ledger.remove_orders(edit self, file: Numbers, recorded: Set<Int>, confir
   }
 }
 
-// Each row adds its value, or replaces the one that has its key.
-fn join<K: Key + Copy + Owned, T: Copy + Owned + Equal>(
-  edit values: Map<K, T>,
-  rows: Map<K, Row<T>>,
-) {
-  claim every key, row in rows { values.get(key) == row.value }
-  claim every key, value in old values { rows.has(key) or values.get(key) == value }
-  claim every key, _ in values { rows.has(key) or (old values).has(key) }
-  claim values.size == old values.size + rows.count((key, _) => not (old values).has(key))
+fn values_in<K: Key + Copy + Owned, T: Copy + Owned + Equal>(file: Reading<K, T>) -> Map<K, T> {
+  claim holds_just(result, file) and result.size == file.rows.size
 
-  for key, row in rows {
-    invariant every later, _ in _rest { values.has(later) == (old values).has(later) }
-    invariant values.size + rows.count((it, _) => _rest.has(it) and not (old values).has(it))
-      == old values.size + rows.count((it, _) => not (old values).has(it))
+  var values = Map<K, T>()
+  for key, row in file.rows { values[key] = row.value }
+  values
+}
 
-    values[key] = row.value
+// Each given order is added, or replaces the one that has its number.
+fn join(edit orders: Orders, given: Orders) {
+  claim every id, order in given { orders.get(id) == order }
+  claim every id, order in old orders { given.has(id) or orders.get(id) == order }
+  claim every id, _ in orders { given.has(id) or (old orders).has(id) }
+  claim orders.size == old orders.size + given.count((id, _) => not (old orders).has(id))
+
+  for id, order in given {
+    invariant every later, _ in _rest { orders.has(later) == (old orders).has(later) }
+    invariant orders.size + given.count((it, _) => _rest.has(it) and not (old orders).has(it))
+      == old orders.size + given.count((it, _) => not (old orders).has(it))
+
+    orders[id] = order
   }
 }

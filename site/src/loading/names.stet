@@ -16,24 +16,6 @@ fn with_plain_i(name: Str) -> Text {
   plain
 }
 
-// The first spelling of a name stands for all the later ones. `seen` only saves working out a key.
-pub type Spellings { by_key: Map<Text, Text> = Map(), seen: Map<Text, Text> = Map() }
-  claim every key, spelling in @by_key { key_of(spelling) == key }
-  claim every name, spelling in @seen { key_of(spelling) == key_of(name) }
-
-pub fn Spellings.new() -> Spellings { Spellings {} }
-
-pub fn Spellings.of(edit self, name: Str) -> Text {
-  // No name is ever turned into another.
-  claim key_of(result) == key_of(name)
-
-  if @seen.get(name) is some(spelling) { return spelling }
-
-  spelling = copy @by_key.get_or_insert(key_of(name), name)
-  @seen[name] = spelling
-  spelling
-}
-
 expect tidy(" Müller \u{a0}\n Bau ") == "Müller Bau" and tidy(" \t") == ""
 expect ["MÜLLER  Bau", " müller bau", "Mu\u{308}ller Bau"].all(it => key_of(it) == "müller bau")
 

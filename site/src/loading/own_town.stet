@@ -8,6 +8,7 @@ import ../rules/town { Department, Town }
 import ./files { Amounts, Details }
 import ./ledger { Ledger }
 import ./names { key_of }
+import ./spelling { spellings_in }
 
 pub const own_name = "Your town"
 
@@ -94,9 +95,9 @@ fn change_of(from: Day, amounts: Amounts) -> Change {
 
 // They take the orders' spellings, whichever was loaded first.
 fn contracts_of(ledger: Ledger) -> List<Contract> {
-  var spellings = ledger.spellings(), contracts = List<Contract>()
+  var spellings = spellings_in(ledger.orders), contracts = List<Contract>()
   for number, terms in ledger.contracts {
-    (supplier, purpose) = (spellings.of(terms.supplier), spellings.of(terms.purpose))
+    (supplier, purpose) = (spellings.settle(terms.supplier), spellings.settle(terms.purpose))
     contracts.push(Contract {
       number,
       supplier,

@@ -1,7 +1,7 @@
 // The figures in the page tests were worked out apart from this program, from the first town's
 // orders.
 import test_tabs { css, open_tab, wait }
-import ./steps { click_department }
+import ./page_tests/helpers/page { click_department }
 
 with test_tabs
 

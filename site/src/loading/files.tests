@@ -1,4 +1,4 @@
-import ../steps { spellings }
+import ../rules/typed_amounts { ways_to_write }
 import ./sheet { Refusal }
 
 // 1 March 2027.
@@ -78,7 +78,7 @@ test "a date has one of two forms, and lies from 2000 to today" {
 
 test "an amount is read to the cent, however it's written, unless that's like 1,200" (number: u64) {
   cents = each(1, 120_000, 99_999_999_999, 1 + Int(number % 99_999_999_999))
-  for cell in spellings(cents) {
+  for cell in ways_to_write(cents) {
     if 100_000 <= cents < 100_000_000 and cell == (cents / 100).with_commas() {
       expect_refused("Net", [cell], "may have three decimals")
     } else {

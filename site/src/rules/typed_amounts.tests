@@ -1,8 +1,19 @@
-import ../steps { spellings }
+// Every German and English way to write this many cents.
+pub fn ways_to_write(cents: Int) -> List<Text> {
+  var written = List<Text>()
+  for (thousands, point) in [(".", ","), (",", "."), ("", ","), ("", ".")] {
+    euros = (cents / 100).with_commas().replace(",", thousands)
+    written.push("{euros}{point}{(cents % 100).zero_pad(2)}")
+    if cents % 10 == 0 { written.push("{euros}{point}{cents % 100 / 10}") }
+    if cents % 100 == 0 { written.push(euros) }
+  }
 
-test "every German and English spelling of an amount reads as that amount" (cents: Size) {
+  written
+}
+
+test "every German and English way to write an amount reads as that amount" (cents: Size) {
   rounded = cents - cents % each(1, 10, 100)
-  for text in spellings(rounded) { expect read_amount(text)?.units == rounded }
+  for text in ways_to_write(rounded) { expect read_amount(text)?.units == rounded }
 }
 
 // A brush fills the fields in this way.

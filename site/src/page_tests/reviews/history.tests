@@ -1,5 +1,5 @@
 import test_tabs { BrowserTab, TabStorageArea, css, open_tab, role }
-import ./steps { come_back, decide, set_gap }
+import ../helpers/page { come_back, decide, set_gap }
 
 with test_tabs
 

@@ -1,5 +1,5 @@
 import test_tabs { BrowserTab, css, open_blank_tab, open_tab }
-import ./steps { point_at_bar, set_gap }
+import ../helpers/page { point_at_bar, set_gap }
 
 with test_tabs
 

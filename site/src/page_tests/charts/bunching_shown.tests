@@ -1,6 +1,6 @@
 import test_tabs { css }
-import ./loading/cases { orders_file }
-import ./steps { load, open_with_limits }
+import ../../loading/cases { orders_file }
+import ../helpers/your_town { load, open_with_limits }
 
 with test_tabs
 

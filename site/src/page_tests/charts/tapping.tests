@@ -1,6 +1,6 @@
 // On a phone the case file opens over the charts, so its controls appear under the finger.
 import test_tabs { BoundingBox, BrowserTab, css, open_blank_tab, wait }
-import ./steps { middle }
+import ../helpers/page { middle }
 
 with test_tabs
 

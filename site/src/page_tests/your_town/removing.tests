@@ -1,9 +1,9 @@
 // Taking orders out of the officer's own town again.
 import test_tabs { BrowserTab, css, open_tab, role }
-import ./loading/cases { five_orders, orders_file, plain_limits }
-import ./steps {
-  answer, ask_to_remove, click_bead, click_department, decide, faults, load, open_five_orders,
-  order_count, question, refused,
+import ../../loading/cases { five_orders, orders_file, plain_limits }
+import ../helpers/page { click_bead, click_department, decide }
+import ../helpers/your_town {
+  answer, ask_to_remove, faults, load, open_five_orders, order_count, question, refused,
 }
 
 with test_tabs

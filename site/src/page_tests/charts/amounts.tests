@@ -1,7 +1,7 @@
 // What a typed amount means mustn't depend on the browser's language.
 import test_tabs { BrowserTab, css, open_blank_tab }
-import ./invent/invent { invent_town }
-import ./steps { spellings }
+import ../../invent/invent { invent_town }
+import ../../rules/typed_amounts { ways_to_write }
 
 with test_tabs
 
@@ -24,7 +24,7 @@ test "every way to write an amount bounds the orders to the cent, in any languag
   // The second is an order's own amount, and the third is a cent more.
   (is_lowest, cents) =
     each((true, 2_000_000), (true, 741_211), (true, 741_212), (true, 99_950), (false, 741_211))
-  for text in spellings(cents) {
+  for text in ways_to_write(cents) {
     tab.type(if is_lowest { "Lowest net amount" } else { "Highest net amount" }, text)
     expect shows_count(tab, nets.count(net => if is_lowest { net >= cents } else { net <= cents }))
   }

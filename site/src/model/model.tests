@@ -1,8 +1,8 @@
 // A slow model of the rules, written from README.md. It shares their types and none of their code.
 // Amounts are in cents, and levels count from 0 for the department head's.
 import time
-import ./rules/order { Day, Order }
-import ./rules/town { Town }
+import ../rules/order { Day, Order }
+import ../rules/town { Town }
 
 // `group` and `counted` are in date order, and `tipping` is the order that passed `limit`.
 pub data ModelRun {

@@ -1,9 +1,9 @@
 // A row that might be misread refuses its file.
 import test_tabs { BrowserTab, css }
-import ./loading/cases { contracts_file, five_orders, orders_file, plain_limits }
-import ./steps {
-  answer, ask_to_remove, decide, faults, load, open_five_orders, open_with_limits, order_count,
-  refused,
+import ../../loading/cases { contracts_file, five_orders, orders_file, plain_limits }
+import ../helpers/page { decide }
+import ../helpers/your_town {
+  answer, ask_to_remove, faults, load, open_five_orders, open_with_limits, order_count, refused,
 }
 
 with test_tabs

@@ -1,7 +1,8 @@
 // What's loaded is kept as carefully as the notes and decisions about it.
 import test_tabs { BrowserTab, css, open_tab, role }
-import ./loading/cases { limits_file, order_40, order_rows, orders_file }
-import ./steps { decide, load, open_loaded_town, open_with_limits, order_count }
+import ../../loading/cases { limits_file, order_40, order_rows, orders_file }
+import ../helpers/page { decide }
+import ../helpers/your_town { load, open_loaded_town, open_with_limits, order_count }
 
 with test_tabs
 

@@ -1,6 +1,6 @@
 import csv
 import test_tabs { BrowserTab, css, open_blank_tab, open_tab, wait }
-import ./steps { click_department, decide, set_gap }
+import ../helpers/page { click_department, decide, set_gap }
 
 with test_tabs
 

@@ -1,7 +1,7 @@
 // A name has one spelling, in orders and contracts alike. In names, i, ı, I and İ are one letter.
 import test_tabs { BrowserTab, css, role }
-import ./loading/cases { five_orders, orders_file }
-import ./steps { answer, ask_to_remove, load, open_own_town, open_with_limits }
+import ../../loading/cases { five_orders, orders_file }
+import ../helpers/your_town { answer, ask_to_remove, load, open_own_town, open_with_limits }
 
 with test_tabs
 

@@ -1,5 +1,5 @@
 import test_tabs { BrowserTab, css, open_tab }
-import ./steps { click_department, set_gap }
+import ../helpers/page { click_department, set_gap }
 
 with test_tabs
 

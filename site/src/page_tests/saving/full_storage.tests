@@ -1,7 +1,7 @@
 // A note or a step that the page shows is saved, or the page is saying that it isn't.
 import random
 import test_tabs { BrowserTab, css, open_tab }
-import ./steps { answer, ask_to_remove, open_five_orders }
+import ../helpers/your_town { answer, ask_to_remove, open_five_orders }
 
 with test_tabs
 

@@ -1,12 +1,12 @@
 // Loading the officer's own town, and reviewing it.
 import csv
 import test_tabs { BrowserTab, css, open_tab, role }
-import ./loading/cases {
+import ../../loading/cases {
   contracts_file, five_orders, limits_file, order_40, order_rows, orders_file,
 }
-import ./steps {
-  click_department, decide, faults, load, open_loaded_town, open_own_town, open_with_limits,
-  order_count, refused,
+import ../helpers/page { click_department, decide }
+import ../helpers/your_town {
+  faults, load, open_loaded_town, open_own_town, open_with_limits, order_count, refused,
 }
 
 with test_tabs

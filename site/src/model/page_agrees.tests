@@ -3,12 +3,12 @@
 import csv
 import test_tabs { BrowserTab, css, open_blank_tab }
 import time
-import ./invent/invent { TownNumber, invent_town, town_names }
+import ../invent/invent { TownNumber, invent_town, town_names }
+import ../rules/dates
+import ../rules/order { Euros, Order }
+import ../rules/town { Town }
+import ../views/words
 import ./model { ModelRun, model_is_contracted, model_limit, model_run_at, model_runs }
-import ./rules/dates
-import ./rules/order { Euros, Order }
-import ./rules/town { Town }
-import ./views/words
 
 // Every town at the gap that the page opens with, and one with long groups.
 const visits: List<(TownNumber, Int)> = [(0, 7), (1, 7), (2, 7), (3, 7), (4, 7), (5, 7), (0, 21)]

@@ -1,6 +1,6 @@
 // Marks overlap in both charts, so a click has to agree with what the officer sees.
 import test_tabs { BoundingBox, BrowserTab, css, open_tab, role, wait }
-import ./steps { click_bead, middle }
+import ../helpers/page { click_bead, middle }
 
 with test_tabs
 

@@ -1,6 +1,6 @@
 import csv
 import test_tabs { BrowserTab, css, open_tab, role }
-import ./steps { click_department, come_back, decide, set_gap }
+import ../helpers/page { click_department, come_back, decide, set_gap }
 
 with test_tabs
 

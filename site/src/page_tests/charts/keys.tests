@@ -1,6 +1,6 @@
 import test_tabs { BrowserTab, css, open_tab }
-import ./steps { point_at_bar }
-import ./views/help { commands }
+import ../../views/help { commands }
+import ../helpers/page { point_at_bar }
 
 with test_tabs
 

@@ -1,16 +1,16 @@
 // The rules against the slow model, on the invented towns and on small, awkward ones.
-import ./invent/invent { invent_town, town_names }
+import ../invent/invent { invent_town, town_names }
 import ./model { ModelRun, model_explanations, model_groups, model_points, model_runs }
-import ./rules/contracts { Contract }
-import ./rules/explanations { explain }
-import ./rules/groups { Gap, group_orders }
-import ./rules/limits { Change, Ladder, Limits }
-import ./rules/order { Euros, Order }
-import ./rules/priority { Signal, score }
-import ./rules/runs { find_runs }
-import ./rules/samples { sample, sample_contract, sample_town }
-import ./rules/town { Town }
-import ./views/advice { advise }
+import ../rules/contracts { Contract }
+import ../rules/explanations { explain }
+import ../rules/groups { Gap, group_orders }
+import ../rules/limits { Change, Ladder, Limits }
+import ../rules/order { Euros, Order }
+import ../rules/priority { Signal, score }
+import ../rules/runs { find_runs }
+import ../rules/samples { sample, sample_contract, sample_town }
+import ../rules/town { Town }
+import ../views/advice { advise }
 
 fn expect_agreement(town: Town, gap: Gap) {
   groups = group_orders(town.orders, town.contracts, gap)

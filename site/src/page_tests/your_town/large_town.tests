@@ -1,9 +1,10 @@
 // Your town with as many orders as it can hold.
 import csv
 import test_tabs { BrowserTab, css }
-import ./loading/cases { limits_file, many_rows, orders_file }
-import ./steps {
-  answer, ask_to_remove, click_department, load, open_own_town, open_with_limits, question,
+import ../../loading/cases { limits_file, many_rows, orders_file }
+import ../helpers/page { click_department }
+import ../helpers/your_town {
+  answer, ask_to_remove, load, open_own_town, open_with_limits, question,
 }
 
 with test_tabs

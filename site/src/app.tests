@@ -1,7 +1,7 @@
 // The figures in the page tests were worked out apart from this program, from the first town's
 // orders.
 import test_tabs { css, open_tab, wait }
-import ./page_tests/helpers/page { click_department }
+import ./page_tests/helpers/page { case_orders, click_department }
 
 with test_tabs
 
@@ -52,8 +52,7 @@ test "an order that's found in the table reveals its whole group" {
     "Treasurer",
   ]
   tab.click("Show order 1733")
-  expect tab.texts(css(".case-file .when small"))
-    == ["No. 1718", "No. 1728", "No. 1733", "No. 1738"]
+  expect case_orders(tab) == [1718, 1728, 1733, 1738]
 }
 
 test "the town's limits and contracts are listed" {

@@ -1,8 +1,6 @@
 import ../rules/typed_amounts { ways_to_write }
+import ./cases { today }
 import ./sheet { Refusal }
-
-// 1 March 2027.
-const today = 20_878
 
 const sound_order: List<Text> = [
   "50", "02.02.2026", "Roth", "Farbe", "Bauamt", "Kern", "10", "", "",

@@ -1,6 +1,5 @@
 import test_tabs { css }
-import ../../loading/cases { orders_file }
-import ../helpers/your_town { load, open_with_limits }
+import ../helpers/your_town { add_orders, open_with_limits }
 
 with test_tabs
 
@@ -17,6 +16,6 @@ test "orders that only thin out as amounts rise aren't shown as bunching" {
   nets = List.filled(counts[0], 850) + List.filled(counts[1], 950) + List.filled(counts[2], 1050)
   rows = List.filled_by(nets.size, at => "{at};02.03.2026;S{at};P;D;B;{nets[at]}")
   tab = open_with_limits()
-  _ = load(tab, "orders", orders_file(rows))
+  _ = add_orders(tab, rows)
   expect tab.texts(css(".histogram.head .strength")) == [shown]
 }

@@ -1,5 +1,5 @@
 // What the page tests do and read in any town.
-import test_tabs { BoundingBox, BrowserTab, css, open_tab, wait }
+import test_tabs { BoundingBox, BrowserTab, css, open_tab, role, wait }
 
 pub fn click_department(tab: BrowserTab, name: Str) {
   tab.click(css(".departments .name", text: name))
@@ -17,6 +17,29 @@ pub fn decide(tab: BrowserTab, run_id: Int, verdict: Str) {
   tab.click(css("#run-{run_id}"))
   tab.click(verdict)
   tab.click("Back")
+}
+
+pub fn write_note(tab: BrowserTab, run_id: Int, note: Str) {
+  tab.click(css("#run-{run_id}"))
+  tab.type("Note", note)
+  tab.click("Back")
+}
+
+pub fn open_record(tab: BrowserTab) { tab.click(role(:tab, "Record of decisions")) }
+
+// The totals in the review list, or in its part "this-month", "reviewed" or "waiting".
+pub fn run_totals(tab: BrowserTab, list: Str = "review") -> List<Text> {
+  tab.texts(css("#{list} .entry .total"))
+}
+
+// The numbers of the orders in the open case file.
+pub fn case_orders(tab: BrowserTab) -> List<Int> {
+  tab.texts(css(".case-file .when small"))
+    .map(label => label.strip_prefix("No. ")?.to_int() else panic("that's an order's number"))
+}
+
+pub fn cents_in(amount: Str) -> Int {
+  amount.replace("€", "").replace(",", "").replace(".", "").to_int() else panic("that's an amount")
 }
 
 // Waiting with the page open would run its clock's task for every minute.

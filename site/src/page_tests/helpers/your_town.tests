@@ -30,6 +30,8 @@ pub fn load(tab: BrowserTab, kind: Str, contents: [u8]) -> Text {
   report(tab)
 }
 
+pub fn add_orders(tab: BrowserTab, rows: [Text]) -> Text { load(tab, "orders", orders_file(rows)) }
+
 // Returns the page's question, or what it says without asking.
 pub fn ask_to_remove(tab: BrowserTab, contents: [u8]) -> Text {
   choose_file(tab, "Remove orders", contents)
@@ -48,7 +50,7 @@ pub fn question(orders: Str, total: Str) -> Text {
 pub fn open_loaded_town() -> BrowserTab {
   tab = open_own_town()
   _ = load(tab, "limits", limits_file)
-  _ = load(tab, "orders", orders_file(order_rows))
+  _ = add_orders(tab, order_rows)
   _ = load(tab, "contracts", contracts_file)
   tab
 }
@@ -61,7 +63,7 @@ pub fn open_with_limits() -> BrowserTab {
 
 pub fn open_five_orders() -> BrowserTab {
   tab = open_with_limits()
-  _ = load(tab, "orders", orders_file(five_orders))
+  _ = add_orders(tab, five_orders)
   tab
 }
 

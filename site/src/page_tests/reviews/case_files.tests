@@ -1,11 +1,7 @@
-import test_tabs { BrowserTab, css, open_tab }
-import ../helpers/page { click_department, set_gap }
+import test_tabs { css, open_tab }
+import ../helpers/page { case_orders, click_department, set_gap }
 
 with test_tabs
-
-fn listed(tab: BrowserTab) -> Text {
-  tab.texts(css(".case-file .when small")).join(" ").replace("No. ", "")
-}
 
 test "an entry opens the orders behind it, and Back returns to that entry" {
   tab = open_tab("/")
@@ -13,13 +9,13 @@ test "an entry opens the orders behind it, and Back returns to that entry" {
   expect tab.texts(css(".verdict")) == [
     "2 orders each stayed within the Council’s limit, but add up to €22,972.02 before tax. They passed the limit of €12,500 on 24 Jul 2025.",
   ]
-  expect listed(tab) == "1283 1291"
+  expect case_orders(tab) == [1283, 1291]
   expect tab.texts(css(".net b")) == ["€11,320.00", "€11,652.02"]
   expect tab.texts(css(".net small")) == ["€13,470.80 gross", "€13,865.90 gross"]
   expect tab.texts(css(".judgment small")) == ["€1,180.00 under", "€847.98 under"]
 
   tab.click("Back")
-  expect listed(tab) == "" and tab.is_focused(css("#run-1283"))
+  expect case_orders(tab).is_empty() and tab.is_focused(css("#run-1283"))
 }
 
 test "a case file says where its priority comes from" {
@@ -95,13 +91,14 @@ test "a case file lists the orders that don't match the filter, and those too la
   tab = open_tab("/")
   click_department(tab, "Parks")
   tab.click(css("#run-1930"))
-  expect listed(tab) == "1930 1937 1938 1946"
+  expect case_orders(tab) == [1930, 1937, 1938, 1946]
   expect tab.has_text(css(".verdict"), "add up to €46,505.10 before tax")
   expect tab.has_text(css(".verdict"), "That leaves out 1 larger order")
   expect tab.texts(css(".judgment small"))[1] == "€28,168.86 over"
 
   set_gap(tab, 0)
-  expect listed(tab) == "1937 1938" and tab.has_text(css(".verdict"), "related, but aren’t a run")
+  expect case_orders(tab) == [1937, 1938]
+    and tab.has_text(css(".verdict"), "related, but aren’t a run")
 }
 
 test "a group that's longer than a table's usual page is listed whole" {
@@ -120,7 +117,7 @@ test "an order under a contract is shown alone, with its contract" {
   tab.point_at(bead, box.width - 0.5, box.height / 2.0)
   tab.pointer_down()
   tab.pointer_up()
-  expect listed(tab) == "1003" and tab.texts(css(".judgment")) == ["Under contract"]
+  expect case_orders(tab) == [1003] and tab.texts(css(".judgment")) == ["Under contract"]
   expect tab.has_text(
     css(".verdict"),
     "under contract RV-02, which runs from 1 Jan 2024 to 31 Dec 2027",
@@ -132,10 +129,10 @@ test "on a phone the page fits, and a case file opens as a sheet" {
   tab.resize(390, 800)
   expect not tab.overflows_horizontally(css("html"))
   tab.click(css("#run-1283"))
-  expect tab.is_visible(css("dialog .case-file")) and listed(tab) == "1283 1291"
+  expect tab.is_visible(css("dialog .case-file")) and case_orders(tab) == [1283, 1291]
   expect not tab.overflows_horizontally(css("dialog .group-table"))
   tab.press("escape")
-  expect listed(tab) == ""
+  expect case_orders(tab).is_empty()
 }
 
 test "an entry and its case file give the innocent explanations that fit" {
@@ -152,13 +149,13 @@ test "keys and buttons step through the runs, but not while a note is being type
   tab = open_tab("/")
   tab.press("j")
   tab.press("k")
-  expect listed(tab) == "1283 1291" and tab.is_disabled("Previous run")
+  expect case_orders(tab) == [1283, 1291] and tab.is_disabled("Previous run")
   tab.click("Next run")
-  expect listed(tab) == "1111 1113" and tab.is_visible("Run 2 of 82")
+  expect case_orders(tab) == [1111, 1113] and tab.is_visible("Run 2 of 82")
   tab.press_in("Note", "j")
-  expect listed(tab) == "1111 1113"
+  expect case_orders(tab) == [1111, 1113]
   tab.press("escape")
-  expect listed(tab) == "" and tab.is_focused(css("#run-1111"))
+  expect case_orders(tab).is_empty() and tab.is_focused(css("#run-1111"))
 }
 
 test "a run that spans two changes of limits has both in its case file, but one in its entry" {

@@ -1,5 +1,5 @@
-import test_tabs { BrowserTab, TabStorageArea, css, open_tab, role }
-import ../helpers/page { come_back, decide, set_gap }
+import test_tabs { BrowserTab, TabStorageArea, css, open_tab }
+import ../helpers/page { come_back, decide, open_record, run_totals, set_gap }
 
 with test_tabs
 
@@ -19,7 +19,7 @@ test "each verdict and each Reopen adds a dated step, and the last one stands" {
 
   tab = come_back(tab, 1)
   decide(tab, 1283, "Reopen")
-  expect done(tab) == "0" and tab.texts(css("#this-month .total"))[0] == "€22,972.02"
+  expect done(tab) == "0" and run_totals(tab, "this-month")[0] == "€22,972.02"
 
   tab.reload()
   tab.click(css("#run-1283"))
@@ -27,7 +27,7 @@ test "each verdict and each Reopen adds a dated step, and the last one stands" {
     == ["Explained on 1 Mar 2027", "Referred to audit on 2 Apr 2027", "Reopened on 3 Apr 2027"]
 
   tab.click("Back")
-  tab.click(role(:tab, "Record of decisions"))
+  open_record(tab)
   tab.click("Download CSV")
   expect tab.downloads()[0].body.starts_with("\u{feff}")
   expect tab.downloads()[0].text().lines() == [

@@ -1,16 +1,10 @@
 import csv
-import test_tabs { BrowserTab, css, open_tab, role }
-import ../helpers/page { click_department, come_back, decide, set_gap }
+import test_tabs { BrowserTab, css, open_tab }
+import ../helpers/page {
+  cents_in, click_department, come_back, decide, open_record, set_gap, write_note,
+}
 
 with test_tabs
-
-fn open_record(tab: BrowserTab) { tab.click(role(:tab, "Record of decisions")) }
-
-fn write_note(tab: BrowserTab, run_id: Int, note: Str) {
-  tab.click(css("#run-{run_id}"))
-  tab.type("Note", note)
-  tab.click("Back")
-}
 
 fn shown(tab: BrowserTab, parts: Str) -> List<Text> { tab.texts(css(".on-record :is({parts})")) }
 
@@ -106,10 +100,6 @@ test "a reopened group stays on the record, with the total of all its orders" {
   tab.click("Open order 1930")
   nets = tab.texts(css(".case-file .net b"))
   expect nets.has("€53,168.86") and nets.sum(cents_in) == cents_in(shown(tab, ".net-total")[0])
-}
-
-fn cents_in(amount: Str) -> Int {
-  amount.replace("€", "").replace(",", "").replace(".", "").to_int() else panic("that's an amount")
 }
 
 test "a saved review of an order that the town doesn't have is still shown" {

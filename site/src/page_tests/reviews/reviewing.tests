@@ -1,16 +1,13 @@
 import csv
 import test_tabs { BrowserTab, css, open_blank_tab, open_tab, wait }
-import ../helpers/page { click_department, decide, set_gap }
+import ../helpers/page { click_department, decide, run_totals, set_gap }
 
 with test_tabs
-
-fn totals(tab: BrowserTab, list: Str) -> List<Text> { tab.texts(css("#{list} .total")) }
 
 test "the review list has every run, with the most pressing first" {
   tab = open_tab("/")
   expect tab.count(css(".entry")) == 82
-  expect tab.texts(css(".entry .total"))[..4]
-    == ["€22,972.02", "€7,718.89", "€40,825.69", "€36,864.44"]
+  expect run_totals(tab)[..4] == ["€22,972.02", "€7,718.89", "€40,825.69", "€36,864.44"]
   expect tab.texts(css(".entry .score"))[..3] == ["Priority 97", "Priority 87", "Priority 86"]
   expect tab.texts(css(".entry .what"))[0] == "Road repairs · 21 Jul 2025"
   expect tab.texts(css(".entry .finding"))[0] == "2 orders in 4 days pass the Council’s €12,500"
@@ -19,7 +16,7 @@ test "the review list has every run, with the most pressing first" {
 test "a filter shortens the list, and leaves each run its whole total" {
   tab = open_tab("/")
   click_department(tab, "Fire brigade")
-  expect tab.texts(css(".entry .total"))
+  expect run_totals(tab)
     == ["€12,539.90", "€4,503.03", "€9,506.54", "€8,592.69", "€2,047.54", "€2,770.43"]
   tab.click("0 just under")
   expect tab.is_visible("No run has an order that matches these filters.")
@@ -29,23 +26,24 @@ test "a decision uses up one of the month's reviews, however often it's clicked"
   set_time_limit(120s)
   tab = open_tab("/")
   tab.type("Reviews a month", "2")
-  expect totals(tab, "this-month") == ["€22,972.02", "€7,718.89"]
+  expect run_totals(tab, "this-month") == ["€22,972.02", "€7,718.89"]
 
   tab.click(css("#run-1969"))
   tab.double_click("Explained")
   tab.click("Referred to audit")
   tab.click("Back")
-  expect totals(tab, "this-month") == ["€22,972.02"] and totals(tab, "reviewed") == ["€40,825.69"]
+  expect run_totals(tab, "this-month") == ["€22,972.02"]
+    and run_totals(tab, "reviewed") == ["€40,825.69"]
   expect tab.has_text(css("#reviewed .badge"), "Referred to audit on")
-  expect totals(tab, "waiting").size == 80
+  expect run_totals(tab, "waiting").size == 80
 
   // A filter that hides the reviewed run doesn't give its place back.
   click_department(tab, "Fire brigade")
-  expect totals(tab, "this-month") == ["€12,539.90"]
+  expect run_totals(tab, "this-month") == ["€12,539.90"]
 
   tab.click("Clear filters")
   decide(tab, 1969, "Reopen")
-  expect totals(tab, "this-month").size == 2 and totals(tab, "reviewed").is_empty()
+  expect run_totals(tab, "this-month").size == 2 and run_totals(tab, "reviewed").is_empty()
 }
 
 // Double-clicks an entry where its case file is about to put this button. The buttons stay at the
@@ -90,14 +88,14 @@ test "decisions are kept, and a new month has room again" {
   tab = open_tab("/")
   tab.type("Reviews a month", "1")
   decide(tab, 1283, "Explained")
-  expect totals(tab, "this-month").is_empty()
+  expect run_totals(tab, "this-month").is_empty()
   expect tab.texts(css("#progress")) == ["1 done this month. The rest can wait for the next."]
 
   tab.close()
   wait(24h * 31)
   later = open_tab("/")
-  expect totals(later, "this-month") == ["€7,718.89"]
-    and totals(later, "reviewed") == ["€22,972.02"]
+  expect run_totals(later, "this-month") == ["€7,718.89"]
+    and run_totals(later, "reviewed") == ["€22,972.02"]
 }
 
 test "the month is the reader's own, and turns while the page is open" {
@@ -107,10 +105,10 @@ test "the month is the reader's own, and turns while the page is open" {
   tab.visit("/")
   decide(tab, 1283, "Explained")
   expect tab.texts(css("#reviewed .badge")) == ["Explained on 28 Feb 2027"]
-  expect totals(tab, "this-month").size == 3
+  expect run_totals(tab, "this-month").size == 3
 
   wait(62m)
-  expect totals(tab, "this-month").size == 4 and totals(tab, "reviewed") == ["€22,972.02"]
+  expect run_totals(tab, "this-month").size == 4 and run_totals(tab, "reviewed") == ["€22,972.02"]
 }
 
 test "a half-written note stays with its own run, through a reload" {
@@ -133,12 +131,12 @@ test "a decision doesn't clear orders that join the group later" {
   set_gap(tab, 5)
   decide(tab, 1979, "Explained")
   set_gap(tab, 7)
-  expect totals(tab, "reviewed").is_empty()
+  expect run_totals(tab, "reviewed").is_empty()
   tab.click(css("#run-1969"))
   expect tab.has_text(css(".earlier"), "in a group of 5.")
   tab.click("Back")
   set_gap(tab, 5)
-  expect totals(tab, "reviewed") == ["€36,951.03"]
+  expect run_totals(tab, "reviewed") == ["€36,951.03"]
 }
 
 test "two tabs keep each other's decisions" {
@@ -149,7 +147,7 @@ test "two tabs keep each other's decisions" {
   one.click("Explained")
   other.click("Referred to audit")
   one.click("Back")
-  expect totals(one, "reviewed") == ["€22,972.02", "€7,718.89"]
+  expect run_totals(one, "reviewed") == ["€22,972.02", "€7,718.89"]
 }
 
 test "each town has its own orders and decisions, and the choice is kept" {
@@ -163,10 +161,10 @@ test "each town has its own orders and decisions, and the choice is kept" {
 
   tab.reload()
   expect tab.has_text(css("#summary"), "Falkenrode placed 1,074 orders")
-  expect totals(tab, "this-month").size == 4 and totals(tab, "reviewed").is_empty()
+  expect run_totals(tab, "this-month").size == 4 and run_totals(tab, "reviewed").is_empty()
 
   tab.type("Town", "Lindenbrück")
-  expect totals(tab, "reviewed") == ["€22,972.02"]
+  expect run_totals(tab, "reviewed") == ["€22,972.02"]
 }
 
 test "the grouping is kept, and each town has its own notes and number of reviews" {
@@ -180,12 +178,12 @@ test "the grouping is kept, and each town has its own notes and number of review
 
   tab.reload()
   expect tab.value("Most days between related orders") == "0"
-  expect totals(tab, "this-month").size == 2
+  expect run_totals(tab, "this-month").size == 2
   tab.click(css("#this-month li:first-child .entry"))
   expect tab.value("Note") == "Asked in Falkenrode"
 
   tab.type("Town", "Lindenbrück")
-  expect totals(tab, "this-month").size == 4
+  expect run_totals(tab, "this-month").size == 4
 }
 
 test "a logbook that the first release saved is still read" {
@@ -196,7 +194,8 @@ test "a logbook that the first release saved is still read" {
     `{"Lindenbrück":{"reviews_a_month":2,"reviews":[{"order_ids":[1283,1291],"note":"","decision":{"verdict":"referred","on":"2027-03-01"}},{"order_ids":[1111,1113],"note":"Asked"}]}}`,
   )
   tab.reload()
-  expect totals(tab, "this-month") == ["€7,718.89"] and totals(tab, "reviewed") == ["€22,972.02"]
+  expect run_totals(tab, "this-month") == ["€7,718.89"]
+    and run_totals(tab, "reviewed") == ["€22,972.02"]
   expect tab.texts(css("#reviewed .badge")) == ["Referred to audit on 1 Mar 2027"]
   tab.click(css("#run-1111"))
   expect tab.value("Note") == "Asked"

@@ -1,5 +1,6 @@
 // The officer's notes and decisions are the only thing here that can't be worked out again.
 import test_tabs { BrowserTab, TabStorageArea, css, open_blank_tab, open_tab, role, wait }
+import ../helpers/page { run_totals }
 
 with test_tabs
 
@@ -13,7 +14,7 @@ test "a note and a decision outlast a crash just after them" {
   for key in tab.stored_keys(:local) { tab.store(:local, key, none, is_heard: false) }
 
   tab.reload()
-  expect tab.texts(css("#reviewed .total")) == ["€22,972.02"]
+  expect run_totals(tab, "reviewed") == ["€22,972.02"]
   tab.click(css("#run-1283"))
   expect tab.value("Note") == "Asked"
 }
@@ -32,7 +33,7 @@ test "the logbooks that an earlier release saved are carried over whole" {
 
   tab.store(:local, "logbooks", none)
   tab.reload()
-  expect tab.texts(css("#reviewed .total")) == ["€22,972.02", "€7,718.89"]
+  expect run_totals(tab, "reviewed") == ["€22,972.02", "€7,718.89"]
   tab.type("Town", "Falkenrode")
   expect tab.value("Reviews a month") == "2"
 }
@@ -50,7 +51,7 @@ test "a mistake in one town's logbook doesn't empty the others without a word" {
 
 const one_damaged_town = `{"Falkenrode":{"reviews_a_month":13},"Lindenbrück":{"reviews":[{"order_ids":[1283,1291],"decision":{"verdict":"referred","on":"2027-01-01"}}]}}`
 
-fn open_with(area: TabStorageArea, key: Str, text: Str) -> BrowserTab {
+fn open_with_saved(area: TabStorageArea, key: Str, text: Str) -> BrowserTab {
   tab = open_tab("/")
   tab.store(area, key, text, is_heard: false)
   tab.reload()
@@ -79,8 +80,8 @@ fn expect_work_is_kept(tab: BrowserTab) {
 
 test "damage in one town costs no other its decisions, and is kept until it's discarded" {
   set_time_limit(120s)
-  tab = open_with(:unsent, "logbooks", one_damaged_town)
-  expect tab.texts(css("#reviewed .total")) == ["€22,972.02"]
+  tab = open_with_saved(:unsent, "logbooks", one_damaged_town)
+  expect run_totals(tab, "reviewed") == ["€22,972.02"]
   expect tab.has_text(role(:alert), "Falkenrode’s notes and decisions can’t be read")
 
   note_first_run(tab, "Lindenbrück", "Here")
@@ -133,7 +134,7 @@ test "whatever is saved is either shown, or reported and handed over as it is" {
   }
 
   tab.store(area, "logbooks", saved_books)
-  expect tab.count(role(:alert)) == 0 and tab.texts(css("#reviewed .total")) == ["€22,972.02"]
+  expect tab.count(role(:alert)) == 0 and run_totals(tab, "reviewed") == ["€22,972.02"]
 }
 
 // Falkenrode's logbook, damaged in ways that leave the text around it whole. The last two would
@@ -157,7 +158,7 @@ test "whatever is wrong with one town, the others are read" {
   tab = open_tab("/")
   for damaged in damaged_towns {
     tab.store(area, "logbooks", beside_a_sound_town(damaged))
-    expect tab.texts(css("#reviewed .total")) == ["€22,972.02"] and tab.count(role(:alert)) == 1
+    expect run_totals(tab, "reviewed") == ["€22,972.02"] and tab.count(role(:alert)) == 1
   }
 }
 
@@ -179,7 +180,7 @@ test "what can't be read outlasts every kind of change, and a reload, wherever i
   set_time_limit(120s)
   (area, key) = earlier_places[each(0..earlier_places.size)]
   text = each(beside_a_sound_town(damaged_towns[4]), Text(saved_books.first_bytes(80)))
-  tab = open_with(area, key, text)
+  tab = open_with_saved(area, key, text)
   make_every_change(tab)
   tab.reload()
   tab.click("Download what was saved")
@@ -188,7 +189,7 @@ test "what can't be read outlasts every kind of change, and a reload, wherever i
 
 test "a second damage is kept beside the first, and each is discarded by itself" {
   set_time_limit(120s)
-  tab = open_with(:unsent, "logbooks", one_damaged_town)
+  tab = open_with_saved(:unsent, "logbooks", one_damaged_town)
   make_every_change(tab)
   tab.type("Town", "Tannwedel")
   tab.type("Reviews a month", "9")
@@ -205,7 +206,7 @@ test "a second damage is kept beside the first, and each is discarded by itself"
   tab.type("Reviews a month", "3")
   tab.type("Town", "Lindenbrück")
   tab.reload()
-  expect tab.texts(css("#reviewed .total")) == ["€22,972.02", "€7,718.89"]
+  expect run_totals(tab, "reviewed") == ["€22,972.02", "€7,718.89"]
   tab.click(css(".damage:first-child button", text: "Download what was saved"))
   tab.click(css(".damage:first-child button", text: "Discard"))
   tab.click("Discard for good")
@@ -216,30 +217,30 @@ test "a second damage is kept beside the first, and each is discarded by itself"
 
 test "a save that finds the storage full loses nothing that was there" {
   set_time_limit(120s)
-  tab = open_with(:unsent, "logbooks", one_damaged_town)
+  tab = open_with_saved(:unsent, "logbooks", one_damaged_town)
   tab.set_storage_full(true)
   tab.type("Reviews a month", "7")
   tab.reload()
   tab.click("Download what was saved")
   expect tab.downloads()[0].text() == one_damaged_town
-  expect tab.texts(css("#reviewed .total")) == ["€22,972.02"]
+  expect run_totals(tab, "reviewed") == ["€22,972.02"]
 }
 
 test "a discard in one tab keeps what another decided while it was being confirmed" {
   set_time_limit(120s)
-  one = open_with(:unsent, "logbooks", one_damaged_town)
+  one = open_with_saved(:unsent, "logbooks", one_damaged_town)
   other = open_tab("/")
   one.click("Discard")
   other.click(css("#run-1111"))
   other.click("Explained")
   one.click("Discard for good")
   expect other.count(role(:alert)) == 0
-  expect one.texts(css("#reviewed .total")) == ["€22,972.02", "€7,718.89"]
+  expect run_totals(one, "reviewed") == ["€22,972.02", "€7,718.89"]
 }
 
 test "a kept text that's saved twice over is still offered" {
   kept = `{"text":"?","towns":[]}`
-  tab = open_with(:unsent, "shelf", `{"books":{},"damaged":[` + "{kept},{kept}]\}")
+  tab = open_with_saved(:unsent, "shelf", `{"books":{},"damaged":[` + "{kept},{kept}]\}")
   tab.click(css(".damage:first-child button", text: "Download what was saved"))
   expect tab.downloads()[0].text() == "?"
 }

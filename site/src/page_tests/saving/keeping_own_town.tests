@@ -1,15 +1,15 @@
 // What's loaded is kept as carefully as the notes and decisions about it.
 import test_tabs { BrowserTab, css, open_tab, role }
-import ../../loading/cases { limits_file, order_40, order_rows, orders_file }
-import ../helpers/page { decide }
-import ../helpers/your_town { load, open_loaded_town, open_with_limits, order_count }
+import ../../loading/cases { limits_file, order_40, order_rows }
+import ../helpers/page { decide, open_record, run_totals }
+import ../helpers/your_town { add_orders, load, open_loaded_town, open_with_limits, order_count }
 
 with test_tabs
 
 fn saved(tab: BrowserTab, key: Str) -> Text { tab.stored(:unsent, key) else panic("it's saved") }
 
 fn totals_on_record(tab: BrowserTab) -> List<Text> {
-  tab.click(role(:tab, "Record of decisions"))
+  open_record(tab)
   tab.texts(css(".on-record :is(.net-total, .badge)"))
 }
 
@@ -27,7 +27,7 @@ test "a damaged town is reported, and kept through new loads until it's discarde
   expect order_count(tab) == 0 and totals_on_record(tab) == referral[1..]
 
   _ = load(tab, "limits", limits_file)
-  _ = load(tab, "orders", orders_file(order_rows))
+  _ = add_orders(tab, order_rows)
   tab.reload()
   tab.click("Discard")
   tab.click("Keep it")
@@ -50,7 +50,7 @@ test "damage to Your town's notes costs it no orders, and no other town its note
   damaged = saved(tab, "own-shelf").replace("referred", "deferred")
   tab.store(:unsent, "own-shelf", damaged)
   expect tab.has_text(role(:alert), "Your town’s notes and decisions can’t be read")
-  expect tab.texts(css("#reviewed .total")) == ["€22,972.02"]
+  expect run_totals(tab, "reviewed") == ["€22,972.02"]
 
   tab.type("Town", "Your town")
   decide(tab, 12, "Referred to audit")
@@ -79,12 +79,12 @@ test "two tabs that load and decide lose nothing of each other's" {
   set_time_limit(120s)
   one = open_loaded_town()
   other = open_tab("/")
-  _ = load(one, "orders", orders_file([order_40]))
-  _ = load(other, "orders", orders_file([order_40.replace("40;", "41;")]))
+  _ = add_orders(one, [order_40])
+  _ = add_orders(other, [order_40.replace("40;", "41;")])
   expect order_count(one) == 10 and order_count(other) == 10
 
   decide(other, 12, "Explained")
-  expect load(one, "orders", orders_file(["{order_40},01"])).starts_with("was refused")
+  expect add_orders(one, ["{order_40},01"]).starts_with("was refused")
 }
 
 test "a load respects what another tab has saved, even if this one hasn't heard of it" {
@@ -92,11 +92,10 @@ test "a load respects what another tab has saved, even if this one hasn't heard 
   tab = open_loaded_town()
   book = `{"books":{"Your town":{"reviews":[{"order_ids":[20,21],"note":"Asked"}]}},"damaged":[]}`
   tab.store(:unsent, "own-shelf", book, is_heard: false)
-  expect load(tab, "orders", orders_file(["{order_rows[2]},01"])).starts_with("was refused")
+  expect add_orders(tab, ["{order_rows[2]},01"]).starts_with("was refused")
 
   tab.store(:unsent, "own-town", saved(tab, "own-town").replace("[31,", "[32,"), is_heard: false)
-  expect load(tab, "orders", orders_file(order_rows))
-    .ends_with("1 added, 0 corrected, 7 unchanged.")
+  expect add_orders(tab, order_rows).ends_with("1 added, 0 corrected, 7 unchanged.")
   expect order_count(tab) == 9
 }
 

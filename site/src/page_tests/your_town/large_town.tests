@@ -2,22 +2,18 @@
 import csv
 import test_tabs { BrowserTab, css }
 import ../../loading/cases { limits_file, many_rows, orders_file }
-import ../helpers/page { click_department }
+import ../helpers/page { cents_in, click_department, run_totals }
 import ../helpers/your_town {
-  answer, ask_to_remove, load, open_own_town, open_with_limits, question,
+  add_orders, answer, ask_to_remove, load, open_own_town, open_with_limits, question,
 }
 
 with test_tabs
 
-fn open_with(rows: [Text]) -> BrowserTab {
+fn open_with_orders(rows: [Text]) -> BrowserTab {
   tab = open_own_town()
   _ = load(tab, "limits", limits_file)
-  expect load(tab, "orders", orders_file(rows)).starts_with("was loaded")
+  expect add_orders(tab, rows).starts_with("was loaded")
   tab
-}
-
-fn cents_in(amount: Str) -> Int {
-  amount.replace("€", "").replace(",", "").replace(".", "").to_int() else panic("that's an amount")
 }
 
 fn turn_to(tab: BrowserTab, list: Str, page: Int) {
@@ -26,22 +22,21 @@ fn turn_to(tab: BrowserTab, list: Str, page: Int) {
 
 test "10,000 orders are kept through a reload, and the town takes no more" {
   set_time_limit(300s)
-  tab = open_with(many_rows(10_000))
+  tab = open_with_orders(many_rows(10_000))
   tab.reload()
   expect tab.has_text(css("#summary"), "10,000 orders in 2025 and 2026. 822 runs")
   expect tab.texts(css(".orders .holding"))
     == ["10,000 orders, from 500 suppliers in 25 departments"]
 
-  var totals = tab.texts(css("#this-month .total"))
+  var totals = run_totals(tab, "this-month")
   for page in 1..=5 {
     turn_to(tab, "Waiting", page)
-    totals += tab.texts(css("#waiting .total"))
+    totals += run_totals(tab, "waiting")
   }
 
   expect totals.size == 822 and totals.sum(cents_in) == 92_932_200
-  expect load(tab, "orders", orders_file(many_rows(10_000)))
-    == "was loaded. 0 added, 0 corrected, 10,000 unchanged."
-  expect load(tab, "orders", orders_file(many_rows(10_001)[10_000..])).starts_with("was refused")
+  expect add_orders(tab, many_rows(10_000)) == "was loaded. 0 added, 0 corrected, 10,000 unchanged."
+  expect add_orders(tab, many_rows(10_001)[10_000..]).starts_with("was refused")
   expect tab.texts(css("#refused .reasons"))
     == ["It would take the town to 10,001 orders, past 10,000."]
 }
@@ -50,7 +45,7 @@ test "a full town has room again once orders are removed, and can be emptied at 
   set_time_limit(300s)
   tab = open_own_town()
   _ = load(tab, "limits", limits_file.replace("01.07.2026;2.000;7.500;25.000\n", ""))
-  _ = load(tab, "orders", orders_file(many_rows(10_000)))
+  _ = add_orders(tab, many_rows(10_000))
   expect tab.has_text(css("#summary"), "10,000 orders in 2025 and 2026. 1,098 runs")
   turn_to(tab, "Waiting", 6)
 
@@ -58,12 +53,12 @@ test "a full town has room again once orders are removed, and can be emptied at 
   expect ask_to_remove(tab, "Order{thirds}") == question("3,333 orders", "€1,161,771.00")
   expect answer(tab, "Remove") == "3,333 orders removed, 0 numbers passed over."
   expect tab.has_text(css("#summary"), "6,667 orders in 2025 and 2026. 366 runs")
-  var totals = tab.texts(css(".entry .total"))
+  var totals = run_totals(tab)
   turn_to(tab, "Waiting", 1)
-  totals += tab.texts(css("#waiting .total"))
+  totals += run_totals(tab, "waiting")
   expect totals.size == 366 and totals.sum(cents_in) == 41_545_800
 
-  expect load(tab, "orders", orders_file(many_rows(10_001)[10_000..]))
+  expect add_orders(tab, many_rows(10_001)[10_000..])
     == "was loaded. 1 added, 0 corrected, 0 unchanged."
   _ = ask_to_remove(tab, orders_file(many_rows(10_001)))
   expect answer(tab, "Remove") == "6,668 orders removed, 3,333 numbers passed over."
@@ -76,7 +71,7 @@ fn paired_rows(suppliers: Int) -> List<Text> {
 
 test "the timelines come in pages, and turn to the selected order's supplier" {
   set_time_limit(120s)
-  tab = open_with(paired_rows(45))
+  tab = open_with_orders(paired_rows(45))
   expect tab.texts(css(".supplier strong")) == List.filled_by(20, at => "S{at}")
   turn_to(tab, "Suppliers", 3)
   expect tab.texts(css(".supplier strong")) == ["S40", "S41", "S42", "S43", "S44"]
@@ -91,7 +86,7 @@ test "the timelines can be turned away from a selected order, and turn back for 
   set_time_limit(120s)
   tab = open_with_limits()
   pairs = List.filled_by(42, at => "{at + 1};02.02.2026;S{at / 2 + 1};P;D;B;{899 - at / 2}")
-  _ = load(tab, "orders", orders_file(pairs + ["43;01.12.2026;S21;P;D;B;50"]))
+  _ = add_orders(tab, pairs + ["43;01.12.2026;S21;P;D;B;50"])
   expect tab.texts(css(".supplier strong"))[0] == "S1"
   tab.click(css("#run-41"))
   expect tab.texts(css(".supplier strong")) == ["S21"]
@@ -108,8 +103,8 @@ test "a group of thousands of the largest amounts is one entry, with every order
   tab = open_own_town()
   _ = load(tab, "limits", "From;Department head;Treasurer;Council\n2000-01-01;1;2;999999999,99")
   rows = List.filled_by(2000, at => "{999_999_998_000 + at};02.02.2026;S;P;D;B;999.999.999,99")
-  _ = load(tab, "orders", orders_file(rows))
-  expect tab.texts(css(".entry .total")) == ["€1,999,999,999,980.00"]
+  _ = add_orders(tab, rows)
+  expect run_totals(tab) == ["€1,999,999,999,980.00"]
   tab.click("Download CSV")
   expect csv.rows(tab.downloads()[0].text(), ';').size == 2001
 
@@ -122,7 +117,7 @@ test "a group of thousands of the largest amounts is one entry, with every order
 test "long names, 25 departments and a long group fit a phone and a desk" {
   set_time_limit(300s)
   name = "Donaudampfschifffahrtselektrizitätenhauptbetriebswerk"
-  tab = open_with(
+  tab = open_with_orders(
     List.filled_by(
       250,
       at => "{4_500_000_000 + at};02.02.2026;{name};{name};{name} {at % 25};{name};900",
@@ -143,7 +138,7 @@ test "long names, 25 departments and a long group fit a phone and a desk" {
 
 test "more contracts or limits than fit on a page can all be reached" {
   set_time_limit(120s)
-  tab = open_with(["1;01.01.2026;S;P;D;B;1"])
+  tab = open_with_orders(["1;01.01.2026;S;P;D;B;1"])
   days = List.filled_by(30, at => "{(at + 1).zero_pad(2)}.01.2026")
   limits = days.map(day => "\n{day};1;2;3").join("")
   contracts = days.map(day => "\nRV {day};S;P;{day};{day}").join("")
@@ -158,7 +153,7 @@ test "more contracts or limits than fit on a page can all be reached" {
 
 test "the review list turns to the open run's page, and to the first for a new filter" {
   set_time_limit(120s)
-  tab = open_with(paired_rows(210))
+  tab = open_with_orders(paired_rows(210))
   tab.click(css("#run-406"))
   tab.click("Next run")
   tab.click("Back")

@@ -1,17 +1,15 @@
 // Loading the officer's own town, and reviewing it.
 import csv
-import test_tabs { BrowserTab, css, open_tab, role }
+import test_tabs { BrowserTab, css, open_tab }
 import ../../loading/cases {
   contracts_file, five_orders, limits_file, order_40, order_rows, orders_file,
 }
-import ../helpers/page { click_department, decide }
+import ../helpers/page { case_orders, click_department, decide, open_record, write_note }
 import ../helpers/your_town {
-  faults, load, open_loaded_town, open_own_town, open_with_limits, order_count, refused,
+  add_orders, faults, load, open_loaded_town, open_own_town, open_with_limits, order_count, refused,
 }
 
 with test_tabs
-
-fn add(tab: BrowserTab, rows: [Text]) -> Text { load(tab, "orders", orders_file(rows)) }
 
 fn run(tab: BrowserTab, id: Int) -> Text {
   tab.texts(css("#run-{id} :is(.total, .finding)")).join(": ")
@@ -23,13 +21,13 @@ test "an empty town says what to load, and takes orders once it has limits" {
   set_time_limit(120s)
   tab = open_own_town()
   expect tab.has_text(css("#instructions"), "Load your approval limits first")
-  expect add(tab, order_rows) == refused and order_count(tab) == 0
+  expect add_orders(tab, order_rows) == refused and order_count(tab) == 0
   expect faults(tab).size == 9
     and faults(tab)[..2]
       == ["The limits have to be loaded first.", "Row 2: No limit is in force on 2026-03-03."]
 
   expect load(tab, "limits", limits_file) == "was loaded. Its limits replace any earlier ones."
-  expect add(tab, order_rows) == "was loaded. 8 added, 0 corrected, 0 unchanged."
+  expect add_orders(tab, order_rows) == "was loaded. 8 added, 0 corrected, 0 unchanged."
   expect run(tab, 12) == run_12
   expect run(tab, 20) == "€3,800.00: 4 orders in 4 days pass the Department head’s €1,000"
 
@@ -51,7 +49,7 @@ test "the summary's verb agrees with its number of runs" {
     (five_orders[4..], "0 runs of small orders add"),
     (five_orders[..], "1 run of small orders adds"),
   ] {
-    _ = add(tab, rows)
+    _ = add_orders(tab, rows)
     expect tab.has_text(css("#summary"), ". {runs} up to more than an approval limit.")
   }
 
@@ -86,7 +84,7 @@ test "orders that come again are unchanged, or are corrected" {
   tab = open_loaded_town()
   in_windows_1252 = orders_file(order_rows.reversed()).chars.list().map(char => u8(Int(char)))
   expect load(tab, "orders", in_windows_1252) == "was loaded. 0 added, 0 corrected, 8 unchanged."
-  expect add(tab, ["{order_rows[5]},01"]) == "was loaded. 0 added, 1 corrected, 0 unchanged."
+  expect add_orders(tab, ["{order_rows[5]},01"]) == "was loaded. 0 added, 1 corrected, 0 unchanged."
   expect order_count(tab) == 8
   expect run(tab, 22) == "€2,000.01: 2 orders in 2 days pass the Department head’s €2,000"
 }
@@ -101,7 +99,7 @@ test "a correction replaces the whole order, so one without Site or Urgent clear
     """
   _ = load(tab, "orders", file)
   expect tab.texts(css(".perhaps")) == ["Perhaps: an emergency, separate sites"]
-  expect add(tab, five_orders[..1]) == "was loaded. 0 added, 1 corrected, 0 unchanged."
+  expect add_orders(tab, five_orders[..1]) == "was loaded. 0 added, 1 corrected, 0 unchanged."
   expect tab.texts(css(".perhaps")) == ["Perhaps: a need that grew"]
 }
 
@@ -111,19 +109,20 @@ test "an order in the record can't be corrected, but can be regrouped" {
   set_time_limit(120s)
   tab = open_loaded_town()
   decide(tab, 12, "Referred to audit")
-  expect add(tab, [order_40, "{order_7}00"]) == refused and order_count(tab) == 8
+  expect add_orders(tab, [order_40, "{order_7}00"]) == refused and order_count(tab) == 8
   expect faults(tab) == ["Row 3: Order 7 is in the record of decisions, so it can’t be corrected."]
 
-  expect add(tab, [order_40, "{order_7}01"]) == "was loaded. 1 added, 0 corrected, 1 unchanged."
+  expect add_orders(tab, [order_40, "{order_7}01"])
+    == "was loaded. 1 added, 0 corrected, 1 unchanged."
   expect tab.texts(css("#this-month #run-12 .total")) == ["€5,300.01"]
   tab.click(css("#run-12"))
-  expect tab.texts(css(".case-file .when small")) == ["No. 12", "No. 7", "No. 40"]
+  expect case_orders(tab) == [12, 7, 40]
   expect tab.texts(css(".case-file .net")) == ["€4,900.00", "€100.01", "€300.00"]
   expect tab.texts(css(".case-file .who small")) == ["Bauamt", "Bauamt", "Schulamt"]
   tab.click("Back")
 
   tab.reload()
-  tab.click(role(:tab, "Record of decisions"))
+  open_record(tab)
   expect tab.texts(css(".on-record :is(.net-total, button, .regrouped, .badge)")) == [
     "€5,000.01",
     "12",
@@ -140,17 +139,15 @@ test "a note protects its orders too, until it's cleared" {
     ("Asked", refused),
     ("", "was loaded. 0 added, 1 corrected, 0 unchanged."),
   ] {
-    tab.click(css("#run-12"))
-    tab.type("Note", note)
-    tab.click("Back")
-    expect add(tab, ["{order_7}00"]) == answer
+    write_note(tab, 12, note)
+    expect add_orders(tab, ["{order_7}00"]) == answer
   }
 }
 
 test "each faulty row is named with its own reason, and none of the file is loaded" {
   set_time_limit(120s)
   tab = open_loaded_town()
-  expect add(tab, [
+  expect add_orders(tab, [
     "50;02.02.2026;Roth;Farbe;Bauamt;A. Kern;10,00",
     "51;30.02.2026;Roth;Farbe;Bauamt;A. Kern;10,00",
     "52;31.12.2023;Roth;Farbe;Bauamt;A. Kern;10,00",
@@ -171,8 +168,8 @@ test "each faulty row is named with its own reason, and none of the file is load
   tab.reload()
   expect order_count(tab) == 8
 
-  expect add(tab, List.filled(21, order_40)) == refused and faults(tab).size == 20
-  expect add(tab, List.filled(24, order_40)) == refused
+  expect add_orders(tab, List.filled(21, order_40)) == refused and faults(tab).size == 20
+  expect add_orders(tab, List.filled(24, order_40)) == refused
   expect faults(tab)[19..] == ["Row 22: Order 40 is already in row 2.", "And 3 more faulty rows."]
 }
 
@@ -191,11 +188,11 @@ test "a file that can't be saved is refused, and doesn't come back with the next
   set_time_limit(120s)
   tab = open_loaded_town()
   tab.set_storage_full(true)
-  expect add(tab, [order_40]) == refused and order_count(tab) == 8
+  expect add_orders(tab, [order_40]) == refused and order_count(tab) == 8
   expect faults(tab)[0].starts_with("It can’t be saved")
 
   tab.set_storage_full(false)
-  expect add(tab, ["{order_7}00"]) == "was loaded. 0 added, 1 corrected, 0 unchanged."
+  expect add_orders(tab, ["{order_7}00"]) == "was loaded. 0 added, 1 corrected, 0 unchanged."
   tab.reload()
   expect order_count(tab) == 8
 }
@@ -223,7 +220,7 @@ test "an invented town's samples give the same review list, with a record of its
   expect tab.downloads()[4].body == tab.downloads()[3].body
 
   decide(tab, 1283, "Referred to audit")
-  tab.click(role(:tab, "Record of decisions"))
+  open_record(tab)
   expect tab.count(css(".on-record")) == 1
   tab.type("Town", "Lindenbrück")
   expect tab.is_visible("Lindenbrück has no notes or decisions yet.")
@@ -249,7 +246,7 @@ test "a blank site isn't a separate one, and no loaded text runs as a formula" {
   tab.click("Back")
 
   tab.click("Download CSV")
-  tab.click(role(:tab, "Record of decisions"))
+  open_record(tab)
   tab.click("Download CSV")
   for at in 0..2 {
     cells = csv.rows(tab.downloads()[at].text(), ';').flat_map(row => row)

@@ -1,9 +1,9 @@
 // Taking orders out of the officer's own town again.
-import test_tabs { BrowserTab, css, open_tab, role }
-import ../../loading/cases { five_orders, orders_file, plain_limits }
-import ../helpers/page { click_bead, click_department, decide }
+import test_tabs { BrowserTab, css, open_tab }
+import ../../loading/cases { five_orders, plain_limits }
+import ../helpers/page { case_orders, click_bead, click_department, decide, open_record }
 import ../helpers/your_town {
-  answer, ask_to_remove, faults, load, open_five_orders, order_count, question, refused,
+  add_orders, answer, ask_to_remove, faults, load, open_five_orders, order_count, question, refused,
 }
 
 with test_tabs
@@ -18,8 +18,6 @@ fn remove(tab: BrowserTab, number: Int) -> Text {
 fn is_only_run(tab: BrowserTab, id: Int, total: Text) -> Bool {
   tab.count(css(".entry")) == 1 and tab.texts(css("#run-{id} .total")) == [total]
 }
-
-fn case_orders(tab: BrowserTab) -> List<Text> { tab.texts(css(".case-file .when small")) }
 
 test "orders go only once it's confirmed, and stay gone" {
   set_time_limit(120s)
@@ -38,7 +36,7 @@ test "orders go only once it's confirmed, and stay gone" {
   for _ in 0..2 {
     expect order_count(tab) == 4 and is_only_run(tab, 3, "€1,000.01")
     tab.click(css("#run-3"))
-    expect case_orders(tab) == ["No. 3", "No. 4"]
+    expect case_orders(tab) == [3, 4]
     tab.reload()
   }
 
@@ -66,13 +64,13 @@ test "an open case file loses a removed order, whose number can then be used aga
   tab.click(css("#run-1"))
   expect tab.count(css("[data-order='1']")) == 2
   expect remove(tab, 1) == one_removed
-  expect tab.count(css("[data-order='1']")) == 0 and case_orders(tab) == ["No. 2", "No. 3", "No. 4"]
+  expect tab.count(css("[data-order='1']")) == 0 and case_orders(tab) == [2, 3, 4]
   tab.click("Back")
   expect is_only_run(tab, 2, "€1,300.01")
   tab.click("Orders")
   expect tab.texts(css("#order-book td button")) == ["2", "3", "4", "5"]
 
-  expect load(tab, "orders", orders_file([five_orders[0].replace("600", "50")]))
+  expect add_orders(tab, [five_orders[0].replace("600", "50")])
     == "was loaded. 1 added, 0 corrected, 0 unchanged."
   expect is_only_run(tab, 1, "€1,350.01")
 }
@@ -83,11 +81,11 @@ test "a selection or a department that was removed doesn't come back with its or
   click_department(tab, "Tiefbau")
   click_bead(tab, 5)
   _ = remove(tab, 2)
-  expect tab.texts(css("#matching")) == ["1 of 4 orders"] and case_orders(tab) == ["No. 5"]
+  expect tab.texts(css("#matching")) == ["1 of 4 orders"] and case_orders(tab) == [5]
 
   _ = remove(tab, 5)
   expect case_orders(tab).is_empty()
-  _ = load(tab, "orders", orders_file(five_orders))
+  _ = add_orders(tab, five_orders)
   expect tab.texts(css("#matching")) == ["5 of 5 orders"] and case_orders(tab).is_empty()
 }
 
@@ -156,7 +154,7 @@ test "an order that was ever decided on stays, with its entry, and the others ca
   expect faults(tab) == ["Row 3: {on_record(2)}", "Row 4: {on_record(4)}"]
 
   expect remove(tab, 5) == one_removed and tab.stored(:unsent, "own-shelf") == book
-  tab.click(role(:tab, "Record of decisions"))
+  open_record(tab)
   expect tab.texts(css(".on-record :is(.net-total, button)")) == ["€1,900.01", "1", "2", "3", "4"]
 }
 
@@ -176,8 +174,8 @@ test "a yes doesn't cover what another tab did to the file's orders while the pa
   other = open_tab("/")
   expect ask_to_remove(tab, "Order\n2\n5\n6") == question("2 orders", "€250,300.00")
   match each(0..4) {
-    0 => _ = load(other, "orders", orders_file([five_orders[0].replace("1;", "6;")]))
-    1 => _ = load(other, "orders", orders_file([five_orders[1].replace("300", "301")]))
+    0 => _ = add_orders(other, [five_orders[0].replace("1;", "6;")])
+    1 => _ = add_orders(other, [five_orders[1].replace("300", "301")])
     2 => _ = remove(other, 5)
     else => decide(other, 1, "Explained")
   }
@@ -192,7 +190,7 @@ test "a removal keeps what another tab did to other orders while the page asked"
   other = open_tab("/")
   _ = ask_to_remove(tab, "Order\n2")
   _ = remove(other, 5)
-  _ = load(other, "orders", orders_file([five_orders[3].replace("600", "601")]))
+  _ = add_orders(other, [five_orders[3].replace("600", "601")])
   expect answer(tab, "Remove") == one_removed
   for it in [tab, other] {
     expect order_count(it) == 3 and is_only_run(it, 3, "€1,001.01")

@@ -1,7 +1,10 @@
 // A name has one spelling, in orders and contracts alike. In names, i, ı, I and İ are one letter.
 import test_tabs { BrowserTab, css, role }
-import ../../loading/cases { five_orders, orders_file }
-import ../helpers/your_town { answer, ask_to_remove, load, open_own_town, open_with_limits }
+import ../../loading/cases { five_orders }
+import ../helpers/page { case_orders, open_record, run_totals }
+import ../helpers/your_town {
+  add_orders, answer, ask_to_remove, load, open_own_town, open_with_limits,
+}
 
 with test_tabs
 
@@ -35,7 +38,7 @@ fn open_saved_town() -> BrowserTab {
 
 fn open_new_town() -> BrowserTab {
   tab = open_with_limits()
-  _ = load(tab, "orders", orders_file(rows))
+  _ = add_orders(tab, rows)
   tab
 }
 
@@ -47,7 +50,7 @@ test "Yılmaz Bau is one supplier in orders and contracts, whether it's loaded n
   expect runs(tab) == ["Yılmaz Bau", "€1,400.00"] and tab.count(role(:alert)) == 0
   expect tab.texts(css(".orders .holding")) == ["6 orders, from 3 suppliers in 1 department"]
   tab.click(css("#run-1"))
-  expect tab.texts(css(".case-file .when small")) == ["No. 1", "No. 2", "No. 3", "No. 4"]
+  expect case_orders(tab) == [1, 2, 3, 4]
   tab.click("Back")
 
   contract = "Contract;Supplier;Purpose;From;To\nRV-1;YILMAZ BAU;Dach;01.01.2026;31.12.2026"
@@ -63,10 +66,10 @@ test "reviewed orders that others now join are regrouped, and can be loaded agai
     "own-shelf",
     `{"books":{"Your town":{"reviews":[` + review + `]}},"damaged":[]}`,
   )
-  expect tab.count(role(:alert)) == 0 and tab.texts(css("#this-month .total")) == ["€1,400.00"]
-  expect load(tab, "orders", orders_file(rows)) == "was loaded. 0 added, 0 corrected, 6 unchanged."
+  expect tab.count(role(:alert)) == 0 and run_totals(tab, "this-month") == ["€1,400.00"]
+  expect add_orders(tab, rows) == "was loaded. 0 added, 0 corrected, 6 unchanged."
 
-  tab.click(role(:tab, "Record of decisions"))
+  open_record(tab)
   expect tab.texts(css(".on-record :is(.net-total, .regrouped, .badge)"))
     == ["€700.00", "These orders are now grouped differently.", "Explained on 1 Feb 2027"]
 }
@@ -85,7 +88,7 @@ test "a contract takes the spelling of orders that come after it, and an empty f
   tab = open_with_limits()
   headings = "Contract;Supplier;Purpose;From;To"
   _ = load(tab, "contracts", "{headings}\nRV-1;MÜLLER BAU;DACH;01.01.2026;08.03.2026")
-  _ = load(tab, "orders", orders_file(five_orders))
+  _ = add_orders(tab, five_orders)
   expect runs(tab) == ["Müller Bau", "€1,000.01"]
   tab.click("Limits and contracts")
   expect tab.texts(css("#contracts td"))

@@ -1,5 +1,6 @@
 import test_tabs { BrowserTab, TabStorageArea, css, open_tab }
 import ../helpers/page { come_back, decide, open_record, run_totals, set_gap }
+import ../helpers/saved { logbooks_json, review_json, town_json }
 
 with test_tabs
 
@@ -68,14 +69,14 @@ test "an earlier release's decision is the first step, and that release can't un
     (TabStorageArea.local, "explained", "Explained"),
     (TabStorageArea.unsent, "referred", "Referred to audit"),
   )
-  text = `{"Lindenbrück":{"reviews":[{"order_ids":[1283,1291],"decision":{"verdict":"?","on":"2027-01-01"}}]}}`
   tab = open_tab("/")
-  tab.store(saved_as, "logbooks", text.replace("?", verdict))
+  review = review_json([1283, 1291], decision: (verdict, "2027-01-01"))
+  tab.store(saved_as, "logbooks", logbooks_json([town_json("Lindenbrück", [review])]))
   tab.click(css("#run-1283"))
   expect steps_shown(tab) == ["{label} on 1 Jan 2027"]
 
   tab.click("Reopen")
-  tab.store(saved_as, "logbooks", `{"Lindenbrück":{"reviews":[]}}`)
+  tab.store(saved_as, "logbooks", logbooks_json([town_json("Lindenbrück", [])]))
   tab.reload()
   tab.click(css("#run-1283"))
   expect steps_shown(tab) == ["{label} on 1 Jan 2027", "Reopened on 1 Mar 2027"]

@@ -3,6 +3,7 @@ import test_tabs { BrowserTab, css, open_tab }
 import ../helpers/page {
   cents_in, click_department, come_back, decide, open_record, set_gap, write_note,
 }
+import ../helpers/saved { logbooks_json, review_json, town_json }
 
 with test_tabs
 
@@ -104,11 +105,9 @@ test "a reopened group stays on the record, with the total of all its orders" {
 
 test "a saved review of an order that the town doesn't have is still shown" {
   tab = open_tab("/")
-  tab.store(
-    :unsent,
-    "logbooks",
-    `{"Lindenbrück":{"reviews":[{"order_ids":[1283,9999],"note":"Asked"}]}}`,
-  )
+  tab.store(:unsent, "logbooks", logbooks_json([
+    town_json("Lindenbrück", [review_json([1283, 9999], note: "Asked")]),
+  ]))
   open_record(tab)
   expect shown(tab, ".orders > *, .net-total, .note") == ["Orders", "1283", "9999", "Asked"]
   expect tab.has_text(css(".on-record"), "The town doesn’t have all these orders.")

@@ -1,6 +1,7 @@
 import csv
 import test_tabs { BrowserTab, css, open_blank_tab, open_tab, wait }
 import ../helpers/page { click_department, decide, run_totals, set_gap }
+import ../helpers/saved { logbooks_json, open_with_saved, review_json, town_json }
 
 with test_tabs
 
@@ -187,13 +188,12 @@ test "the grouping is kept, and each town has its own notes and number of review
 }
 
 test "a logbook that the first release saved is still read" {
-  tab = open_tab("/")
-  tab.store(
-    :local,
-    "logbooks",
-    `{"Lindenbrück":{"reviews_a_month":2,"reviews":[{"order_ids":[1283,1291],"note":"","decision":{"verdict":"referred","on":"2027-03-01"}},{"order_ids":[1111,1113],"note":"Asked"}]}}`,
-  )
-  tab.reload()
+  reviews: List<Text> = [
+    review_json([1283, 1291], note: "", decision: ("referred", "2027-03-01")),
+    review_json([1111, 1113], note: "Asked"),
+  ]
+  text = logbooks_json([town_json("Lindenbrück", reviews, reviews_a_month: 2)])
+  tab = open_with_saved(:local, "logbooks", text)
   expect run_totals(tab, "this-month") == ["€7,718.89"]
     and run_totals(tab, "reviewed") == ["€22,972.02"]
   expect tab.texts(css("#reviewed .badge")) == ["Referred to audit on 1 Mar 2027"]

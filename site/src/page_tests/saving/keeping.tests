@@ -1,6 +1,7 @@
 // The officer's notes and decisions are the only thing here that can't be worked out again.
 import test_tabs { BrowserTab, TabStorageArea, css, open_blank_tab, open_tab, role, wait }
 import ../helpers/page { run_totals }
+import ../helpers/saved { logbooks_json, open_with_saved, review_json, shelf_json, town_json }
 
 with test_tabs
 
@@ -22,11 +23,10 @@ test "a note and a decision outlast a crash just after them" {
 test "the logbooks that an earlier release saved are carried over whole" {
   set_time_limit(120s)
   tab = open_blank_tab()
-  tab.store(
-    :local,
-    "logbooks",
-    `{"Falkenrode":{"reviews_a_month":2},"Lindenbrück":{"reviews":[{"order_ids":[1283,1291],"decision":{"verdict":"referred","on":"2027-03-01"}}]}}`,
-  )
+  tab.store(:local, "logbooks", logbooks_json([
+    town_json("Falkenrode", reviews_a_month: 2),
+    town_json("Lindenbrück", [review_json([1283, 1291], decision: ("referred", "2027-03-01"))]),
+  ]))
   tab.visit("/")
   tab.click(css("#run-1111"))
   tab.click("Explained")
@@ -38,25 +38,10 @@ test "the logbooks that an earlier release saved are carried over whole" {
   expect tab.value("Reviews a month") == "2"
 }
 
-test "a mistake in one town's logbook doesn't empty the others without a word" {
-  tab = open_blank_tab()
-  tab.store(
-    :local,
-    "logbooks",
-    `{"Falkenrode":{"reviews_a_month":13},"Lindenbrück":{"reviews":[{"order_ids":[1283,1291],"decision":{"verdict":"referred","on":"2027-03-01"}}]}}`,
-  )
-  tab.visit("/")
-  expect tab.texts(role(:alert)).any(alert => alert.contains("notes and decisions can’t be read"))
-}
-
-const one_damaged_town = `{"Falkenrode":{"reviews_a_month":13},"Lindenbrück":{"reviews":[{"order_ids":[1283,1291],"decision":{"verdict":"referred","on":"2027-01-01"}}]}}`
-
-fn open_with_saved(area: TabStorageArea, key: Str, text: Str) -> BrowserTab {
-  tab = open_tab("/")
-  tab.store(area, key, text, is_heard: false)
-  tab.reload()
-  tab
-}
+const one_damaged_town = logbooks_json([
+  town_json("Falkenrode", reviews_a_month: 13),
+  town_json("Lindenbrück", [review_json([1283, 1291], decision: ("referred", "2027-01-01"))]),
+])
 
 fn note_first_run(tab: BrowserTab, town: Str, note: Str) {
   tab.type("Town", town)
@@ -80,7 +65,8 @@ fn expect_work_is_kept(tab: BrowserTab) {
 
 test "damage in one town costs no other its decisions, and is kept until it's discarded" {
   set_time_limit(120s)
-  tab = open_with_saved(:unsent, "logbooks", one_damaged_town)
+  area = each(TabStorageArea.local, TabStorageArea.unsent)
+  tab = open_with_saved(area, "logbooks", one_damaged_town)
   expect run_totals(tab, "reviewed") == ["€22,972.02"]
   expect tab.has_text(role(:alert), "Falkenrode’s notes and decisions can’t be read")
 
@@ -102,10 +88,9 @@ test "damage in one town costs no other its decisions, and is kept until it's di
   expect_work_is_kept(tab)
 }
 
-const saved_review =
-  `{"order_ids":[1283,1291],"note":"Asked","decision":{"verdict":"referred","on":"2027-03-01"}}`
+const saved_review = review_json([1283, 1291], note: "Asked", decision: ("referred", "2027-03-01"))
 
-const saved_books = `{"Lindenbrück":{"reviews_a_month":2,"reviews":[` + saved_review + "]\}\}"
+const saved_books = logbooks_json([town_json("Lindenbrück", [saved_review], reviews_a_month: 2)])
 
 // The text cut short at many places, and with each of its parts made wrong.
 fn damaged_books() -> List<Text> {
@@ -240,7 +225,7 @@ test "a discard in one tab keeps what another decided while it was being confirm
 
 test "a kept text that's saved twice over is still offered" {
   kept = `{"text":"?","towns":[]}`
-  tab = open_with_saved(:unsent, "shelf", `{"books":{},"damaged":[` + "{kept},{kept}]\}")
+  tab = open_with_saved(:unsent, "shelf", shelf_json([], damaged: [kept, kept]))
   tab.click(css(".damage:first-child button", text: "Download what was saved"))
   expect tab.downloads()[0].text() == "?"
 }

@@ -2,11 +2,10 @@
 import test_tabs { BrowserTab, css, open_tab, role }
 import ../../loading/cases { limits_file, order_40, order_rows }
 import ../helpers/page { decide, open_record, run_totals }
+import ../helpers/saved { review_json, saved_text, shelf_json, town_json }
 import ../helpers/your_town { add_orders, load, open_loaded_town, open_with_limits, order_count }
 
 with test_tabs
-
-fn saved(tab: BrowserTab, key: Str) -> Text { tab.stored(:unsent, key) else panic("it's saved") }
 
 fn totals_on_record(tab: BrowserTab) -> List<Text> {
   open_record(tab)
@@ -19,7 +18,7 @@ test "a damaged town is reported, and kept through new loads until it's discarde
   set_time_limit(120s)
   tab = open_loaded_town()
   decide(tab, 12, "Referred to audit")
-  sound = saved(tab, "own-town")
+  sound = saved_text(tab, "own-town")
   damaged = each(sound.replace("RV-7\":\{", "RV-7\":["), sound.replace("100.01", "null"))
   tab.store(:unsent, "own-town", damaged, is_heard: false)
   tab.reload()
@@ -47,7 +46,7 @@ test "damage to Your town's notes costs it no orders, and no other town its note
   decide(tab, 12, "Referred to audit")
   tab.type("Town", "Lindenbrück")
   decide(tab, 1283, "Explained")
-  damaged = saved(tab, "own-shelf").replace("referred", "deferred")
+  damaged = saved_text(tab, "own-shelf").replace("referred", "deferred")
   tab.store(:unsent, "own-shelf", damaged)
   expect tab.has_text(role(:alert), "Your town’s notes and decisions can’t be read")
   expect run_totals(tab, "reviewed") == ["€22,972.02"]
@@ -68,11 +67,11 @@ test "nothing that's done in Your town touches the invented towns' saved text" {
   set_time_limit(120s)
   tab = open_tab("/")
   decide(tab, 1283, "Explained")
-  before = saved(tab, "shelf")
+  before = saved_text(tab, "shelf")
   own = open_loaded_town()
   decide(own, 12, "Referred to audit")
   own.type("Reviews a month", "7")
-  expect saved(own, "shelf") == before
+  expect saved_text(own, "shelf") == before
 }
 
 test "two tabs that load and decide lose nothing of each other's" {
@@ -90,11 +89,16 @@ test "two tabs that load and decide lose nothing of each other's" {
 test "a load respects what another tab has saved, even if this one hasn't heard of it" {
   set_time_limit(120s)
   tab = open_loaded_town()
-  book = `{"books":{"Your town":{"reviews":[{"order_ids":[20,21],"note":"Asked"}]}},"damaged":[]}`
+  book = shelf_json([town_json("Your town", [review_json([20, 21], note: "Asked")])])
   tab.store(:unsent, "own-shelf", book, is_heard: false)
   expect add_orders(tab, ["{order_rows[2]},01"]).starts_with("was refused")
 
-  tab.store(:unsent, "own-town", saved(tab, "own-town").replace("[31,", "[32,"), is_heard: false)
+  tab.store(
+    :unsent,
+    "own-town",
+    saved_text(tab, "own-town").replace("[31,", "[32,"),
+    is_heard: false,
+  )
   expect add_orders(tab, order_rows).ends_with("1 added, 0 corrected, 7 unchanged.")
   expect order_count(tab) == 9
 }

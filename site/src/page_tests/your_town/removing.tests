@@ -2,6 +2,7 @@
 import test_tabs { BrowserTab, css, open_tab }
 import ../../loading/cases { five_orders, plain_limits }
 import ../helpers/page { case_orders, click_bead, click_department, decide, open_record }
+import ../helpers/saved { review_json, saved_text, shelf_json, town_json }
 import ../helpers/your_town {
   add_orders, answer, ask_to_remove, faults, load, open_five_orders, order_count, question, refused,
 }
@@ -180,8 +181,8 @@ test "a yes doesn't cover what another tab did to the file's orders while the pa
     else => decide(other, 1, "Explained")
   }
 
-  saved = tab.stored(:unsent, "own-town")
-  expect answer(tab, "Remove") == refused and tab.stored(:unsent, "own-town") == saved
+  before = tab.stored(:unsent, "own-town")
+  expect answer(tab, "Remove") == refused and tab.stored(:unsent, "own-town") == before
 }
 
 test "a removal keeps what another tab did to other orders while the page asked" {
@@ -200,11 +201,10 @@ test "a removal keeps what another tab did to other orders while the page asked"
 test "a removal respects what another tab has saved, even if this one hasn't heard of it" {
   set_time_limit(120s)
   tab = open_five_orders()
-  saved = tab.stored(:unsent, "own-town") else panic("it's saved")
-  tab.store(:unsent, "own-town", saved.replace("[5,", "[6,"), is_heard: false)
+  tab.store(:unsent, "own-town", saved_text(tab, "own-town").replace("[5,", "[6,"), is_heard: false)
   expect ask_to_remove(tab, "Order\n6") == question("1 order", "€250,000.00")
 
-  book = `{"books":{"Your town":{"reviews":[{"order_ids":[6],"note":"Asked"}]}},"damaged":[]}`
+  book = shelf_json([town_json("Your town", [review_json([6], note: "Asked")])])
   tab.store(:unsent, "own-shelf", book, is_heard: false)
   expect answer(tab, "Remove") == refused and faults(tab) == ["Row 2: {on_record(6)}"]
 }

@@ -2,6 +2,7 @@
 import test_tabs { BrowserTab, css, role }
 import ../../loading/cases { five_orders }
 import ../helpers/page { case_orders, open_record, run_totals }
+import ../helpers/saved { review_json, shelf_json, town_json }
 import ../helpers/your_town {
   add_orders, answer, ask_to_remove, load, open_own_town, open_with_limits,
 }
@@ -60,12 +61,8 @@ test "Yılmaz Bau is one supplier in orders and contracts, whether it's loaded n
 test "reviewed orders that others now join are regrouped, and can be loaded again unchanged" {
   set_time_limit(120s)
   tab = open_saved_town()
-  review = `{"order_ids":[2,4],"decision":{"verdict":"explained","on":"2027-02-01"}}`
-  tab.store(
-    :unsent,
-    "own-shelf",
-    `{"books":{"Your town":{"reviews":[` + review + `]}},"damaged":[]}`,
-  )
+  review = review_json([2, 4], decision: ("explained", "2027-02-01"))
+  tab.store(:unsent, "own-shelf", shelf_json([town_json("Your town", [review])]))
   expect tab.count(role(:alert)) == 0 and run_totals(tab, "this-month") == ["€1,400.00"]
   expect add_orders(tab, rows) == "was loaded. 0 added, 0 corrected, 6 unchanged."
 

@@ -1,5 +1,5 @@
-// What a typed amount means mustn't depend on the browser's language.
-import test_tabs { BrowserTab, css, open_blank_tab }
+// Typing the amounts to filter by. What they mean mustn't depend on the browser's language.
+import test_tabs { BrowserTab, css, open_blank_tab, open_tab }
 import ../../invent/invent { invent_town }
 import ../../rules/typed_amounts { ways_to_write }
 
@@ -65,4 +65,49 @@ test "clearing the filters clears a mistake too" {
   tab.type("Highest net amount", "500")
   tab.click("Clear filters")
   expect tab.value("Lowest net amount") == "" and tab.count(css(".amounts .danger")) == 0
+}
+
+test "amounts can be typed, and a range that's backward says so" {
+  tab = open_tab("/")
+  tab.type("Lowest net amount", "20000")
+  tab.press("enter")
+  expect shows_count(tab, 37)
+  tab.type("Highest net amount", "500")
+  tab.press("enter")
+  expect shows_count(tab, 0) and tab.is_visible("Put the lower amount first.")
+  tab.type("Highest net amount", "")
+  tab.press("enter")
+  expect shows_count(tab, 37)
+  tab.click("Clear filters")
+  expect shows_count(tab, 1108) and tab.value("Lowest net amount") == ""
+}
+
+test "an amount takes effect key by key, without disturbing what's being typed" {
+  tab = open_tab("/")
+  tab.focus("Lowest net amount")
+  for character in "20000.5".chars { tab.press("{character}") }
+  expect tab.value("Lowest net amount") == "20000.5" and shows_count(tab, 37)
+}
+
+test "an amount that can't be one filters nothing" {
+  tab = open_tab("/")
+  for mistake in ["abc", "-5", "1.234,5,6"] {
+    tab.type("Highest net amount", mistake)
+    expect shows_count(tab, 1108)
+  }
+}
+
+test "an amount may be typed with a comma, as the page writes it" {
+  tab = open_tab("/")
+  tab.focus("Lowest net amount")
+  for character in "20,000".chars { tab.press("{character}") }
+  expect shows_count(tab, 37)
+}
+
+test "a German browser takes a lowest amount with thousands marks" {
+  tab = open_in("de-DE")
+  for amount in ["20.000", "20.000,00", "20,000.00"] {
+    tab.type("Lowest net amount", amount)
+    expect shows_count(tab, 37)
+  }
 }

@@ -1,4 +1,4 @@
-import test_tabs { BrowserTab, css, open_blank_tab, open_tab }
+import test_tabs { BrowserTab, css, open_tab }
 import ../helpers/page { point_at_bar, set_gap }
 
 with test_tabs
@@ -80,57 +80,10 @@ test "a finger that scrolls the page over a chart brushes nothing" {
   expect matching(tab) == "1,108"
 }
 
-test "amounts can be typed, and a range that's backward says so" {
-  tab = open_tab("/")
-  tab.type("Lowest net amount", "20000")
-  tab.press("enter")
-  expect matching(tab) == "37"
-  tab.type("Highest net amount", "500")
-  tab.press("enter")
-  expect matching(tab) == "0" and tab.is_visible("Put the lower amount first.")
-  tab.type("Highest net amount", "")
-  tab.press("enter")
-  expect matching(tab) == "37"
-  tab.click("Clear filters")
-  expect matching(tab) == "1,108" and tab.value("Lowest net amount") == ""
-}
-
 test "the days between related orders decide how many runs there are" {
   tab = open_tab("/")
   set_gap(tab, 0)
   expect tab.texts(css("#summary strong")) == ["12 runs of small orders"]
   set_gap(tab, 14)
   expect tab.texts(css("#summary strong")) == ["95 runs of small orders"]
-}
-
-test "an amount takes effect key by key, without disturbing what's being typed" {
-  tab = open_tab("/")
-  tab.focus("Lowest net amount")
-  for character in "20000.5".chars { tab.press("{character}") }
-  expect tab.value("Lowest net amount") == "20000.5" and matching(tab) == "37"
-}
-
-test "an amount that can't be one filters nothing" {
-  tab = open_tab("/")
-  for mistake in ["abc", "-5", "1.234,5,6"] {
-    tab.type("Highest net amount", mistake)
-    expect matching(tab) == "1,108"
-  }
-}
-
-test "an amount may be typed with a comma, as the page writes it" {
-  tab = open_tab("/")
-  tab.focus("Lowest net amount")
-  for character in "20,000".chars { tab.press("{character}") }
-  expect matching(tab) == "37"
-}
-
-test "a German browser takes a lowest amount with thousands marks" {
-  tab = open_blank_tab()
-  tab.set_language("de-DE")
-  tab.visit("/")
-  for amount in ["20.000", "20.000,00", "20,000.00"] {
-    tab.type("Lowest net amount", amount)
-    expect matching(tab) == "37"
-  }
 }

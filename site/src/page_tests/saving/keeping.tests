@@ -1,6 +1,6 @@
 // The officer's notes and decisions are the only thing here that can't be worked out again.
 import test_tabs { BrowserTab, TabStorageArea, css, open_blank_tab, open_tab, role, wait }
-import ../helpers/page { run_totals }
+import ../helpers/page { decide, run_totals, set_gap }
 import ../helpers/saved { logbooks_json, open_with_saved, review_json, shelf_json, town_json }
 
 with test_tabs
@@ -17,6 +17,89 @@ test "a note and a decision outlast a crash just after them" {
   tab.reload()
   expect run_totals(tab, "reviewed") == ["€22,972.02"]
   tab.click(css("#run-1283"))
+  expect tab.value("Note") == "Asked"
+}
+
+test "a half-written note stays with its own run, through a reload" {
+  set_time_limit(120s)
+  tab = open_tab("/")
+  tab.click(css("#run-1283"))
+  tab.type("Note", "Asked Dietrich for the")
+  tab.reload()
+  tab.click(css("#run-1111"))
+  expect tab.value("Note") == ""
+  tab.click("Back")
+  tab.click(css("#run-1283"))
+  tab.click("Explained")
+  expect tab.value("Note") == "Asked Dietrich for the"
+}
+
+test "two tabs keep each other's decisions" {
+  set_time_limit(120s)
+  (one, other) = (open_tab("/"), open_tab("/"))
+  one.click(css("#run-1283"))
+  other.click(css("#run-1111"))
+  one.click("Explained")
+  other.click("Referred to audit")
+  one.click("Back")
+  expect run_totals(one, "reviewed") == ["€22,972.02", "€7,718.89"]
+}
+
+test "each town has its own orders and decisions, and the choice is kept" {
+  set_time_limit(120s)
+  tab = open_tab("/")
+  decide(tab, 1283, "Explained")
+  tab.click(css("#run-1111"))
+  expect tab.count(css(".case-file")) == 1
+  tab.type("Town", "Falkenrode")
+  expect tab.count(css(".case-file")) == 0
+
+  tab.reload()
+  expect tab.has_text(css("#summary"), "Falkenrode placed 1,074 orders")
+  expect run_totals(tab, "this-month").size == 4 and run_totals(tab, "reviewed").is_empty()
+
+  tab.type("Town", "Lindenbrück")
+  expect run_totals(tab, "reviewed") == ["€22,972.02"]
+}
+
+test "the grouping is kept, and each town has its own notes and number of reviews" {
+  set_time_limit(120s)
+  tab = open_tab("/")
+  set_gap(tab, 0)
+  tab.type("Town", "Falkenrode")
+  tab.type("Reviews a month", "2")
+  tab.click(css("#this-month li:first-child .entry"))
+  tab.type("Note", "Asked in Falkenrode")
+
+  tab.reload()
+  expect tab.value("Most days between related orders") == "0"
+  expect run_totals(tab, "this-month").size == 2
+  tab.click(css("#this-month li:first-child .entry"))
+  expect tab.value("Note") == "Asked in Falkenrode"
+
+  tab.type("Town", "Lindenbrück")
+  expect run_totals(tab, "this-month").size == 4
+}
+
+test "saved settings that make no sense are ignored" {
+  tab = open_tab("/")
+  tab.store(:local, "settings", `{"town_number":99,"gap":-1}`)
+  tab.store(:local, "logbooks", "not a logbook")
+  tab.reload()
+  expect tab.count(css(".entry")) == 82
+}
+
+test "a logbook that the first release saved is still read" {
+  reviews: List<Text> = [
+    review_json([1283, 1291], note: "", decision: ("referred", "2027-03-01")),
+    review_json([1111, 1113], note: "Asked"),
+  ]
+  text = logbooks_json([town_json("Lindenbrück", reviews, reviews_a_month: 2)])
+  tab = open_with_saved(:local, "logbooks", text)
+  expect run_totals(tab, "this-month") == ["€7,718.89"]
+    and run_totals(tab, "reviewed") == ["€22,972.02"]
+  expect tab.texts(css("#reviewed .badge")) == ["Referred to audit on 1 Mar 2027"]
+  tab.click(css("#run-1111"))
   expect tab.value("Note") == "Asked"
 }
 

@@ -18,7 +18,7 @@ import ./views/masthead { Masthead }
 import ./views/order_book { OrderBook }
 import ./views/rule_book { RuleBook }
 import ./views/scatter { Scatter }
-import ./views/side { Side, close_case }
+import ./views/side { SidePane, close_case }
 import ./views/timelines { Timelines }
 
 // What can't be read is only ever discarded after a yes.
@@ -60,7 +60,7 @@ view Page() {
         <Details/>
       }
     </main>
-    <Side on.sheet_key={hear(value)}/>
+    <SidePane on.sheet_key={hear(value)}/>
     if @shows_help { <Help on.close={@shows_help = false}/> }
     <dialog.ConfirmDialog/>
     <toasts.ToastList class="warnings"/>

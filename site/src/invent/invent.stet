@@ -14,9 +14,9 @@ pub const town_names: List<Text> = [
   "Lindenbrück", "Bad Erlenau", "Falkenrode", "Obermühlfurt", "Tannwedel", "Weidenhaven",
 ]
 
-pub type TownNumber = Int where 0 <= it < 6
+pub type InventedNumber = Int where 0 <= it < town_names.size
 
-pub fn invent_town(number: TownNumber) -> Town {
+pub fn invent_town(number: InventedNumber) -> Town {
   var rng = random.new(number)
   limits = invent_limits(edit rng)
   contracts = invent_contracts(edit rng)

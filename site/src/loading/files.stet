@@ -13,7 +13,8 @@ pub type Amount = Price where it < 1_000_000_000
 pub type OrderNumber = Int where 0 <= it <= 999_999_999_999
 pub type Name = Text where it.size > 0
 
-pub data Amounts { head: Amount, treasurer: Amount, council: Amount }
+// One row of limits, without its date.
+pub data LimitAmounts { head: Amount, treasurer: Amount, council: Amount }
   where head < treasurer < council
 
 pub data Terms { supplier: Name, purpose: Name, from: FileDay, to: FileDay } where from <= to
@@ -32,7 +33,7 @@ pub data Details {
 
 pub type Orders = Map<OrderNumber, Details>
 
-pub Amounts is Json
+pub LimitAmounts is Json
 pub Terms is Json
 pub Details is Json
 
@@ -45,7 +46,7 @@ pub const order_columns: List<Text> = [
 
 pub const optional_order_columns: List<Text> = ["Site", "Urgent"]
 
-pub fn read_limits(bytes: [u8]) -> Reading<FileDay, Amounts> {
+pub fn read_limits(bytes: [u8]) -> Reading<FileDay, LimitAmounts> {
   read_sheet(bytes, limit_columns)
     .read("From", (edit cells) => day_in(edit cells, "From"), amounts_in)
 }
@@ -68,13 +69,13 @@ pub fn read_numbers(bytes: [u8]) -> Numbers {
 }
 
 // These three read every cell before they give up, so that a row's problems are all told at once.
-fn amounts_in(edit cells: Cells) -> Amounts? {
+fn amounts_in(edit cells: Cells) -> LimitAmounts? {
   head = amount_in(edit cells, "Department head")
   treasurer = amount_in(edit cells, "Treasurer")
   council = amount_in(edit cells, "Council")
   (some(low), some(middle), some(high)) = (head, treasurer, council) else return none
   if low < middle < high {
-    return Amounts { head: low, treasurer: middle, council: high }
+    return LimitAmounts { head: low, treasurer: middle, council: high }
   }
 
   cells.report("The amounts have to rise from Department head to Treasurer to Council.")

@@ -143,7 +143,7 @@ test "limits rise, and no date comes twice" {
     3;3;2;01.01.2026
     """)
   expect reading.rows.map((from, row) => (from, row.value))
-    == [(47_481, Amounts { head: 1.99, treasurer: 2, council: 3 })]
+    == [(47_481, LimitAmounts { head: 1.99, treasurer: 2, council: 3 })]
   expect problems(reading) == [
     "3: From 2099-12-31 is already in row 2.",
     "4: The amounts have to rise from Department head to Treasurer to Council.",

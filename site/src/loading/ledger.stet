@@ -2,7 +2,7 @@
 import json { Json }
 import ../rules/dates
 import ../rules/order { Euros }
-import ./files { Amounts, Details, FileDay, Name, Numbers, OrderNumber, Orders, Terms }
+import ./files { Details, FileDay, LimitAmounts, Name, Numbers, OrderNumber, Orders, Terms }
 import ./names { key_of }
 import ./sheet { Fault, Reading, Refusal }
 import ./spelling { is_same_order, respelled }
@@ -14,7 +14,7 @@ pub const most_orders = 10_000
 // The limits are by the day that they're in force from. Only this file and its two parts can write
 // these fields, so the claims here cover every change to them.
 pub type Ledger {
-  pub readonly limits: Map<FileDay, Amounts>,
+  pub readonly limits: Map<FileDay, LimitAmounts>,
   pub readonly contracts: Map<Name, Terms>,
   pub readonly orders: Map<OrderNumber, Details>,
 }

@@ -6,7 +6,7 @@ spec fn holds_just<K: Key, T: Equal>(values: Map<K, T>, file: Reading<K, T>) -> 
     and every key, _ in values { file.rows.has(key) }
 }
 
-pub fn Ledger.load_limits(edit self, file: Reading<FileDay, Amounts>) {
+pub fn Ledger.load_limits(edit self, file: Reading<FileDay, LimitAmounts>) {
   claim succeeds
     == (file.faults.is_empty() and every _, order in old @orders { has_limit(order, file.rows) })
   claim if fails { identical(self, old self) } else { holds_just(@limits, file) }

@@ -5,7 +5,7 @@ import ../rules/contracts { Contract }
 import ../rules/limits { Change, Ladder, Limits }
 import ../rules/order { Day, Order }
 import ../rules/town { Department, Town }
-import ./files { Amounts, Details }
+import ./files { Details, LimitAmounts }
 import ./ledger { Ledger }
 import ./names { key_of }
 import ./spelling { spellings_in }
@@ -88,8 +88,8 @@ fn limits_of(ledger: Ledger) -> Limits {
   Limits { first: changes[0].ladder, changes: changes[1..] }
 }
 
-fn change_of(from: Day, amounts: Amounts) -> Change {
-  Amounts { head, treasurer, council } = amounts
+fn change_of(from: Day, amounts: LimitAmounts) -> Change {
+  LimitAmounts { head, treasurer, council } = amounts
   Change { from, ladder: Ladder { head, treasurer, council } }
 }
 

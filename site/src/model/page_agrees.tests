@@ -3,7 +3,7 @@
 import csv
 import test_tabs { BrowserTab, css, open_blank_tab }
 import time
-import ../invent/invent { TownNumber, invent_town, town_names }
+import ../invent/invent { InventedNumber, invent_town, town_names }
 import ../rules/dates
 import ../rules/order { Euros, Order }
 import ../rules/town { Town }
@@ -11,11 +11,13 @@ import ../views/words
 import ./model { ModelRun, model_is_contracted, model_limit, model_run_at, model_runs }
 
 // Every town at the gap that the page opens with, and one with long groups.
-const visits: List<(TownNumber, Int)> = [(0, 7), (1, 7), (2, 7), (3, 7), (4, 7), (5, 7), (0, 21)]
+const visits: List<(InventedNumber, Int)> = [
+  (0, 7), (1, 7), (2, 7), (3, 7), (4, 7), (5, 7), (0, 21),
+]
 
 const approvers: List<Text> = ["Department head", "Treasurer", "Council"]
 
-fn open_town(number: TownNumber, gap: Int) -> BrowserTab {
+fn open_town(number: InventedNumber, gap: Int) -> BrowserTab {
   tab = open_blank_tab()
   tab.store(:local, "settings", "\{\"town_number\":{number},\"gap\":{gap}\}")
   tab.visit("/")

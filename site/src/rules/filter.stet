@@ -10,14 +10,14 @@ pub type Bound = Euros where it >= 0, "An amount can't be negative."
 
 // Both ends of a range are included. Bands are shares of the limit on each order's own date. Like
 // the histograms that they're brushed on, they leave out the orders under a contract.
-pub type Amounts =
+pub type AmountRange =
   | everything
   | euros(low: Bound?, high: Bound?)
   | bands(level: Level, low: Int, high: Int)
 
-pub data Filter { department: Text? = none, amounts: Amounts = :everything }
+pub data Filter { department: Text? = none, amounts: AmountRange = :everything }
 
-spec fn is_brushed(order: Order, amounts: Amounts, town: Town) -> Bool {
+spec fn is_brushed(order: Order, amounts: AmountRange, town: Town) -> Bool {
   match amounts {
     :everything => true
     :euros(low, high) => not (low is some(least) and order.net < least)

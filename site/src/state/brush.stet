@@ -1,6 +1,6 @@
 // The drag that's under way on a chart. Its range is only a preview until the pointer is let go, so
 // a drag that's interrupted leaves the filter as it was.
-import ../rules/filter { Amounts }
+import ../rules/filter { AmountRange }
 
 // A press that moves no further than this, in pixels, is a click.
 const click_slack = 4.0
@@ -8,8 +8,8 @@ const click_slack = 4.0
 data Press { pointer: Int, x: F64, y: F64 }
 
 var press: Press? = none
-var preview: Amounts? = none
-var chosen = Amounts.everything
+var preview: AmountRange? = none
+var chosen = AmountRange.everything
 
 // The browser sends a click after a drag too, so a chart's `on.click` asks this first. It mustn't
 // act as the pointer lifts, since a finger's click would then land on whatever that had brought up.
@@ -18,12 +18,12 @@ pub var was_click = false
 pub live amounts = @preview else @chosen
 pub live is_pressed = @press is not none
 
-pub fn choose(range: Amounts) {
+pub fn choose(range: AmountRange) {
   cancel()
   @chosen = range
 }
 
-pub fn toggle(range: Amounts) {
+pub fn toggle(range: AmountRange) {
   choose(if @chosen == range { :everything } else { range })
 }
 
@@ -33,7 +33,7 @@ pub fn begin(event: PointerEvent) {
 }
 
 // `range_from` is given the point where the drag began.
-pub fn drag(event: PointerEvent, range_from: fn(F64, F64) -> Amounts) {
+pub fn drag(event: PointerEvent, range_from: fn(F64, F64) -> AmountRange) {
   start = @press else return
   if start.pointer != event.id { return }
 

@@ -1,7 +1,7 @@
 // The town that's being looked at, and what the rules find in its orders.
 import json { Json }
 import storage
-import ../invent/invent { invent_town }
+import ../invent/invent { invent_town, town_names }
 import ../loading/own_town { town_of }
 import ../rules/contracts { is_under_contract }
 import ../rules/groups { Gap, group_orders }
@@ -10,8 +10,9 @@ import ../rules/runs { find_runs }
 import ../rules/standing { find_standings }
 import ./loaded
 
-// Your town comes after the invented ones.
-pub const own_number = 6
+// Your town comes after the invented ones. The chosen number is saved, so if a town is added, whoever
+// left the page in Your town will next open it in the new one.
+pub const own_number: Int = town_names.size
 pub type TownNumber = Int where 0 <= it <= own_number
 
 data Settings { town_number: TownNumber = 0, gap: Gap = 7 }

@@ -3,7 +3,7 @@ import ../rules/bunching {
   Bunching, band_count, band_percent, first_band, is_just_over, is_just_under, last_band,
   limit_band, measure,
 }
-import ../rules/filter { Amounts, Filter }
+import ../rules/filter { AmountRange, Filter }
 import ../rules/limits { Level }
 import ../rules/order { Order }
 import ../state/brush
@@ -87,11 +87,11 @@ view Histogram(level: Level, orders: List<Order>) {
     </svg>
     <div class="axis" aria-hidden="true"><span>"50%"</span><b>"limit"</b><span>"150%"</span></div>
     <p class="sides">
-      <Side
+      <BandsButton
         bands={:bands(level, limit_band - 1, limit_band)}
         label="{@found.just_under} just under"
       />
-      <Side
+      <BandsButton
         bands={:bands(level, limit_band + 1, limit_band + 2)}
         label="{@found.just_over} just over"
       />
@@ -99,7 +99,7 @@ view Histogram(level: Level, orders: List<Order>) {
   </figure>
 }
 
-fn bands_between(level: Level, start_x: F64, event: PointerEvent) -> Amounts {
+fn bands_between(level: Level, start_x: F64, event: PointerEvent) -> AmountRange {
   (start, end) = (band_at(start_x / event.width), band_at(event.x / event.width))
   :bands(level, min(start, end), max(start, end))
 }
@@ -108,7 +108,7 @@ fn band_at(across: F64) -> Int {
   first_band + (across * F64(band_count)).floor().to_int_clamped(0, band_count - 1)
 }
 
-view Side(bands: Amounts, label: Str) {
+view BandsButton(bands: AmountRange, label: Str) {
   <button
     class="small"
     aria-pressed={brush.amounts == bands}

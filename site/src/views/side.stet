@@ -28,7 +28,7 @@ task follow_window {
 }
 
 // A key never leaves a dialog, so the sheet has to pass its own on to the page's shortcuts.
-pub view Side(on.sheet_key: KeyEvent) {
+pub view SidePane(on.sheet_key: KeyEvent) {
   <aside
     id="review"
     class="side-pane"

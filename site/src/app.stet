@@ -5,8 +5,8 @@ import widgets/toasts
 import widgets/tooltips
 import ./loading/ledger { Ledger }
 import ./state/brush
+import ./state/current
 import ./state/loaded
-import ./state/records
 import ./state/saving
 import ./state/selection
 import ./state/shelves
@@ -29,7 +29,7 @@ claim before loaded.discard(_) { dialog.confirm returned true }
 claim before Ledger.remove_orders(_, _, _, _) { dialog.confirm returned true }
 
 // A slot's own `change` goes on showing what it has failed to save, so only the settings use that.
-claim never uses Storage.set except [saving.change_saved, records.set_gap, records.visit]
+claim never uses Storage.set except [saving.change_saved, current.set_gap, current.visit]
 
 var shows_help = false
 
@@ -52,8 +52,8 @@ view Page() {
   <div class="desk" on.keydown={hear(event)}>
     <main>
       <Masthead on.help={@shows_help = true}/>
-      if records.is_own { <Loader/> }
-      if not records.town.orders.is_empty() {
+      if current.is_own { <Loader/> }
+      if not current.town.orders.is_empty() {
         <FilterBar/>
         <Histograms/>
         <Scatter/>

@@ -1,22 +1,22 @@
 // What the officer has narrowed the page down to.
 import ../rules/filter { Filter }
 import ./brush
-import ./records
+import ./current
 
 var clicked_department: Text? = none
 
 // The town may have been changed since the click.
 pub live department: Text? =
-  records.town.departments.first_where(it => @clicked_department == it.name)?.name
+  current.town.departments.first_where(it => @clicked_department == it.name)?.name
 
 // The amount fields start over when this changes, even if what they hold sets no bound.
 pub var times_cleared = 0
 
 pub live filter = Filter { department: @department, amounts: brush.amounts }
 pub live is_narrowed = @filter != Filter {}
-pub live matching = records.town.orders.filter(order => @filter.matches(order, records.town))
+pub live matching = current.town.orders.filter(order => @filter.matches(order, current.town))
 pub live matching_ids = Set.of(@matching.map(order => order.id))
-pub live shown_runs = records.all_runs.filter(run => @filter.touches(run.group, records.town))
+pub live shown_runs = current.all_runs.filter(run => @filter.touches(run.group, current.town))
 
 pub fn toggle_department(clicked: Text?) {
   @clicked_department = if @department == clicked { none } else { clicked }

@@ -3,22 +3,22 @@
 import ../rules/order { Order }
 import ../rules/runs { find_run }
 import ../rules/timelines { revealed_by }
+import ./current
 import ./focus
-import ./records
 
 var clicked: Order? = none
 
 // The town may have been changed since the click, even in another tab.
-pub live order: Order? = if @clicked is some(it) and records.town.orders.has(it) {
+pub live order: Order? = if @clicked is some(it) and current.town.orders.has(it) {
   it
 } else {
   none
 }
 
-pub live group = @order.map(selected => revealed_by(selected, records.all_groups))
+pub live group = @order.map(selected => revealed_by(selected, current.all_groups))
 pub live orders: List<Order> = @group?.orders else []
 pub live order_ids = Set.of(@orders.map(it => it.id))
-pub live run = if @group is some(revealed) { find_run(revealed, records.town.limits) } else { none }
+pub live run = if @group is some(revealed) { find_run(revealed, current.town.limits) } else { none }
 
 // Where the selected run comes among those that match the filters, by priority.
 pub live place = focus.shown_runs.find_where(shown => @group == shown.group)

@@ -5,8 +5,8 @@ import ../invent/invent { town_names }
 import ../loading/own_town { own_name }
 import ../rules/record { recorded_orders }
 import ../rules/shelf { Shelf, read_shelf }
+import ./current
 import ./earlier_releases
-import ./records
 import ./saving { NotSaved, change_saved, likely_cause }
 
 // No earlier release writes to this key, so none can drop what it doesn't know. What they saved
@@ -26,7 +26,7 @@ live own_shelf = storage.slot(own_key, Shelf(), from_text: read_own, area: :unse
 fn read_own(text: Str) -> Shelf? { read_shelf(text, [own_name]) }
 
 // The shelf that has the logbook of the town on show.
-pub live in_use = if records.is_own { @own_shelf.value } else { @invented_shelf.value }
+pub live in_use = if current.is_own { @own_shelf.value } else { @invented_shelf.value }
 pub live damaged = @invented_shelf.value.damaged + @own_shelf.value.damaged
 
 // The orders in Your town's record, with any that another tab has only just put there.
@@ -36,7 +36,7 @@ pub fn own_recorded() -> Set<Int> {
 }
 
 pub fn change_in_use(make_change: fn(edit Shelf)) {
-  change_or_warn(if records.is_own { :own } else { :invented }, make_change)
+  change_or_warn(if current.is_own { :own } else { :invented }, make_change)
 }
 
 pub fn discard(text: Str) {

@@ -5,7 +5,7 @@ import ../rules/groups { Group }
 import ../rules/limits { Level }
 import ../rules/priority { Signal, count_just_under, most_by_one_buyer, score }
 import ../rules/runs { Run, run_at }
-import ../state/records
+import ../state/current
 import ../state/reviews
 import ../state/selection
 import ./advice { advise }
@@ -43,20 +43,20 @@ view Finding(run: Run) {
   <p class="verdict {run.level.name}">
     "{run.parts.size} orders each stayed within the {run.level.approver}’s limit, but add up to "
     <strong>{words.exact(run.total())}</strong>
-    " before tax. They passed the limit of {words.short(run.limit(records.town.limits))} on {dates.in_words(run.tipping_order().day)}."
+    " before tax. They passed the limit of {words.short(run.limit(current.town.limits))} on {dates.in_words(run.tipping_order().day)}."
     if @left_out > 0 {
       " That leaves out {@left_out.with_noun("larger order", "larger orders")}, which needed this approval anyway."
     }
     for level in Level.all if Int(level) < Int(run.level) {
-      lower = run_at(run.group, level, records.town.limits) else continue
-      " {lower.parts.size} of the orders get past the {level.approver}’s {words.short(lower.limit(records.town.limits))} in the same way."
+      lower = run_at(run.group, level, current.town.limits) else continue
+      " {lower.parts.size} of the orders get past the {level.approver}’s {words.short(lower.limit(current.town.limits))} in the same way."
     }
   </p>
 }
 
 view NoFinding(group: Group) {
   <p class="verdict ordinary">
-    if records.town.contracts.first_where(it => it.covers(group.first())) is some(contract) {
+    if current.town.contracts.first_where(it => it.covers(group.first())) is some(contract) {
       "This order is under contract {contract.number}, which runs from {dates.span(contract.first_day, contract.last_day)}. It never counts as a split purchase."
     } else if group.orders.size == 1 {
       "This order stands alone, so it isn’t part of a run."
@@ -69,21 +69,21 @@ view NoFinding(group: Group) {
 view Explanations(run: Run) {
   <h3>"Possible innocent explanations"</h3>
   <dl class="explanations">
-    for at, found in explain(run, records.town).map(advise) key at {
+    for at, found in explain(run, current.town).map(advise) key at {
       <div><dt>{found.title}</dt><dd>{found.detail}</dd></div>
     }
   </dl>
 }
 
 view Priority(run: Run) {
-  <h3>"Why it has priority {score(run, records.town.limits)} of 100"</h3>
+  <h3>"Why it has priority {score(run, current.town.limits)} of 100"</h3>
   <ul class="signals {run.level.name}">
     for signal in Signal.all {
-      points = signal.points(run, records.town.limits)
+      points = signal.points(run, current.town.limits)
       <li>
         <span class="evidence">
           match signal {
-            :near_limit => "{count_just_under(run, records.town.limits)} of {run.parts.size} just under a limit"
+            :near_limit => "{count_just_under(run, current.town.limits)} of {run.parts.size} just under a limit"
             :high_limit => "Passes the {run.level.approver}’s limit"
             :quick => "{run.parts.size} orders in {run.days().with_noun("day", "days")}"
             :one_buyer => "{most_by_one_buyer(run)} of {run.parts.size} from one buyer"

@@ -1,19 +1,19 @@
 import ../rules/filter { Filter }
 import ../rules/town { Department }
+import ../state/current
 import ../state/focus
-import ../state/records
 import ./amount_fields { AmountFields }
 
 pub view FilterBar() {
-  <div class="filter-bar" class.own={records.is_own} class.many={records.town.departments.size > 7}>
+  <div class="filter-bar" class.own={current.is_own} class.many={current.town.departments.size > 7}>
     <div class="departments" role="group" aria-label="Departments">
       <DepartmentButton department={none}/>
-      for department in records.town.departments { <DepartmentButton department={department}/> }
+      for department in current.town.departments { <DepartmentButton department={department}/> }
     </div>
     <div class="settings">
       <AmountFields/>
       <span id="matching" class="muted" role="status">
-        "{focus.matching.size.with_commas()} of {records.town.orders.size.with_commas()} orders"
+        "{focus.matching.size.with_commas()} of {current.town.orders.size.with_commas()} orders"
       </span>
       <button class="link" disabled={not focus.is_narrowed} on.click={focus.show_everything()}>
         "Clear filters"
@@ -25,10 +25,10 @@ pub view FilterBar() {
           aria-label="Most days between related orders"
           min="0"
           max="60"
-          value={records.gap}
-          on.input={records.set_gap(value)}
+          value={current.gap}
+          on.input={current.set_gap(value)}
         />
-        <span>"{records.gap.with_noun("day", "days")} apart"</span>
+        <span>"{current.gap.with_noun("day", "days")} apart"</span>
       </label>
     </div>
   </div>
@@ -37,7 +37,7 @@ pub view FilterBar() {
 // Each button says how many runs a click on it would leave.
 view DepartmentButton(department: Department?) {
   live its_filter = Filter { ..focus.filter, department: department?.name }
-  live run_count = records.all_runs.count(run => @its_filter.touches(run.group, records.town))
+  live run_count = current.all_runs.count(run => @its_filter.touches(run.group, current.town))
 
   <button
     aria-pressed={focus.department == department?.name}
@@ -46,6 +46,6 @@ view DepartmentButton(department: Department?) {
   >
     <span class="name">{department?.name else "Whole town"}</span>
     <small>{@run_count.with_noun("run", "runs")}</small>
-    <i style.width="{@run_count * 100 / max(records.all_runs.size, 1)}%"></i>
+    <i style.width="{@run_count * 100 / max(current.all_runs.size, 1)}%"></i>
   </button>
 }

@@ -3,7 +3,7 @@ import ../rules/dates
 import ../rules/groups { Group }
 import ../rules/limits { Level }
 import ../rules/order { Order }
-import ../state/records
+import ../state/current
 import ../state/selection
 import ./words
 
@@ -66,15 +66,15 @@ pub view GroupTable(group: Group, level: Level?) {
 view Judgment(order: Order, level: Level?) {
   <div class="judgment">
     if level is some(passed) {
-      nearest = Level.all.first_where(it => it == passed or records.town.limits.allows(order, it))
+      nearest = Level.all.first_where(it => it == passed or current.town.limits.allows(order, it))
         else passed
-      limit = records.town.limits.on(order.day, nearest)
+      limit = current.town.limits.on(order.day, nearest)
       <span data-tip="The {nearest.approver}’s limit on this date">
         <i class="swatch {nearest.name}"></i>{words.short(limit)}
       </span>
       <small>{words.margin(order.net, limit)}</small>
     } else {
-      {words.approval(order, records.town)}
+      {words.approval(order, current.town)}
     }
   </div>
 }

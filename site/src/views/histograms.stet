@@ -7,15 +7,15 @@ import ../rules/filter { AmountRange, Filter }
 import ../rules/limits { Level }
 import ../rules/order { Order }
 import ../state/brush
+import ../state/current
 import ../state/focus
-import ../state/records
 
 const band_width = 100.0 / F64(band_count)
 
 pub view Histograms() {
   // These follow the department but not the amounts, which are brushed on them.
   live by_department = Filter { department: focus.department }
-  live orders = records.uncontracted.filter(order => @by_department.matches(order, records.town))
+  live orders = current.uncontracted.filter(order => @by_department.matches(order, current.town))
 
   <section class="panel" aria-labelledby="bunching-title">
     <header>
@@ -31,7 +31,7 @@ pub view Histograms() {
 }
 
 view Histogram(level: Level, orders: List<Order>) {
-  live found = measure(orders, level, records.town.limits)
+  live found = measure(orders, level, current.town.limits)
   live brushed: (Int, Int)? = if brush.amounts is :bands(of, low, high) and of == level {
     (low, high)
   } else {

@@ -9,9 +9,9 @@ import ../loading/files {
 }
 import ../loading/ledger { Removal, Tally, most_orders }
 import ../loading/sheet { Refusal }
+import ../state/current
 import ../state/focus
 import ../state/loaded
-import ../state/records
 import ../state/selection
 import ../state/shelves
 import ../state/today
@@ -56,7 +56,7 @@ pub view Loader() {
       <h2 id="loader-title">"Your town’s files"</h2>
       <p class="hint">"They stay in this browser, and are sent nowhere."</p>
     </header>
-    if records.town.orders.is_empty() { <Instructions/> }
+    if current.town.orders.is_empty() { <Instructions/> }
     <div class="kinds">
       for kind in FileKind.all {
         <div class="kind {kind.name}">
@@ -79,7 +79,7 @@ pub view Loader() {
             </uploads.FileButton>
           }
           <span class="holding">{holding(kind)}</span>
-          if records.town.orders.is_empty() { <span class="hint">{columns(kind)}</span> }
+          if current.town.orders.is_empty() { <span class="hint">{columns(kind)}</span> }
         </div>
       }
     </div>
@@ -133,7 +133,7 @@ fn columns(kind: FileKind) -> Text {
 }
 
 fn holding(kind: FileKind) -> Text {
-  (ledger, town) = (loaded.ledger, records.town)
+  (ledger, town) = (loaded.ledger, current.town)
   match kind {
     :limits => ledger.limits.size.with_noun("row of limits", "rows of limits")
     :contracts => ledger.contracts.size.with_noun("contract", "contracts")

@@ -3,13 +3,13 @@ import ../rules/dates
 import ../rules/limits { Level }
 import ../rules/order { Order }
 import ../rules/standing { Standing }
-import ../state/records
+import ../state/current
 import ../state/selection
 import ./scales { axes_of }
 import ./words
 
-pub live axes = axes_of(records.town)
-pub live periods = records.town.periods()
+pub live axes = axes_of(current.town)
+pub live periods = current.town.periods()
 
 // A click this many pixels from a dot still selects it, since the dots are small.
 const reach = 18.0

@@ -4,8 +4,8 @@ import time
 import extra/data_table { DataTable, column }
 import ../rules/dates
 import ../rules/order { Order }
+import ../state/current
 import ../state/focus
-import ../state/records
 import ../state/selection
 import ./marks { tone }
 import ./words
@@ -28,12 +28,12 @@ fn row_for(order: Order) -> OrderRow {
     supplier: order.supplier,
     purpose: order.purpose,
     department: order.department,
-    approval: words.approval(order, records.town),
+    approval: words.approval(order, current.town),
   }
 }
 
 pub view OrderBook() {
-  live names_class: HtmlName? = if records.is_own { "wrap" } else { none }
+  live names_class: HtmlName? = if current.is_own { "wrap" } else { none }
   live columns = [
     column("order.id", "No."),
     column("date", "Date", searchable: false),
@@ -65,6 +65,6 @@ view OrderButton(order: Order) {
     aria-label="Show order {order.id}"
     on.click={selection.select(order)}
   >
-    <i class="swatch {tone(records.standings.of(order))}"></i>"{order.id}"
+    <i class="swatch {tone(current.standings.of(order))}"></i>"{order.id}"
   </button>
 }

@@ -2,7 +2,7 @@ import browser
 import icons { Icon }
 import ../rules/order { Order }
 import ../rules/record { Entry, make_record }
-import ../state/records
+import ../state/current
 import ../state/reviews
 import ../state/selection
 import ./history { History }
@@ -13,7 +13,7 @@ import ./words
 pub var opener: HtmlName = "record"
 
 pub view Record() {
-  live entries = make_record(reviews.book, records.town.orders, records.all_groups)
+  live entries = make_record(reviews.book, current.town.orders, current.all_groups)
 
   fn download() {
     Files.download(File([spreadsheet.write_record(@entries)], "record-of-decisions.csv"))
@@ -27,10 +27,10 @@ pub view Record() {
       </button>
     </header>
     if @entries.is_empty() {
-      <p class="empty">"{records.town.name} has no notes or decisions yet."</p>
+      <p class="empty">"{current.town.name} has no notes or decisions yet."</p>
     } else {
       <p class="hint">
-        "Everything noted or decided in {records.town.name}, however it’s grouped or filtered now."
+        "Everything noted or decided in {current.town.name}, however it’s grouped or filtered now."
       </p>
       <ol>
         for entry in @entries key words.order_numbers(entry.review.order_ids) {

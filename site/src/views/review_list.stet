@@ -5,8 +5,8 @@ import ../rules/dates
 import ../rules/explanations { explain }
 import ../rules/priority { score }
 import ../rules/runs { Run }
+import ../state/current
 import ../state/focus
-import ../state/records
 import ../state/reviews
 import ../state/selection
 import ../state/today
@@ -24,8 +24,8 @@ pub view ReviewList() {
       </button>
     </header>
     <Capacity/>
-    if records.all_runs.is_empty() {
-      <p class="empty">"{records.town.name} has no runs to review."</p>
+    if current.all_runs.is_empty() {
+      <p class="empty">"{current.town.name} has no runs to review."</p>
     } else if focus.shown_runs.is_empty() {
       <p class="empty">"No run has an order that matches these filters."</p>
     }
@@ -36,7 +36,7 @@ pub view ReviewList() {
 }
 
 fn download() {
-  text = spreadsheet.write_list(reviews.plan, reviews.book, records.town)
+  text = spreadsheet.write_list(reviews.plan, reviews.book, current.town)
   Files.download(File([text], "review-list.csv"))
 }
 
@@ -76,7 +76,7 @@ view Entries(id: HtmlName, title: Str, runs: List<Run>) {
   live selected_at = runs.find_where(run => selection.order_ids.has(run.id()))
 
   task start_at_top {
-    restart on focus.filter, records.town_number
+    restart on focus.filter, current.town_number
 
     if @selected_at is none { @chosen_page = 1 }
   }
@@ -117,14 +117,14 @@ view Entry(run: Run) {
       </span>
       <span class="line hint">
         <span class="what">"{run.group.first().purpose} · {dates.in_words(run.parts[0].day)}"</span>
-        <span class="score">"Priority {score(run, records.town.limits)}"</span>
+        <span class="score">"Priority {score(run, current.town.limits)}"</span>
       </span>
       <Slices run={run}/>
       <span class="hint finding">
-        "{run.parts.size} orders in {run.days().with_noun("day", "days")} pass the {run.level.approver}’s {words.short(run.limit(records.town.limits))}"
+        "{run.parts.size} orders in {run.days().with_noun("day", "days")} pass the {run.level.approver}’s {words.short(run.limit(current.town.limits))}"
       </span>
       <span class="hint perhaps">
-        "Perhaps: {titles(explain(run, records.town)).join(", ").lower_ascii()}"
+        "Perhaps: {titles(explain(run, current.town)).join(", ").lower_ascii()}"
       </span>
       if reviews.book.review_of(run.group).decision() is some(made) {
         <span><Stamp step={made}/></span>
@@ -151,6 +151,6 @@ view Slices(run: Run) {
         ></i>
       }
     }
-    <b style.left="{F64(run.limit(records.town.limits).units) * @width_of_a_cent}%"></b>
+    <b style.left="{F64(run.limit(current.town.limits).units) * @width_of_a_cent}%"></b>
   </span>
 }

@@ -3,7 +3,7 @@ import fields
 import extra/data_table { Column, column }
 import ../rules/dates
 import ../rules/limits { Level }
-import ../state/records
+import ../state/current
 import ./words
 
 data LimitRow { in_force: Text, head: Text, treasurer: Text, council: Text }
@@ -31,7 +31,7 @@ pub view RuleBook() {
 view LimitTable() {
   live columns: List<Column> = [column("in_force", "In force", sortable: false)]
     + Level.all.map(level => column(level.name, level.approver, sortable: false, numeric: true))
-  live rows = records.town.periods().map(period => LimitRow {
+  live rows = current.town.periods().map(period => LimitRow {
     in_force: dates.span(period.from, period.to),
     head: words.exact(period.ladder.head),
     treasurer: words.exact(period.ladder.treasurer),
@@ -52,12 +52,12 @@ view ContractTable() {
     column("in_force", "In force", sortable: false),
     column("orders", "Orders"),
   ]
-  live rows = records.town.contracts.map(contract => ContractRow {
+  live rows = current.town.contracts.map(contract => ContractRow {
     number: contract.number,
     supplier: contract.supplier,
     purpose: contract.purpose,
     in_force: dates.span(contract.first_day, contract.last_day),
-    orders: records.town.orders.count(order => contract.covers(order)),
+    orders: current.town.orders.count(order => contract.covers(order)),
   })
 
   live table = data_table.table(@rows, row => row.number, @columns)

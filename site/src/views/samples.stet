@@ -6,12 +6,12 @@ import ../loading/files { contract_columns, limit_columns, optional_order_column
 import ../rules/dates
 import ../rules/limits { Level }
 import ../rules/town { Town }
-import ../state/records
+import ../state/current
 import ./spreadsheet { amount, start_sheet }
 
 pub view Samples() {
   fn download(kind: FileKind) {
-    Files.download(File([write_sample(kind, records.town)], "{records.town.name}-{kind.name}.csv"))
+    Files.download(File([write_sample(kind, current.town)], "{current.town.name}-{kind.name}.csv"))
   }
 
   <p class="samples hint">

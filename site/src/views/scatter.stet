@@ -4,8 +4,8 @@ import ../rules/limits { Level }
 import ../rules/order { Day, Euros, Order }
 import ../rules/town { Period }
 import ../state/brush
+import ../state/current
 import ../state/focus
-import ../state/records
 import ../state/selection
 import ./marks { Legend, Mark, Spot, TimeAxis, select_clicked, tone }
 import ./words
@@ -14,10 +14,10 @@ import ./words
 const label_room = 15.0
 
 // Thousands of dots would run together, and hide the limits.
-live is_crowded = records.town.orders.size > 3000
+live is_crowded = current.town.orders.size > 3000
 
 // Faded dots can hardly be seen, so they go underneath, where they take no click from the others.
-live dots = spots_of(records.town.orders, if @is_crowded { 1.5 } else { 2.5 })
+live dots = spots_of(current.town.orders, if @is_crowded { 1.5 } else { 2.5 })
   .sorted_by(spot => focus.matching_ids.has(spot.order.id))
 
 // The halos of a long group would cover the whole chart.
@@ -84,8 +84,8 @@ view Brushed() {
   match brush.amounts {
     :everything => {}
     :euros(low, high) => <Stripe
-      from={records.town.first_day}
-      to={records.town.last_day}
+      from={current.town.first_day}
+      to={current.town.last_day}
       low={low else 0}
       high={high else marks.axes.highest}
     />
@@ -110,7 +110,7 @@ view Dots() {
   for spot in @dots key spot.order.id {
     <Mark
       spot={spot}
-      class="dot {tone(records.standings.of(spot.order))}"
+      class="dot {tone(current.standings.of(spot.order))}"
       class.faded={not focus.matching_ids.has(spot.order.id)}
       data-order={spot.order.id}
     />
@@ -121,7 +121,7 @@ view Dots() {
 view Revealed() {
   for spot in @halos key spot.order.id { <Mark spot={spot} class="halo"/> }
   for spot in @revealed key spot.order.id {
-    <Mark spot={spot} class="revealed {tone(records.standings.of(spot.order))}"/>
+    <Mark spot={spot} class="revealed {tone(current.standings.of(spot.order))}"/>
   }
 }
 

@@ -3,14 +3,14 @@
 import ../rules/dates
 import ../rules/order { Euros }
 import ../rules/runs { Run }
-import ../state/records
+import ../state/current
 import ./words
 
 // With more orders than this, their dates don't fit under them.
 const most_labels = 8
 
 pub view Staircase(run: Run) {
-  live limits = run.parts.map(order => records.town.limits.on(order.day, run.level))
+  live limits = run.parts.map(order => current.town.limits.on(order.day, run.level))
   live totals = running_totals(run)
   live highest = max(run.total(), @limits.max() else 0)
   live column = 100.0 / F64(run.parts.size)

@@ -4,8 +4,8 @@ import extra/data_table/pagination { Pagination }
 import ../rules/groups { Group }
 import ../rules/order { Order }
 import ../rules/timelines { Lane, find_lanes }
+import ../state/current
 import ../state/focus
-import ../state/records
 import ../state/selection
 import ./marks { Mark, Spot, TimeAxis, select_clicked, tone }
 import ./words
@@ -19,13 +19,13 @@ const lanes_a_page = 20
 
 pub view Timelines() {
   var chosen_page = 1
-  live lanes = find_lanes(records.town, records.all_groups, focus.filter, selection.order)
+  live lanes = find_lanes(current.town, current.all_groups, focus.filter, selection.order)
   live pages = @lanes.chunks(lanes_a_page).list()
   live page = min(@chosen_page, @pages.size)
   live selected_at = @lanes.find_where(lane => selection.order?.supplier == lane.supplier)
 
   task start_at_top {
-    restart on focus.filter, records.town_number
+    restart on focus.filter, current.town_number
 
     if @selected_at is none { @chosen_page = 1 }
   }
@@ -145,7 +145,7 @@ view Thread(group: Group) {
 view Bead(spot: Spot) {
   <Mark
     spot={spot}
-    class="bead {tone(records.standings.of(spot.order))}"
+    class="bead {tone(current.standings.of(spot.order))}"
     class.faded={not focus.matching_ids.has(spot.order.id)}
     class.revealed={selection.order_ids.has(spot.order.id)}
     data-order={spot.order.id}

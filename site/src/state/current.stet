@@ -10,8 +10,8 @@ import ../rules/runs { find_runs }
 import ../rules/standing { find_standings }
 import ./loaded
 
-// Your town comes after the invented ones. The chosen number is saved, so if a town is added, whoever
-// left the page in Your town will next open it in the new one.
+// Your town comes after the invented ones. The chosen number is saved, so if a town is added,
+// whoever left the page in Your town will next open it in the new one.
 pub const own_number: Int = town_names.size
 pub type TownNumber = Int where 0 <= it <= own_number
 

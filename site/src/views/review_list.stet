@@ -1,6 +1,5 @@
 import browser
 import icons { Icon }
-import extra/data_table/pagination { Pagination }
 import ../rules/dates
 import ../rules/explanations { explain }
 import ../rules/priority { score }
@@ -12,6 +11,7 @@ import ../state/selection
 import ../state/today
 import ./advice { titles }
 import ./history { Stamp }
+import ./paging { PageButtons, pager }
 import ./spreadsheet
 import ./words
 
@@ -70,36 +70,15 @@ view Capacity() {
 const entries_a_page = 200
 
 view Entries(id: HtmlName, title: Str, runs: List<Run>) {
-  var chosen_page = 1
-  live pages = runs.chunks(entries_a_page).list()
-  live page = min(@chosen_page, @pages.size)
-  live selected_at = runs.find_where(run => selection.order_ids.has(run.id()))
-
-  task start_at_top {
-    restart on focus.filter, current.town_number
-
-    if @selected_at is none { @chosen_page = 1 }
-  }
-
   // The open run's entry has to be there, to take the focus back from its case file.
-  task follow_selection {
-    restart on @selected_at
-
-    if @selected_at is some(at) { @chosen_page = at / entries_a_page + 1 }
-  }
+  live selected_at = runs.find_where(run => selection.order_ids.has(run.id()))
+  live pages = pager(runs, entries_a_page, @selected_at)
 
   if runs.is_empty() { return }
   <h3>"{title} · {runs.size}"</h3>
-  if @pages.size > 1 {
-    <Pagination
-      page={@page}
-      page_count={@pages.size}
-      label={title}
-      on.change={@chosen_page = value}
-    />
-  }
+  <PageButtons pages={@pages} label={title}/>
   <ol id={id}>
-    for run in @pages[@page - 1] key run.id() { <Entry run={run}/> }
+    for run in @pages.shown key run.id() { <Entry run={run}/> }
   </ol>
 }
 

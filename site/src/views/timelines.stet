@@ -1,6 +1,5 @@
 // A lane for each supplier. Each order of a group is drawn a step above the one before, so that
 // orders a day apart don't cover each other, and a run stands up from the line.
-import extra/data_table/pagination { Pagination }
 import ../rules/groups { Group }
 import ../rules/order { Order }
 import ../rules/timelines { Lane, find_lanes }
@@ -8,6 +7,7 @@ import ../state/current
 import ../state/focus
 import ../state/selection
 import ./marks { Mark, Spot, TimeAxis, select_clicked, tone }
+import ./paging { PageButtons, pager }
 import ./words
 
 // These are percentages of a lane's height.
@@ -18,24 +18,11 @@ const tallest_step = 18.0
 const lanes_a_page = 20
 
 pub view Timelines() {
-  var chosen_page = 1
   live lanes = find_lanes(current.town, current.all_groups, focus.filter, selection.order)
-  live pages = @lanes.chunks(lanes_a_page).list()
-  live page = min(@chosen_page, @pages.size)
   live selected_at = @lanes.find_where(lane => selection.order?.supplier == lane.supplier)
 
-  task start_at_top {
-    restart on focus.filter, current.town_number
-
-    if @selected_at is none { @chosen_page = 1 }
-  }
-
-  // A selected order's lane is brought up, wherever a filter has moved it.
-  task follow_selection {
-    restart on selection.order, @selected_at
-
-    if @selected_at is some(at) { @chosen_page = at / lanes_a_page + 1 }
-  }
+  // Each order that's selected brings up its lane, even if the last one was in that lane too.
+  live pages = pager(@lanes, lanes_a_page, @selected_at, also_follows: selection.order)
 
   if @lanes.is_empty() {
     <p class="empty">"No orders match these filters."</p>
@@ -43,16 +30,9 @@ pub view Timelines() {
     <p class="hint">
       "Related orders stack up, and a larger dot is a larger amount. Click any order to see its whole group."
     </p>
-    for lane in @pages[@page - 1] { <LaneRow lane={lane}/> }
+    for lane in @pages.shown { <LaneRow lane={lane}/> }
     <div class="lane axis"><div></div><TimeAxis/></div>
-    if @pages.size > 1 {
-      <Pagination
-        page={@page}
-        page_count={@pages.size}
-        label="Suppliers"
-        on.change={@chosen_page = value}
-      />
-    }
+    <PageButtons pages={@pages} label="Suppliers"/>
   }
 }
 

@@ -1,7 +1,7 @@
 // The figures in the page tests were worked out apart from this program, from the first town's
 // orders.
 import test_tabs { css, open_tab, wait }
-import ./page_tests/helpers/page { case_orders, click_department }
+import ./page_tests/helpers/page { case_orders, click_department, middle }
 
 with test_tabs
 
@@ -78,6 +78,19 @@ test "the help opens and closes" {
 test "clicking and typing at random breaks nothing" {
   set_time_limit(240s)
   open_tab("/").run_random_steps(80)
+}
+
+test "the days on which the limits changed are marked in the chart and in each lane" {
+  tab = open_tab("/")
+  expect tab.count(css(".supplier .change")) == 2 * 17
+
+  // They changed after 243 and 516 of the 730 days.
+  for chart in ["#scatter", "[aria-label='Orders to Kessler Tiefbau over time']"] {
+    box = tab.bounding_box(css(chart))
+    days = tab.bounding_boxes(css("{chart} .change"))
+      .map(line => ((middle(line).0 - box.x) / box.width * 730.0).to_fixed(0))
+    expect days == ["243", "516"]
+  }
 }
 
 test "a limit's line is drawn at its amount, over the days that it was in force" {

@@ -53,6 +53,14 @@ pub view Mark(spot: Spot, ...circle) {
   />
 }
 
+// An upright line on each day that the limits changed.
+pub view LimitChanges() {
+  for period in @periods[1..] {
+    across = @axes.day_edge(period.from)
+    <line class="change" x1="{across}%" x2="{across}%" y2="100%"/>
+  }
+}
+
 pub view TimeAxis() {
   live ticks = @axes.date_ticks()
 

@@ -7,7 +7,7 @@ import ../state/brush
 import ../state/current
 import ../state/focus
 import ../state/selection
-import ./marks { Legend, Mark, Spot, TimeAxis, select_clicked, tone }
+import ./marks { Legend, LimitChanges, Mark, Spot, TimeAxis, select_clicked, tone }
 import ./words
 
 // A limit's label needs this much of the chart's width, as a percentage.
@@ -126,15 +126,7 @@ view Revealed() {
 }
 
 view LimitLines() {
-  for change in marks.periods[1..] {
-    <line
-      class="change"
-      x1="{marks.axes.day_edge(change.from)}%"
-      x2="{marks.axes.day_edge(change.from)}%"
-      y2="100%"
-    />
-  }
-
+  <LimitChanges/>
   for period in marks.periods {
     for level in Level.all {
       depth = marks.axes.amount_depth(period.ladder.at(level))

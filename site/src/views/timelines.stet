@@ -6,7 +6,7 @@ import ../rules/timelines { Lane, find_lanes }
 import ../state/current
 import ../state/focus
 import ../state/selection
-import ./marks { Mark, Spot, TimeAxis, select_clicked, tone }
+import ./marks { LimitChanges, Mark, Spot, TimeAxis, select_clicked, tone }
 import ./paging { PageButtons, pager }
 import ./words
 
@@ -89,14 +89,7 @@ view LaneRow(lane: Lane) {
       on.click={select_clicked(@stacked, event)}
     >
       <line class="base" x2="100%" y1="{baseline}%" y2="{baseline}%"/>
-      for change in marks.periods[1..] {
-        <line
-          class="change"
-          x1="{marks.axes.day_edge(change.from)}%"
-          x2="{marks.axes.day_edge(change.from)}%"
-          y2="100%"
-        />
-      }
+      <LimitChanges/>
       for group in lane.groups if group.orders.size > 1 key group.first().id {
         <Thread group={group}/>
       }

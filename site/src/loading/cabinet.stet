@@ -14,14 +14,16 @@ pub fn Cabinet.new() -> Cabinet { Cabinet { ledger: Ledger(), damaged: [] } }
 
 pub type FileKind = limits | contracts | orders
 
-// Only orders have a tally, since the other files replace what was there.
+// Limits and contracts replace the earlier ones, and orders join those that are there.
+pub type LoadEffect = replaced(FileKind) | joined(Tally)
+
 pub fn Cabinet.load(
   edit self,
   kind: FileKind,
   bytes: [u8],
   today: Day,
   recorded: Set<Int>,
-) -> Tally? {
+) -> LoadEffect {
   claim if fails { identical(self, old self) }
 
   // No file of any kind changes an order that's on the record.
@@ -32,10 +34,10 @@ pub fn Cabinet.load(
   match kind {
     :limits => @ledger.load_limits(read_limits(bytes))
     :contracts => @ledger.load_contracts(read_contracts(bytes))
-    :orders => return @ledger.load_orders(read_orders(bytes, today), recorded)
+    :orders => return :joined(@ledger.load_orders(read_orders(bytes, today), recorded))
   }
 
-  none
+  :replaced(kind)
 }
 
 pub fn Cabinet.remove(edit self, file: Numbers, recorded: Set<Int>, confirmed: Removal) {

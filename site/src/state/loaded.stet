@@ -1,8 +1,8 @@
 // What has been loaded into Your town is kept in this browser.
 import storage
-import ../loading/cabinet { Cabinet, FileKind, read_cabinet }
+import ../loading/cabinet { Cabinet, FileKind, LoadEffect, read_cabinet }
 import ../loading/files { Numbers }
-import ../loading/ledger { Removal, Tally }
+import ../loading/ledger { Removal }
 import ../loading/sheet { Refusal }
 import ../rules/order { Day }
 import ./saving { NotSaved, change_saved, likely_cause }
@@ -22,7 +22,7 @@ fn change_or_refuse<R: Owned>(make_change: fn(edit Cabinet) -> R fails Refusal) 
   }
 }
 
-pub fn load(kind: FileKind, bytes: [u8], today: Day, recorded: Set<Int>) -> Tally? {
+pub fn load(kind: FileKind, bytes: [u8], today: Day, recorded: Set<Int>) -> LoadEffect {
   change_or_refuse(it => it.load(kind, bytes, today, recorded))
 }
 

@@ -3,7 +3,7 @@ import browser
 import icons { Icon }
 import uploads
 import widgets/dialog
-import ../loading/cabinet { FileKind }
+import ../loading/cabinet { FileKind, LoadEffect }
 import ../loading/files {
   contract_columns, limit_columns, optional_order_columns, order_columns, read_numbers,
 }
@@ -31,8 +31,8 @@ pub view Loader() {
     name = Files.name(file)
     @report = {
       bytes = await read_file(file)
-      tally = loaded.load(kind, bytes, today.read_clock().day_number(), shelves.own_recorded())
-      Report.taken("{name} was loaded. {describe(kind, tally)}")
+      effect = loaded.load(kind, bytes, today.read_clock().day_number(), shelves.own_recorded())
+      Report.taken("{name} was loaded. {describe(effect)}")
     } catch Refusal(why) {
       :refused(name, why)
     }
@@ -60,23 +60,11 @@ pub view Loader() {
     <div class="kinds">
       for kind in FileKind.all {
         <div class="kind {kind.name}">
-          <uploads.FileButton
-            class="small"
-            accept=".csv,text/csv"
-            multiple={false}
-            on.files={for file in value { load(kind, file) }}
-          >
+          <CsvButton on.file={load(kind, value)}>
             <Icon name={icons.upload}/>"Load {kind.name}"
-          </uploads.FileButton>
+          </CsvButton>
           if kind == :orders {
-            <uploads.FileButton
-              class="small"
-              accept=".csv,text/csv"
-              multiple={false}
-              on.files={for file in value { remove(file) }}
-            >
-              <Icon name={icons.trash}/>"Remove orders"
-            </uploads.FileButton>
+            <CsvButton on.file={remove(value)}><Icon name={icons.trash}/>"Remove orders"</CsvButton>
           }
           <span class="holding">{holding(kind)}</span>
           if current.town.orders.is_empty() { <span class="hint">{columns(kind)}</span> }
@@ -88,6 +76,17 @@ pub view Loader() {
     </p>
     if @report is some(:refused(file_name, why)) { <Refused file_name={file_name} why={why}/> }
   </section>
+}
+
+view CsvButton(children: view(), on.file: File) {
+  <uploads.FileButton
+    class="small"
+    accept=".csv,text/csv"
+    multiple={false}
+    on.files={for file in value { on.file(file) }}
+  >
+    children()
+  </uploads.FileButton>
 }
 
 fn read_file(file: File) -> List<u8> {
@@ -142,10 +141,11 @@ fn holding(kind: FileKind) -> Text {
   }
 }
 
-fn describe(kind: FileKind, tally: Tally?) -> Text {
-  Tally { added, corrected, unchanged } =
-    tally else return "Its {kind.name} replace any earlier ones."
-  "{added.with_commas()} added, {corrected.with_commas()} corrected, {unchanged.with_commas()} unchanged."
+fn describe(effect: LoadEffect) -> Text {
+  match effect {
+    :replaced(kind) => "Its {kind.name} replace any earlier ones."
+    :joined(Tally { added, corrected, unchanged }) => "{added.with_commas()} added, {corrected.with_commas()} corrected, {unchanged.with_commas()} unchanged."
+  }
 }
 
 view Refused(file_name: Str, why: Refusal) {

@@ -12,7 +12,9 @@ import ./spelling { spellings_in }
 
 pub const own_name = "Your town"
 
-// A town has to have limits, but these judge no order, and aren't shown.
+// A Town has to have days and limits, so these are made up. They're never shown, because `Page`
+// only draws the charts and the table of limits for a town with orders, and all else that shows a
+// limit is about an order.
 const empty_town = Town {
   name: own_name,
   first_day: 0,

@@ -69,11 +69,17 @@ view RecordEntry(entry: Entry) {
   </li>
 }
 
-// An order can be in several entries, so its button's id names the entry too. After a load, two
-// entries can have the same first order and the same size.
+// An order can be in several entries, so its button's id has to name the entry too. Its place won't
+// do, since a verdict moves it, and a list of all its numbers could be too long. After a load, two
+// entries can have the same first order and size. Their other numbers then differ, so their sums
+// nearly always do. If those tie too, Back may give the focus to this order in the other entry.
+fn fingerprint(entry: Entry) -> Text {
+  ids = entry.review.order_ids
+  "{ids[0]}-{ids.size}-{entry.orders.sum(order => order.id)}"
+}
+
 view OrderLink(order: Order, entry: Entry) {
-  live ids = entry.review.order_ids
-  live id: HtmlName = "record-{@ids[0]}-{@ids.size}-{entry.orders.sum(it => it.id)}-{order.id}"
+  live id: HtmlName = "record-{fingerprint(entry)}-{order.id}"
 
   fn open_case() {
     @opener = @id

@@ -1,9 +1,11 @@
 import csv
 import test_tabs { BrowserTab, css, open_tab }
+import ../../loading/cases { five_orders }
 import ../helpers/page {
   cents_in, click_department, come_back, decide, open_record, set_gap, write_note,
 }
 import ../helpers/saved { logbooks_json, review_json, town_json }
+import ../helpers/your_town { add_orders, open_with_limits }
 
 with test_tabs
 
@@ -59,6 +61,25 @@ test "each order opens its case file as it's grouped now, and Back returns to th
     expect tab.texts(css(".earlier li")) == ["Explained on 1 Mar 2027"]
     tab.click("Back")
     expect tab.is_focused("Open order {id}")
+  }
+}
+
+test "Back returns to the right entry, when two have the same first order and the same size" {
+  set_time_limit(120s)
+  tab = open_with_limits()
+  _ = add_orders(tab, five_orders[..2].map(row => row.replace("300", "500")))
+  decide(tab, 1, "Explained")
+  set_gap(tab, 1)
+  _ = add_orders(tab, [five_orders[0].replace("1;", "6;")])
+  decide(tab, 1, "Explained")
+
+  open_record(tab)
+  expect shown(tab, "button") == ["1", "2", "1", "6"]
+  for entry in 1..=2 {
+    link = css(".on-record:nth-child({entry}) button", text: "1")
+    tab.click(link)
+    tab.click("Back")
+    expect tab.is_focused(link)
   }
 }
 

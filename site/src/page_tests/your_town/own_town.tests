@@ -42,6 +42,14 @@ test "an empty town says what to load, and takes orders once it has limits" {
   }
 }
 
+test "a town with no orders shows no limits, and no amount at all" {
+  set_time_limit(120s)
+  tab = open_with_limits()
+  expect not tab.screen().contains("€") and not tab.is_visible("Limits and contracts")
+  _ = add_orders(tab, five_orders)
+  expect tab.screen().contains("€") and tab.is_visible("Limits and contracts")
+}
+
 test "the summary's verb agrees with its number of runs" {
   set_time_limit(120s)
   tab = open_with_limits()
